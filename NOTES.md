@@ -1,0 +1,32 @@
+# Notes
+
+## Open questions
+- **Does a forbidden word count inside a longer one?** It does, as that's the safer reading. "Leeds"
+  stops "Leedsbound", but "Ann" also stops "annual". The asker sees each match, and can take the
+  word off their list.
+- **Who is "everyone"?** Everyone who is signed in. Anyone who can reach the server can create an
+  account, so on the open internet, set `anyone_may_join` to false in share/joining.stet.
+- **What happens to a leaver's answers?** They stay up, since an answer that vanished on someone's
+  last day would show who had asked. A disabled account can't sign in, so a leaver has to ask an
+  adviser to take theirs down.
+
+## Rules that always hold
+Who may see and do what:
+
+| Person | Sees | Does |
+|-|-|-|
+| A visitor | Only the sign-in form | Joins or signs in |
+| An employee | The published answers, the advisers' names, and their own conversations | Asks, replies, settles, chooses their adviser, lists forbidden words, approves or declines a draft, and takes their answer down |
+| An adviser | The same, and the conversations that they advise on or that wait for any adviser | Picks up a question, replies, settles, drafts, takes down any answer, and invites employees |
+| An admin, who leads the team | No more conversations than any other adviser | What an adviser does, and gives roles and disables accounts |
+
+1. Nothing is published unless the asker approved that exact wording.
+2. The asker can take their answer down at any time. It takes a new approval to put it back.
+3. A draft that has one of the asker's forbidden words, in any mix of capitals, can't be approved.
+4. No published answer has a word that its asker forbids, even one that they list later.
+5. A published answer doesn't show who asked, who advised, or which conversation it came from.
+6. Only the asker and their adviser can read a conversation. One that was sent to any adviser can be
+   read by all of them, until one picks it up.
+7. Only the asker can change their forbidden words, or move their conversation to another adviser.
+8. Nobody asks or writes in someone else's name, or advises on their own question.
+9. What has been said in a conversation is never changed or removed.
