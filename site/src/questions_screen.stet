@@ -1,0 +1,24 @@
+// The questions that this person has asked.
+import ../../src/conversations
+import ./layout { Field, Layout }
+
+view QuestionsScreen() at "/" in Layout {
+  live asked = await Server.conversations.mine()
+
+  <header>
+    <h1>"My questions"</h1>
+    <button on.click={Server.sign_out("/")}>"Sign out"</button>
+  </header>
+  <form
+    on.submit={
+      _ = await Server.conversations.ask(form)
+      form.reset()
+    }
+  >
+    <Field label="Your question" name="subject" required/>
+    <button class="primary">"Send privately"</button>
+  </form>
+  <ul class="list">
+    for summary in @asked { <li>{summary.subject}</li> }
+  </ul>
+}
