@@ -1,9 +1,10 @@
 // Who may see and do what. Queries and mutations get their rows from these functions, and don't
 // test the user themselves.
+import calls
 import server/backend { User }
 import server/private_rows { Reader }
 import ./roles { Role }
-import ./state { Conversation, State }
+import ./state { Conversation, Entry, State }
 
 // An onlooker is an adviser who is reading a question that nobody has picked up yet.
 pub type Side = asker | adviser | onlooker
@@ -14,6 +15,7 @@ pub check Seat {
   pub readonly id: Text,
   pub readonly side: Side,
   pub readonly conversation: Conversation,
+  reader: Reader,
 }
 
 pub fn is_adviser(user: User) -> Bool { user.role >= Role.adviser.rank() }
@@ -33,8 +35,28 @@ pub fn find_seat(db: State, user: User, id: Str) -> Seat? {
   }
 
   stored = try db.conversations.get(id)
-  conversation = try stored.read(private_rows.read_as(stored.owner))
-  Seat { id, side: try side_of(user, conversation), conversation }
+  reader = private_rows.read_as(stored.owner)
+  conversation = try stored.read(reader)
+  Seat { id, side: try side_of(user, conversation), conversation, reader }
+}
+
+// A stranger gets the same words whether or not the conversation exists.
+pub fn seat(db: State, user: User, id: Str) -> Seat {
+  find_seat(db, user, id)
+    else fail calls.not_found("That conversation is private to other people, or doesn't exist.")
+}
+
+// A seat from which to write, which only the asker and their adviser have.
+pub fn speaking_seat(db: State, user: User, id: Str) -> Seat {
+  found = seat(db, user, id)
+  if found.side is :onlooker { fail calls.forbidden("Pick up this question first.") }
+  found
+}
+
+// What has happened in the conversation, oldest first, leaving out the first `skipping` entries.
+pub fn Seat.entries(self, db: State, skipping: Int = 0) -> List<Entry> {
+  rows = db.entries.all().under(@id).from((@id, skipping)).values()
+  rows.filter_map(stored => copy stored.read(@reader))
 }
 
 pub fn asked_by(db: State, user: User) -> List<Seat> {

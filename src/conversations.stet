@@ -1,26 +1,95 @@
-// Asking a question in private.
-import server/backend { User }
+// Asking a question in private, and talking until it's settled.
+import calls
+import server/backend { Tx, User }
 import server/private_rows { Private }
 import ./access
+import ./account { name_of }
+import ./advisers { Adviser }
 import ./ids { random_id }
+import ./saving { record, save }
 import ./state { Conversation, State }
 
 pub type Subject = state.Subject
+pub type Message = state.Message
+pub type Event = state.Event
+pub type Side = access.Side
 
 pub data Summary { key id: Text, subject: Text }
 
-// Returns the new conversation's id.
-export mutation ask(user: User, edit db: State, subject: Subject) -> Text {
-  id = random_id()
-  db.conversations.insert(id, Private(id, Conversation {
-    asker_id: user.id,
-    adviser_id: none,
-    subject,
-  }))
+pub data Post { author: Text, is_mine: Bool, at: Moment, event: Event }
 
-  id
+// A conversation, as one person in it sees it.
+pub data Thread {
+  id: Text,
+  subject: Text,
+  side: Side,
+  asker: Text,
+  adviser: Adviser?,
+  is_settled: Bool,
+  posts: List<Post>,
 }
 
 export query mine(user: User, db: State) -> List<Summary> {
   access.asked_by(db, user).map(seat => Summary { id: seat.id, subject: seat.conversation.subject })
+}
+
+export query thread(user: User, db: State, id: Text) -> Thread {
+  seat = access.seat(db, user, id)
+  Conversation { asker_id, adviser_id, subject, is_settled, .. } = seat.conversation
+  Thread {
+    id,
+    subject,
+    side: seat.side,
+    asker: name_of(db, asker_id),
+    adviser: adviser_id.map(it => Adviser { id: it, name: name_of(db, it) }),
+    is_settled,
+    posts: seat.entries(db).map(entry => Post {
+      author: name_of(db, entry.author_id),
+      is_mine: entry.author_id == user.id,
+      at: entry.at,
+      event: entry.event,
+    }),
+  }
+}
+
+// Returns the new conversation's id. With no `adviser_id`, any adviser can pick it up.
+export mutation ask(
+  user: User,
+  edit db: State,
+  edit tx: Tx,
+  subject: Subject,
+  message: Message,
+  adviser_id: Text?,
+) -> Text {
+  if adviser_id is some(chosen) { advisers.check_can_advise(tx, chosen, user.id) }
+  id = random_id()
+  db.conversations.insert(id, Private(id, Conversation { asker_id: user.id, adviser_id, subject }))
+  record(edit db, edit tx, id, :said(message))
+  id
+}
+
+// A settled conversation still takes messages, such as thanks or a comment on a draft.
+export mutation reply(user: User, edit db: State, edit tx: Tx, id: Text, message: Message) {
+  _ = access.speaking_seat(db, user, id)
+  record(edit db, edit tx, id, :said(message))
+}
+
+// `posts_seen` is how many posts the person's screen had, so that a follow-up question can't be
+// marked as settled before it has been seen.
+export mutation settle(user: User, edit db: State, edit tx: Tx, id: Text, posts_seen: Int) {
+  seat = access.speaking_seat(db, user, id)
+  if seat.conversation.is_settled { return }
+  if seat.entries(db, skipping: posts_seen).any(entry => entry.author_id != user.id) {
+    fail calls.invalid("Something new has just arrived. Read it before you settle this.")
+  }
+
+  save(edit db, id, Conversation { ..seat.conversation, is_settled: true })
+  record(edit db, edit tx, id, :settled)
+}
+
+export mutation reopen(user: User, edit db: State, edit tx: Tx, id: Text) {
+  seat = access.speaking_seat(db, user, id)
+  if not seat.conversation.is_settled { return }
+  save(edit db, id, Conversation { ..seat.conversation, is_settled: false })
+  record(edit db, edit tx, id, :reopened)
 }

@@ -1,7 +1,9 @@
 import test_tabs { css, open_tab }
-import server/scenarios
-import ./account { join_by_form, joined }
+import server/scenarios { anonymous, kill, start }
+import ./account { join_by_form, joined, signed_in }
 import ./main { play }
+import ./office { Office, after_asking, first_message }
+import ./people { invited }
 
 with scenarios
 
@@ -10,10 +12,84 @@ test "a question is listed for its asker alone, and a sign-out clears every tab"
     tab = open_tab("/")
     join_by_form(tab, "priya")
     tab.type("Your question", "Carer's leave")
+    tab.type("Details", "How much can I take?")
     tab.click("Send privately")
     expect tab.texts(css("li")) == ["Carer's leave"]
     expect joined("marek").send(Server.conversations.mine()).is_empty()
     open_tab("/").click("Sign out")
     expect tab.is_visible("Sign in") and not tab.is_visible("Carer's leave")
+  })
+}
+
+test "the asker and the adviser both see all that was said, in order" {
+  play(() => {
+    Office { priya, helen, id, .. } = after_asking()
+    helen.send(Server.conversations.reply(id, "Yes, you can."))
+    priya.send(Server.conversations.settle(id, 2))
+    posts = helen.send(Server.conversations.thread(id)).posts
+    expect posts.map(post => post.event) == [:said(first_message), :said("Yes, you can."), :settled]
+    expect posts.map(post => post.author) == ["Priya", "Helen", "Priya"]
+    expect posts.map(post => post.is_mine) == [false, true, false]
+    expect priya.send(Server.conversations.thread(id)).posts.size == 3
+  })
+}
+
+test "a colleague, another adviser and the admin can't read or join a conversation" {
+  play(() => {
+    id = after_asking().id
+    for other in [joined("Marek"), invited("Omar", :adviser).0, signed_in("admin")] {
+      expect other.send(Server.conversations.thread(id)) fails e and e.kind is :not_found
+      expect other.send(Server.conversations.reply(id, "Hello")) fails e and e.kind is :not_found
+      expect other.send(Server.conversations.settle(id, 1)) fails e and e.kind is :not_found
+      expect other.send(Server.conversations.reopen(id)) fails e and e.kind is :not_found
+    }
+
+    expect anonymous().send(Server.conversations.thread(id)) fails e and e.kind is :signed_out
+  })
+}
+
+test "someone who leaves the team can't read their old conversations, or be asked" {
+  play(() => {
+    Office { priya, helen, helen_id, id } = after_asking()
+    expect priya.send(Server.advisers.list()).map(it => it.name).sorted() == ["Admin", "Helen"]
+    signed_in("admin").send(Server.people.set_role(helen_id, :employee))
+    expect helen.send(Server.conversations.thread(id)) fails e and e.kind is :not_found
+    expect priya.send(Server.advisers.list()).map(it => it.name) == ["Admin"]
+    expect priya.send(Server.conversations.ask("Pay", "When?", helen_id)) fails e
+      and e.message.contains("isn't on the personnel team now")
+  })
+}
+
+test "an adviser can't ask themselves" {
+  play(() => {
+    (helen, helen_id) = invited("Helen", :adviser)
+    expect helen.send(Server.advisers.list()).map(it => it.name) == ["Admin"]
+    expect helen.send(Server.conversations.ask("Pay", "When?", helen_id)) fails e
+      and e.message == "You can't advise on your own question."
+  })
+}
+
+test "a conversation isn't settled over a message that hasn't been seen, and can be reopened" {
+  play(() => {
+    Office { priya, helen, id, .. } = after_asking()
+    priya.send(Server.conversations.reply(id, "And is it paid?"))
+    expect helen.send(Server.conversations.settle(id, 1)) fails e
+      and e.message.contains("Something new has just arrived")
+    helen.send(Server.conversations.settle(id, 2))
+    expect priya.send(Server.conversations.thread(id)).is_settled
+    priya.send(Server.conversations.reopen(id))
+    expect not helen.send(Server.conversations.thread(id)).is_settled
+  })
+}
+
+test "a reply is saved once, even if it's sent again after the server is killed" {
+  play(() => {
+    Office { priya, helen, id, .. } = after_asking()
+    same_call = helen.with_header("idempotency-key", "k1")
+    same_call.send(Server.conversations.reply(id, "Yes."))
+    kill()
+    start([])
+    same_call.send(Server.conversations.reply(id, "Yes."))
+    expect priya.send(Server.conversations.thread(id)).posts.size == 2
   })
 }

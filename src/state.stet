@@ -15,9 +15,16 @@ pub type Subject = Text
   where not it.is_blank() and it.char_count() <= 120,
     "Sum up your question in up to 120 characters."
 
+pub type Message = Text
+  where not it.is_blank() and it.char_count() <= 5_000, "Write a message of up to 5,000 characters."
+
 // `adviser_id` is none while the question waits for any adviser to pick it up.
-pub data Conversation { asker_id: Text, adviser_id: Text?, subject: Subject }
-  where adviser_id != some(asker_id)
+pub data Conversation {
+  asker_id: Text,
+  adviser_id: Text?,
+  subject: Subject,
+  is_settled: Bool = false,
+} where adviser_id != some(asker_id)
 
 pub data ConversationIndexes { asker: store.Index<Text> }
 
@@ -27,12 +34,19 @@ pub ConversationIndexes is store.Indexes<Text, Private<Conversation>> {
   }
 }
 
+pub type Event = said(Message) | settled | reopened
+
+// One thing that happened in a conversation.
+pub data Entry { author_id: Text, at: Moment, event: Event }
+
 // The owner of each private row is the id of its conversation.
 pub type State {
   // By user id. Show these to others, and not email addresses.
   pub names: store.Table<Text, UserName> = store.Table(),
   pub conversations: store.Table<Text, Private<Conversation>, store.InMemory, ConversationIndexes> =
     store.Table(),
+  // By conversation and position, which starts at 0.
+  pub entries: store.Table<(Text, Int), Private<Entry>> = store.Table(),
 }
 
 pub State is store.Tables
@@ -67,5 +81,11 @@ pub State is saved_state.Stored {
       state_rules.asked_in_own_name(before, after, tx.user_id),
     )
     proved require kept_asker
+
+    kept_history = tx.keeps_rule(
+      "people write in their own name, and what's written stays",
+      state_rules.history_is_honest(before, after, tx.user_id),
+    )
+    proved require kept_history
   }
 }

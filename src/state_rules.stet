@@ -15,3 +15,9 @@ pub fn asked_in_own_name(before: State, after: State, user_id: Str) -> Bool {
     now.asker_id == was.asker_id
   })
 }
+
+pub fn history_is_honest(before: State, after: State, user_id: Str) -> Bool {
+  after.entries.all_changes(before.entries, (_, old_row, new_row) => {
+    old_row is none and new_row is some(added) and unlock(added).author_id == user_id
+  })
+}

@@ -16,6 +16,7 @@ view QuestionsScreen() at "/" in Layout {
     }
   >
     <Field label="Your question" name="subject" required/>
+    <Field label="Details" name="message" required/>
     <button class="primary">"Send privately"</button>
   </form>
   <ul class="list">

@@ -1,0 +1,14 @@
+// The writes that the mutations share.
+import server/backend { Tx }
+import server/private_rows { Private }
+import ./state { Conversation, Entry, Event, State }
+
+pub fn save(edit db: State, id: Str, conversation: Conversation) {
+  db.conversations.put(id, Private(id, conversation))
+}
+
+// Adds what the caller has just done to the end of a conversation.
+pub fn record(edit db: State, edit tx: Tx, id: Str, event: Event) {
+  entry = Entry { author_id: tx.user_id, at: tx.now, event }
+  db.entries.insert((id, db.entries.count_under(id)), Private(id, entry))
+}
