@@ -53,6 +53,26 @@ pub fn speaking_seat(db: State, user: User, id: Str) -> Seat {
   found
 }
 
+pub fn askers_seat(db: State, user: User, id: Str) -> Seat {
+  found = seat(db, user, id)
+  if found.side is not :asker {
+    fail calls.forbidden("Only the person who asked can do that.")
+  }
+
+  found
+}
+
+// A seat in a question that the user may pick up, or has just picked up.
+pub fn vacant_seat(db: State, user: User, id: Str) -> Seat {
+  found = find_seat(db, user, id)
+    else fail calls.not_found("That question isn't waiting. Another adviser may have picked it up.")
+  if found.side is :asker {
+    fail calls.forbidden("You can't advise on your own question.")
+  }
+
+  found
+}
+
 // What has happened in the conversation, oldest first, leaving out the first `skipping` entries.
 pub fn Seat.entries(self, db: State, skipping: Int = 0) -> List<Entry> {
   rows = db.entries.all().under(@id).from((@id, skipping)).values()

@@ -1,10 +1,12 @@
-// The personnel team, as the people who ask them see it.
+// The personnel team, and which of them advises on a question.
 import calls
 import server/backend { Tx, User }
 import server/members { Member }
+import ./access
 import ./account
 import ./roles { Role }
-import ./state { database }
+import ./saving { record, save }
+import ./state { Conversation, database, State }
 
 pub data Adviser { key id: Text, name: Text }
 
@@ -23,4 +25,21 @@ pub fn check_can_advise(tx: Tx, adviser_id: Str, asker_id: Str) {
   if not (tx.members.get(adviser_id) is some(member) and is_on_duty(member)) {
     fail calls.invalid("That person isn't on the personnel team now. Choose another adviser.")
   }
+}
+
+// From here on, the other advisers can't read the conversation.
+export mutation pick_up(user: User, edit db: State, edit tx: Tx, id: Text) {
+  seat = access.vacant_seat(db, user, id)
+  if seat.side is :adviser { return }
+  save(edit db, id, Conversation { ..seat.conversation, adviser_id: user.id })
+  record(edit db, edit tx, id, :picked_up)
+}
+
+// The new adviser can read the whole conversation, and the old one can't read any of it.
+export mutation move_to(user: User, edit db: State, edit tx: Tx, id: Text, adviser_id: Text) {
+  seat = access.askers_seat(db, user, id)
+  if seat.conversation.adviser_id == some(adviser_id) { return }
+  check_can_advise(tx, adviser_id, user.id)
+  save(edit db, id, Conversation { ..seat.conversation, adviser_id })
+  record(edit db, edit tx, id, :moved_to(account.name_of(db, adviser_id)))
 }

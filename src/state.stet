@@ -34,7 +34,7 @@ pub ConversationIndexes is store.Indexes<Text, Private<Conversation>> {
   }
 }
 
-pub type Event = said(Message) | settled | reopened
+pub type Event = said(Message) | picked_up | moved_to(adviser_name: Text) | settled | reopened
 
 // One thing that happened in a conversation.
 pub data Entry { author_id: Text, at: Moment, event: Event }
@@ -81,6 +81,12 @@ pub State is saved_state.Stored {
       state_rules.asked_in_own_name(before, after, tx.user_id),
     )
     proved require kept_asker
+
+    kept_adviser = tx.keeps_rule(
+      "only the asker can move a conversation to another adviser",
+      state_rules.asker_chooses_adviser(before, after, tx.user_id, is_adviser),
+    )
+    proved require kept_adviser
 
     kept_history = tx.keeps_rule(
       "people write in their own name, and what's written stays",

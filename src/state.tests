@@ -37,3 +37,32 @@ test "nobody asks in someone else's name" {
   stolen = Conversation { ..question, asker_id: "marek" }
   expect broken_rule("marek", state_with(question), db => save(edit db, stolen)) == rule
 }
+
+test "only the asker can move a conversation to another adviser" {
+  rule = "only the asker can move a conversation to another adviser"
+  moved = Conversation { ..question, adviser_id: "omar" }
+  expect broken_rule("priya", state_with(question), db => save(edit db, moved)) == ""
+  expect broken_rule(each("helen", "omar"), state_with(question), db => save(edit db, moved))
+    == rule
+
+  waiting = state_with(Conversation { ..question, adviser_id: none })
+  expect broken_rule("omar", waiting, db => save(edit db, moved)) == ""
+  expect broken_rule("helen", waiting, db => save(edit db, moved)) == rule
+  seized = Conversation { ..question, adviser_id: "marek" }
+  expect broken_rule("marek", waiting, db => save(edit db, seized)) == rule
+}
+
+test "people write in their own name, and what's written stays" {
+  rule = "people write in their own name, and what's written stays"
+  var start = state_with(question)
+  write(edit start, 0, "priya", "Can I?")
+  expect broken_rule("helen", start, db => write(edit db, 1, "helen", "Yes.")) == ""
+  expect broken_rule("helen", start, db => write(edit db, 1, "priya", "I agree.")) == rule
+  expect broken_rule("priya", start, db => write(edit db, 0, "priya", "May I?")) == rule
+  expect broken_rule("priya", start, db => db.entries.remove(("talk", 0))) == rule
+}
+
+fn write(edit db: State, position: Int, author_id: Str, message: Message) {
+  entry = Entry { author_id, at: Moment.epoch(), event: :said(message) }
+  db.entries.put(("talk", position), Private("talk", entry))
+}

@@ -16,6 +16,15 @@ pub fn asked_in_own_name(before: State, after: State, user_id: Str) -> Bool {
   })
 }
 
+// An adviser may also pick up a question that has none.
+pub fn asker_chooses_adviser(before: State, after: State, user_id: Str, is_adviser: Bool) -> Bool {
+  after.conversations.all_changes(before.conversations, (_, old_row, new_row) => {
+    (was, now) = (unlock(old_row else return true), unlock(new_row else return true))
+    is_picked_up = was.adviser_id is none and now.adviser_id == user_id and is_adviser
+    now.adviser_id == was.adviser_id or was.asker_id == user_id or is_picked_up
+  })
+}
+
 pub fn history_is_honest(before: State, after: State, user_id: Str) -> Bool {
   after.entries.all_changes(before.entries, (_, old_row, new_row) => {
     old_row is none and new_row is some(added) and unlock(added).author_id == user_id
