@@ -1,0 +1,99 @@
+// Finding forbidden words. The page points out the same ones that the server refuses.
+import unicode
+import ./wording { Wording }
+
+pub const max_words = 50
+
+// A word or a phrase that has to stay out of a published answer.
+pub type Word = Text
+  where it.char_count() <= 60 and not plain_word(it).is_empty(),
+    "Enter a word of up to 60 characters."
+
+// Those of `words` that a reader of `wording` would see. The topic is published too, so it counts.
+pub fn found_in(wording: Wording, words: [Word]) -> List<Word> {
+  words.filter(word => {
+    mentions(wording.question, word)
+      or mentions(wording.answer, word)
+      or mentions(wording.topic.label, word)
+  })
+}
+
+// A word counts in any mix of capitals, and inside a longer word. To be safe, it also counts if it
+// only differs in its accents, its spacing or the like.
+fn mentions(text: Str, word: Str) -> Bool {
+  unicode.fold_full(text).contains(unicode.fold_full(word))
+    or plain(text).text.contains(plain_word(word))
+}
+
+// A text without the differences that wouldn't stop a reader from recognizing a word. `sources` has
+// the position in the original of the character that each of its bytes came from.
+data Plain { text: Text = "", sources: List<Int> = [] }
+
+fn plain(original: Str) -> Plain {
+  var found = Plain {}
+  for (at, character) in unicode.char_indices(original) {
+    form = plain_character(character)
+    if form == " " and found.text.ends_with(" ") { continue }
+    found.text.add(form)
+    found.sources.grow_by(form.size, at)
+  }
+
+  found
+}
+
+fn plain_word(word: Str) -> Text { plain(word).text.trim() }
+
+fn plain_character(character: Char) -> Text {
+  if Int(character) < 128 { return plain_part(character.lower_ascii()) }
+
+  // Taking a character apart can give new capitals, as ™ does.
+  parts = unicode.fold_full(unicode.nfkd(unicode.fold_full("{character}")))
+  var form = ""
+  for part in parts.chars { form.add(plain_part(part)) }
+  form
+}
+
+fn plain_part(part: Char) -> Text {
+  match part {
+    '\u{300}'..='\u{36f}' => ""  // These are the accents.
+    '-' | '_' | '\u{2010}'..='\u{2015}' => " "
+    '‘' | '’' => "'"
+    'ı' => "i"  // In Turkish, its capital is I.
+    _ if part.is_space() => " "
+    _ if unicode.is_default_ignorable(part) => ""
+    else => "{part}"
+  }
+}
+
+pub data Piece { text: Text, is_forbidden: Bool }
+
+// Cuts a text into pieces, so that the page can mark the forbidden ones.
+pub fn pieces(text: Str, words: [Word]) -> List<Piece> {
+  marked = marked_positions(text, words)
+  var found = List<Piece>()
+  var at = 0
+  for letter in unicode.graphemes(text) {
+    is_forbidden = marked[at..at + letter.size].has(true)
+    if found.last()?.is_forbidden != is_forbidden { found.push(Piece { text: "", is_forbidden }) }
+    found[found.size - 1].text.add(letter)
+    at += letter.size
+  }
+
+  found
+}
+
+// For each byte of `text`, whether a forbidden word covers it. Of the last character of a word,
+// only the first byte is marked.
+fn marked_positions(text: Str, words: [Word]) -> List<Bool> {
+  searched = plain(text)
+  var marked = List.filled(text.size, false)
+  for word in words.map(it => plain_word(it)) {
+    for start in 0..searched.text.size {
+      if not searched.text.bytes[start..].starts_with(word) { continue }
+      (first, last) = (searched.sources[start], searched.sources[start + word.size - 1])
+      for at in first..=last { marked[at] = true }
+    }
+  }
+
+  marked
+}

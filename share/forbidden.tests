@@ -1,0 +1,97 @@
+// Puts brackets round what the page would mark.
+fn bracketed(text: Str, words: [Word]) -> Text {
+  pieces(text, words).map(it => if it.is_forbidden { "[{it.text}]" } else { copy it.text }).join("")
+}
+
+test "a word is found in any mix of capitals, in any alphabet" {
+  expect mentions("Our {each("Leeds", "LEEDS", "leeds", "lEeDs")} office", each("Leeds", "LEEDS"))
+  expect mentions("In MÜNCHEN", "münchen") and mentions("в москве", "МОСКВЕ")
+  expect mentions("GIESSEN", "Gießen") and mentions("ΒΌΛΟΣ", "Βόλος")
+  expect mentions("DİYARBAKIR", "Diyarbakır") and mentions("diyarbakır", "DİYARBAKIR")
+}
+
+test "every character that has a capital or a small form is matched by it" {
+  for code in unicode.case_pairs() {
+    letter: Text = "{Char.of(u32(code)) else never}"
+    expect plain_word(unicode.upper(letter)) == plain_word(letter)
+    expect plain_word(unicode.lower(letter)) == plain_word(letter)
+  }
+}
+
+test "accents, spacing, hyphens and invisible characters don't hide a word" {
+  expect mentions(
+    each("Malmo", "Malmo\u{308}", "Mal\u{ad}mö", "Mal\u{200b}mö", "Ｍａｌｍｏ"),
+    "Malmö",
+  )
+  expect mentions(
+    each("night  shift", "night\nshift", "night\u{a0}shift", "Night-shift"),
+    "night shift",
+  )
+  expect mentions("King’s Lynn", " King's Lynn ")
+}
+
+test "other words aren't taken for it" {
+  expect not mentions(each("", "Leads", "Leed", "Lee D's", "le eds"), "Leeds")
+}
+
+test "the question, the answer and the topic are all searched" {
+  wording = Wording { topic: :wellbeing, question: "Is Leeds open?", answer: "Ask Payroll." }
+  expect found_in(wording, ["York", "payroll", "health", "leeds"]) == ["payroll", "health", "leeds"]
+  expect found_in(wording, []).is_empty()
+}
+
+test "a word that would match everything can't be listed" {
+  expect Word.of(each("", "  ", "-", "\u{200b}", "\u{301}")) is none
+}
+
+test "each match is marked, even inside a word or over another match" {
+  expect bracketed("LEEDS and Leedsbound", ["leeds"]) == "[LEEDS] and [Leeds]bound"
+  expect bracketed("a banana", ["ana"]) == "a b[anana]"
+  expect bracketed("New  York City!", ["new york", "york city"]) == "[New  York City]!"
+  expect bracketed("İß Malmo\u{308}.", ["malmö"]) == "İß [Malmo\u{308}]."
+  expect bracketed("", ["leeds"]) == ""
+}
+
+const awkward: [Str] = [
+  "a",
+  "A",
+  "s",
+  "ß",
+  "ẞ",
+  "İ",
+  "ı",
+  "é",
+  "\u{301}",
+  "Σ",
+  "ς",
+  " ",
+  "-",
+  "\u{ad}",
+  "ﬁ",
+  "東",
+]
+
+fn spelled(choices: [u8]) -> Text { choices.map(it => awkward[Int(it) % awkward.size]).join("") }
+
+test "a word is found and marked whatever is round it" (
+  left: List<u8>,
+  middle: List<u8>,
+  right: List<u8>,
+) {
+  word = Word.of(spelled(middle)) else return
+  for changed in [unicode.upper(word), unicode.lower(word)] {
+    text: Text = "{spelled(left)}{changed}{spelled(right)}"
+    expect mentions(text, word) and pieces(text, [word]).any(piece => piece.is_forbidden)
+  }
+}
+
+test "the page shows the whole text, and marks it just if the server would refuse it" (
+  letters: List<u8>,
+  first: u8,
+  second: u8,
+) {
+  (text, word) = (spelled(letters), Word.of(spelled([first, second])) else return)
+  shown = pieces(text, [word])
+  expect shown.map(piece => piece.text).join("") == text
+  expect shown.any(piece => piece.is_forbidden) == mentions(text, word)
+}
