@@ -6,8 +6,31 @@ pub const max_words = 50
 
 // A word or a phrase that has to stay out of a published answer.
 pub type Word = Text
-  where it.char_count() <= 60 and not plain_word(it).is_empty(),
-    "Enter a word of up to 60 characters."
+  where it.char_count() <= 60 and has_letter_or_digit(it), "Enter a word of up to 60 characters."
+
+fn has_letter_or_digit(text: Str) -> Bool {
+  for character in text.chars {
+    if unicode.is_default_ignorable(character) { continue }
+    if unicode.is_letter(character) or unicode.is_digit(character) { return true }
+  }
+
+  false
+}
+
+// What an asker's list starts with. An initial or a "de" would be found in almost any text, so
+// short parts are left out, unless they're all that there is.
+pub fn words_in_name(name: Str) -> List<Word> {
+  parts = unicode.split_where(name, it => not unicode.is_word_char(it))
+  long_parts = parts.filter(part => part.char_count() >= 3)
+  if long_parts.is_empty() { return [name].filter_map(it => Word.of(Text(it))) }
+  without_repeats(long_parts.filter_map(it => Word.of(Text(it))))
+}
+
+// Keeps the first of any words that would find the same things.
+pub fn without_repeats(words: [Word]) -> List<Word> {
+  var seen = Set<Text>()
+  words.filter(word => seen.add(plain_word(word)))
+}
 
 // Those of `words` that a reader of `wording` would see. The topic is published too, so it counts.
 pub fn found_in(wording: Wording, words: [Word]) -> List<Word> {

@@ -42,6 +42,15 @@ test "the question, the answer and the topic are all searched" {
 
 test "a word that would match everything can't be listed" {
   expect Word.of(each("", "  ", "-", "\u{200b}", "\u{301}")) is none
+  for code in 0..0x2_0000 {
+    character = Char.of(u32(code)) else continue
+    if Word.of("{character}") is some(word) { expect plain_word(word) != "" }
+  }
+}
+
+test "a list starts with the longer parts of the asker's name" {
+  expect words_in_name("Ana P. de Souza-Reis") == ["Ana", "Souza", "Reis"]
+  expect words_in_name("Li Na") == ["Li Na"] and words_in_name("Ali ALI") == ["Ali"]
 }
 
 test "each match is marked, even inside a word or over another match" {

@@ -62,6 +62,12 @@ pub fn askers_seat(db: State, user: User, id: Str) -> Seat {
   found
 }
 
+pub fn advisers_seat(db: State, user: User, id: Str) -> Seat {
+  found = speaking_seat(db, user, id)
+  if found.side is not :adviser { fail calls.forbidden("Only your adviser can do that.") }
+  found
+}
+
 // A seat in a question that the user may pick up, or has just picked up.
 pub fn vacant_seat(db: State, user: User, id: Str) -> Seat {
   found = find_seat(db, user, id)

@@ -2,6 +2,7 @@
 import calls
 import server/backend { Tx, User }
 import server/private_rows { Private }
+import ../share/forbidden { Word }
 import ./access
 import ./account { name_of }
 import ./advisers { Adviser }
@@ -12,6 +13,7 @@ import ./state { Conversation, State }
 pub type Subject = state.Subject
 pub type Message = state.Message
 pub type Event = state.Event
+pub type Proposal = state.Proposal
 pub type Side = access.Side
 
 pub data Summary { key id: Text, subject: Text }
@@ -26,6 +28,8 @@ pub data Thread {
   asker: Text,
   adviser: Adviser?,
   is_settled: Bool,
+  forbidden_words: List<Word>,
+  proposal: Proposal?,
   posts: List<Post>,
 }
 
@@ -35,7 +39,8 @@ export query mine(user: User, db: State) -> List<Summary> {
 
 export query thread(user: User, db: State, id: Text) -> Thread {
   seat = access.seat(db, user, id)
-  Conversation { asker_id, adviser_id, subject, is_settled, .. } = seat.conversation
+  Conversation { asker_id, adviser_id, subject, is_settled, forbidden_words, proposal, .. } =
+    seat.conversation
   Thread {
     id,
     subject,
@@ -43,6 +48,8 @@ export query thread(user: User, db: State, id: Text) -> Thread {
     asker: name_of(db, asker_id),
     adviser: adviser_id.map(it => Adviser { id: it, name: name_of(db, it) }),
     is_settled,
+    forbidden_words,
+    proposal,
     posts: seat.entries(db).map(entry => Post {
       author: name_of(db, entry.author_id),
       is_mine: entry.author_id == user.id,
@@ -63,7 +70,14 @@ export mutation ask(
 ) -> Text {
   if adviser_id is some(chosen) { advisers.check_can_advise(tx, chosen, user.id) }
   id = random_id()
-  db.conversations.insert(id, Private(id, Conversation { asker_id: user.id, adviser_id, subject }))
+  conversation = Conversation {
+    asker_id: user.id,
+    adviser_id,
+    subject,
+    forbidden_words: forbidden.words_in_name(name_of(db, user.id)),
+  }
+
+  db.conversations.insert(id, Private(id, conversation))
   record(edit db, edit tx, id, :said(message))
   id
 }

@@ -1,7 +1,10 @@
 // The people and the situations that many scenes begin from.
+import calls { Edit, Seen }
 import server/scenarios { TestClient }
+import ../share/wording { Wording }
 import ./account { joined }
-import ./conversations
+import ./conversations { Proposal, Thread }
+import ./drafts
 import ./people { invited }
 
 // Priya has asked Helen, who is an adviser, the question whose id is `id`.
@@ -13,4 +16,35 @@ pub fn after_asking() -> Office {
   (priya, (helen, helen_id)) = (joined("Priya"), invited("Helen", :adviser))
   id = priya.send(Server.conversations.ask("Time off for Dad", first_message, helen_id))
   Office { priya, helen, helen_id, id }
+}
+
+pub fn after_settling() -> Office {
+  office = after_asking()
+  office.helen.send(Server.conversations.reply(office.id, "Yes, five days are paid."))
+  office.helen.send(Server.conversations.settle(office.id, 2))
+  office
+}
+
+pub const general = Wording {
+  topic: :leave,
+  question: "Can I take time off to care for a parent?",
+  answer: "Yes, five days a year are paid.",
+}
+
+pub const revealing = Wording { ..general, answer: "Yes, even in LEEDS." }
+
+pub fn after_drafting(wording: Wording) -> Office {
+  office = after_settling()
+  office.propose(wording)
+  office
+}
+
+// The conversation as Priya sees it now.
+pub fn Office.thread(self) -> Thread { @priya.send(Server.conversations.thread(@id)) }
+
+pub fn Office.seen(self) -> Seen<Proposal> { Seen.of(@thread().proposal else panic("no draft")) }
+
+pub fn Office.propose(self, wording: Wording) {
+  change = Edit.of(@thread().proposal?.wording, some(wording))
+  _ = @helen.send(Server.drafts.propose(@id, change))
 }

@@ -4,6 +4,8 @@ import server/members
 import server/private_rows { Private }
 import server/saved_state
 import server/store
+import ../share/forbidden { Word }
+import ../share/wording { Wording }
 import ./roles { Role }
 import ./state_rules
 
@@ -18,12 +20,22 @@ pub type Subject = Text
 pub type Message = Text
   where not it.is_blank() and it.char_count() <= 5_000, "Write a message of up to 5,000 characters."
 
+pub type Reason = Text where it.char_count() <= 1_000, "Keep this to 1,000 characters."
+
+pub type ProposalStatus = waiting | declined | withdrawn
+
+// A draft that has been sent to the asker. They're numbered from 1, and `previous` is the wording
+// of the one before, so that the asker can see what has changed.
+pub data Proposal { number: Int, wording: Wording, previous: Wording?, status: ProposalStatus }
+
 // `adviser_id` is none while the question waits for any adviser to pick it up.
 pub data Conversation {
   asker_id: Text,
   adviser_id: Text?,
   subject: Subject,
   is_settled: Bool = false,
+  forbidden_words: List<Word> = [],
+  proposal: Proposal? = none,  // the latest one
 } where adviser_id != some(asker_id)
 
 pub data ConversationIndexes { asker: store.Index<Text> }
@@ -34,7 +46,15 @@ pub ConversationIndexes is store.Indexes<Text, Private<Conversation>> {
   }
 }
 
-pub type Event = said(Message) | picked_up | moved_to(adviser_name: Text) | settled | reopened
+pub type Event =
+  | said(Message)
+  | picked_up
+  | moved_to(adviser_name: Text)
+  | settled
+  | reopened
+  | proposed(number: Int)
+  | withdrew(number: Int)
+  | declined(number: Int, reason: Reason)
 
 // One thing that happened in a conversation.
 pub data Entry { author_id: Text, at: Moment, event: Event }
@@ -87,6 +107,12 @@ pub State is saved_state.Stored {
       state_rules.asker_chooses_adviser(before, after, tx.user_id, is_adviser),
     )
     proved require kept_adviser
+
+    kept_words = tx.keeps_rule(
+      "only the asker can change their forbidden words",
+      state_rules.asker_chooses_words(before, after, tx.user_id),
+    )
+    proved require kept_words
 
     kept_history = tx.keeps_rule(
       "people write in their own name, and what's written stays",

@@ -66,3 +66,10 @@ fn write(edit db: State, position: Int, author_id: Str, message: Message) {
   entry = Entry { author_id, at: Moment.epoch(), event: :said(message) }
   db.entries.put(("talk", position), Private("talk", entry))
 }
+
+test "only the asker can change their forbidden words" {
+  start = state_with(Conversation { ..question, forbidden_words: ["Leeds"] })
+  expect broken_rule("priya", start, db => save(edit db, question)) == ""
+  expect broken_rule("helen", start, db => save(edit db, question))
+    == "only the asker can change their forbidden words"
+}

@@ -25,6 +25,13 @@ pub fn asker_chooses_adviser(before: State, after: State, user_id: Str, is_advis
   })
 }
 
+pub fn asker_chooses_words(before: State, after: State, user_id: Str) -> Bool {
+  after.conversations.all_changes(before.conversations, (_, old_row, new_row) => {
+    (was, now) = (unlock(old_row else return true), unlock(new_row else return true))
+    now.forbidden_words == was.forbidden_words or was.asker_id == user_id
+  })
+}
+
 pub fn history_is_honest(before: State, after: State, user_id: Str) -> Bool {
   after.entries.all_changes(before.entries, (_, old_row, new_row) => {
     old_row is none and new_row is some(added) and unlock(added).author_id == user_id
