@@ -41,6 +41,10 @@ pub fn found_in(wording: Wording, words: [Word]) -> List<Word> {
   })
 }
 
+pub fn is_clean(wording: Wording, words: [Word]) -> Bool { found_in(wording, words).is_empty() }
+
+pub fn quoted(words: [Word]) -> Text { words.map(word => Text("“{word}”")).join(", ") }
+
 // A word counts in any mix of capitals, and inside a longer word. To be safe, it also counts if it
 // only differs in its accents, its spacing or the like.
 fn mentions(text: Str, word: Str) -> Bool {

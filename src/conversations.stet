@@ -3,6 +3,7 @@ import calls
 import server/backend { Tx, User }
 import server/private_rows { Private }
 import ../share/forbidden { Word }
+import ../share/wording { Wording }
 import ./access
 import ./account { name_of }
 import ./advisers { Adviser }
@@ -20,6 +21,8 @@ pub data Summary { key id: Text, subject: Text }
 
 pub data Post { author: Text, is_mine: Bool, at: Moment, event: Event }
 
+pub data Published { answer_id: Text, wording: Wording }
+
 // A conversation, as one person in it sees it.
 pub data Thread {
   id: Text,
@@ -30,6 +33,7 @@ pub data Thread {
   is_settled: Bool,
   forbidden_words: List<Word>,
   proposal: Proposal?,
+  published: Published?,
   posts: List<Post>,
 }
 
@@ -39,7 +43,7 @@ export query mine(user: User, db: State) -> List<Summary> {
 
 export query thread(user: User, db: State, id: Text) -> Thread {
   seat = access.seat(db, user, id)
-  Conversation { asker_id, adviser_id, subject, is_settled, forbidden_words, proposal, .. } =
+  Conversation { asker_id, adviser_id, subject, is_settled, answer_id, forbidden_words, proposal } =
     seat.conversation
   Thread {
     id,
@@ -50,6 +54,7 @@ export query thread(user: User, db: State, id: Text) -> Thread {
     is_settled,
     forbidden_words,
     proposal,
+    published: db.answers.get(answer_id).map(it => Published { answer_id, wording: it.wording }),
     posts: seat.entries(db).map(entry => Post {
       author: name_of(db, entry.author_id),
       is_mine: entry.author_id == user.id,
@@ -74,6 +79,7 @@ export mutation ask(
     asker_id: user.id,
     adviser_id,
     subject,
+    answer_id: random_id(),
     forbidden_words: forbidden.words_in_name(name_of(db, user.id)),
   }
 

@@ -1,11 +1,11 @@
-// The adviser's draft of a general version, and the words that the asker wants kept out of it.
+// The adviser's draft of a general version, and the asker's say over whether it's published.
 import calls { Edit, Seen }
 import server/backend { Tx, User }
 import ../share/forbidden { Word }
 import ../share/wording { Wording }
 import ./access { Seat }
 import ./saving { record, save }
-import ./state { Conversation, Proposal, ProposalStatus, State }
+import ./state { Answer, Conversation, Proposal, ProposalStatus, State }
 
 pub type Reason = state.Reason
 
@@ -52,6 +52,44 @@ export mutation decline(
   record(edit db, edit tx, id, :declined(proposal.number, reason))
 }
 
+// Publishes the draft, in place of any earlier version.
+export mutation approve(user: User, edit db: State, edit tx: Tx, id: Text, seen: Seen<Proposal>) {
+  seat = access.askers_seat(db, user, id)
+  proposal = still_waiting(seat, seen)
+  found = forbidden.found_in(proposal.wording, seat.conversation.forbidden_words)
+  if not found.is_empty() {
+    fail calls.invalid(
+      "This draft can't be approved, since it has {forbidden.quoted(found)} in it."
+    )
+  }
+
+  close(edit db, seat, proposal, :approved)
+  answer = Answer { wording: proposal.wording, published_at: tx.now, conversation_id: id }
+  db.answers.put(seat.conversation.answer_id, answer)
+  record(edit db, edit tx, id, :approved(proposal.number))
+}
+
+// This never asks whether the screen is up to date, since nothing may stand in the asker's way.
+export mutation take_down(user: User, edit db: State, edit tx: Tx, id: Text) {
+  seat = access.askers_seat(db, user, id)
+  if db.answers.has(seat.conversation.answer_id) {
+    unpublish(edit db, edit tx, id, seat.conversation)
+  }
+}
+
+// A revision that's waiting is declined too, so that an approval that's still on its way can't put
+// the answer back.
+fn unpublish(edit db: State, edit tx: Tx, id: Str, take conversation: Conversation) {
+  tx.allow_when_full()
+  db.answers.remove(conversation.answer_id)
+  if edit conversation.proposal is some(proposal) and proposal.status is :waiting {
+    proposal.status = :declined
+  }
+
+  save(edit db, id, conversation)
+  record(edit db, edit tx, id, :took_down)
+}
+
 // Returns the saved draft, if it's the one that the person saw and it hasn't been decided.
 fn still_waiting(seat: Seat, seen: Seen<Proposal>) -> Proposal {
   proposal = seat.conversation.proposal else fail calls.invalid("There's no draft yet.")
@@ -72,9 +110,11 @@ fn close(edit db: State, seat: Seat, proposal: Proposal, status: ProposalStatus)
 
 // This takes what has changed and not the whole list, so a screen that's out of date can't drop a
 // word that was added on another.
+// If the published answer has one of the new words, it's taken down.
 export mutation change_words(
   user: User,
   edit db: State,
+  edit tx: Tx,
   id: Text,
   added: List<Word>,
   removed: List<Word>,
@@ -86,5 +126,11 @@ export mutation change_words(
     fail calls.invalid("You can list up to {forbidden.max_words} words.")
   }
 
-  save(edit db, id, Conversation { ..conversation, forbidden_words })
+  changed = Conversation { ..conversation, forbidden_words }
+  if db.answers.get(changed.answer_id) is some(answer)
+      and not forbidden.is_clean(answer.wording, forbidden_words) {
+    unpublish(edit db, edit tx, id, changed)
+  } else {
+    save(edit db, id, changed)
+  }
 }

@@ -1,6 +1,9 @@
-import server/scenarios
+import tasks
+import server/scenarios { kill, start }
+import ./account { joined, signed_in }
+import ./people
 import ./main { play }
-import ./office { after_asking, after_drafting, general, revealing }
+import ./office { after_asking, after_drafting, after_publishing, general, revealing }
 import ./conversations
 
 with scenarios
@@ -62,5 +65,120 @@ test "a list holds 50 words" {
     office.priya.send(Server.drafts.change_words(office.id, teams, []))
     expect office.priya.send(Server.drafts.change_words(office.id, ["Leeds"], [])) fails e
       and e.message == "You can list up to 50 words."
+  })
+}
+
+// ## Publishing
+
+test "only the asker can publish a draft, or take it down as theirs" {
+  play(() => {
+    office = after_drafting(general)
+    others = [copy office.helen, joined("Marek"), signed_in("admin")]
+    for other in others {
+      expect other.send(Server.drafts.approve(office.id, office.seen())) fails _
+    }
+
+    expect office.thread().published is none
+    office.approve()
+    for other in others {
+      expect other.send(Server.drafts.take_down(office.id)) fails _
+    }
+
+    expect office.thread().published?.wording == general
+  })
+}
+
+test "a draft can't be approved while it has a forbidden word, even one that was listed after it" {
+  play(() => {
+    office = after_drafting(revealing)
+    approving = Server.drafts.approve(office.id, office.seen())
+    office.priya.send(Server.drafts.change_words(office.id, ["lEEds"], []))
+    expect office.priya.send(approving) fails e
+      and e.message == "This draft can't be approved, since it has “lEEds” in it."
+    office.priya.send(Server.drafts.change_words(office.id, [], ["lEEds"]))
+    office.priya.send(approving)
+  })
+}
+
+test "an approval is refused unless it's of the very draft that's waiting" {
+  play(() => {
+    office = after_drafting(general)
+    forged = Seen.of(Proposal { ..office.seen().value, wording: revealing })
+    expect office.priya.send(Server.drafts.approve(office.id, forged)) fails e
+      and e.code == "changed_elsewhere"
+
+    approving = Server.drafts.approve(office.id, office.seen())
+    office.propose(revealing)
+    expect office.priya.send(approving) fails e and e.message.contains("There's a newer draft")
+    office.helen.send(Server.drafts.withdraw(office.id, office.seen()))
+    expect office.approve() fails e and e.message == "The latest draft has already been withdrawn."
+    expect office.thread().published is none
+  })
+}
+
+test "a draft that's swapped during an approval isn't published" {
+  play(() => {
+    simulate(only: [], () => {
+      office = after_drafting(general)
+      approving = Server.drafts.approve(office.id, office.seen())
+      swapping = Server.drafts.propose(office.id, Edit.of(some(general), some(revealing)))
+      replies = tasks.map_index(2, i => if i == 0 {
+        office.priya.post_call(approving)
+      } else {
+        office.helen.post_call(swapping)
+      })
+
+      expected: Wording? = if replies[0].status() == 200 { general } else { none }
+      expect office.thread().published?.wording == expected
+    })
+  })
+}
+
+test "the approved version stays up until a revision is approved" {
+  play(() => {
+    office = after_publishing()
+    office.propose(revealing)
+    office.priya.send(Server.drafts.decline(office.id, office.seen(), ""))
+    office.propose(revealing)
+    expect office.thread().published?.wording == general
+    office.approve()
+    expect office.thread().published?.wording == revealing
+  })
+}
+
+test "an answer that's taken down stays down, through a late approval and a restart" {
+  play(() => {
+    office = after_publishing()
+    office.propose(revealing)
+    late = Server.drafts.approve(office.id, office.seen())
+    office.helen.send(Server.conversations.reopen(office.id))
+    signed_in("admin").send(Server.people.set_disabled(office.helen_id, true))
+    office.priya.send(Server.drafts.take_down(office.id))
+    kill()
+    start([])
+    expect office.priya.send(late) fails e and e.message.contains("already been declined")
+    expect office.thread().published is none
+  })
+}
+
+test "forbidding a word that's in the published answer takes it down" {
+  play(() => {
+    office = after_publishing()
+    office.priya.send(Server.drafts.change_words(office.id, ["Leeds"], []))
+    expect office.thread().published is not none
+    office.priya.send(Server.drafts.change_words(office.id, ["PARENT"], []))
+    expect office.thread().published is none
+  })
+}
+
+test "an approval is saved once, even if the server crashes or its disk fails" {
+  play(() => {
+    office = after_drafting(general)
+    approving = Server.drafts.approve(office.id, office.seen())
+    same_call = office.priya.with_header("idempotency-key", "approval")
+    _ = simulate(() => same_call.post_call(approving))
+    same_call.send(approving)
+    expect office.thread().published?.wording == general
+    expect office.thread().posts.count(post => post.event is :approved(_)) == 1
   })
 }

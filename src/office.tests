@@ -39,6 +39,12 @@ pub fn after_drafting(wording: Wording) -> Office {
   office
 }
 
+pub fn after_publishing() -> Office {
+  office = after_drafting(general)
+  office.approve()
+  office
+}
+
 // The conversation as Priya sees it now.
 pub fn Office.thread(self) -> Thread { @priya.send(Server.conversations.thread(@id)) }
 
@@ -48,3 +54,5 @@ pub fn Office.propose(self, wording: Wording) {
   change = Edit.of(@thread().proposal?.wording, some(wording))
   _ = @helen.send(Server.drafts.propose(@id, change))
 }
+
+pub fn Office.approve(self) { @priya.send(Server.drafts.approve(@id, @seen())) }

@@ -22,7 +22,7 @@ pub type Message = Text
 
 pub type Reason = Text where it.char_count() <= 1_000, "Keep this to 1,000 characters."
 
-pub type ProposalStatus = waiting | declined | withdrawn
+pub type ProposalStatus = waiting | approved | declined | withdrawn
 
 // A draft that has been sent to the asker. They're numbered from 1, and `previous` is the wording
 // of the one before, so that the asker can see what has changed.
@@ -34,6 +34,7 @@ pub data Conversation {
   adviser_id: Text?,
   subject: Subject,
   is_settled: Bool = false,
+  answer_id: Text,  // where its answer is, whenever one is published
   forbidden_words: List<Word> = [],
   proposal: Proposal? = none,  // the latest one
 } where adviser_id != some(asker_id)
@@ -55,9 +56,15 @@ pub type Event =
   | proposed(number: Int)
   | withdrew(number: Int)
   | declined(number: Int, reason: Reason)
+  | approved(number: Int)
+  | took_down
+  | retired(reason: Reason)
 
 // One thing that happened in a conversation.
 pub data Entry { author_id: Text, at: Moment, event: Event }
+
+// A published answer. Only its wording and its month are ever shown.
+pub data Answer { wording: Wording, published_at: Moment, conversation_id: Text }
 
 // The owner of each private row is the id of its conversation.
 pub type State {
@@ -67,6 +74,7 @@ pub type State {
     store.Table(),
   // By conversation and position, which starts at 0.
   pub entries: store.Table<(Text, Int), Private<Entry>> = store.Table(),
+  pub answers: store.Table<Text, Answer> = store.Table(),
 }
 
 pub State is store.Tables
@@ -95,6 +103,30 @@ pub State is saved_state.Stored {
     is_adviser = tx.role >= Role.adviser.rank()
     only_own_name = after.names.all_changes(before.names, (id, _, _) => id == tx.user_id)
     tx.guard_rule("only an adviser can set someone else's name", only_own_name or is_adviser)
+
+    kept_approval = tx.keeps_rule(
+      "nothing is published unless the asker approved that exact wording",
+      state_rules.published_as_approved(before, after, tx.user_id),
+    )
+    proved require kept_approval
+
+    kept_clean_approval = tx.keeps_rule(
+      "only the asker approves a draft, and never with a forbidden word in it",
+      state_rules.approvals_are_clean(before, after, tx.user_id),
+    )
+    proved require kept_clean_approval
+
+    kept_clean_answers = tx.keeps_rule(
+      "no published answer has a word that its asker forbids",
+      state_rules.answers_stay_clean(before, after),
+    )
+    proved require kept_clean_answers
+
+    kept_removal = tx.keeps_rule(
+      "only its asker or an adviser takes an answer down",
+      is_adviser or state_rules.removed_by_asker(before, after, tx.user_id),
+    )
+    proved require kept_removal
 
     kept_asker = tx.keeps_rule(
       "nobody asks in someone else's name",

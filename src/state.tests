@@ -1,7 +1,12 @@
 // These tests break each rule in `State.rules` on purpose. The mutations never do, so nothing else
 // would notice if a rule were weakened or removed.
 
-const question = Conversation { asker_id: "priya", adviser_id: "helen", subject: "Carer's leave" }
+const question = Conversation {
+  asker_id: "priya",
+  adviser_id: "helen",
+  subject: "Carer's leave",
+  answer_id: "faq",
+}
 
 // Helen and Omar are advisers. Returns the rule that `user_id` breaks by going from one State to
 // the other, or "" if that's allowed.
@@ -72,4 +77,71 @@ test "only the asker can change their forbidden words" {
   expect broken_rule("priya", start, db => save(edit db, question)) == ""
   expect broken_rule("helen", start, db => save(edit db, question))
     == "only the asker can change their forbidden words"
+}
+
+// ## Publishing
+
+const clean = Wording { topic: :leave, question: "Is carer's leave paid?", answer: "Yes." }
+const revealing = Wording { ..clean, answer: "Yes, in LEEDS." }
+
+fn drafted(wording: Wording, status: ProposalStatus) -> Conversation {
+  proposal = Proposal { number: 1, wording, previous: none, status }
+  Conversation { ..question, forbidden_words: ["Leeds"], proposal }
+}
+
+fn publish(edit db: State, wording: Wording, answer_id: Str = "faq") {
+  db.answers.put(answer_id, Answer {
+    wording,
+    published_at: Moment.epoch(),
+    conversation_id: "talk",
+  })
+}
+
+fn approve(edit db: State, wording: Wording) {
+  save(edit db, drafted(wording, :approved))
+  publish(edit db, wording)
+}
+
+fn published_state() -> State {
+  var db = State {}
+  approve(edit db, clean)
+  db
+}
+
+test "nothing is published unless the asker approved that exact wording" {
+  rule = "nothing is published unless the asker approved that exact wording"
+  (start, altered) = (state_with(drafted(clean, :waiting)), Wording { ..clean, answer: "Yes!" })
+  expect broken_rule("priya", start, db => approve(edit db, clean)) == ""
+  expect broken_rule("helen", start, db => approve(edit db, clean)) == rule
+  expect broken_rule("priya", start, db => approve(edit db, altered)) == rule
+  expect broken_rule("priya", start, db => publish(edit db, clean)) == rule
+  expect broken_rule("helen", published_state(), db => publish(edit db, altered)) == rule
+  expect broken_rule("priya", start, db => {
+    approve(edit db, clean)
+    publish(edit db, clean, answer_id: "a second copy")
+  }) == rule
+
+  decided = state_with(drafted(clean, each(:approved, :declined, :withdrawn)))
+  expect broken_rule("priya", decided, db => approve(edit db, clean)) == rule
+}
+
+test "only the asker approves a draft, and never with a forbidden word in it" {
+  rule = "only the asker approves a draft, and never with a forbidden word in it"
+  start = state_with(drafted(revealing, :waiting))
+  expect broken_rule("priya", start, db => approve(edit db, revealing)) == rule
+  expect broken_rule("helen", start, db => save(edit db, drafted(clean, :approved))) == rule
+}
+
+test "no published answer has a word that its asker forbids" {
+  rule = "no published answer has a word that its asker forbids"
+  stricter = Conversation { ..drafted(clean, :approved), forbidden_words: ["CARER"] }
+  expect broken_rule("priya", published_state(), db => save(edit db, stricter)) == rule
+  unlinked = Conversation { ..drafted(clean, :approved), answer_id: "elsewhere" }
+  expect broken_rule("priya", published_state(), db => save(edit db, unlinked)) == rule
+}
+
+test "only its asker or an adviser takes an answer down" {
+  expect broken_rule(each("priya", "omar"), published_state(), db => db.answers.remove("faq")) == ""
+  expect broken_rule("marek", published_state(), db => db.answers.remove("faq"))
+    == "only its asker or an adviser takes an answer down"
 }

@@ -1,12 +1,62 @@
 // The tests behind `State.rules`. Each compares the rows before and after a change, and none shares
 // its code with the mutations that it holds to account.
 import server/private_rows { Private }
+import ../share/forbidden
 import ./state { State }
 
 // A rule has to see every row, whoever made the change.
 fn unlock<T: Copy + Owned>(stored: Private<T>) -> T {
   copy (stored.read(private_rows.read_as(stored.owner)) else never)
 }
+
+// ## Publishing
+
+// An answer only appears or changes as its asker approves a draft that was waiting for them.
+pub fn published_as_approved(before: State, after: State, user_id: Str) -> Bool {
+  after.answers.all_changes(before.answers, (answer_id, _, new_row) => {
+    answer = new_row else return true
+    was = unlock(before.conversations.get(answer.conversation_id) else return false)
+    now = unlock(after.conversations.get(answer.conversation_id) else return false)
+    (offered, decided) = (was.proposal else return false, now.proposal else return false)
+    was.asker_id == user_id
+      and was.answer_id == answer_id
+      and offered.status is :waiting
+      and decided.status is :approved
+      and answer.wording == offered.wording
+      and answer.wording == decided.wording
+  })
+}
+
+pub fn approvals_are_clean(before: State, after: State, user_id: Str) -> Bool {
+  after.conversations.all_changes(before.conversations, (_, old_row, new_row) => {
+    now = unlock(new_row else return true)
+    proposal = now.proposal else return true
+    if proposal.status is not :approved { return true }
+    if old_row is some(stored) and unlock(stored).proposal == now.proposal { return true }
+    now.asker_id == user_id and forbidden.is_clean(proposal.wording, now.forbidden_words)
+  })
+}
+
+// The two rules above make an answer clean when it's published. This one keeps it so, and keeps it
+// within its asker's reach.
+pub fn answers_stay_clean(before: State, after: State) -> Bool {
+  after.conversations.all_changes(before.conversations, (_, old_row, new_row) => {
+    (was, now) = (unlock(old_row else return true), unlock(new_row else return false))
+    if now.answer_id != was.answer_id { return false }
+    answer = after.answers.get(now.answer_id) else return true
+    now.forbidden_words == was.forbidden_words
+      or forbidden.is_clean(answer.wording, now.forbidden_words)
+  })
+}
+
+pub fn removed_by_asker(before: State, after: State, user_id: Str) -> Bool {
+  after.answers.all_old_rows(before.answers, answer => {
+    before.conversations.get(answer.conversation_id) is some(stored)
+      and unlock(stored).asker_id == user_id
+  })
+}
+
+// ## Conversations
 
 pub fn asked_in_own_name(before: State, after: State, user_id: Str) -> Bool {
   after.conversations.all_changes(before.conversations, (_, old_row, new_row) => {
