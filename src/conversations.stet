@@ -21,7 +21,7 @@ pub data Summary { key id: Text, subject: Text }
 
 pub data Post { author: Text, is_mine: Bool, at: Moment, event: Event }
 
-pub data Published { answer_id: Text, wording: Wording }
+pub data Published { public_id: Text, wording: Wording }
 
 // A conversation, as one person in it sees it.
 pub data Thread {
@@ -43,7 +43,7 @@ export query mine(user: User, db: State) -> List<Summary> {
 
 export query thread(user: User, db: State, id: Text) -> Thread {
   seat = access.seat(db, user, id)
-  Conversation { asker_id, adviser_id, subject, is_settled, answer_id, forbidden_words, proposal } =
+  Conversation { asker_id, adviser_id, subject, is_settled, forbidden_words, proposal } =
     seat.conversation
   Thread {
     id,
@@ -54,7 +54,7 @@ export query thread(user: User, db: State, id: Text) -> Thread {
     is_settled,
     forbidden_words,
     proposal,
-    published: db.answers.get(answer_id).map(it => Published { answer_id, wording: it.wording }),
+    published: db.answers.get(id).map(it => Published { public_id: it.public_id, wording: it.wording }),
     posts: seat.entries(db).map(entry => Post {
       author: name_of(db, entry.author_id),
       is_mine: entry.author_id == user.id,
@@ -79,7 +79,6 @@ export mutation ask(
     asker_id: user.id,
     adviser_id,
     subject,
-    answer_id: random_id(),
     forbidden_words: forbidden.words_in_name(name_of(db, user.id)),
   }
 

@@ -4,6 +4,7 @@ import server/backend { Tx, User }
 import ../share/forbidden { Word }
 import ../share/wording { Wording }
 import ./access { Seat }
+import ./ids { random_id }
 import ./saving { record, save }
 import ./state { Answer, Conversation, Proposal, ProposalStatus, State }
 
@@ -64,24 +65,22 @@ export mutation approve(user: User, edit db: State, edit tx: Tx, id: Text, seen:
   }
 
   close(edit db, seat, proposal, :approved)
-  answer = Answer { wording: proposal.wording, published_at: tx.now, conversation_id: id }
-  db.answers.put(seat.conversation.answer_id, answer)
+  public_id = db.answers.get(id)?.public_id else random_id()
+  db.answers.put(id, Answer { public_id, wording: proposal.wording, published_at: tx.now })
   record(edit db, edit tx, id, :approved(proposal.number))
 }
 
 // This never asks whether the screen is up to date, since nothing may stand in the asker's way.
 export mutation take_down(user: User, edit db: State, edit tx: Tx, id: Text) {
   seat = access.askers_seat(db, user, id)
-  if db.answers.has(seat.conversation.answer_id) {
-    unpublish(edit db, edit tx, id, seat.conversation)
-  }
+  if db.answers.has(id) { unpublish(edit db, edit tx, id, seat.conversation) }
 }
 
 // A revision that's waiting is declined too, so that an approval that's still on its way can't put
 // the answer back.
 fn unpublish(edit db: State, edit tx: Tx, id: Str, take conversation: Conversation) {
   tx.allow_when_full()
-  db.answers.remove(conversation.answer_id)
+  db.answers.remove(id)
   if edit conversation.proposal is some(proposal) and proposal.status is :waiting {
     proposal.status = :declined
   }
@@ -127,7 +126,7 @@ export mutation change_words(
   }
 
   changed = Conversation { ..conversation, forbidden_words }
-  if db.answers.get(changed.answer_id) is some(answer)
+  if db.answers.get(id) is some(answer)
       and not forbidden.is_clean(answer.wording, forbidden_words) {
     unpublish(edit db, edit tx, id, changed)
   } else {

@@ -34,7 +34,6 @@ pub data Conversation {
   adviser_id: Text?,
   subject: Subject,
   is_settled: Bool = false,
-  answer_id: Text,  // where its answer is, whenever one is published
   forbidden_words: List<Word> = [],
   proposal: Proposal? = none,  // the latest one
 } where adviser_id != some(asker_id)
@@ -63,8 +62,16 @@ pub type Event =
 // One thing that happened in a conversation.
 pub data Entry { author_id: Text, at: Moment, event: Event }
 
-// A published answer. Only its wording and its month are ever shown.
-pub data Answer { wording: Wording, published_at: Moment, conversation_id: Text }
+// A published answer. Readers know it by its `public_id`, which says nothing of where it came from.
+pub data Answer { public_id: Text, wording: Wording, published_at: Moment }
+
+pub data AnswerIndexes { public_id: store.Index<Text> }
+
+pub AnswerIndexes is store.Indexes<Text, Answer> {
+  fn add_keys(edit self, _conversation_id: Text, answer: Answer) {
+    @public_id.add_unique(answer.public_id)
+  }
+}
 
 // The owner of each private row is the id of its conversation.
 pub type State {
@@ -74,7 +81,8 @@ pub type State {
     store.Table(),
   // By conversation and position, which starts at 0.
   pub entries: store.Table<(Text, Int), Private<Entry>> = store.Table(),
-  pub answers: store.Table<Text, Answer> = store.Table(),
+  // By conversation, so readers must never be sent a key or a cursor from this table.
+  pub answers: store.Table<Text, Answer, store.InMemory, AnswerIndexes> = store.Table(),
 }
 
 pub State is store.Tables
@@ -124,7 +132,7 @@ pub State is saved_state.Stored {
 
     kept_removal = tx.keeps_rule(
       "only its asker or an adviser takes an answer down",
-      is_adviser or state_rules.removed_by_asker(before, after, tx.user_id),
+      is_adviser or state_rules.changed_by_asker(before, after, tx.user_id),
     )
     proved require kept_removal
 

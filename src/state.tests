@@ -1,12 +1,7 @@
 // These tests break each rule in `State.rules` on purpose. The mutations never do, so nothing else
 // would notice if a rule were weakened or removed.
 
-const question = Conversation {
-  asker_id: "priya",
-  adviser_id: "helen",
-  subject: "Carer's leave",
-  answer_id: "faq",
-}
+const question = Conversation { asker_id: "priya", adviser_id: "helen", subject: "Carer's leave" }
 
 // Helen and Omar are advisers. Returns the rule that `user_id` breaks by going from one State to
 // the other, or "" if that's allowed.
@@ -89,12 +84,8 @@ fn drafted(wording: Wording, status: ProposalStatus) -> Conversation {
   Conversation { ..question, forbidden_words: ["Leeds"], proposal }
 }
 
-fn publish(edit db: State, wording: Wording, answer_id: Str = "faq") {
-  db.answers.put(answer_id, Answer {
-    wording,
-    published_at: Moment.epoch(),
-    conversation_id: "talk",
-  })
+fn publish(edit db: State, wording: Wording, id: Str = "talk") {
+  db.answers.put(id, Answer { public_id: "public {id}", wording, published_at: Moment.epoch() })
 }
 
 fn approve(edit db: State, wording: Wording) {
@@ -118,7 +109,7 @@ test "nothing is published unless the asker approved that exact wording" {
   expect broken_rule("helen", published_state(), db => publish(edit db, altered)) == rule
   expect broken_rule("priya", start, db => {
     approve(edit db, clean)
-    publish(edit db, clean, answer_id: "a second copy")
+    publish(edit db, clean, id: "a second copy")
   }) == rule
 
   decided = state_with(drafted(clean, each(:approved, :declined, :withdrawn)))
@@ -136,12 +127,11 @@ test "no published answer has a word that its asker forbids" {
   rule = "no published answer has a word that its asker forbids"
   stricter = Conversation { ..drafted(clean, :approved), forbidden_words: ["CARER"] }
   expect broken_rule("priya", published_state(), db => save(edit db, stricter)) == rule
-  unlinked = Conversation { ..drafted(clean, :approved), answer_id: "elsewhere" }
-  expect broken_rule("priya", published_state(), db => save(edit db, unlinked)) == rule
 }
 
 test "only its asker or an adviser takes an answer down" {
-  expect broken_rule(each("priya", "omar"), published_state(), db => db.answers.remove("faq")) == ""
-  expect broken_rule("marek", published_state(), db => db.answers.remove("faq"))
+  expect broken_rule(each("priya", "omar"), published_state(), db => db.answers.remove("talk"))
+    == ""
+  expect broken_rule("marek", published_state(), db => db.answers.remove("talk"))
     == "only its asker or an adviser takes an answer down"
 }

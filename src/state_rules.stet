@@ -13,13 +13,12 @@ fn unlock<T: Copy + Owned>(stored: Private<T>) -> T {
 
 // An answer only appears or changes as its asker approves a draft that was waiting for them.
 pub fn published_as_approved(before: State, after: State, user_id: Str) -> Bool {
-  after.answers.all_changes(before.answers, (answer_id, _, new_row) => {
+  after.answers.all_changes(before.answers, (id, _, new_row) => {
     answer = new_row else return true
-    was = unlock(before.conversations.get(answer.conversation_id) else return false)
-    now = unlock(after.conversations.get(answer.conversation_id) else return false)
+    was = unlock(before.conversations.get(id) else return false)
+    now = unlock(after.conversations.get(id) else return false)
     (offered, decided) = (was.proposal else return false, now.proposal else return false)
     was.asker_id == user_id
-      and was.answer_id == answer_id
       and offered.status is :waiting
       and decided.status is :approved
       and answer.wording == offered.wording
@@ -37,22 +36,18 @@ pub fn approvals_are_clean(before: State, after: State, user_id: Str) -> Bool {
   })
 }
 
-// The two rules above make an answer clean when it's published. This one keeps it so, and keeps it
-// within its asker's reach.
+// The two rules above make an answer clean when it's published, and this one keeps it so.
 pub fn answers_stay_clean(before: State, after: State) -> Bool {
-  after.conversations.all_changes(before.conversations, (_, old_row, new_row) => {
-    (was, now) = (unlock(old_row else return true), unlock(new_row else return false))
-    if now.answer_id != was.answer_id { return false }
-    answer = after.answers.get(now.answer_id) else return true
-    now.forbidden_words == was.forbidden_words
-      or forbidden.is_clean(answer.wording, now.forbidden_words)
+  after.conversations.all_changes(before.conversations, (id, old_row, new_row) => {
+    (was, now) = (unlock(old_row else return true), unlock(new_row else return true))
+    answer = after.answers.get(id) else return true
+    now.forbidden_words == was.forbidden_words or forbidden.is_clean(answer.wording, now.forbidden_words)
   })
 }
 
-pub fn removed_by_asker(before: State, after: State, user_id: Str) -> Bool {
-  after.answers.all_old_rows(before.answers, answer => {
-    before.conversations.get(answer.conversation_id) is some(stored)
-      and unlock(stored).asker_id == user_id
+pub fn changed_by_asker(before: State, after: State, user_id: Str) -> Bool {
+  after.answers.all_changes(before.answers, (id, _, _) => {
+    before.conversations.get(id) is some(stored) and unlock(stored).asker_id == user_id
   })
 }
 
