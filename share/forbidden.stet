@@ -41,7 +41,22 @@ pub fn found_in(wording: Wording, words: [Word]) -> List<Word> {
   })
 }
 
-pub fn is_clean(wording: Wording, words: [Word]) -> Bool { found_in(wording, words).is_empty() }
+pub fn is_clean(wording: Wording, words: [Word]) -> Bool {
+  // With capitals ignored, no word is anywhere in a wording that passes.
+  claim if result {
+    every word in words {
+      not has_no_case(wording.question, word)
+        and not has_no_case(wording.answer, word)
+        and not has_no_case(wording.topic.label, word)
+    }
+  }
+
+  found_in(wording, words).is_empty()
+}
+
+spec fn has_no_case(text: Str, word: Str) -> Bool {
+  unicode.fold_full(text).contains(unicode.fold_full(word))
+}
 
 pub fn quoted(words: [Word]) -> Text { words.map(word => Text("“{word}”")).join(", ") }
 

@@ -20,6 +20,13 @@ pub check Seat {
 
 pub fn is_adviser(user: User) -> Bool { user.role >= Role.adviser.rank() }
 
+// For claims. It reads the saved row itself, so a mistake in `find_seat` can't change its meaning.
+pub spec fn is_asker(db: State, user: User, id: Str) -> Bool {
+  db.conversations.row(id) is some(stored)
+    and stored.read(private_rows.read_as(stored.owner)) is some(conversation)
+    and conversation.asker_id == user.id
+}
+
 fn side_of(user: User, conversation: Conversation) -> Side? {
   if conversation.asker_id == user.id { return :asker }
   if not is_adviser(user) { return none }

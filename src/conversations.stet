@@ -54,7 +54,8 @@ export query thread(user: User, db: State, id: Text) -> Thread {
     is_settled,
     forbidden_words,
     proposal,
-    published: db.answers.get(id).map(it => Published { public_id: it.public_id, wording: it.wording }),
+    published: db.answers.get(id)
+      .map(it => Published { public_id: it.public_id, wording: it.wording }),
     posts: seat.entries(db).map(entry => Post {
       author: name_of(db, entry.author_id),
       is_mine: entry.author_id == user.id,

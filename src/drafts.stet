@@ -72,6 +72,9 @@ export mutation approve(user: User, edit db: State, edit tx: Tx, id: Text, seen:
 
 // This never asks whether the screen is up to date, since nothing may stand in the asker's way.
 export mutation take_down(user: User, edit db: State, edit tx: Tx, id: Text) {
+  // Whatever state the conversation is in, its asker isn't refused, and the answer is gone.
+  claim if access.is_asker(old db, user, id) { succeeds and db.answers.row(id) is none }
+
   seat = access.askers_seat(db, user, id)
   if db.answers.has(id) { unpublish(edit db, edit tx, id, seat.conversation) }
 }

@@ -41,7 +41,8 @@ pub fn answers_stay_clean(before: State, after: State) -> Bool {
   after.conversations.all_changes(before.conversations, (id, old_row, new_row) => {
     (was, now) = (unlock(old_row else return true), unlock(new_row else return true))
     answer = after.answers.get(id) else return true
-    now.forbidden_words == was.forbidden_words or forbidden.is_clean(answer.wording, now.forbidden_words)
+    now.forbidden_words == was.forbidden_words
+      or forbidden.is_clean(answer.wording, now.forbidden_words)
   })
 }
 
