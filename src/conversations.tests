@@ -16,7 +16,9 @@ test "a question is listed for its asker alone, and a sign-out clears every tab"
     tab.click("Send privately")
     expect tab.texts(css("li")) == ["Carer's leave"]
     expect joined("marek").send(Server.conversations.mine()).is_empty()
-    open_tab("/").click("Sign out")
+    second = open_tab("/")
+    second.click("Account")
+    second.click("Sign out")
     expect tab.is_visible("Sign in") and not tab.is_visible("Carer's leave")
   })
 }

@@ -1,4 +1,5 @@
 // What the screens share.
+import icons { Icon }
 import ./sign_in { SignInAgain }
 
 // Goes around every screen.
@@ -6,13 +7,23 @@ pub view Layout(children: view()) {
   <title>"Asked Privately"</title>
   if Server.session_ended { <SignInAgain/> }
 
-  // Put any header in here too. An invisible screen keeps its typing and its scroll position.
-  <div class.signed-out={Server.session_ended}>
-    <main class="flow narrow">children()</main>
-  </div>
+  // An invisible screen keeps its typing and its scroll position.
+  <div class.signed-out={Server.session_ended}>children()</div>
 
   // The last title wins, and the screen's may be private.
   if Server.session_ended { <title>"Sign in again"</title> }
+}
+
+// Goes around the screens that need no account.
+pub view Doorstep(children: view()) in Layout {
+  <main class="flow narrow">
+    <Brand/>
+    children()
+  </main>
+}
+
+pub view Brand() {
+  <a class="brand" href="/"><Icon name={icons.messages_square}/>"Asked Privately"</a>
 }
 
 // An input and its label. If what's typed is refused, Stet puts the reason after the label, inside

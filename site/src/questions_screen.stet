@@ -1,13 +1,13 @@
 // The questions that this person has asked.
 import ../../src/conversations
-import ./layout { Field, Layout }
+import ./layout { Field }
+import ./shell { Shell }
 
-view QuestionsScreen() at "/" in Layout {
+view QuestionsScreen() at "/" in Shell {
   live asked = await Server.conversations.mine()
 
   <header>
     <h1>"My questions"</h1>
-    <button on.click={Server.sign_out("/")}>"Sign out"</button>
   </header>
   <form
     on.submit={
