@@ -4,7 +4,7 @@ import calls
 import server/backend { User }
 import server/private_rows { Reader }
 import ./roles { Role }
-import ./state { Conversation, Entry, State }
+import ./state { Answer, Conversation, Entry, State }
 
 // An onlooker is an adviser who is reading a question that nobody has picked up yet.
 pub type Side = asker | adviser | onlooker
@@ -95,4 +95,22 @@ pub fn Seat.entries(self, db: State, skipping: Int = 0) -> List<Entry> {
 pub fn asked_by(db: State, user: User) -> List<Seat> {
   ids = db.conversations.all_with_key(it => it.asker, user.id).keys()
   ids.filter_map(id => find_seat(db, user, id))
+}
+
+// ## Published answers
+
+// Gives the answer without its key, which is its conversation's id.
+pub fn answer(db: State, public_id: Str) -> Answer { answer_and_key(db, public_id).1 }
+
+pub fn answer_to_retire(db: State, user: User, public_id: Str) -> (Text, Answer) {
+  if not is_adviser(user) {
+    fail calls.forbidden("Only an adviser can retire an answer.")
+  }
+
+  answer_and_key(db, public_id)
+}
+
+fn answer_and_key(db: State, public_id: Str) -> (Text, Answer) {
+  db.answers.find(it => it.public_id, public_id)
+    else fail calls.not_found("That answer isn't published any more.")
 }

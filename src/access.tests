@@ -13,6 +13,7 @@ test "each route keeps users apart" with scenarios {
     :shared("/_calls/account/join"),
     :shared("/_calls/reset/*"),
     :shared("/_calls/advisers/list"),
+    :shared("/_calls/answers/* except /_calls/answers/retire"),
   ])
 }
 

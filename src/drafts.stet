@@ -83,7 +83,7 @@ export mutation take_down(user: User, edit db: State, edit tx: Tx, id: Text) {
 // the answer back.
 fn unpublish(edit db: State, edit tx: Tx, id: Str, take conversation: Conversation) {
   tx.allow_when_full()
-  db.answers.remove(id)
+  saving.remove_answer(edit db, id)
   if edit conversation.proposal is some(proposal) and proposal.status is :waiting {
     proposal.status = :declined
   }

@@ -45,6 +45,23 @@ pub fn after_publishing() -> Office {
   office
 }
 
+// Priya has one conversation for each of these published answers. `id` is the last one's.
+pub fn stocked(wordings: [Wording]) -> Office {
+  var office = after_asking()
+  for i, wording in wordings {
+    if i > 0 {
+      office.id = office.priya.send(Server.conversations.ask("More", "And?", office.helen_id))
+    }
+
+    office.priya.send(Server.conversations.settle(office.id, 1))
+    office.propose(wording)
+    scenarios.wait(1s)
+    office.approve()
+  }
+
+  office
+}
+
 // The conversation as Priya sees it now.
 pub fn Office.thread(self) -> Thread { @priya.send(Server.conversations.thread(@id)) }
 
@@ -56,3 +73,5 @@ pub fn Office.propose(self, wording: Wording) {
 }
 
 pub fn Office.approve(self) { @priya.send(Server.drafts.approve(@id, @seen())) }
+
+pub fn Office.public_id(self) -> Text { @thread().published?.public_id else panic("not published") }

@@ -4,6 +4,7 @@ import server/http
 import ./account
 import ./account_mail
 import ./advisers
+import ./answers
 import ./conversations
 import ./drafts
 import ./people
@@ -21,6 +22,7 @@ pub fn config() -> http.Config {
 pub fn add(edit router: backend.Router) {
   account.add_routes(edit router)
   advisers.add_routes(edit router)
+  answers.add_routes(edit router)
   conversations.add_routes(edit router)
   drafts.add_routes(edit router)
   people.add_routes(edit router)

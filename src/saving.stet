@@ -12,3 +12,9 @@ pub fn record(edit db: State, edit tx: Tx, id: Str, event: Event) {
   entry = Entry { author_id: tx.user_id, at: tx.now, event }
   db.entries.insert((id, db.entries.count_under(id)), Private(id, entry))
 }
+
+pub fn remove_answer(edit db: State, conversation_id: Str) {
+  answer = db.answers.get(conversation_id) else return
+  _ = db.thanks.remove_range(:under(answer.public_id))
+  db.answers.remove(conversation_id)
+}

@@ -83,6 +83,8 @@ pub type State {
   pub entries: store.Table<(Text, Int), Private<Entry>> = store.Table(),
   // By conversation, so readers must never be sent a key or a cursor from this table.
   pub answers: store.Table<Text, Answer, store.InMemory, AnswerIndexes> = store.Table(),
+  // Who has said that an answer helped, by its public id and their own.
+  pub thanks: store.Table<(Text, Text), Bool> = store.Table(),
 }
 
 pub State is store.Tables

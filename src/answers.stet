@@ -1,0 +1,99 @@
+// The published answers, which everyone who is signed in can read. Nothing here opens a
+// conversation, or sends the id of one.
+import calls { Seen }
+import time
+import server/backend { Tx, User }
+import ../share/wording { Topic, Wording }
+import ./access
+import ./drafts { Reason }
+import ./saving
+import ./searching
+import ./state { Answer, State }
+
+pub type Search = Text where it.char_count() <= 200, "Search for up to 200 characters."
+
+// `month` is the first day of the month, since the very day might show who had asked.
+pub data Shared { key id: Text, wording: Wording, month: time.Date, helped: Int, helped_me: Bool }
+
+pub data TopicCount { key topic: Topic, count: Int }
+pub type Order = most_helpful | newest
+
+// `topics` counts what the search finds under every topic, and `total` under the chosen one.
+pub data Shelf {
+  answers: List<Shared>,
+  topics: List<TopicCount>,
+  total: Int,
+  page: Int,
+  page_count: Int,
+}
+
+const page_size = 12
+
+fn shared(db: State, user: User, answer: Answer) -> Shared {
+  day = time.date(answer.published_at)
+  Shared {
+    id: answer.public_id,
+    wording: answer.wording,
+    month: day.plus_days(1 - day.day) else panic("every month has a first day"),
+    helped: db.thanks.count_under(answer.public_id),
+    helped_me: db.thanks.has((answer.public_id, user.id)),
+  }
+}
+
+fn newest_first(db: State) -> List<Answer> {
+  db.answers.all().values().sorted_by(answer => (-answer.published_at.ms(), answer.public_id[..]))
+}
+
+export query browse(
+  user: User,
+  db: State,
+  search: Search,
+  topic: Topic?,
+  order: Order,
+  page: Int,
+) -> Shelf {
+  var found = newest_first(db).filter(answer => searching.has_every_word(answer.wording, search))
+  topics = Topic.all.map(it => TopicCount {
+    topic: it,
+    count: found.count(answer => answer.wording.topic == it),
+  })
+
+  found.retain(answer => topic is none or topic == answer.wording.topic)
+  if order is :most_helpful {
+    found.sort_by(answer => -db.thanks.count_under(answer.public_id))
+  }
+
+  page_count = max(1, found.size.ceil_div(page_size))
+  shown_page = page.clamp(1, page_count)
+  shown = found[(shown_page - 1) * page_size..min(shown_page * page_size, found.size)]
+  answers = shown.map(answer => shared(db, user, answer))
+  Shelf { answers, topics, total: found.size, page: shown_page, page_count }
+}
+
+export query one(user: User, db: State, id: Text) -> Shared {
+  shared(db, user, access.answer(db, id))
+}
+
+export mutation set_helped(user: User, edit db: State, id: Text, helped_me: Bool) {
+  _ = access.answer(db, id)
+  if helped_me { db.thanks.put((id, user.id), true) } else { db.thanks.remove((id, user.id)) }
+}
+
+// Any adviser can take down an answer that has gone out of date. Its asker is told why, and the
+// adviser doesn't learn who that is.
+export mutation retire(
+  user: User,
+  edit db: State,
+  edit tx: Tx,
+  id: Text,
+  seen: Seen<Wording>,
+  reason: Reason,
+) {
+  (conversation_id, answer) = access.answer_to_retire(db, user, id)
+  seen.check_unchanged(
+    answer.wording,
+    message: "This answer has just been revised. Read it again first.",
+  )
+  saving.remove_answer(edit db, conversation_id)
+  saving.record(edit db, edit tx, conversation_id, :retired(reason))
+}

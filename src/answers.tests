@@ -1,0 +1,76 @@
+import server/scenarios { TestClient, anonymous, wait }
+import ./account { joined }
+import ./main { play }
+import ./office { after_drafting, after_publishing, general, stocked }
+import ./people { invited }
+
+with scenarios
+
+fn questions(reader: TestClient, search: Search = "", page: Int = 1) -> List<Text> {
+  shelf = reader.send(Server.answers.browse(search, none, :newest, page))
+  shelf.answers.map(answer => Text(answer.wording.question))
+}
+
+test "a colleague can read an answer from its approval until it's taken down" {
+  play(() => {
+    (office, marek) = (after_drafting(general), joined("Marek"))
+    expect questions(marek).is_empty()
+    wait(48h)
+    office.approve()
+    id = office.public_id()
+    answer = marek.send(Server.answers.one(id))
+    expect answer.wording == general and "{answer.month}" == "2027-03-01"
+    expect questions(anonymous()) fails e and e.kind is :signed_out
+    expect marek.send(Server.answers.one(office.id)) fails e and e.kind is :not_found
+
+    office.priya.send(Server.drafts.take_down(office.id))
+    expect questions(marek).is_empty()
+    expect marek.send(Server.answers.one(id)) fails e
+      and e.message == "That answer isn't published any more."
+    expect marek.send(Server.answers.set_helped(id, true)) fails e and e.kind is :not_found
+  })
+}
+
+test "each reader counts once, and a revision keeps the link and the count, but a return doesn't" {
+  play(() => {
+    (office, marek) = (after_publishing(), joined("Marek"))
+    id = office.public_id()
+    for _ in 0..2 { marek.send(Server.answers.set_helped(id, true)) }
+    office.propose(Wording { ..general, answer: "Yes, ten days." })
+    office.approve()
+    answer = office.helen.send(Server.answers.one(id))
+    expect answer.helped == 1 and not answer.helped_me
+
+    office.priya.send(Server.drafts.take_down(office.id))
+    office.propose(general)
+    office.approve()
+    expect marek.send(Server.answers.one(office.public_id())).helped == 0
+  })
+}
+
+test "any adviser can retire the answer that they saw, but no employee can" {
+  play(() => {
+    (office, (omar, _)) = (after_publishing(), invited("Omar", :adviser))
+    stale =
+      Server.answers.retire(office.public_id(), Seen.of(Wording { ..general, answer: "No." }), "")
+    expect omar.send(stale) fails e and e.message.contains("has just been revised")
+    retiring = Server.answers.retire(office.public_id(), Seen.of(general), "The policy changed.")
+    expect joined("Marek").send(retiring) fails e and e.kind is :forbidden
+    omar.send(retiring)
+    expect questions(omar).is_empty()
+    expect office.thread().posts.last()?.event == some(:retired("The policy changed."))
+    expect office.approve() fails e and e.message.contains("already been approved")
+  })
+}
+
+test "the second page starts where the first ends, and a page that's gone shows the last" {
+  play(() => {
+    office = stocked(List.filled_by(13, i => Wording { ..general, question: "Question {i}" }))
+    expect questions(office.priya).size == 12 and questions(office.priya)[11] == "Question 1"
+    for page in [2, 3, Int.max_value()] {
+      expect questions(office.priya, page: page) == ["Question 0"]
+    }
+
+    expect questions(office.priya, search: "12", page: -1) == ["Question 12"]
+  })
+}
