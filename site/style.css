@@ -19,6 +19,19 @@ main.flow:not(.narrow) { max-width: 70rem }
 .brand { display: inline-flex; gap: 0.5rem; align-items: center; color: var(--primary-text); font: 700 1.25rem var(--font-heading); text-decoration: none }
 .own-name { max-width: 10rem; overflow: hidden; text-overflow: ellipsis }
 
+.back, .note { display: flex; gap: 0.5rem; color: var(--muted-foreground); font-size: 0.875rem; text-decoration: none }
+.back { width: fit-content }
+:is(.back, .note) > svg { flex: none; margin-top: 0.15em }
+.reading { width: 100%; max-width: 46rem; margin-inline: auto }
+
+/* Text that someone wrote keeps its line breaks. */
+.written { white-space: pre-wrap; overflow-wrap: anywhere }
+
+/* An answer looks the same to its asker as it will to its readers. */
+.wording { display: grid; gap: 1rem; padding: clamp(1.1rem, 3vw, 2rem); border-top: 4px solid var(--public); overflow-wrap: anywhere }
+.wording .written { font-size: 1.03rem; line-height: 1.65 }
+.topic { display: inline-flex; gap: 0.4rem; align-items: center; color: var(--public); font-size: 0.85rem; font-weight: 600 }
+
 /* Signing in */
 .sign-in { width: 100%; max-width: 24rem; margin-inline: auto }
 .signed-out { visibility: hidden }

@@ -9,7 +9,7 @@ with scenarios
 
 test "a question is listed for its asker alone, and a sign-out clears every tab" with test_tabs {
   play(() => {
-    tab = open_tab("/")
+    tab = open_tab("/questions")
     join_by_form(tab, "priya")
     tab.type("Your question", "Carer's leave")
     tab.type("Details", "How much can I take?")

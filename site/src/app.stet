@@ -4,6 +4,8 @@ import calls { CallError }
 import site
 import ./layout { Brand, Layout }
 import ./account_screen
+import ./answer_screen
+import ./answers_screen
 import ./people_screen
 import ./questions_screen
 import ./reset_screens
@@ -22,7 +24,7 @@ view ErrorPage(error: CallError) at else in Layout {
     <main class="flow narrow">
       <Brand/>
       <h1>{error.message}</h1>
-      <a href="/">"Go to the first page"</a>
+      <a href="/">"Browse the answers"</a>
     </main>
   }
 }

@@ -3,7 +3,7 @@ import ../../src/conversations
 import ./layout { Field }
 import ./shell { Shell }
 
-view QuestionsScreen() at "/" in Shell {
+view QuestionsScreen() at "/questions" in Shell {
   live asked = await Server.conversations.mine()
 
   <header>

@@ -18,7 +18,11 @@ pub view Shell(children: view()) in Layout {
     <header>
       <Brand/>
       <nav aria-label="Main">
-        <a href="/" aria-current={if @section == "" { "page" }}>
+        <a href="/" aria-current={if @section is "" | "answers" { "page" }}>
+          <Icon name={icons.book_open}/>
+          "Answers"
+        </a>
+        <a href="/questions" aria-current={if @section == "questions" { "page" }}>
           <Icon name={icons.lock}/>
           "My questions"
         </a>
