@@ -13,8 +13,8 @@
 }
 
 h1 { font-size: 2rem; line-height: 1.15; overflow-wrap: anywhere }
-h2 { font-size: 1.3rem }
-main.flow:not(.narrow) { max-width: 70rem }
+h2 { font: 700 1.3rem/1.25 var(--font-heading) }
+:is(h1, h2, h3, p):not(.flow > *) { margin-block: 0 }
 
 .brand { display: inline-flex; gap: 0.5rem; align-items: center; color: var(--primary-text); font: 700 1.25rem var(--font-heading); text-decoration: none }
 .own-name { max-width: 10rem; overflow: hidden; text-overflow: ellipsis }

@@ -1,6 +1,7 @@
 .hero {
   display: grid;
   gap: 0.6rem;
+  margin-bottom: 1.75rem;
   padding: clamp(1.25rem, 4vw, 2.5rem);
   border-radius: calc(var(--radius) * 2);
   background: linear-gradient(100deg, var(--private-wash) 20%, var(--public-wash) 80%);
@@ -8,7 +9,7 @@
 .hero h1 { font-size: clamp(1.7rem, 4vw, 2.6rem); color: var(--primary-text) }
 .hero em { color: var(--public) }
 .hero p { color: var(--muted-foreground) }
-.hero .input { max-width: 38rem; min-height: 2.9rem; margin-top: 0.75rem; background: var(--card) }
+.hero input { max-width: 38rem; min-height: 2.9rem; margin-top: 0.75rem }
 
 .library { display: grid; grid-template-columns: 15rem minmax(0, 1fr); gap: 1rem 2rem; align-items: start }
 select { width: auto }

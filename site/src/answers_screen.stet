@@ -18,17 +18,14 @@ view AnswersScreen(
   <div class="hero">
     <h1>"Asked privately, " <em>"answered for all."</em></h1>
     <p>"Each answer here began as a colleague's private question. They approved every word."</p>
-    <div class="input">
-      <Icon name={icons.search}/>
-      <input
-        type="search"
-        aria-label="Search the answers"
-        placeholder="Search for sick pay, notice, working abroad…"
-        maxlength="200"
-        value={edit @search}
-        on.input={@page = 1}
-      />
-    </div>
+    <input
+      type="search"
+      aria-label="Search the answers"
+      placeholder="Search for sick pay, notice, working abroad…"
+      maxlength="200"
+      value={edit @search}
+      on.input={@page = 1}
+    />
   </div>
   <div class="library">
     <TopicFilter
