@@ -24,6 +24,16 @@ h2 { font: 700 1.3rem/1.25 var(--font-heading) }
 :is(.back, .note) > svg { flex: none; margin-top: 0.15em }
 .reading { width: 100%; max-width: 46rem; margin-inline: auto }
 
+.with-aside { display: grid; grid-template-columns: minmax(0, 1fr) 21rem; gap: 1.5rem 2.5rem; align-items: start }
+.with-aside > aside { display: grid; grid-template-columns: minmax(0, 1fr); gap: 1rem }
+@media (width < 56rem) { .with-aside { grid-template-columns: minmax(0, 1fr) } }
+
+.callout { display: flex; flex-wrap: wrap; gap: 0.75rem 1.5rem; align-items: center; padding: 1rem 1.25rem; border-radius: var(--radius); background: var(--public-wash) }
+.callout > p { flex: 1 1 16rem }
+
+.person { display: flex; gap: 0.75rem; align-items: center; overflow-wrap: anywhere }
+.person small { display: block; color: var(--muted-foreground) }
+
 /* Text that someone wrote keeps its line breaks. */
 .written { white-space: pre-wrap; overflow-wrap: anywhere }
 

@@ -1,5 +1,6 @@
 // The people and the situations that many scenes begin from.
 import calls { Edit, Seen }
+import test_tabs { BrowserTab }
 import server/scenarios { TestClient }
 import ../share/wording { Wording }
 import ./account { joined }
@@ -75,3 +76,7 @@ pub fn Office.propose(self, wording: Wording) {
 pub fn Office.approve(self) { @priya.send(Server.drafts.approve(@id, @seen())) }
 
 pub fn Office.public_id(self) -> Text { @thread().published?.public_id else panic("not published") }
+
+pub fn Office.open_as(self, person: TestClient) -> BrowserTab {
+  person.open_tab("/conversations/{@id}")
+}

@@ -20,6 +20,8 @@ view QuestionsScreen() at "/questions" in Shell {
     <button class="primary">"Send privately"</button>
   </form>
   <ul class="list">
-    for summary in @asked { <li>{summary.subject}</li> }
+    for summary in @asked {
+      <li><a href="/conversations/{summary.id}">{summary.subject}</a></li>
+    }
   </ul>
 }

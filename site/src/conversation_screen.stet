@@ -1,0 +1,32 @@
+// One conversation, for its asker and for their adviser.
+import icons { Icon }
+import ../../src/advisers
+import ../../src/conversations
+import ./readers { Readers }
+import ./shell { Shell }
+import ./talk { Talk }
+
+view ConversationScreen(id: Text) at "/conversations/{id}" in Shell {
+  live thread = await Server.conversations.thread(id)
+  live team = await Server.advisers.list()
+
+  // The subject stays out of the title, which the browser keeps in its history.
+  <title>"Private conversation"</title>
+  <header>
+    <hgroup>
+      <h1>{@thread.subject}</h1>
+      <p class="note">
+        <Icon name={icons.lock}/>
+        if @thread.side is :asker {
+          "Your private question"
+        } else {
+          "A private question from {@thread.asker}"
+        }
+      </p>
+    </hgroup>
+  </header>
+  <div class="with-aside">
+    <Talk thread={@thread}/>
+    <aside><Readers thread={@thread} team={@team}/></aside>
+  </div>
+}

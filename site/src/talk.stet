@@ -1,0 +1,107 @@
+// What has been said in a conversation, and the form for saying more.
+import avatar { Avatar }
+import icons { Icon }
+import widgets/relative_time { RelativeTime }
+import ../../src/advisers
+import ../../src/conversations { Event, Post, Thread }
+
+pub view Talk(thread: Thread) {
+  <div class="stack">
+    <ol class="posts" aria-label="Messages" aria-live="polite">
+      for i, post in thread.posts key i { <PostRow post={post}/> }
+    </ol>
+    if thread.side is :onlooker {
+      <div class="callout">
+        <p>"Nobody has picked this up. Once you do, only you and {thread.asker} can read it."</p>
+        <button class="primary" on.click={await Server.advisers.pick_up(thread.id)}>
+          "Pick it up"
+        </button>
+      </div>
+    } else {
+      <ReplyForm thread={thread}/>
+    }
+  </div>
+}
+
+view PostRow(post: Post) {
+  live who: Text = if post.is_mine { "You" } else { post.author }
+
+  if post.event is :said(message) {
+    <li class="message" class.mine={post.is_mine}>
+      <Avatar name={post.author}/>
+      <div>
+        <small><strong>{@who}</strong> " · " <RelativeTime at={post.at} is_past={true}/></small>
+        <p class="written">{message}</p>
+      </div>
+    </li>
+  } else {
+    <li class="event">
+      <small>
+        <span>"{@who} {deed(post.event)}"</span> " · " <RelativeTime at={post.at} is_past={true}/>
+      </small>
+      if post.event is :declined(_, reason) | :retired(reason) and not reason.is_blank() {
+        <q class="written">{reason}</q>
+      }
+    </li>
+  }
+}
+
+fn deed(happened: Event) -> Text {
+  match happened {
+    :said(_) => "wrote"
+    :picked_up => "picked this up"
+    :moved_to(name) => "moved this to {name}"
+    :settled => "marked this as settled"
+    :reopened => "reopened this"
+    :proposed(number) => "asked to publish draft {number}"
+    :withdrew(number) => "withdrew draft {number}"
+    :declined(number, _) => "declined draft {number}"
+    :approved(number) => "approved draft {number}, and it was published"
+    :took_down => "took the published answer down"
+    :retired(_) => "retired the published answer"
+  }
+}
+
+view ReplyForm(thread: Thread) {
+  // A work computer may be shared, so nothing that's typed here is kept on it.
+  <form
+    data-never-store=""
+    key={thread.id}
+    on.submit={
+      await Server.conversations.reply(thread.id, form)
+      form.reset()
+    }
+  >
+    <div>
+      <textarea
+        name="message"
+        aria-label="Your message"
+        placeholder="Write a private message…"
+        rows="3"
+        required
+      ></textarea>
+    </div>
+    <div class="row">
+      <button class="primary"><Icon name={icons.send}/>"Send"</button>
+      if thread.is_settled {
+        <button
+          type="button"
+          class="ghost end"
+          on.click={await Server.conversations.reopen(thread.id)}
+        >
+          <Icon name={icons.rotate_ccw}/>
+          "Reopen"
+        </button>
+      } else {
+        <button
+          type="button"
+          class="end"
+          on.click={await Server.conversations.settle(thread.id, thread.posts.size)}
+        >
+          <Icon name={icons.check}/>
+          "Mark as settled"
+        </button>
+      }
+    </div>
+  </form>
+}

@@ -1,0 +1,72 @@
+// Asking and talking, through the page.
+import test_tabs { css }
+import server/scenarios { becomes_true, wait }
+import ./account { joined, signed_in }
+import ./conversations
+import ./main { play }
+import ./office { after_asking, first_message }
+import ./people { invited }
+
+with scenarios, test_tabs
+
+test "two people talk, each sees the other's words arrive, and they settle and reopen it" {
+  play(() => {
+    office = after_asking()
+    (priya, helen) = (office.open_as(office.priya), office.open_as(office.helen))
+    helen.type("Your message", "Yes, you can.")
+    helen.click("Send")
+    expect becomes_true(
+      3s,
+      () => priya.texts(css(".message p")) == [first_message, "Yes, you can."],
+    )
+    expect priya.texts(css(".message strong")) == ["You", "Helen"]
+    expect priya.texts(css(".readers strong")) == ["Priya", "Helen"]
+
+    wait(1s)
+    priya.click("Mark as settled")
+    wait(2s)
+    helen.click("Reopen")
+    expect helen.texts(css(".event span")) == ["Priya marked this as settled", "You reopened this"]
+  })
+}
+
+test "a blank message is explained, and a real one is sent once, whatever the network does" {
+  play(() => {
+    office = after_asking()
+    tab = office.open_as(office.priya)
+    tab.type("Your message", "  ")
+    tab.click("Send")
+    expect tab.is_visible("Write a message of up to 5,000 characters.")
+    tab.type("Your message", "Is it paid?")
+    tab.set_network(each(:lost_request(1), :lost_reply(1), :repeat(5s)))
+    tab.click("Send")
+    wait(45s)
+    expect office.thread().posts.size == 2 and tab.value("Your message") == ""
+  })
+}
+
+test "a question leaves one adviser's screen when another picks it up" {
+  play(() => {
+    id = joined("Priya").send(Server.conversations.ask("Pay", "When is it?", none))
+    helen = invited("Helen", :adviser).0.open_tab("/conversations/{id}")
+    omar = invited("Omar", :adviser).0.open_tab("/conversations/{id}")
+    expect omar.is_visible("When is it?") and not omar.is_visible("Send")
+    helen.click("Pick it up")
+    expect helen.is_visible("Send")
+    expect becomes_true(3s, () => not omar.is_visible("When is it?"))
+  })
+}
+
+test "an asker is told that their adviser has left, and chooses another" {
+  play(() => {
+    (office, _) = (after_asking(), invited("Omar", :adviser))
+    expect not office.open_as(office.helen).is_visible("Change adviser")
+    signed_in("admin").send(Server.people.set_disabled(office.helen_id, true))
+    tab = office.open_as(office.priya)
+    expect tab.has_text(css(".readers"), "Helen has left the team.")
+    tab.click("Change adviser")
+    tab.click("Omar")
+    tab.click("Move it")
+    expect tab.texts(css(".readers strong")) == ["Priya", "Omar"]
+  })
+}
