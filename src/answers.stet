@@ -70,6 +70,15 @@ export query browse(
   Shelf { answers, topics, total: found.size, page: shown_page, page_count }
 }
 
+// A few answers that may save someone from asking what they've begun to type.
+export query related(user: User, db: State, typed: Search) -> List<Shared> {
+  var scored = newest_first(db).map(answer => (searching.closeness(answer.wording, typed), answer))
+  scored.retain(((score, _)) => score >= 2)
+  scored.sort_by(((score, _)) => -score)
+  scored.truncate(3)
+  scored.map(((_, answer)) => shared(db, user, answer))
+}
+
 export query one(user: User, db: State, id: Text) -> Shared {
   shared(db, user, access.answer(db, id))
 }

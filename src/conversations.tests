@@ -11,9 +11,13 @@ test "a question is listed for its asker alone, and a sign-out clears every tab"
   play(() => {
     tab = open_tab("/questions")
     join_by_form(tab, "priya")
-    tab.type("Your question", "Carer's leave")
-    tab.type("Details", "How much can I take?")
+    tab.click("Ask privately")
+    tab.type("Your question, in a line", "Carer's leave")
+    tab.type("What's the situation?", "How much can I take?")
+    tab.click("Whoever is free")
     tab.click("Send privately")
+    expect tab.is_visible("Every adviser can too, until one of them picks it up.")
+    tab.click("My questions")
     expect tab.texts(css("li")) == ["Carer's leave"]
     expect joined("marek").send(Server.conversations.mine()).is_empty()
     second = open_tab("/")

@@ -4,10 +4,30 @@ import server/scenarios { becomes_true, wait }
 import ./account { joined, signed_in }
 import ./conversations
 import ./main { play }
-import ./office { after_asking, first_message }
+import ./office { after_asking, after_publishing, first_message, general }
 import ./people { invited }
 
 with scenarios, test_tabs
+
+test "someone who is asking is shown related answers, and has to say who the question is for" {
+  play(() => {
+    _ = after_publishing()
+    tab = joined("Marek").open_tab("/ask")
+    tab.type("Your question, in a line", "Can I take my pension early?")
+    wait(1s)
+    expect tab.count(css(".related")) == 0
+    tab.type("Your question, in a line", "A sick parent")
+    wait(1s)
+    expect tab.texts(css(".related a")) == [general.question]
+
+    tab.type("What's the situation?", "My mother is ill.")
+    tab.click("Send privately")
+    expect tab.address() == "/ask"
+    tab.click("Only Helen")
+    tab.click("Send privately")
+    expect tab.texts(css(".readers strong")) == ["Marek", "Helen"]
+  })
+}
 
 test "two people talk, each sees the other's words arrive, and they settle and reopen it" {
   play(() => {

@@ -52,7 +52,7 @@ view AnswersScreen(
           } else {
             "No answer has all of those words."
           }
-          " You can always ask an adviser in private."
+          <a class="button primary" href="/ask">"Ask an adviser"</a>
         </p>
       }
       if @shelf.page_count > 1 {

@@ -6,6 +6,7 @@ import ./layout { Brand, Layout }
 import ./account_screen
 import ./answer_screen
 import ./answers_screen
+import ./ask_screen
 import ./conversation_screen
 import ./people_screen
 import ./questions_screen

@@ -33,7 +33,13 @@ pub view Shell(children: view()) in Layout {
           </a>
         }
       </nav>
-      <div class="row"><AccountMenu name={@me.name}/></div>
+      <div class="row">
+        <a class="button" href="/ask" aria-label="Ask privately">
+          <Icon name={icons.pen_line}/>
+          <span>"Ask" <span class="wide-only">" privately"</span></span>
+        </a>
+        <AccountMenu name={@me.name}/>
+      </div>
     </header>
     <main class="flow">children()</main>
   </div>
