@@ -97,6 +97,17 @@ pub fn asked_by(db: State, user: User) -> List<Seat> {
   ids.filter_map(id => find_seat(db, user, id))
 }
 
+// The conversations that the user advises on, or could pick up.
+pub fn desk_of(db: State, user: User) -> List<Seat> {
+  if not is_adviser(user) {
+    fail calls.forbidden("The desk is only for the personnel team.")
+  }
+
+  own = db.conversations.all_with_key(it => it.adviser, user.id).keys()
+  unclaimed = db.conversations.all_with_key(it => it.adviser, "").keys()
+  (own + unclaimed).filter_map(id => find_seat(db, user, id)).filter(it => it.side is not :asker)
+}
+
 // ## Published answers
 
 // Gives the answer without its key, which is its conversation's id.

@@ -8,6 +8,7 @@ import ./access
 import ./account { name_of }
 import ./advisers { Adviser }
 import ./ids { random_id }
+import ./inbox { Stage }
 import ./saving { record, save }
 import ./state { Conversation, State }
 
@@ -16,8 +17,6 @@ pub type Message = state.Message
 pub type Event = state.Event
 pub type Proposal = state.Proposal
 pub type Side = access.Side
-
-pub data Summary { key id: Text, subject: Text }
 
 pub data Post { author: Text, is_mine: Bool, at: Moment, event: Event }
 
@@ -30,6 +29,7 @@ pub data Thread {
   side: Side,
   asker: Text,
   adviser: Adviser?,
+  stage: Stage,
   is_settled: Bool,
   forbidden_words: List<Word>,
   proposal: Proposal?,
@@ -37,26 +37,24 @@ pub data Thread {
   posts: List<Post>,
 }
 
-export query mine(user: User, db: State) -> List<Summary> {
-  access.asked_by(db, user).map(seat => Summary { id: seat.id, subject: seat.conversation.subject })
-}
-
 export query thread(user: User, db: State, id: Text) -> Thread {
   seat = access.seat(db, user, id)
   Conversation { asker_id, adviser_id, subject, is_settled, forbidden_words, proposal } =
     seat.conversation
+  entries = seat.entries(db)
   Thread {
     id,
     subject,
     side: seat.side,
     asker: name_of(db, asker_id),
     adviser: adviser_id.map(it => Adviser { id: it, name: name_of(db, it) }),
+    stage: inbox.stage_of(db, seat, entries),
     is_settled,
     forbidden_words,
     proposal,
     published: db.answers.get(id)
       .map(it => Published { public_id: it.public_id, wording: it.wording }),
-    posts: seat.entries(db).map(entry => Post {
+    posts: entries.map(entry => Post {
       author: name_of(db, entry.author_id),
       is_mine: entry.author_id == user.id,
       at: entry.at,

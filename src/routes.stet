@@ -7,6 +7,7 @@ import ./advisers
 import ./answers
 import ./conversations
 import ./drafts
+import ./inbox
 import ./people
 import ./reset
 import ./state { database }
@@ -25,6 +26,7 @@ pub fn add(edit router: backend.Router) {
   answers.add_routes(edit router)
   conversations.add_routes(edit router)
   drafts.add_routes(edit router)
+  inbox.add_routes(edit router)
   people.add_routes(edit router)
   reset.add_routes(edit router)
   backend.add_sign_out(edit router, database)

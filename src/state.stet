@@ -38,11 +38,13 @@ pub data Conversation {
   proposal: Proposal? = none,  // the latest one
 } where adviser_id != some(asker_id)
 
-pub data ConversationIndexes { asker: store.Index<Text> }
+// A question that nobody has picked up is under the adviser "".
+pub data ConversationIndexes { asker: store.Index<Text>, adviser: store.Index<Text> }
 
 pub ConversationIndexes is store.Indexes<Text, Private<Conversation>> {
   fn add_keys(edit self, _id: Text, stored: Private<Conversation>) {
     @asker.add(stored.read_for_index(@asker).asker_id)
+    @adviser.add(stored.read_for_index(@adviser).adviser_id else "")
   }
 }
 
@@ -81,6 +83,8 @@ pub type State {
     store.Table(),
   // By conversation and position, which starts at 0.
   pub entries: store.Table<(Text, Int), Private<Entry>> = store.Table(),
+  // How many entries someone has read, by conversation and user.
+  pub read_counts: store.Table<(Text, Text), Int> = store.Table(),
   // By conversation, so readers must never be sent a key or a cursor from this table.
   pub answers: store.Table<Text, Answer, store.InMemory, AnswerIndexes> = store.Table(),
   // Who has said that an answer helped, by its public id and their own.

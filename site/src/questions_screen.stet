@@ -1,9 +1,9 @@
 // The questions that this person has asked.
-import ../../src/conversations
+import ../../src/inbox
 import ./shell { Shell }
 
 view QuestionsScreen() at "/questions" in Shell {
-  live asked = await Server.conversations.mine()
+  live asked = await Server.inbox.asked()
 
   <header>
     <h1>"My questions"</h1>

@@ -1,0 +1,96 @@
+// The lists of a person's conversations, and which of them need their attention.
+import fields
+import server/backend { User }
+import ./access { Seat }
+import ./account { name_of }
+import ./state { Entry, State }
+
+pub type Stage =
+  | unclaimed
+  | advisers_turn
+  | askers_turn
+  | settled
+  | awaiting_approval
+  | declined
+  | published
+
+pub data Summary {
+  key id: Text,
+  subject: Text,
+  asker: Text,
+  adviser: Text?,
+  stage: Stage,
+  updated_at: Moment,
+  is_unread: Bool,
+  needs_me: Bool,
+}
+
+pub Summary is fields.Fields
+
+// How many conversations need this person, as an asker and as an adviser.
+pub data Attention { asked: Int, desk: Int }
+
+export query asked(user: User, db: State) -> List<Summary> {
+  summaries(db, user, access.asked_by(db, user))
+}
+
+export query desk(user: User, db: State) -> List<Summary> {
+  summaries(db, user, access.desk_of(db, user))
+}
+
+export query attention(user: User, db: State) -> Attention {
+  Attention {
+    asked: asked(user, db).count(it => it.needs_me),
+    desk: if access.is_adviser(user) { desk(user, db).count(it => it.needs_me) } else { 0 },
+  }
+}
+
+// Only the reader's own lists show this. The other person isn't told.
+export mutation mark_read(user: User, edit db: State, id: Text, posts_seen: Int) {
+  _ = access.seat(db, user, id)
+  count = min(posts_seen, db.entries.count_under(id))
+  if count > read_count(db, id, user.id) { db.read_counts.put((id, user.id), count) }
+}
+
+fn read_count(db: State, id: Str, user_id: Str) -> Int { db.read_counts.get((id, user_id)) else 0 }
+
+// What needs the person comes first, and then what changed last.
+fn summaries(db: State, user: User, seats: [Seat]) -> List<Summary> {
+  seats.map(seat => summary(db, user, seat)).sorted_by(it => (not it.needs_me, -it.updated_at.ms()))
+}
+
+fn summary(db: State, user: User, seat: Seat) -> Summary {
+  entries = seat.entries(db)
+  stage = stage_of(db, seat, entries)
+  is_unread = entries[read_count(db, seat.id, user.id)..].any(entry => entry.author_id != user.id)
+  is_my_move = if seat.side is :asker {
+    stage is :awaiting_approval
+  } else {
+    stage is :unclaimed | :advisers_turn
+  }
+
+  Summary {
+    id: seat.id,
+    subject: seat.conversation.subject,
+    asker: name_of(db, seat.conversation.asker_id),
+    adviser: seat.conversation.adviser_id.map(id => name_of(db, id)),
+    stage,
+    updated_at: entries.last()?.at else panic("a conversation begins with a message"),
+    is_unread,
+    needs_me: is_unread or is_my_move,
+  }
+}
+
+pub fn stage_of(db: State, seat: Seat, entries: [Entry]) -> Stage {
+  conversation = seat.conversation
+  status = conversation.proposal?.status
+  if status is some(:waiting) { return :awaiting_approval }
+  if conversation.is_settled {
+    if db.answers.has(seat.id) { return :published }
+    return if status is some(:declined) { :declined } else { :settled }
+  }
+
+  if conversation.adviser_id is none { return :unclaimed }
+  last_word = entries.last_where(entry => entry.event is :said(_) | :reopened | :moved_to(_))
+  if last_word?.author_id == conversation.asker_id { :advisers_turn } else { :askers_turn }
+}

@@ -1,0 +1,68 @@
+import server/scenarios { TestClient }
+import ./account { joined }
+import ./advisers
+import ./conversations
+import ./drafts
+import ./main { play }
+import ./office { after_asking, general }
+import ./people { invited }
+
+with scenarios
+
+fn counts(person: TestClient) -> (Int, Int) {
+  found = person.send(Server.inbox.attention())
+  (found.asked, found.desk)
+}
+
+test "a conversation's stage follows it from the question to the take-down" {
+  play(() => {
+    office = after_asking()
+    expect office.thread().stage is :advisers_turn
+    office.helen.send(Server.conversations.reply(office.id, "Yes."))
+    expect office.thread().stage is :askers_turn
+    office.priya.send(Server.conversations.settle(office.id, 2))
+    expect office.thread().stage is :settled
+    office.propose(general)
+    expect office.thread().stage is :awaiting_approval
+    office.priya.send(Server.drafts.decline(office.id, office.seen(), ""))
+    expect office.thread().stage is :declined
+    office.propose(general)
+    office.approve()
+    expect office.thread().stage is :published
+    office.priya.send(Server.drafts.take_down(office.id))
+    expect office.thread().stage is :settled
+    office.priya.send(Server.conversations.reopen(office.id))
+    expect office.thread().stage is :advisers_turn
+  })
+}
+
+test "a reply needs its reader until it's read, but a question or a draft until it's answered" {
+  play(() => {
+    office = after_asking()
+    office.helen.send(Server.inbox.mark_read(office.id, 1))
+    expect counts(office.priya) == (0, 0) and counts(office.helen) == (0, 1)
+
+    // Nobody can mark what hasn't been written yet, and a late call doesn't undo a newer one.
+    office.priya.send(Server.inbox.mark_read(office.id, 99))
+    office.helen.send(Server.conversations.reply(office.id, "Yes."))
+    expect counts(office.priya) == (1, 0) and counts(office.helen) == (0, 0)
+    for count in [2, 1, -1] { office.priya.send(Server.inbox.mark_read(office.id, count)) }
+    expect counts(office.priya) == (0, 0)
+
+    office.helen.send(Server.conversations.settle(office.id, 2))
+    office.propose(general)
+    office.priya.send(Server.inbox.mark_read(office.id, 4))
+    expect counts(office.priya) == (1, 0) and counts(office.helen) == (0, 0)
+  })
+}
+
+test "a question to the team is on each desk but its asker's, and then on just one" {
+  play(() => {
+    team = ["Helen", "Omar", "Ines"].map(name => invited(name, :adviser).0)
+    id = team[0].send(Server.conversations.ask("Pay", "When?", none))
+    expect team.map(it => it.send(Server.inbox.desk()).size) == [0, 1, 1]
+    team[1].send(Server.advisers.pick_up(id))
+    expect team.map(it => it.send(Server.inbox.desk()).size) == [0, 1, 0]
+    expect joined("Marek").send(Server.inbox.desk()) fails e and e.kind is :forbidden
+  })
+}
