@@ -17,6 +17,7 @@ h2 { font: 700 1.3rem/1.25 var(--font-heading) }
 :is(h1, h2, h3, p):not(.flow > *) { margin-block: 0 }
 
 .brand { display: inline-flex; gap: 0.5rem; align-items: center; color: var(--primary-text); font: 700 1.25rem var(--font-heading); text-decoration: none }
+.count { min-width: 1.25rem; padding-inline: 0.35rem; border-radius: 1rem; background: var(--primary); color: var(--primary-foreground); font-size: 0.75rem; font-weight: 700; line-height: 1.25rem; text-align: center }
 .own-name { max-width: 10rem; overflow: hidden; text-overflow: ellipsis }
 
 .back, .note { display: flex; gap: 0.5rem; color: var(--muted-foreground); font-size: 0.875rem; text-decoration: none }

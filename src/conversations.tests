@@ -18,7 +18,7 @@ test "a question is listed for its asker alone, and a sign-out clears every tab"
     tab.click("Send privately")
     expect tab.is_visible("Every adviser can too, until one of them picks it up.")
     tab.click("My questions")
-    expect tab.texts(css("li")) == ["Carer's leave"]
+    expect tab.texts(css(".question h2")) == ["Carer's leave"]
     expect joined("marek").send(Server.inbox.asked()).is_empty()
     second = open_tab("/")
     second.click("Account")

@@ -1,10 +1,11 @@
-import server/scenarios { TestClient }
+import test_tabs { css }
+import server/scenarios { TestClient, wait }
 import ./account { joined }
 import ./advisers
 import ./conversations
 import ./drafts
 import ./main { play }
-import ./office { after_asking, general }
+import ./office { after_asking, after_settling, stocked, general }
 import ./people { invited }
 
 with scenarios
@@ -64,5 +65,49 @@ test "a question to the team is on each desk but its asker's, and then on just o
     team[1].send(Server.advisers.pick_up(id))
     expect team.map(it => it.send(Server.inbox.desk()).size) == [0, 1, 0]
     expect joined("Marek").send(Server.inbox.desk()) fails e and e.kind is :forbidden
+  })
+}
+
+// ## Through the page
+
+test "an asker's list puts what's new first, until they've read it" with test_tabs {
+  play(() => {
+    office = after_settling()
+    wait(1h)
+    _ = office.priya.send(Server.conversations.ask("Pay", "When?", none))
+    tab = office.priya.open_tab("/questions")
+    expect tab.texts(css(".question h2")) == ["Time off for Dad", "Pay"]
+    expect tab.texts(css(".stage")) == ["Settled", "Waiting for an adviser"]
+    expect tab.texts(css(".count")) == ["1"] and tab.count(css(".status")) == 1
+
+    tab.click("Time off for Dad")
+    tab.back()
+    expect tab.texts(css(".question h2")) == ["Pay", "Time off for Dad"]
+    expect tab.count(css(".count")) == 0 and not tab.is_visible("New")
+    expect not tab.is_visible("Desk") and not tab.is_visible("People")
+    expect office.helen.open_tab("/questions").is_visible("You haven't asked anything yet.")
+  })
+}
+
+test "the desk counts and lists an adviser's own work, and no one else's" with test_tabs {
+  play(() => {
+    (office, (omar, omar_id)) = (stocked([general, general, general]), invited("Omar", :adviser))
+    expect omar.open_tab("/desk").is_visible("Nobody is waiting for you.")
+    questions: List<(Text, Text?)> = [
+      ("A", none),
+      ("B", office.helen_id),
+      ("C", omar_id),
+      ("D", none),
+    ]
+    for (subject, adviser_id) in questions {
+      wait(1m)
+      _ = office.priya.send(Server.conversations.ask(subject, "Well?", adviser_id))
+    }
+
+    tab = office.helen.open_tab("/desk")
+    expect tab.texts(css("dt")) == ["To pick up", "Your turn", "Awaiting approval", "Published"]
+    expect tab.texts(css("dd")) == ["2", "1", "0", "3"]
+    expect tab.texts(css(".row-link")) == ["D", "B", "A", "More", "More", "Time off for Dad"]
+    expect tab.texts(css(".count")) == ["6"]
   })
 }

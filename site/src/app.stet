@@ -8,6 +8,7 @@ import ./answer_screen
 import ./answers_screen
 import ./ask_screen
 import ./conversation_screen
+import ./desk_screen
 import ./people_screen
 import ./questions_screen
 import ./reset_screens

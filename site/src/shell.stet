@@ -6,10 +6,12 @@ import widgets/dialog
 import widgets/menus
 import widgets/toasts
 import ../../src/account
+import ../../src/inbox
 import ./layout { Brand, Layout }
 
 pub view Shell(children: view()) in Layout {
   live me = await Server.account.me()
+  live attention = await Server.inbox.attention()
   live section = router.segments().first() else ""
 
   task live { await Server.follow_changes() }
@@ -18,19 +20,33 @@ pub view Shell(children: view()) in Layout {
     <header>
       <Brand/>
       <nav aria-label="Main">
-        <a href="/" aria-current={if @section is "" | "answers" { "page" }}>
-          <Icon name={icons.book_open}/>
-          "Answers"
-        </a>
-        <a href="/questions" aria-current={if @section == "questions" { "page" }}>
-          <Icon name={icons.lock}/>
-          "My questions"
-        </a>
+        <NavLink
+          href="/"
+          label="Answers"
+          icon={icons.book_open}
+          is_current={@section is "" | "answers"}
+        />
+        <NavLink
+          href="/questions"
+          label="My questions"
+          icon={icons.lock}
+          is_current={@section == "questions"}
+          count={@attention.asked}
+        />
         if @me.is_adviser {
-          <a href="/people" aria-current={if @section == "people" { "page" }}>
-            <Icon name={icons.users}/>
-            "People"
-          </a>
+          <NavLink
+            href="/desk"
+            label="Desk"
+            icon={icons.inbox}
+            is_current={@section == "desk"}
+            count={@attention.desk}
+          />
+          <NavLink
+            href="/people"
+            label="People"
+            icon={icons.users}
+            is_current={@section == "people"}
+          />
         }
       </nav>
       <div class="row">
@@ -45,6 +61,14 @@ pub view Shell(children: view()) in Layout {
   </div>
   <dialog.ConfirmDialog/>
   <toasts.ToastList/>
+}
+
+view NavLink(label: Str, icon: icons.Drawing, is_current: Bool, count: Int = 0, ...a) {
+  <a aria-current={if is_current { "page" }} ...>
+    <Icon name={icon}/>
+    {label}
+    if count > 0 { <span class="count" title="Waiting for you">"{count}"</span> }
+  </a>
 }
 
 view AccountMenu(name: Str) {

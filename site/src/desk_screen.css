@@ -1,0 +1,1 @@
+.status { margin-inline-start: 0.75rem }
