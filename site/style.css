@@ -41,6 +41,8 @@ h2 { font: 700 1.3rem/1.25 var(--font-heading) }
 /* An answer looks the same to its asker as it will to its readers. */
 .wording { display: grid; gap: 1rem; padding: clamp(1.1rem, 3vw, 2rem); border-top: 4px solid var(--public); overflow-wrap: anywhere }
 .wording .written { font-size: 1.03rem; line-height: 1.65 }
+.wording h3 { font: 700 1.5rem/1.2 var(--font-heading) }
+.wording mark { border-radius: 3px; background: light-dark(#ffdcd8, #5c1f1a); color: light-dark(#8f1408, #ffd0ca); text-decoration: underline wavy; text-underline-offset: 0.2em }
 .topic { display: inline-flex; gap: 0.4rem; align-items: center; color: var(--public); font-size: 0.85rem; font-weight: 600 }
 
 /* Signing in */

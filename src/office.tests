@@ -80,3 +80,7 @@ pub fn Office.public_id(self) -> Text { @thread().published?.public_id else pani
 pub fn Office.open_as(self, person: TestClient) -> BrowserTab {
   person.open_tab("/conversations/{@id}")
 }
+
+pub fn Office.open_sharing(self, person: TestClient) -> BrowserTab {
+  person.open_tab("/conversations/{@id}?part=sharing")
+}

@@ -23,6 +23,7 @@ view AskScreen() at "/ask" in Shell {
       data-never-store=""
       key={1}
       on.submit={
+        // allow(unchecked-edit): This only adds, and the saved values are just the advisers to pick.
         id = await Server.conversations.ask(form)
         router.push("/conversations/{id}")
       }

@@ -1,15 +1,23 @@
 // One conversation, for its asker and for their adviser.
 import icons { Icon }
 import tab
+import widgets/tabs
 import ../../src/advisers
 import ../../src/conversations
 import ../../src/inbox
 import ./readers { Readers }
+import ./sharing { Sharing }
 import ./shell { Shell }
 import ./stage_badge { StageBadge }
 import ./talk { Talk }
+import ./word_list { WordList }
 
-view ConversationScreen(id: Text) at "/conversations/{id}" in Shell {
+table Part | label: Str       | icon: icons.Drawing {
+  talk     | "Conversation"   | icons.messages_square
+  sharing  | "Public version" | icons.book_open
+}
+
+view ConversationScreen(id: Text, edit part: Part = :talk) at "/conversations/{id}" in Shell {
   live thread = await Server.conversations.thread(id)
   live team = await Server.advisers.list()
 
@@ -37,8 +45,26 @@ view ConversationScreen(id: Text) at "/conversations/{id}" in Shell {
     </hgroup>
     <StageBadge stage={@thread.stage} is_asker={@thread.side is :asker}/>
   </header>
-  <div class="with-aside">
-    <Talk thread={@thread}/>
-    <aside><Readers thread={@thread} team={@team}/></aside>
-  </div>
+  <tabs.Tabs
+    id="parts"
+    aria-label="Parts"
+    items={Part.all}
+    selected={@part}
+    on.select={@part = value}
+  >
+    view label(choice) { <Icon name={choice.icon}/> {choice.label} }
+  </tabs.Tabs>
+  <tabs.Panel id="parts" class="with-aside">
+    // Both parts stay drawn, so that a look at one doesn't lose what was typed in the other.
+    <div>
+      <div hidden={@part is not :talk}>
+        <Talk thread={@thread} on.open_sharing={@part = :sharing}/>
+      </div>
+      <div hidden={@part is not :sharing}><Sharing thread={@thread}/></div>
+    </div>
+    <aside>
+      if @part is :talk { <Readers thread={@thread} team={@team}/> }
+      <div hidden={@part is not :sharing}><WordList thread={@thread}/></div>
+    </aside>
+  </tabs.Panel>
 }

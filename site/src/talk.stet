@@ -5,11 +5,19 @@ import widgets/relative_time { RelativeTime }
 import ../../src/advisers
 import ../../src/conversations { Event, Post, Thread }
 
-pub view Talk(thread: Thread) {
+pub view Talk(thread: Thread, on.open_sharing) {
   <div class="stack">
     <ol class="posts" aria-label="Messages" aria-live="polite">
       for i, post in thread.posts key i { <PostRow post={post}/> }
     </ol>
+    if thread.side is :asker and thread.stage is :awaiting_approval {
+      <div class="callout">
+        <p>
+          "Your adviser would like to share a general version, without your name. It's up to you."
+        </p>
+        <button class="primary" on.click={on.open_sharing()}>"Review the draft"</button>
+      </div>
+    }
     if thread.side is :onlooker {
       <div class="callout">
         <p>"Nobody has picked this up. Once you do, only you and {thread.asker} can read it."</p>

@@ -1,0 +1,136 @@
+// The public side of a conversation: the draft that's waiting, and the answer that's published.
+import calls
+import icons { Icon }
+import widgets/dialog
+import ../../share/forbidden
+import ../../src/conversations { Proposal, Published, Thread }
+import ../../src/drafts
+import ./reason_dialog { ReasonDialog }
+import ./wording_card { Verdict, WordingCard }
+
+pub view Sharing(thread: Thread) {
+  <div class="stack sharing">
+    if thread.proposal is some(proposal) and proposal.status is :waiting {
+      <WaitingDraft thread={thread} proposal={proposal}/>
+    } else if thread.published is none {
+      <NothingShared thread={thread}/>
+    }
+    if thread.published is some(published) {
+      <PublishedAnswer thread={thread} published={published}/>
+    }
+  </div>
+}
+
+view NothingShared(thread: Thread) {
+  <div class="empty">
+    <Icon name={icons.lock}/>
+    <h2>"Nothing is published"</h2>
+    <p>
+      match thread.proposal {
+        some(proposal)
+          if proposal.status
+            is :approved => "The answer was taken down. It would take a new approval to put it back."
+        some(proposal) => "Draft {proposal.number} was {proposal.status.name}."
+        none
+          if thread.side
+            is :asker => "If others could use the answer, your adviser may draft a general version without your name. It's only published if you approve it."
+        none => "Once the question is settled, you can draft a general version for {thread.asker} to approve."
+      }
+    </p>
+  </div>
+}
+
+view WaitingDraft(thread: Thread, proposal: Proposal) {
+  live wording = proposal.wording
+  live decision = calls.deciding_on(proposal)
+  var is_declining = false
+
+  fn approve() {
+    detail = "Everyone who signs in will be able to read it, without your name. You can take it down at any time."
+    if await dialog.confirm("Publish this exact wording?", detail: detail, accept: "Publish") {
+      await Server.drafts.approve(thread.id, @decision.seen)
+    }
+  }
+
+  <div class="stack">
+    <hgroup>
+      <h2>
+        if thread.side is :asker {
+          "May we publish this?"
+        } else {
+          "Waiting for {thread.asker} to decide"
+        }
+      </h2>
+      <p>
+        "This is draft {proposal.number}. Readers would see just this, and the month it was published."
+      </p>
+    </hgroup>
+    <WordingCard
+      class="draft"
+      topic={@wording.topic}
+      question={@wording.question}
+      answer={@wording.answer}
+      words={thread.forbidden_words}
+    />
+    <Verdict wording={@wording} words={thread.forbidden_words}/>
+    <div class="row">
+      if thread.side is :asker {
+        <button
+          class="primary"
+          disabled={not forbidden.is_clean(@wording, thread.forbidden_words)}
+          on.click={await approve()}
+        >
+          "Approve and publish"
+        </button>
+        <button on.click={@is_declining = true}>"Decline"</button>
+      } else {
+        <button on.click={await Server.drafts.withdraw(thread.id, @decision.seen)}>
+          "Withdraw the draft"
+        </button>
+      }
+    </div>
+    if @is_declining {
+      <ReasonDialog
+        title="Decline this draft?"
+        accept="Decline it"
+        on.accept={await Server.drafts.decline(thread.id, @decision.seen, value)}
+        on.close={@is_declining = false}
+      >
+        "You don't have to say why. If you'd approve other wording, tell your adviser what to change."
+      </ReasonDialog>
+    }
+  </div>
+}
+
+view PublishedAnswer(thread: Thread, published: Published) {
+  live wording = published.wording
+
+  fn take_down() {
+    detail = "Nobody will be able to open it, unless you approve a new draft."
+    if await dialog.confirm(
+      "Take this answer down?",
+      detail: detail,
+      accept: "Take it down now",
+      is_destructive: true,
+    ) {
+      await Server.drafts.take_down(thread.id)
+    }
+  }
+
+  <div class="stack">
+    <h2>"Published for everyone"</h2>
+    <WordingCard
+      class="published"
+      topic={@wording.topic}
+      question={@wording.question}
+      answer={@wording.answer}
+      words={[]}
+    />
+    <div class="row">
+      <a class="button" href="/answers/{published.public_id}">"See it among the answers"</a>
+      if thread.side is :asker {
+        <button class="danger end" on.click={await take_down()}>"Take it down"</button>
+      }
+    </div>
+  </div>
+}

@@ -1,0 +1,81 @@
+// The words that have to stay out. The asker edits the list, and their adviser reads it.
+import widgets/combobox { MultiSelect, Option }
+import widgets/dialog
+import ../../share/forbidden { Word }
+import ../../src/conversations { Thread }
+import ../../src/drafts
+
+pub view WordList(thread: Thread) {
+  <div class="card stack words" data-never-store="">
+    <h2>"Words to keep out"</h2>
+    if thread.side is :asker {
+      <WordEditor thread={thread}/>
+    } else {
+      <div class="row">
+        for word in thread.forbidden_words { <span class="badge">{word}</span> }
+        if thread.forbidden_words.is_empty() { "{thread.asker} hasn't listed any." }
+      </div>
+    }
+    <small class="muted">
+      "A draft can't be approved if it has one of these, in any capitals, even inside a longer word."
+    </small>
+  </div>
+}
+
+view WordEditor(thread: Thread) {
+  var problem = ""
+
+  // The field shows a change at once, so that the next word can be typed while this one is saved.
+  var unsaved: List<Word> = []
+  live shown = forbidden.without_repeats(thread.forbidden_words + @unsaved)
+
+  action change(typed: List<Text>, removed: List<Word>) {
+    overlap if running
+
+    added = typed.filter_map(text => Word.of(Text(text.trim())))
+    @problem = if added.size < typed.size {
+      "A word needs a letter or a digit, and can have up to 60 characters."
+    } else {
+      ""
+    }
+
+    if not await is_sure(added) { return }
+    @unsaved += added
+    await Server.drafts.change_words(thread.id, added, removed) catch error {
+      @problem = "Your list may not have changed. {error.message}"
+    }
+
+    @unsaved.retain(word => not added.has(word))
+  }
+
+  fn is_sure(added: List<Word>) -> Bool {
+    found = forbidden.found_in(thread.published?.wording else return true, added)
+    if found.is_empty() { return true }
+    detail: Text = "It has {forbidden.quoted(found)} in it, so it can't stay up if you add that."
+    await dialog.confirm(
+      "Take the published answer down?",
+      detail: detail,
+      accept: "Add it and take the answer down",
+      is_destructive: true,
+    )
+  }
+
+  fn choose(options: List<Option>) {
+    listed = options.map(option => copy option.value)
+    change(
+      listed.filter(text => not @shown.any(word => word == text)),
+      @shown.filter(word => not listed.has(word)),
+    )
+  }
+
+  <p class="muted">"List anything that could point to you, such as a team or a town."</p>
+  <MultiSelect
+    aria-label="Add a word"
+    placeholder="Type one, then Enter"
+    allows_custom={true}
+    options={[]}
+    chosen={@shown.map(word => Option { value: word, label: word })}
+    on.change={choose(value)}
+  />
+  if not @problem.is_empty() { <p class="danger" role="alert">{@problem}</p> }
+}

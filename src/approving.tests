@@ -1,0 +1,104 @@
+// What an asker does with a draft, through the page.
+import test_tabs { BrowserTab, css }
+import server/scenarios { wait }
+import ./drafts
+import ./main { play }
+import ./office { after_drafting, after_publishing, after_settling, general, revealing }
+
+with scenarios, test_tabs
+
+fn forbid(tab: BrowserTab, word: Str) {
+  tab.type("Add a word", word)
+  tab.press("enter")
+}
+
+test "an asker reviews a draft, approves it, and later takes it down" {
+  play(() => {
+    office = after_drafting(general)
+    tab = office.open_as(office.priya)
+    tab.click("Review the draft")
+    expect tab.texts(css(".draft > *")) == ["Leave and absence", general.question, general.answer]
+    expect not tab.is_visible("Withdraw the draft")
+    tab.click("Approve and publish")
+    expect office.thread().published is none
+    tab.click("Publish")
+    expect tab.texts(css(".published p")) == [general.answer] and tab.is_visible("Published")
+
+    tab.click("Take it down")
+    tab.click("Take it down now")
+    expect tab.is_visible("Nothing is published") and office.thread().published is none
+  })
+}
+
+test "forbidden words are pointed out and stop the approval, and the asker declines" {
+  play(() => {
+    office = after_drafting(revealing)
+    tab = office.open_sharing(office.priya)
+    expect tab.is_visible("None of the words to keep out is in this draft.")
+    for word in ["leeds", "York", "Parent"] { forbid(tab, word) }
+    expect tab.texts(css("mark")) == ["parent", "LEEDS"] and tab.is_disabled("Approve and publish")
+    expect tab.is_visible("This draft can't be approved, since it has “leeds”, “Parent” in it.")
+    tab.click(css(".chip:nth-child(4) .chip-remove"))
+    expect tab.texts(css("mark")) == ["LEEDS"]
+    forbid(tab, "--")
+    expect tab.has_text(css(".words"), "A word needs a letter or a digit")
+
+    tab.click("Decline")
+    tab.type("Reason (optional)", "Leave out the town.")
+    tab.click("Decline it")
+    expect tab.is_visible("Draft 1 was declined.")
+    expect office.open_as(office.helen).is_visible("Leave out the town.")
+  })
+}
+
+test "a draft that changes while the asker is confirming isn't published" {
+  play(() => {
+    office = after_drafting(general)
+    tab = office.open_sharing(office.priya)
+    tab.click("Approve and publish")
+    is_withdrawn_first = each(false, true)
+    if is_withdrawn_first {
+      office.helen.send(Server.drafts.withdraw(office.id, office.seen()))
+      wait(2s)
+    }
+
+    office.propose(revealing)
+    wait(2s)
+    if is_withdrawn_first {
+      expect tab.has_text(css("body"), "This page changed before you could answer")
+    } else {
+      tab.click("Publish")
+      expect tab.has_text(css("body"), "has changed since")
+    }
+
+    expect office.thread().published is none and tab.texts(css(".draft p")) == [revealing.answer]
+  })
+}
+
+test "words that are typed quickly on a slow line are all kept, and a lost one is reported" {
+  play(() => {
+    office = after_settling()
+    tab = office.open_sharing(office.priya)
+    tab.set_network(:late_request(2s))
+    for word in ["Leeds", "Payroll"] { forbid(tab, word) }
+    wait(20s)
+    expect office.thread().forbidden_words.sorted() == ["Leeds", "Payroll", "Priya"]
+
+    tab.set_network(:offline)
+    forbid(tab, "York")
+    wait(1m)
+    expect tab.has_text(css(".words"), "Your list may not have changed.")
+      and tab.count(css(".chip")) == 3
+  })
+}
+
+test "an asker is warned that forbidding a published word takes the answer down" {
+  play(() => {
+    office = after_publishing()
+    tab = office.open_sharing(office.priya)
+    forbid(tab, "parent")
+    expect office.thread().published is not none
+    tab.click("Add it and take the answer down")
+    expect tab.is_visible("Nothing is published")
+  })
+}
