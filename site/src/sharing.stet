@@ -5,15 +5,29 @@ import widgets/dialog
 import ../../share/forbidden
 import ../../src/conversations { Proposal, Published, Thread }
 import ../../src/drafts
+import ./draft_editor { DraftEditor }
 import ./reason_dialog { ReasonDialog }
-import ./wording_card { Verdict, WordingCard }
+import ./wording_card { Changes, Verdict, WordingCard }
 
 pub view Sharing(thread: Thread) {
+  var is_editing = false
+
   <div class="stack sharing">
-    if thread.proposal is some(proposal) and proposal.status is :waiting {
-      <WaitingDraft thread={thread} proposal={proposal}/>
+    if @is_editing {
+      <DraftEditor thread={thread} on.close={@is_editing = false}/>
+    } else if thread.proposal is some(proposal) and proposal.status is :waiting {
+      <WaitingDraft thread={thread} proposal={proposal}>
+        <WriteButton thread={thread} on.click={@is_editing = true}/>
+      </WaitingDraft>
     } else if thread.published is none {
-      <NothingShared thread={thread}/>
+      <NothingShared thread={thread}>
+        <WriteButton thread={thread} class="primary" on.click={@is_editing = true}/>
+      </NothingShared>
+    } else if thread.side is :adviser {
+      <div class="callout">
+        <p>"If this needs updating, it stays up until {thread.asker} approves the new wording."</p>
+        <WriteButton thread={thread} on.click={@is_editing = true}/>
+      </div>
     }
     if thread.published is some(published) {
       <PublishedAnswer thread={thread} published={published}/>
@@ -21,7 +35,15 @@ pub view Sharing(thread: Thread) {
   </div>
 }
 
-view NothingShared(thread: Thread) {
+view WriteButton(thread: Thread, ...button) {
+  if thread.side is :adviser and thread.is_settled {
+    <button ...>
+      if thread.proposal is none { "Write a draft" } else { "Write a new draft" }
+    </button>
+  }
+}
+
+view NothingShared(thread: Thread, children: view()) {
   <div class="empty">
     <Icon name={icons.lock}/>
     <h2>"Nothing is published"</h2>
@@ -37,10 +59,11 @@ view NothingShared(thread: Thread) {
         none => "Once the question is settled, you can draft a general version for {thread.asker} to approve."
       }
     </p>
+    children()
   </div>
 }
 
-view WaitingDraft(thread: Thread, proposal: Proposal) {
+view WaitingDraft(thread: Thread, proposal: Proposal, children: view()) {
   live wording = proposal.wording
   live decision = calls.deciding_on(proposal)
   var is_declining = false
@@ -72,6 +95,12 @@ view WaitingDraft(thread: Thread, proposal: Proposal) {
       answer={@wording.answer}
       words={thread.forbidden_words}
     />
+    if proposal.previous is some(previous) and previous != @wording {
+      <details>
+        <summary>"What has changed since draft {proposal.number - 1}"</summary>
+        <Changes before={previous} after={@wording}/>
+      </details>
+    }
     <Verdict wording={@wording} words={thread.forbidden_words}/>
     <div class="row">
       if thread.side is :asker {
@@ -84,6 +113,7 @@ view WaitingDraft(thread: Thread, proposal: Proposal) {
         </button>
         <button on.click={@is_declining = true}>"Decline"</button>
       } else {
+        children()
         <button on.click={await Server.drafts.withdraw(thread.id, @decision.seen)}>
           "Withdraw the draft"
         </button>

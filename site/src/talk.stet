@@ -18,6 +18,14 @@ pub view Talk(thread: Thread, on.open_sharing) {
         <button class="primary" on.click={on.open_sharing()}>"Review the draft"</button>
       </div>
     }
+    if thread.side is :adviser and thread.is_settled and thread.proposal is none {
+      <div class="callout">
+        <p>
+          "Could others use this answer? Draft a general version for {thread.asker} to approve."
+        </p>
+        <button on.click={on.open_sharing()}>"Go to the public version"</button>
+      </div>
+    }
     if thread.side is :onlooker {
       <div class="callout">
         <p>"Nobody has picked this up. Once you do, only you and {thread.asker} can read it."</p>

@@ -1,5 +1,7 @@
 // A draft or a published answer as its readers would see it, with any forbidden words pointed out.
 import icons { Icon }
+import extra/diff_view
+import extra/prose_diff
 import ../../share/forbidden { Word }
 import ../../share/wording { Topic, Wording }
 import ./answer_parts { topic_icon }
@@ -40,4 +42,12 @@ pub view Verdict(wording: Wording, words: List<Word>) {
       "This draft can't be approved, since it has {forbidden.quoted(@found)} in it."
     }
   </p>
+}
+
+pub view Changes(before: Wording, after: Wording) {
+  <diff_view.Prose before={paragraphs(before)} after={paragraphs(after)} whole_text={true}/>
+}
+
+fn paragraphs(wording: Wording) -> List<prose_diff.Paragraph> {
+  prose_diff.from_text("{wording.topic.label}\n{wording.question}\n{wording.answer}")
 }
