@@ -58,7 +58,12 @@ spec fn has_no_case(text: Str, word: Str) -> Bool {
   unicode.fold_full(text).contains(unicode.fold_full(word))
 }
 
-pub fn quoted(words: [Word]) -> Text { words.map(word => Text("“{word}”")).join(", ") }
+// Gives a list such as “Leeds”, “York” and “Payroll”.
+pub fn quoted(words: [Word]) -> Text {
+  parts = words.map(word => Text("“{word}”"))
+  if parts.size < 2 { return parts.join("") }
+  "{parts[..parts.size - 1].join(", ")} and {parts[parts.size - 1]}"
+}
 
 // A word counts in any mix of capitals, and inside a longer word. To be safe, it also counts if it
 // only differs in its accents, its spacing or the like.

@@ -18,7 +18,16 @@ h2 { font: 700 1.3rem/1.25 var(--font-heading) }
 
 .brand { display: inline-flex; gap: 0.5rem; align-items: center; color: var(--primary-text); font: 700 1.25rem var(--font-heading); text-decoration: none }
 .count { min-width: 1.25rem; padding-inline: 0.35rem; border-radius: 1rem; background: var(--primary); color: var(--primary-foreground); font-size: 0.75rem; font-weight: 700; line-height: 1.25rem; text-align: center }
+@media (width < 48rem) {
+  nav > a { position: relative }
+  .count { position: absolute; inset-block-start: 0.15rem; inset-inline-start: calc(50% + 0.5rem) }
+}
 .own-name { max-width: 10rem; overflow: hidden; text-overflow: ellipsis }
+
+[role=tab] > svg { margin-inline: 0 }
+.alert { max-width: none }
+.multi-select input { min-width: 11rem }
+hgroup { display: grid; gap: 0.3rem }
 
 .back, .note { display: flex; gap: 0.5rem; color: var(--muted-foreground); font-size: 0.875rem; text-decoration: none }
 .back { width: fit-content }

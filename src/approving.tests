@@ -37,7 +37,7 @@ test "forbidden words are pointed out and stop the approval, and the asker decli
     expect tab.is_visible("None of the words to keep out is in this draft.")
     for word in ["leeds", "York", "Parent"] { forbid(tab, word) }
     expect tab.texts(css("mark")) == ["parent", "LEEDS"] and tab.is_disabled("Approve and publish")
-    expect tab.is_visible("This draft can't be approved, since it has “leeds”, “Parent” in it.")
+    expect tab.is_visible("This draft can't be approved, since it has “leeds” and “Parent” in it.")
     tab.click(css(".chip:nth-child(4) .chip-remove"))
     expect tab.texts(css("mark")) == ["LEEDS"]
     forbid(tab, "--")

@@ -75,7 +75,8 @@ test "an asker's list puts what's new first, until they've read it" with test_ta
     office = after_settling()
     wait(1h)
     _ = office.priya.send(Server.conversations.ask("Pay", "When?", none))
-    tab = office.priya.open_tab("/questions")
+    tab = office.open_sharing(office.priya)  // The messages aren't shown there.
+    tab.visit("/questions")
     expect tab.texts(css(".question h2")) == ["Time off for Dad", "Pay"]
     expect tab.texts(css(".stage")) == ["Settled", "Waiting for an adviser"]
     expect tab.texts(css(".count")) == ["1"] and tab.count(css(".status")) == 1

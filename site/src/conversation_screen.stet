@@ -22,7 +22,7 @@ view ConversationScreen(id: Text, edit part: Part = :talk) at "/conversations/{i
   live team = await Server.advisers.list()
 
   task mark_read {
-    run while tab.visible
+    run while tab.visible and @part is :talk
     restart on @thread.posts.size
 
     // If this fails, the conversation is just listed as new for longer.

@@ -1,1 +1,3 @@
-.status { margin-inline-start: 0.75rem }
+.stats { margin-bottom: 2rem }
+.row-link { font-weight: 600 }
+.status { margin-inline-start: 0.75rem; color: var(--primary-text); font-size: 0.8rem }
