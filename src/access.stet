@@ -6,7 +6,7 @@ import server/private_rows { Reader }
 import ./roles { Role }
 import ./state { Answer, Conversation, Entry, State }
 
-// An onlooker is an adviser who is reading a question that nobody has picked up yet.
+// An onlooker is an adviser who is reading an open question that nobody has picked up yet.
 pub type Side = asker | adviser | onlooker
 
 // One person's place in one conversation. Only `find_seat` makes one, and it takes one to read
@@ -30,8 +30,8 @@ pub spec fn is_asker(db: State, user: User, id: Str) -> Bool {
 fn side_of(user: User, conversation: Conversation) -> Side? {
   if conversation.asker_id == user.id { return :asker }
   if not is_adviser(user) { return none }
-  adviser_id = conversation.adviser_id else return :onlooker
-  if adviser_id == user.id { :adviser } else { none }
+  if conversation.adviser_id == some(user.id) { return :adviser }
+  if conversation.adviser_id is none and not conversation.is_settled { :onlooker } else { none }
 }
 
 pub fn find_seat(db: State, user: User, id: Str) -> Seat? {

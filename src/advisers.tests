@@ -58,3 +58,15 @@ test "only the asker moves a conversation, only to an adviser, and the old one i
     expect helen.send(Server.conversations.thread(id)) fails e and e.kind is :not_found
   })
 }
+
+test "a question that its asker settles before anyone picks it up is closed to the team" {
+  play(() => {
+    (priya, (helen, _)) = (joined("Priya"), invited("Helen", :adviser))
+    id = priya.send(Server.conversations.ask("Pay", "When?", none))
+    priya.send(Server.conversations.settle(id, 1))
+    expect helen.send(Server.conversations.thread(id)) fails e and e.kind is :not_found
+    expect helen.send(Server.advisers.pick_up(id)) fails e and e.kind is :not_found
+    priya.send(Server.conversations.reopen(id))
+    helen.send(Server.advisers.pick_up(id))
+  })
+}

@@ -27,6 +27,8 @@ pub view Readers(thread: Thread, team: List<Adviser>) {
         <Reader name={adviser.name} part="Adviser"/>
       }
       <small class="muted">"Managers, other advisers and admins can't open it."</small>
+    } else if thread.is_settled {
+      <p class="muted">"No adviser can, unless you reopen it or choose one."</p>
     } else {
       <p class="muted">"Every adviser can too, until one of them picks it up."</p>
     }
