@@ -102,3 +102,14 @@ test "an asker is warned that forbidding a published word takes the answer down"
     expect tab.is_visible("Nothing is published")
   })
 }
+
+test "the names in a conversation are offered as words to keep out" {
+  play(() => {
+    office = after_settling()
+    tab = office.open_sharing(office.priya)
+    expect tab.texts(css(".suggestions button")) == ["+ Leeds", "+ Payroll"]
+    tab.click("Keep out Leeds")
+    expect tab.texts(css(".suggestions button")) == ["+ Payroll"]
+    expect office.thread().forbidden_words == ["Priya", "Leeds"]
+  })
+}

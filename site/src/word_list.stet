@@ -4,6 +4,7 @@ import widgets/dialog
 import ../../share/forbidden { Word }
 import ../../src/conversations { Thread }
 import ../../src/drafts
+import ./suggestions
 
 pub view WordList(thread: Thread) {
   <div class="card stack words" data-never-store="">
@@ -78,4 +79,22 @@ view WordEditor(thread: Thread) {
     on.change={choose(value)}
   />
   if not @problem.is_empty() { <p class="danger" role="alert">{@problem}</p> }
+  <Suggestions thread={thread} listed={@shown} on.pick={change([value], [])}/>
+}
+
+view Suggestions(thread: Thread, listed: List<Word>, on.pick: Text) {
+  live messages =
+    thread.posts.filter_map(post => if post.event is :said(text) { some(Text(text)) } else { none })
+  live suggested = suggestions.suggest(@messages, listed)
+
+  if not @suggested.is_empty() {
+    <div class="row suggestions">
+      <small class="muted">"From your conversation"</small>
+      for word in @suggested {
+        <button class="small" aria-label="Keep out {word}" on.click={on.pick(word)}>
+          "+ {word}"
+        </button>
+      }
+    </div>
+  }
 }
