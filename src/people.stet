@@ -1,9 +1,10 @@
-// What staff and admins do to other people's accounts. Each can change those of a lower rank, and
-// admins can also demote or disable each other. Nobody can change their own, so an admin is always
-// left.
+// What the personnel team does to accounts. Advisers invite employees. Admins also give roles, and
+// disable accounts, even each other's. Nobody can do that to their own, so an admin is always left.
 //
 // Nothing here sets a password or an address, since whoever can do that can sign in as anyone, and
 // read what's private to them. People choose their own passwords, by a link that's mailed to them.
+import calls { Edit }
+import fields
 import server/backend { After, Staff, Tx }
 import server/members
 import server/password_reset
@@ -28,7 +29,7 @@ pub fn add_first_admin() {
 
 pub data Person {
   key id: Text,
-  name: Text,
+  name: UserName,
   email: Text,
   role: Role,
   is_invited: Bool,
@@ -36,10 +37,12 @@ pub data Person {
   may_change: Bool,
 }
 
+pub Person is fields.Fields
+
 export query list(staff: Staff) -> List<Person> {
   database.members().list().items.map(member => Person {
     id: member.id,
-    name: account.name_of(database.state(), member.id),
+    name: database.state().names.get(member.id) else "Someone",
     email: member.name,
     role: roles.with_rank(member.role),
     is_invited: member.invited,
@@ -79,7 +82,16 @@ export mutation set_role(staff: Staff, edit _db: State, edit tx: Tx, id: Text, r
   members.set_role(edit tx, id, role.rank(), members.as_staff(staff), database)
 }
 
-// For someone who has left. They're signed out and can't sign in, and their rows stay.
+// Askers choose an adviser by name, so people can't rename themselves.
+export mutation rename(staff: Staff, edit db: State, id: Text, change: Edit<UserName>) -> UserName {
+  roles.check_at_least(staff.role, :admin)
+  name = change.over(db.names.get(id) else fail calls.not_found("That person has no account."))
+  db.names.put(id, name)
+  name
+}
+
+// For someone who has left. They're signed out and can't sign in, and their rows stay. An adviser
+// can't do this, or they could keep an asker from taking an answer down.
 export mutation set_disabled(
   staff: Staff,
   edit _db: State,
@@ -87,6 +99,7 @@ export mutation set_disabled(
   id: Text,
   is_disabled: Bool,
 ) {
+  roles.check_at_least(staff.role, :admin)
   if is_disabled {
     members.disable(edit tx, id, members.as_staff(staff), database)
   } else {

@@ -1,4 +1,4 @@
-import test_tabs { open_tab }
+import test_tabs { css }
 import server/scenarios { TestClient, anonymous, checkpoint }
 import ./account { mailed_code, signed_in }
 import ./main { play }
@@ -25,6 +25,7 @@ test "an admin invites someone as an adviser, demotes them, and disables them"
   play(() => {
     (office, since) = (signed_in("admin").open_tab("/account"), checkpoint())
     office.click("People")
+    office.click("Invite someone")
     office.type("Their name", "ann")
     office.type("Their email", "ann@example.com")
     office.type("Their role", "adviser")
@@ -33,9 +34,12 @@ test "an admin invites someone as an adviser, demotes them, and disables them"
 
     ann = signed_in("ann")
     expect ann.send(Server.people.list()).size == 2
-    office.click("Make ann@example.com employee")
+    office.click("Change ann@example.com")
+    office.click("Make employee")
     expect ann.send(Server.people.list()) fails e and e.kind is :forbidden
-    office.click("Disable ann@example.com")
+    office.click("Change ann@example.com")
+    office.click("Disable")
+    expect office.texts(css("td .badge")) == ["admin", "employee, disabled"]
     expect ann.send(Server.people.list()) fails e and e.kind is :signed_out
   })
 }
@@ -57,5 +61,27 @@ test "an admin can disable another, even the first, but not themselves" with sce
     ann.send(Server.people.set_disabled(id_of(ann, "admin"), true))
     expect first.send(Server.people.list()) fails e and e.kind is :signed_out
     expect ann.send(Server.people.set_disabled(ann_id, true)) fails e and e.kind is :forbidden
+  })
+}
+
+test "an adviser can't disable or rename an employee" with scenarios, test_tabs {
+  play(() => {
+    ((helen, _), (_, priya_id)) = (invited("Helen", :adviser), invited("Priya"))
+    expect not helen.open_tab("/people").is_visible("Change priya@example.com")
+    expect helen.send(Server.people.set_disabled(priya_id, true)) fails e
+      and e.message == "Only an admin can do that."
+    expect helen.send(Server.people.rename(priya_id, Edit.of("Priya", "P"))) fails e
+      and e.kind is :forbidden
+  })
+}
+
+test "the first admin gives themselves a name" with scenarios, test_tabs {
+  play(() => {
+    tab = signed_in("admin").open_tab("/people")
+    tab.click("Change admin@example.com")
+    tab.click("Rename")
+    tab.type("New name", "Ruth Adler")
+    tab.click("Save")
+    expect tab.texts(css(".own-name")) == ["Ruth Adler"]
   })
 }

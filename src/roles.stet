@@ -16,5 +16,5 @@ pub fn with_rank(rank: Int) -> Role {
 }
 
 pub fn check_at_least(rank: Int, least: Role) {
-  if rank < least.rank() { fail calls.forbidden("You aren't allowed to do that.") }
+  if rank < least.rank() { fail calls.forbidden("Only an {least.name} can do that.") }
 }
