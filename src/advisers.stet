@@ -5,6 +5,7 @@ import server/members { Member }
 import ./access
 import ./account
 import ./roles { Role }
+import ./nudges
 import ./saving { record, save }
 import ./state { Conversation, database, State }
 
@@ -40,6 +41,8 @@ export mutation move_to(user: User, edit db: State, edit tx: Tx, id: Text, advis
   seat = access.askers_seat(db, user, id)
   if seat.conversation.adviser_id == some(adviser_id) { return }
   check_can_advise(tx, adviser_id, user.id)
-  save(edit db, id, Conversation { ..seat.conversation, adviser_id })
+  moved = Conversation { ..seat.conversation, adviser_id }
+  save(edit db, id, moved)
   record(edit db, edit tx, id, :moved_to(account.name_of(db, adviser_id)))
+  nudges.tell_other_side(edit tx, id, moved)
 }

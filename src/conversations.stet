@@ -9,6 +9,7 @@ import ./account { name_of }
 import ./advisers { Adviser }
 import ./ids { random_id }
 import ./inbox { Stage }
+import ./nudges
 import ./saving { record, save }
 import ./state { Conversation, State }
 
@@ -83,13 +84,15 @@ export mutation ask(
 
   db.conversations.insert(id, Private(id, conversation))
   record(edit db, edit tx, id, :said(message))
+  nudges.tell_other_side(edit tx, id, conversation)
   id
 }
 
 // A settled conversation still takes messages, such as thanks or a comment on a draft.
 export mutation reply(user: User, edit db: State, edit tx: Tx, id: Text, message: Message) {
-  _ = access.speaking_seat(db, user, id)
+  seat = access.speaking_seat(db, user, id)
   record(edit db, edit tx, id, :said(message))
+  nudges.tell_other_side(edit tx, id, seat.conversation)
 }
 
 // `posts_seen` is how many posts the person's screen had, so that a follow-up question can't be

@@ -5,6 +5,7 @@ import ../share/forbidden { Word }
 import ../share/wording { Wording }
 import ./access { Seat }
 import ./ids { random_id }
+import ./nudges
 import ./saving { record, save }
 import ./state { Answer, Conversation, Proposal, ProposalStatus, State }
 
@@ -29,6 +30,7 @@ export mutation propose(
   proposal = Proposal { number, wording, previous, status: :waiting }
   save(edit db, id, Conversation { ..conversation, proposal })
   record(edit db, edit tx, id, :proposed(number))
+  nudges.tell_other_side(edit tx, id, conversation)
   wording
 }
 

@@ -8,6 +8,7 @@ import ./answers
 import ./conversations
 import ./drafts
 import ./inbox
+import ./nudges
 import ./people
 import ./reset
 import ./state { database }
@@ -32,6 +33,7 @@ pub fn add(edit router: backend.Router) {
   backend.add_sign_out(edit router, database)
   router.background(() => account_mail.send_codes(database))
   router.background(() => account_mail.send_links(database))
+  router.background(() => nudges.send_all())
 }
 
 // Says who sent each request.

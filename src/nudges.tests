@@ -1,0 +1,53 @@
+import server/scenarios { Checkpoint, checkpoint, kill, last_as_reply, start, wait }
+import ./account { joined }
+import ./conversations
+import ./main { play }
+import ./office { after_asking, general }
+import ./people { invited }
+
+with scenarios
+
+fn mail_count(since: Checkpoint, name: Str) -> Int {
+  since.outgoing_calls("MAIL {name}@example.com").size
+}
+
+test "two unread replies bring one mail, even after a restart, and it gives nothing away" {
+  play(() => {
+    (office, since) = (after_asking(), checkpoint())
+    for _ in 0..2 {
+      office.helen.send(Server.conversations.reply(office.id, "Yes."))
+    }
+
+    office.helen.send(Server.inbox.mark_read(office.id, 3))
+    kill()
+    start([])
+    wait(9m)
+    expect mail_count(since, "priya") == 0
+    wait(10m)
+    expect mail_count(since, "priya") == 1 and mail_count(since, "helen") == 0
+    sent = last_as_reply(since.outgoing_calls("MAIL priya@example.com"))
+    expect sent.body.lines() == ["Sign in to read it:", "", "https://app.example"]
+  })
+}
+
+test "a question to the team is mailed to each adviser, and one to Helen only to her" {
+  play(() => {
+    (priya, (_, helen_id), _) =
+      (joined("Priya"), invited("Helen", :adviser), invited("Omar", :adviser))
+    since = checkpoint()
+    _ = priya.send(Server.conversations.ask("Pay", "When?", none))
+    _ = priya.send(Server.conversations.ask("Leave", "How much?", helen_id))
+    wait(20m)
+    expect ["priya", "helen", "omar"].map(name => mail_count(since, name)) == [0, 2, 1]
+  })
+}
+
+test "an asker is told of a draft" {
+  play(() => {
+    (office, since) = (after_asking(), checkpoint())
+    office.priya.send(Server.conversations.settle(office.id, 1))
+    office.propose(general)
+    wait(20m)
+    expect mail_count(since, "priya") == 1
+  })
+}
