@@ -1,8 +1,14 @@
 import server/access_test { Customer }
 import server/scenarios { anonymous }
 import server/two_worlds
+import ../share/wording { Wording }
 import ./account { joined, signed_in }
+import ./advisers
+import ./answers
+import ./conversations
+import ./drafts
 import ./main { play }
+import ./office { Office, after_publishing, after_settling, general, revealing }
 import ./people { invited }
 
 // This fails if a user can see or change what's another's, or use what's only for staff. It finds
@@ -14,12 +20,14 @@ test "each route keeps users apart" with scenarios {
     :shared("/_calls/reset/*"),
     :shared("/_calls/advisers/list"),
     :shared("/_calls/answers/* except /_calls/answers/retire"),
+    // Anyone may choose any adviser.
+    :shared_input("/_calls/advisers/move_to /_calls/conversations/ask", "adviser_id"),
   ])
 }
 
 // The test above lets a `:shared` route send anything. This one plays a scene twice, changing only
 // a secret, and fails if any route then sends an outsider something different.
-test "only staff can tell what a member's email address is" with scenarios {
+test "only the team can tell what an employee's email address is" with scenarios {
   set_time_limit(5m)
   two_worlds.run(play, worlds => {
     (admin, (bo, _)) = (signed_in("admin"), invited("bo"))
@@ -32,6 +40,56 @@ test "only staff can tell what a member's email address is" with scenarios {
   })
 }
 
+test "no colleague, other adviser or admin can tell that someone has asked Helen" with scenarios {
+  set_time_limit(5m)
+  two_worlds.run(play, worlds => {
+    (priya, (_, helen_id)) = (joined("Priya"), invited("Helen", :adviser))
+    _ = worlds.secretly(
+      owner: priya,
+      outsiders: [joined("Marek"), invited("Omar", :adviser).0, signed_in("admin")],
+      () => priya.post_call(Server.conversations.ask("Bullying", "It's my manager.", helen_id)),
+    )
+  })
+}
+
+test "a reader can't tell that a revision is waiting, or which words are forbidden" with scenarios {
+  set_time_limit(5m)
+  two_worlds.run(play, worlds => {
+    office = after_publishing()
+    _ = worlds.secretly(
+      owner: office.priya,
+      outsiders: [joined("Marek"), signed_in("admin")],
+      () => {
+        office.propose(revealing)
+        office.priya.post_call(Server.drafts.change_words(office.id, ["Leeds"], []))
+      },
+    )
+  })
+}
+
+test "a reader can't tell who asked for a published answer, or who advised" with scenarios {
+  set_time_limit(5m)
+  two_worlds.run(play, worlds => {
+    (first, ines, (omar, omar_id)) = (after_settling(), joined("Ines"), invited("Omar", :adviser))
+    id = ines.send(Server.conversations.ask("Mum", "May I?", omar_id))
+    ines.send(Server.conversations.settle(id, 1))
+    second = Office { priya: ines, helen: omar, helen_id: omar_id, id }
+    first.propose(general)
+    second.propose(general)
+    readers = [joined("Marek"), signed_in("admin")]
+    _ = worlds.secretly_either(
+      owner: first.priya,
+      outsiders: readers,
+      () => first.priya.post_call(Server.drafts.approve(first.id, first.seen())),
+      () => second.priya.post_call(Server.drafts.approve(second.id, second.seen())),
+    )
+
+    for reader in readers {
+      expect reader.send(Server.answers.browse("", none, :newest, 1)).total == 1
+    }
+  })
+}
+
 // List what a lower role may use after `except`, so that a route that's added later is refused too.
 const only_for_admins =
   "/_calls/people/* except /_calls/people/list /_calls/people/invite /_calls/people/withdraw"
@@ -41,13 +99,41 @@ const only_for_admins =
 fn set_up_users(name: Str) -> Customer {
   (user, signed_out, admin) = (joined(name), joined("old-{name}"), signed_in("admin"))
   expect signed_out.post("/_calls/sign_out", "").status() == 204
-  ((clerk, _), (leaver, leaver_id)) =
+  ((clerk, clerk_id), (leaver, leaver_id)) =
     (invited("clerk-{name}", :adviser), invited("left-{name}", :adviser))
+  id = user.send(Server.conversations.ask("Subject of {name}", "Message of {name}", none))
+  clerk.send(Server.advisers.pick_up(id))
+  go_through_every_step(
+    Office { priya: copy user, helen: copy clerk, helen_id: clerk_id, id },
+    name,
+  )
+  _ = user.send(
+    Server.conversations.ask(
+      "Subject for a leaver of {name}",
+      "Message for a leaver of {name}",
+      leaver_id,
+    )
+  )
   Customer {
     people: [user],
-    staff: [copy admin, copy clerk],  // They may see every user's data.
-    staff_only: ["/_calls/people/*"],
+    staff: [copy admin, copy clerk],  // The tests above say what's hidden from these.
+    staff_only: [
+      "/_calls/people/*", "/_calls/inbox/desk", "/_calls/advisers/pick_up",
+      "/_calls/answers/retire", "/_calls/drafts/propose", "/_calls/drafts/withdraw",
+    ],
     refused: [(signed_out, "/_calls/account/me"), (clerk, only_for_admins)],
     leavers: [(leaver, admin.new_call(Server.people.set_disabled(leaver_id, true)))],
   }
+}
+
+// This leaves one answer published, and a private revision of it waiting.
+fn go_through_every_step(office: Office, name: Str) {
+  office.priya.send(Server.conversations.settle(office.id, 2))
+  office.propose(general)
+  office.helen.send(Server.drafts.withdraw(office.id, office.seen()))
+  office.propose(general)
+  office.priya.send(Server.drafts.decline(office.id, office.seen(), "Reason of {name}"))
+  office.propose(general)
+  office.approve()
+  office.propose(Wording { ..general, answer: "Draft for {name}" })
 }
