@@ -34,11 +34,9 @@ pub fn without_repeats(words: [Word]) -> List<Word> {
 
 // Those of `words` that a reader of `wording` would see. The topic is published too, so it counts.
 pub fn found_in(wording: Wording, words: [Word]) -> List<Word> {
-  words.filter(word => {
-    mentions(wording.question, word)
-      or mentions(wording.answer, word)
-      or mentions(wording.topic.label, word)
-  })
+  (question, answer) = (searchable(wording.question), searchable(wording.answer))
+  topic = searchable(wording.topic.label)
+  words.filter(word => question.has(word) or answer.has(word) or topic.has(word))
 }
 
 pub fn is_clean(wording: Wording, words: [Word]) -> Bool {
@@ -65,11 +63,17 @@ pub fn quoted(words: [Word]) -> Text {
   "{parts[..parts.size - 1].join(", ")} and {parts[parts.size - 1]}"
 }
 
+// A text that's ready to be searched for many words.
+data Searchable { folded: Text, plain: Text }
+
+fn searchable(text: Str) -> Searchable {
+  Searchable { folded: unicode.fold_full(text), plain: plain(text).text }
+}
+
 // A word counts in any mix of capitals, and inside a longer word. To be safe, it also counts if it
 // only differs in its accents, its spacing or the like.
-fn mentions(text: Str, word: Str) -> Bool {
-  unicode.fold_full(text).contains(unicode.fold_full(word))
-    or plain(text).text.contains(plain_word(word))
+fn Searchable.has(self, word: Str) -> Bool {
+  @folded.contains(unicode.fold_full(word)) or @plain.contains(plain_word(word))
 }
 
 // A text without the differences that wouldn't stop a reader from recognizing a word. `sources` has

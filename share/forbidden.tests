@@ -1,3 +1,5 @@
+fn mentions(text: Str, word: Str) -> Bool { searchable(text).has(word) }
+
 // Puts brackets round what the page would mark.
 fn bracketed(text: Str, words: [Word]) -> Text {
   pieces(text, words).map(it => if it.is_forbidden { "[{it.text}]" } else { copy it.text }).join("")

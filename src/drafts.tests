@@ -182,3 +182,12 @@ test "an approval is saved once, even if the server crashes or its disk fails" {
     expect office.thread().posts.count(post => post.event is :approved(_)) == 1
   })
 }
+
+test "the last of 50 words is found at the very end of the longest draft" {
+  play(() => {
+    office = after_drafting(Wording { ..general, answer: "{"é".repeat(4_993)}TEAM 48" })
+    teams = List.filled_by(49, i => Word.of("Team {i.zero_pad(2)}") else never)
+    office.priya.send(Server.drafts.change_words(office.id, teams, []))
+    expect office.approve() fails e and e.message.contains("since it has “Team 48” in it")
+  })
+}
