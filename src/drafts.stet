@@ -49,6 +49,8 @@ export mutation decline(
   seen: Seen<Proposal>,
   reason: Reason,
 ) {
+  claim identical(db.answers, old db.answers)  // Saying no never publishes anything.
+
   seat = access.askers_seat(db, user, id)
   proposal = still_waiting(seat, seen)
   close(edit db, seat, proposal, :declined)
@@ -57,6 +59,11 @@ export mutation decline(
 
 // Publishes the draft, in place of any earlier version.
 export mutation approve(user: User, edit db: State, edit tx: Tx, id: Text, seen: Seen<Proposal>) {
+  // What goes up is what the asker had in front of them, and not whatever was saved last.
+  claim if succeeds {
+    db.answers.row(id) is some(answer) and answer.wording == seen.value.wording
+  }
+
   seat = access.askers_seat(db, user, id)
   proposal = still_waiting(seat, seen)
   found = forbidden.found_in(proposal.wording, seat.conversation.forbidden_words)
