@@ -66,6 +66,8 @@ test "a question that its asker settles before anyone picks it up is closed to t
     priya.send(Server.conversations.settle(id, 1))
     expect helen.send(Server.conversations.thread(id)) fails e and e.kind is :not_found
     expect helen.send(Server.advisers.pick_up(id)) fails e and e.kind is :not_found
+    expect priya.send(Server.conversations.reply(id, "Hello?")) fails e
+      and e.message.contains("No adviser would see this")
     priya.send(Server.conversations.reopen(id))
     helen.send(Server.advisers.pick_up(id))
   })

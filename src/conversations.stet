@@ -91,6 +91,10 @@ export mutation ask(
 // A settled conversation still takes messages, such as thanks or a comment on a draft.
 export mutation reply(user: User, edit db: State, edit tx: Tx, id: Text, message: Message) {
   seat = access.speaking_seat(db, user, id)
+  if seat.conversation.is_settled and seat.conversation.adviser_id is none {
+    fail calls.invalid("No adviser would see this. Reopen the question first.")
+  }
+
   record(edit db, edit tx, id, :said(message))
   nudges.tell_other_side(edit tx, id, seat.conversation)
 }
