@@ -46,14 +46,17 @@ view AnswersScreen(
       </div>
       for answer in @shelf.answers { <AnswerCard answer={answer}/> }
       if @shelf.total == 0 {
-        <p class="empty">
-          if @search.is_blank() {
-            "Nothing has been published here yet."
-          } else {
-            "No answer has all of those words."
-          }
+        <div class="empty">
+          <Icon name={icons.book_open}/>
+          <p>
+            if @search.is_blank() {
+              "Nothing has been published here yet."
+            } else {
+              "No answer here has all of those words."
+            }
+          </p>
           <a class="button primary" href="/ask">"Ask an adviser"</a>
-        </p>
+        </div>
       }
       if @shelf.page_count > 1 {
         <Pagination page={@shelf.page} page_count={@shelf.page_count} on.change={@page = value}/>

@@ -56,6 +56,8 @@ view NothingShared(thread: Thread, children: view()) {
         none
           if thread.side
             is :asker => "If others could use the answer, your adviser may draft a general version without your name. It's only published if you approve it."
+        none
+          if thread.is_settled => "If others could use the answer, draft a general version for {thread.asker} to approve."
         none => "Once the question is settled, you can draft a general version for {thread.asker} to approve."
       }
     </p>

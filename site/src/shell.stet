@@ -52,7 +52,7 @@ pub view Shell(children: view()) in Layout {
       <div class="row">
         <a class="button" href="/ask" aria-label="Ask privately">
           <Icon name={icons.pen_line}/>
-          <span>"Ask" <span class="wide-only">" privately"</span></span>
+          <span>"Ask" <span class="roomy-only">" privately"</span></span>
         </a>
         <AccountMenu name={@me.name}/>
       </div>
@@ -75,7 +75,7 @@ view AccountMenu(name: Str) {
   <menus.Menu aria-label="Account" class="ghost">
     view label() {
       <Avatar name={name}/>
-      <span class="wide-only own-name">{name}</span>
+      <span class="roomy-only own-name">{name}</span>
     }
     <menus.MenuLink href="/account">"Your account"</menus.MenuLink>
     <menus.MenuItem on.click={Server.sign_out("/")}>"Sign out"</menus.MenuItem>
