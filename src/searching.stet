@@ -4,10 +4,9 @@ import unicode
 import ../share/wording { Wording }
 
 pub fn has_every_word(wording: Wording, search: Str) -> Bool {
-  words_of(search).all(
-    word => text_search.contains(wording.question, word)
-      or text_search.contains(wording.answer, word)
-  )
+  if search.is_blank() { return true }
+  text = text_search.fold("{wording.question} {wording.answer}")
+  words_of(search).all(word => text.contains(word))
 }
 
 const common_words: [Str] = [

@@ -1,0 +1,69 @@
+#!/usr/bin/env python3
+"""Has the built server publish 200 of the longest answers, each checked against the longest list."""
+import http.cookiejar, json, os, re, subprocess, tempfile, time, urllib.error, urllib.request, uuid
+
+PASSWORD = "a long test password"
+WORDS = [f"{i:02}".rjust(60, "é") for i in range(49)]  # The asker's name is the fiftieth.
+WORDING = {"topic": "pay", "question": "q" * 200, "answer": "é" * 4998 + " z"}
+
+
+class Person:
+    def __init__(self):
+        cookies = urllib.request.HTTPCookieProcessor(http.cookiejar.CookieJar())
+        self.opener = urllib.request.build_opener(urllib.request.ProxyHandler({}), cookies)
+
+    def call(self, export, **arguments):
+        url = os.environ["URL"]
+        headers = {"Content-Type": "application/json", "Idempotency-Key": str(uuid.uuid4()), "Origin": url}
+        request = urllib.request.Request(f"{url}/_calls/{export}", json.dumps(arguments).encode(), headers)
+        with self.opener.open(request, timeout=30) as reply:
+            return json.loads(reply.read() or "null")
+
+
+def wait_for(attempt):
+    for _ in range(300):
+        try:
+            return attempt()
+        except (urllib.error.URLError, IndexError):
+            time.sleep(0.1)
+    return attempt()
+
+
+def publish(asker, adviser):
+    id = asker.call("conversations/ask", subject="s" * 120, message="é" * 5000)
+    adviser.call("advisers/pick_up", id=id)
+    adviser.call("conversations/settle", id=id, posts_seen=2)
+    asker.call("drafts/change_words", id=id, added=WORDS, removed=[])
+    adviser.call("drafts/propose", id=id, change={"now": WORDING})
+    asker.call("drafts/approve", id=id, seen=asker.call("conversations/thread", id=id)["proposal"])
+    return id
+
+
+def play(log_path):
+    asker, adviser = Person(), Person()
+    wait_for(lambda: adviser.call("account/sign_in", email="admin@example.com", password=PASSWORD))
+    account = {"name": "Priya", "email": "priya@example.com", "password": PASSWORD}
+    asker.call("account/join", **account)
+    code = wait_for(lambda: re.findall(r"mail: +(\w+-\w+-\w+)\n", open(log_path).read())[0])
+    asker.call("account/join", code=code, **account)
+
+    ids = [publish(asker, adviser) for _ in range(200)]
+    asker.call("drafts/take_down", id=ids[0])
+    assert len(adviser.call("inbox/desk")) == 200
+
+    start = time.monotonic()
+    assert adviser.call("answers/browse", search="z " * 100, order="newest", page=1)["total"] == 199
+    print(f"The longest search took {time.monotonic() - start:.2f} s.")
+
+
+with tempfile.TemporaryDirectory() as folder, open(f"{folder}/log", "w") as log:
+    settings = {"DATA": f"{folder}/data", "SMTP": "log", "ADMIN_EMAIL": "admin@example.com", "ADMIN_PASSWORD": PASSWORD}
+    server = subprocess.Popen([os.environ["PROGRAM"]], env=os.environ | settings, stdout=log, stderr=log)
+    try:
+        play(log.name)
+    except Exception:
+        print(open(log.name).read()[-3000:])
+        raise
+    finally:
+        server.terminate()
+        server.wait()
