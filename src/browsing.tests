@@ -73,3 +73,14 @@ test "an adviser retires an answer" {
     expect office.thread().posts.last()?.event == some(:retired("It's ten days now."))
   })
 }
+
+test "a reader turns to the second page, and a new search goes back to the first" {
+  play(() => {
+    office = stocked(List.filled_by(13, i => Wording { ..general, question: "Question {i}" }))
+    tab = office.priya.open_tab("/")
+    tab.click(css("main nav button", text: "2"))
+    expect tab.texts(css("h3")) == ["Question 0"] and tab.is_visible("13 answers")
+    tab.type("Search the answers", "question")
+    expect tab.count(css("h3")) == 12
+  })
+}

@@ -79,6 +79,7 @@ test "an asker's list puts what's new first, until they've read it" with test_ta
     tab.visit("/questions")
     expect tab.texts(css(".question h2")) == ["Time off for Dad", "Pay"]
     expect tab.texts(css(".stage")) == ["Settled", "Waiting for an adviser"]
+    expect tab.texts(css(".question small")) == ["With Helen · 1 hour ago", "With the team · now"]
     expect tab.texts(css(".count")) == ["1"] and tab.count(css(".status")) == 1
 
     tab.click("Time off for Dad")
@@ -109,6 +110,8 @@ test "the desk counts and lists an adviser's own work, and no one else's" with t
     expect tab.texts(css("dt")) == ["To pick up", "Your turn", "Awaiting approval", "Published"]
     expect tab.texts(css("dd")) == ["2", "1", "0", "3"]
     expect tab.texts(css(".row-link")) == ["D", "B", "A", "More", "More", "Time off for Dad"]
+    expect tab.texts(css("tbody tr:first-child td")) == ["D New", "Priya", "To pick up", "now"]
+    expect tab.texts(css(".stage"))[1..4] == ["Your turn", "To pick up", "Published"]
     expect tab.texts(css(".count")) == ["6"]
   })
 }

@@ -3,6 +3,7 @@ import test_tabs { css }
 import server/scenarios { becomes_true, wait }
 import ./account { joined, signed_in }
 import ./conversations
+import ./drafts
 import ./main { play }
 import ./office { after_asking, after_publishing, first_message, general }
 import ./people { invited }
@@ -88,5 +89,26 @@ test "an asker is told that their adviser has left, and chooses another" {
     tab.click("Omar")
     tab.click("Move it")
     expect tab.texts(css(".readers strong")) == ["Priya", "Omar"]
+  })
+}
+
+test "a conversation keeps a record of each draft and each decision" {
+  play(() => {
+    office = after_publishing()
+    office.propose(general)
+    office.priya.send(Server.drafts.decline(office.id, office.seen(), ""))
+    office.propose(general)
+    office.helen.send(Server.drafts.withdraw(office.id, office.seen()))
+    office.priya.send(Server.drafts.take_down(office.id))
+    expect office.open_as(office.priya).texts(css(".event span")) == [
+      "Helen marked this as settled",
+      "Helen asked to publish draft 1",
+      "You approved draft 1, and it was published",
+      "Helen asked to publish draft 2",
+      "You declined draft 2",
+      "Helen asked to publish draft 3",
+      "Helen withdrew draft 3",
+      "You took the published answer down",
+    ]
   })
 }

@@ -1,3 +1,3 @@
 .stats { margin-bottom: 2rem }
 .row-link { font-weight: 600 }
-.status { margin-inline-start: 0.75rem; color: var(--primary-text); font-size: 0.8rem }
+.status { margin-inline-start: 0.5rem; color: var(--primary-text); font-size: 0.8rem }

@@ -42,7 +42,7 @@ view DeskTable(rows: List<Summary>) {
       match field {
         "subject" => {
           <a class="row-link" href="/conversations/{row.id}">{row.subject}</a>
-          if row.is_unread { <span class="status primary">"New"</span> }
+          if row.is_unread { " " <span class="status primary">"New"</span> }
         }
         "stage" => <StageBadge stage={row.stage} is_asker={false}/>
         "updated_at" => <RelativeTime at={row.updated_at} is_past={true}/>
