@@ -113,3 +113,15 @@ test "the names in a conversation are offered as words to keep out" {
     expect office.thread().forbidden_words == ["Priya", "Leeds"]
   })
 }
+
+test "a word stays on the list if its correction is refused" {
+  play(() => {
+    office = after_settling()
+    tab = office.open_sharing(office.priya)
+    tab.press_in("Add a word", "backspace")
+    expect tab.value("Add a word") == "Priya"
+    forbid(tab, "Priya".repeat(13))
+    expect tab.has_text(css(".words"), "can have up to 60 characters")
+    expect office.thread().forbidden_words == ["Priya"]
+  })
+}

@@ -40,6 +40,8 @@ view WordEditor(thread: Thread) {
       ""
     }
 
+    // A correction that's refused mustn't remove the word that it was meant to replace.
+    if added.is_empty() and not typed.is_empty() { return }
     if not await is_sure(added) { return }
     @unsaved += added
     await Server.drafts.change_words(thread.id, added, removed) catch error {
