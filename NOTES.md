@@ -17,8 +17,8 @@ Who may see and do what:
 |-|-|-|
 | A visitor | Only the sign-in form | Joins or signs in |
 | An employee | The published answers, the advisers' names, and their own conversations | Asks, replies, settles, chooses their adviser, lists forbidden words, approves or declines a draft, and takes their answer down |
-| An adviser | The same, and the conversations that they advise on or that wait for any adviser | Picks up a question, replies, settles, drafts, takes down any answer, and invites employees |
-| An admin, who leads the team | No more conversations than any other adviser | What an adviser does, and gives roles and disables accounts |
+| An adviser | The same, and the conversations that they advise on or that wait for any adviser, and the list of accounts | Picks up a question, replies, settles, drafts, retires any answer, and invites employees |
+| An admin, who leads the team | No more conversations than any other adviser | What an adviser does, and gives roles, and renames and disables accounts |
 
 1. Nothing is published unless the asker approved that exact wording.
 2. The asker can take their answer down at any time. It takes a new approval to put it back.
@@ -26,7 +26,28 @@ Who may see and do what:
 4. No published answer has a word that its asker forbids, even one that they list later.
 5. A published answer doesn't show who asked, who advised, or which conversation it came from.
 6. Only the asker and their adviser can read a conversation. One that was sent to any adviser can be
-   read by all of them, until one picks it up.
+   read by all of them, until one picks it up or it's settled.
 7. Only the asker can change their forbidden words, or move their conversation to another adviser.
 8. Nobody asks or writes in someone else's name, or advises on their own question.
 9. What has been said in a conversation is never changed or removed.
+
+## Other rules
+- Either person can settle or reopen a conversation, but can't settle it over something that their
+  screen hasn't shown yet. A settled one still takes messages, if it has an adviser.
+- A draft can only be sent while the conversation is settled, and replaces any that's waiting.
+- A draft with a forbidden word can be sent, since the asker may choose to drop that word.
+- The adviser can read the forbidden words. The list starts with the parts of the asker's name that
+  have three letters or more, or else the whole name, and holds up to 50 words or phrases.
+- A word also counts with other accents, spacing or hyphens, and in the name of the draft's topic.
+- Forbidding a word that's in the published answer takes the answer down, after a warning.
+- A published answer stays up while a revision waits, or if that's declined. Taking the answer down
+  declines a waiting revision too.
+- An adviser who retires an answer isn't told who asked. The asker sees who retired it, and why.
+- An answer shows the month of its latest approval, and not the day.
+- "This helped me" counts each reader once. A revision keeps the count and the link, and an answer
+  that's taken down loses both.
+- Someone who stops being an adviser can't read the conversations that they advised on. Each of
+  those then tells its asker to choose another adviser.
+- A question, a message or a draft that's unread after ten minutes brings a mail with only a link
+  to the app.
+- A private message or draft that's half typed isn't stored on the device, so a reload loses it.

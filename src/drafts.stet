@@ -120,8 +120,7 @@ fn close(edit db: State, seat: Seat, proposal: Proposal, status: ProposalStatus)
 }
 
 // This takes what has changed and not the whole list, so a screen that's out of date can't drop a
-// word that was added on another.
-// If the published answer has one of the new words, it's taken down.
+// word that was added on another. If the published answer has a new word in it, it's taken down.
 export mutation change_words(
   user: User,
   edit db: State,

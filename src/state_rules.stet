@@ -1,5 +1,4 @@
-// The tests behind `State.rules`. Each compares the rows before and after a change, and none shares
-// its code with the mutations that it holds to account.
+// The tests behind `State.rules`. Each compares the rows before and after a change.
 import server/private_rows { Private }
 import ../share/forbidden
 import ./state { State }
