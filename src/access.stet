@@ -5,6 +5,7 @@ import server/backend { User }
 import server/private_rows { Reader }
 import ./roles { Role }
 import ./state { Answer, Conversation, Entry, State }
+import ./terms
 
 // An onlooker is an adviser who is reading an open question that nobody has picked up yet.
 pub type Side = asker | adviser | onlooker
@@ -20,13 +21,6 @@ pub check Seat {
 
 pub fn is_adviser(user: User) -> Bool { user.role >= Role.adviser.rank() }
 
-// For claims. It reads the saved row itself, so a mistake in `find_seat` can't change its meaning.
-pub spec fn is_asker(db: State, user: User, id: Str) -> Bool {
-  db.conversations.row(id) is some(stored)
-    and stored.read(private_rows.read_as(stored.owner)) is some(conversation)
-    and conversation.asker_id == user.id
-}
-
 fn side_of(user: User, conversation: Conversation) -> Side? {
   if conversation.asker_id == user.id { return :asker }
   if not is_adviser(user) { return none }
@@ -35,6 +29,15 @@ fn side_of(user: User, conversation: Conversation) -> Side? {
 }
 
 pub fn find_seat(db: State, user: User, id: Str) -> Seat? {
+  // Everyone whom rule 6 lets in gets the saved conversation, and nobody else does.
+  claim (result is not none) == terms.may_read(db, user, id)
+  claim if result is some(found) {
+    found.id == id
+      and terms.conversation(db, id) == found.conversation
+      and (found.side is :asker) == terms.is_asker(db, user, id)
+      and (found.side is :adviser) == terms.is_its_adviser(db, user, id)
+  }
+
   // Apart from its asker, only an adviser gets into a conversation, and never into another's.
   claim if result is some(found) and found.conversation.asker_id != user.id {
     user.role >= Role.adviser.rank()

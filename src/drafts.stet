@@ -8,6 +8,7 @@ import ./ids { random_id }
 import ./nudges
 import ./saving { record, save }
 import ./state { Answer, Conversation, Proposal, ProposalStatus, State }
+import ./terms
 
 pub type Reason = state.Reason
 
@@ -82,7 +83,7 @@ export mutation approve(user: User, edit db: State, edit tx: Tx, id: Text, seen:
 // This never asks whether the screen is up to date, since nothing may stand in the asker's way.
 export mutation take_down(user: User, edit db: State, edit tx: Tx, id: Text) {
   // Whatever state the conversation is in, its asker isn't refused, and the answer is gone.
-  claim if access.is_asker(old db, user, id) { succeeds and db.answers.row(id) is none }
+  claim if terms.is_asker(old db, user, id) { succeeds and db.answers.row(id) is none }
 
   seat = access.askers_seat(db, user, id)
   if db.answers.has(id) { unpublish(edit db, edit tx, id, seat.conversation) }

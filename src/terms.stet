@@ -1,0 +1,33 @@
+// The terms that the claims are written in. They read the saved rows themselves, and the server
+// never calls them, so a mistake in its code can't change what they mean.
+import server/backend { User }
+import server/private_rows
+import ./roles { Role }
+import ./state { Conversation, State }
+
+pub spec fn conversation(db: State, id: Str) -> Conversation? {
+  stored = try db.conversations.row(id)
+  stored.read(private_rows.read_as(stored.owner))
+}
+
+pub spec fn is_asker(db: State, user: User, id: Str) -> Bool {
+  conversation(db, id) is some(saved) and saved.asker_id == user.id
+}
+
+pub spec fn is_on_team(user: User) -> Bool { user.role >= Role.adviser.rank() }
+
+// Someone who has left the team is no longer its adviser, though the row still names them.
+pub spec fn is_its_adviser(db: State, user: User, id: Str) -> Bool {
+  is_on_team(user) and conversation(db, id) is some(saved) and saved.adviser_id == some(user.id)
+}
+
+spec fn is_open_to_team(db: State, id: Str) -> Bool {
+  conversation(db, id) is some(saved) and saved.adviser_id is none and not saved.is_settled
+}
+
+// This is rule 6 in NOTES.md.
+pub spec fn may_read(db: State, user: User, id: Str) -> Bool {
+  is_asker(db, user, id)
+    or is_its_adviser(db, user, id)
+    or (is_on_team(user) and is_open_to_team(db, id))
+}
