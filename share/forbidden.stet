@@ -28,8 +28,31 @@ pub fn words_in_name(name: Str) -> List<Word> {
 
 // Keeps the first of any words that would find the same things.
 pub fn without_repeats(words: [Word]) -> List<Word> {
+  claim every word in words { is_listed(result, word) }
+  claim result.size <= words.size and every word in result { words.has(word) }
+
   var seen = Set<Text>()
   words.filter(word => seen.add(plain_word(word)))
+}
+
+pub fn edited(words: [Word], added: [Word], removed: [Word]) -> List<Word> {
+  claim is_edit(words, added, removed, result) and result.size <= words.size + added.size
+
+  without_repeats(words.filter(word => not removed.has(word)) + added)
+}
+
+// Each added word is listed, and so is each earlier one that wasn't removed. No other word is.
+pub spec fn is_edit(before: [Word], added: [Word], removed: [Word], after: [Word]) -> Bool {
+  (every word in added { is_listed(after, word) })
+    and (every word in before { removed.has(word) or is_listed(after, word) })
+    and (every word in after {
+      added.has(word) or (before.has(word) and not removed.has(word))
+    })
+}
+
+// A list keeps one spelling of each word, so one that has "Malmö" lists "MALMO" too.
+spec fn is_listed(words: [Word], word: Str) -> Bool {
+  any listed in words { plain_word(listed) == plain_word(word) }
 }
 
 // Those of `words` that a reader of `wording` would see. The topic is published too, so it counts.
@@ -51,6 +74,17 @@ pub fn is_clean(wording: Wording, words: [Word]) -> Bool {
 
   found_in(wording, words).is_empty()
 }
+
+// A word that was dropped as a repeat is still kept out, by the spelling that's on the list.
+pub proof fn repeats_stay_out(wording: Wording, words: [Word], word: Str) {
+  claim if is_listed(words, word) and is_clean(wording, words) {
+    not has_plain_form(wording.question, word)
+      and not has_plain_form(wording.answer, word)
+      and not has_plain_form(wording.topic.label, word)
+  }
+}
+
+spec fn has_plain_form(text: Str, word: Str) -> Bool { plain(text).text.contains(plain_word(word)) }
 
 spec fn has_no_case(text: Str, word: Str) -> Bool {
   unicode.fold_full(text).contains(unicode.fold_full(word))

@@ -106,3 +106,16 @@ test "the page shows the whole text, and marks it just if the server would refus
   expect shown.map(piece => piece.text).join("") == text
   expect shown.any(piece => piece.is_forbidden) == mentions(text, word)
 }
+
+test "dropping a repeat never lets through a text that it would have stopped" (
+  left: List<u8>,
+  right: List<u8>,
+  pairs: List<(u8, u8)>,
+) {
+  words = pairs.filter_map(((first, second)) => Word.of(spelled([first, second])))
+  kept = without_repeats(words)
+  for word in words {
+    text: Text = "{spelled(left)}{unicode.upper(word)}{spelled(right)}"
+    expect kept.any(it => mentions(text, it))
+  }
+}

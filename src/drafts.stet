@@ -1,6 +1,7 @@
 // The adviser's draft of a general version, and the asker's say over whether it's published.
 import calls { Edit, Seen }
 import server/backend { Tx, User }
+import server/private_rows { Private }
 import ../share/forbidden { Word }
 import ../share/wording { Wording }
 import ./access { Seat }
@@ -92,6 +93,8 @@ export mutation take_down(user: User, edit db: State, edit tx: Tx, id: Text) {
 // A revision that's waiting is declined too, so that an approval that's still on its way can't put
 // the answer back.
 fn unpublish(edit db: State, edit tx: Tx, id: Str, take conversation: Conversation) {
+  proved require terms.conversation(db, id) == conversation
+
   tx.allow_when_full()
   saving.remove_answer(edit db, id)
   if edit conversation.proposal is some(proposal) and proposal.status is :waiting {
@@ -114,6 +117,8 @@ fn still_waiting(seat: Seat, seen: Seen<Proposal>) -> Proposal {
 }
 
 fn close(edit db: State, seat: Seat, proposal: Proposal, status: ProposalStatus) {
+  proved require terms.conversation(db, seat.id) == seat.conversation
+
   save(edit db, seat.id, Conversation {
     ..seat.conversation,
     proposal: Proposal { ..proposal, status },
@@ -130,18 +135,27 @@ export mutation change_words(
   added: List<Word>,
   removed: List<Word>,
 ) {
+  spec before = terms.forbidden_words(old db, id)
+
+  // The list changes just as the asker said, and they aren't refused while there's room in it.
+  claim if succeeds {
+    forbidden.is_edit(before, added, removed, terms.forbidden_words(db, id))
+  }
+
+  claim db.conversations.differs_only_at(old db.conversations, id)
+  claim if terms.is_asker(old db, user, id) and before.size + added.size <= 50 { succeeds }
+
   conversation = access.askers_seat(db, user, id).conversation
-  kept = conversation.forbidden_words.filter(word => not removed.has(word))
-  forbidden_words = forbidden.without_repeats(kept + added)
+  forbidden_words = forbidden.edited(conversation.forbidden_words, added, removed)
   if forbidden_words.size > forbidden.max_words {
     fail calls.invalid("You can list up to {forbidden.max_words} words.")
   }
 
+  // This is the one write that can't go through `save`, which keeps the words as they were.
   changed = Conversation { ..conversation, forbidden_words }
+  db.conversations.put(id, Private(id, changed))
   if db.answers.get(id) is some(answer)
       and not forbidden.is_clean(answer.wording, forbidden_words) {
     unpublish(edit db, edit tx, id, changed)
-  } else {
-    save(edit db, id, changed)
   }
 }

@@ -13,12 +13,23 @@ import server/http
 import server/private_rows
 import server/saved_state
 import ./access
+import ./conversations
+import ./drafts
 import ./people
 import ./routes
+import ./saving
 import ./state { database }
 
 // Only access.stet, which says who may, and the rules, which show nothing, can open a private row.
 claim never uses private_rows.read_as except [access.find_seat, state.State.rules]
+
+// So that a new mutation has to meet the condition on `saving.save`, it can't make a row itself.
+claim never uses private_rows.Private.new except [
+  conversations.ask,
+  drafts.change_words,
+  saving.record,
+  saving.save,
+]
 
 fn main() {
   system.private_file_modes()  // so that this machine's other users can't read what it saves

@@ -2,8 +2,12 @@
 import server/backend { Tx }
 import server/private_rows { Private }
 import ./state { Conversation, Entry, Event, State }
+import ./terms
 
 pub fn save(edit db: State, id: Str, conversation: Conversation) {
+  // Nothing else that people do adds or drops a forbidden word.
+  proved require conversation.forbidden_words == terms.forbidden_words(db, id)
+
   db.conversations.put(id, Private(id, conversation))
 }
 

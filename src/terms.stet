@@ -2,12 +2,17 @@
 // never calls them, so a mistake in its code can't change what they mean.
 import server/backend { User }
 import server/private_rows
+import ../share/forbidden { Word }
 import ./roles { Role }
 import ./state { Conversation, State }
 
 pub spec fn conversation(db: State, id: Str) -> Conversation? {
   stored = try db.conversations.row(id)
   stored.read(private_rows.read_as(stored.owner))
+}
+
+pub spec fn forbidden_words(db: State, id: Str) -> List<Word> {
+  conversation(db, id)?.forbidden_words else []
 }
 
 pub spec fn is_asker(db: State, user: User, id: Str) -> Bool {
