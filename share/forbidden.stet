@@ -57,6 +57,8 @@ spec fn is_listed(words: [Word], word: Str) -> Bool {
 
 // Those of `words` that a reader of `wording` would see. The topic is published too, so it counts.
 pub fn found_in(wording: Wording, words: [Word]) -> List<Word> {
+  claim result.is_empty() == has_none(wording, words)
+
   (question, answer) = (searchable(wording.question), searchable(wording.answer))
   topic = searchable(wording.topic.label)
   words.filter(word => question.has(word) or answer.has(word) or topic.has(word))
@@ -75,6 +77,15 @@ pub fn is_clean(wording: Wording, words: [Word]) -> Bool {
   found_in(wording, words).is_empty()
 }
 
+// What claims mean by a clean wording. It doesn't call `found_in`, which might refuse too much.
+pub spec fn has_none(wording: Wording, words: [Word]) -> Bool {
+  every word in words {
+    not has_any_form(wording.question, word)
+      and not has_any_form(wording.answer, word)
+      and not has_any_form(wording.topic.label, word)
+  }
+}
+
 // A word that was dropped as a repeat is still kept out, by the spelling that's on the list.
 pub proof fn repeats_stay_out(wording: Wording, words: [Word], word: Str) {
   claim if is_listed(words, word) and is_clean(wording, words) {
@@ -82,6 +93,10 @@ pub proof fn repeats_stay_out(wording: Wording, words: [Word], word: Str) {
       and not has_plain_form(wording.answer, word)
       and not has_plain_form(wording.topic.label, word)
   }
+}
+
+spec fn has_any_form(text: Str, word: Str) -> Bool {
+  has_no_case(text, word) or has_plain_form(text, word)
 }
 
 spec fn has_plain_form(text: Str, word: Str) -> Bool { plain(text).text.contains(plain_word(word)) }

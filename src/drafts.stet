@@ -21,6 +21,16 @@ export mutation propose(
   id: Text,
   change: Edit<Wording?>,
 ) -> Wording? {
+  // An adviser whose screen is up to date can always put a draft before the asker.
+  claim if terms.is_its_adviser(old db, user, id)
+      and terms.conversation(old db, id)?.is_settled == true
+      and change.over(terms.proposal(old db, id)?.wording) returns some(typed) {
+    succeeds
+      and terms.proposal(db, id) is some(sent)
+      and sent.wording == typed
+      and sent.status is :waiting
+  }
+
   conversation = access.advisers_seat(db, user, id).conversation
   if not conversation.is_settled {
     fail calls.invalid("Settle the question before you send a draft.")
@@ -52,6 +62,8 @@ export mutation decline(
   reason: Reason,
 ) {
   claim identical(db.answers, old db.answers)  // Saying no never publishes anything.
+  claim succeeds == terms.may_decide(old db, user, id, seen.value)
+  claim if succeeds { terms.proposal(db, id)?.status == some(:declined) }
 
   seat = access.askers_seat(db, user, id)
   proposal = still_waiting(seat, seen)
@@ -65,6 +77,11 @@ export mutation approve(user: User, edit db: State, edit tx: Tx, id: Text, seen:
   claim if succeeds {
     db.answers.row(id) is some(answer) and answer.wording == seen.value.wording
   }
+
+  // It goes through just when the asker has seen the draft that's waiting, and that's clean.
+  spec is_clean = forbidden.has_none(seen.value.wording, terms.forbidden_words(old db, id))
+  claim succeeds == (terms.may_decide(old db, user, id, seen.value) and is_clean)
+  claim db.answers.differs_only_at(old db.answers, id)
 
   seat = access.askers_seat(db, user, id)
   proposal = still_waiting(seat, seen)

@@ -4,7 +4,7 @@ import server/backend { User }
 import server/private_rows
 import ../share/forbidden { Word }
 import ./roles { Role }
-import ./state { Conversation, State }
+import ./state { Conversation, Proposal, State }
 
 pub spec fn conversation(db: State, id: Str) -> Conversation? {
   stored = try db.conversations.row(id)
@@ -14,6 +14,8 @@ pub spec fn conversation(db: State, id: Str) -> Conversation? {
 pub spec fn forbidden_words(db: State, id: Str) -> List<Word> {
   conversation(db, id)?.forbidden_words else []
 }
+
+pub spec fn proposal(db: State, id: Str) -> Proposal? { conversation(db, id)?.proposal }
 
 pub spec fn is_asker(db: State, user: User, id: Str) -> Bool {
   conversation(db, id) is some(saved) and saved.asker_id == user.id
@@ -35,4 +37,8 @@ pub spec fn may_read(db: State, user: User, id: Str) -> Bool {
   is_asker(db, user, id)
     or is_its_adviser(db, user, id)
     or (is_on_team(user) and is_open_to_team(db, id))
+}
+
+pub spec fn may_decide(db: State, user: User, id: Str, seen: Proposal) -> Bool {
+  is_asker(db, user, id) and proposal(db, id) == seen and seen.status is :waiting
 }
