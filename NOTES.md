@@ -41,7 +41,7 @@ Who may see and do what:
 - A word also counts with other accents, spacing or hyphens, and in the name of the draft's topic.
 - Forbidding a word that's in the published answer takes the answer down, after a warning.
 - A published answer stays up while a revision waits, or if that's declined. Taking the answer down
-  declines a waiting revision too.
+  declines a waiting revision too, even if an adviser had just retired the answer.
 - An adviser who retires an answer isn't told who asked. The asker sees who retired it, and why.
 - An answer shows the month of its latest approval, and not the day.
 - "This helped me" counts each reader once. A revision keeps the count and the link, and an answer

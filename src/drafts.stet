@@ -103,8 +103,25 @@ export mutation take_down(user: User, edit db: State, edit tx: Tx, id: Text) {
   // Whatever state the conversation is in, its asker isn't refused, and the answer is gone.
   claim if terms.is_asker(old db, user, id) { succeeds and db.answers.row(id) is none }
 
+  // A waiting draft is declined, and nothing is left that a late approval could publish.
+  claim if succeeds and terms.proposal(old db, id) is some(draft) and draft.status is :waiting {
+    terms.proposal(db, id) == Proposal { ..draft, status: :declined }
+  }
+
+  claim if succeeds {
+    every late: Proposal { not terms.may_decide(db, user, id, late) }
+  }
+
+  // Every other answer and conversation stays as it was, even the same asker's.
+  claim db.answers.differs_only_at(old db.answers, id)
+  claim db.conversations.differs_only_at(old db.conversations, id)
+
   seat = access.askers_seat(db, user, id)
-  if db.answers.has(id) { unpublish(edit db, edit tx, id, seat.conversation) }
+
+  // An adviser may have just retired the answer, which leaves its revision waiting.
+  if db.answers.has(id) or seat.conversation.proposal?.status is some(:waiting) {
+    unpublish(edit db, edit tx, id, seat.conversation)
+  }
 }
 
 // A revision that's waiting is declined too, so that an approval that's still on its way can't put

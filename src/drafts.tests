@@ -1,9 +1,10 @@
 import tasks
 import server/scenarios { kill, start }
 import ./account { joined, signed_in }
+import ./answers
 import ./people
 import ./main { play }
-import ./office { after_asking, after_drafting, after_publishing, general, revealing }
+import ./office { after_asking, after_drafting, after_publishing, general, revealing, stocked }
 import ./conversations
 
 with scenarios
@@ -158,6 +159,31 @@ test "an answer that's taken down stays down, through a late approval and a rest
     start([])
     expect office.priya.send(late) fails e and e.message.contains("already been declined")
     expect office.thread().published is none
+  })
+}
+
+test "a take-down stops a late approval, even if an adviser had just retired the answer" {
+  play(() => {
+    office = after_publishing()
+    office.propose(revealing)
+    late = Server.drafts.approve(office.id, office.seen())
+    office.helen.send(Server.answers.retire(office.public_id(), Seen.of(general), "Out of date."))
+    office.priya.send(Server.drafts.take_down(office.id))
+    expect office.priya.send(late) fails e and e.message.contains("already been declined")
+    expect office.thread().published is none
+  })
+}
+
+test "a take-down leaves the asker's other answer up, with its thanks" {
+  play(() => {
+    (office, marek) = (stocked([general, revealing]), joined("Marek"))
+    browsing = Server.answers.browse("", none, :newest, 1)
+    for answer in marek.send(browsing).answers {
+      marek.send(Server.answers.set_helped(answer.id, true))
+    }
+
+    office.priya.send(Server.drafts.take_down(office.id))
+    expect marek.send(browsing).answers is [left] and left.wording == general and left.helped == 1
   })
 }
 
