@@ -1,0 +1,52 @@
+// The asker can take their answer down at any time, which includes when the server has no room.
+import runtime
+import server/scenarios { kill, main_host, set_disk_fault, start }
+import ./conversations
+import ./drafts
+import ./main { play }
+import ./office { after_publishing, general, revealing }
+
+with scenarios
+
+type Shortage = memory | disk
+
+fn run_out_of(shortage: Shortage) {
+  match shortage {
+    :memory => runtime.simulate_memory_shortage(true)
+    :disk => main_host().edit_disk(disk => { disk.free_bytes = 0 })
+  }
+}
+
+test "an answer comes down while the store is too full to take a message" {
+  (shortage, is_by_word) = (each(Shortage.memory, :disk), each(false, true))
+  play(() => {
+    office = after_publishing()
+    office.propose(revealing)
+    run_out_of(shortage)
+    replying = Server.conversations.reply(office.id, "é".repeat(5_000))
+    expect office.priya.post_call(replying).status() == 507
+
+    if is_by_word {
+      office.priya.send(Server.drafts.change_words(office.id, ["parent"], []))
+    } else {
+      office.priya.send(Server.drafts.take_down(office.id))
+    }
+
+    kill()
+    start([])
+    expect office.thread().published is none and office.seen().value.status is :declined
+  })
+}
+
+test "if the disk takes no write at all, the asker is told, and a later try works" {
+  play(() => {
+    office = after_publishing()
+    taking_down = Server.drafts.take_down(office.id)
+    set_disk_fault(:full)
+    expect office.priya.post_call(taking_down).status() == 507
+    expect office.thread().published?.wording == general
+    set_disk_fault(:ok)
+    office.priya.send(taking_down)
+    expect office.thread().published is none
+  })
+}
