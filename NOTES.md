@@ -30,6 +30,7 @@ Who may see and do what:
 7. Only the asker can change their forbidden words, or move their conversation to another adviser.
 8. Nobody asks or writes in someone else's name, or advises on their own question.
 9. What has been said in a conversation is never changed or removed.
+10. Only a conversation's adviser sends or withdraws a draft, and only its asker declines one.
 
 ## Other rules
 - Either person can settle or reopen a conversation, but can't settle it over something that their

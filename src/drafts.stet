@@ -63,7 +63,11 @@ export mutation decline(
 ) {
   claim identical(db.answers, old db.answers)  // Saying no never publishes anything.
   claim succeeds == terms.may_decide(old db, user, id, seen.value)
-  claim if succeeds { terms.proposal(db, id)?.status == some(:declined) }
+  claim if succeeds {
+    terms.proposal(db, id) == Proposal { ..seen.value, status: :declined }
+  }
+
+  claim db.conversations.differs_only_at(old db.conversations, id)
 
   seat = access.askers_seat(db, user, id)
   proposal = still_waiting(seat, seen)

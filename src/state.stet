@@ -141,6 +141,18 @@ pub State is saved_state.Stored {
     )
     proved require kept_removal
 
+    kept_drafter = tx.keeps_rule(
+      "only a conversation's adviser sends or withdraws a draft",
+      state_rules.drafted_by_adviser(before, after, tx.user_id, is_adviser),
+    )
+    proved require kept_drafter
+
+    kept_decliner = tx.keeps_rule(
+      "only the asker declines a draft",
+      state_rules.declined_by_asker(before, after, tx.user_id),
+    )
+    proved require kept_decliner
+
     kept_asker = tx.keeps_rule(
       "nobody asks in someone else's name",
       state_rules.asked_in_own_name(before, after, tx.user_id),

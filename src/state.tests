@@ -135,3 +135,40 @@ test "only its asker or an adviser takes an answer down" {
   expect broken_rule("marek", published_state(), db => db.answers.remove("talk"))
     == "only its asker or an adviser takes an answer down"
 }
+
+// ## Drafts
+
+test "only a conversation's adviser sends or withdraws a draft" {
+  rule = "only a conversation's adviser sends or withdraws a draft"
+  waiting = drafted(clean, :waiting)
+  (was, now) = each(
+    (Conversation { ..waiting, proposal: none }, waiting),
+    (waiting, drafted(revealing, :waiting)),
+    (waiting, drafted(clean, :withdrawn)),
+    (waiting, Conversation { ..waiting, proposal: none }),
+    (drafted(clean, :declined), waiting),
+  )
+  expect broken_rule("helen", state_with(was), db => save(edit db, now)) == ""
+  for other in ["priya", "omar", "marek"] {
+    expect broken_rule(other, state_with(was), db => save(edit db, now)) == rule
+  }
+
+  // Marek stands for an adviser who has been demoted, and whom the row still names.
+  left = state_with(Conversation { ..was, adviser_id: "marek" })
+  changed = Conversation { ..now, adviser_id: "marek" }
+  expect broken_rule("marek", left, db => save(edit db, changed)) == rule
+}
+
+test "an asker can't bring a draft of their own, or reword one as they decline it" {
+  rule = "only a conversation's adviser sends or withdraws a draft"
+  expect broken_rule("priya", State {}, db => save(edit db, drafted(clean, :waiting))) == rule
+  start = state_with(drafted(clean, :waiting))
+  expect broken_rule("priya", start, db => save(edit db, drafted(revealing, :declined))) == rule
+}
+
+test "only the asker declines a draft" {
+  (start, declined) = (state_with(drafted(clean, :waiting)), drafted(clean, :declined))
+  expect broken_rule("priya", start, db => save(edit db, declined)) == ""
+  expect broken_rule("helen", start, db => save(edit db, declined))
+    == "only the asker declines a draft"
+}

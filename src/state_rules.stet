@@ -1,7 +1,7 @@
 // The tests behind `State.rules`. Each compares the rows before and after a change.
 import server/private_rows { Private }
 import ../share/forbidden
-import ./state { State }
+import ./state { Proposal, State }
 
 // A rule has to see every row, whoever made the change.
 fn unlock<T: Copy + Owned>(stored: Private<T>) -> T {
@@ -48,6 +48,31 @@ pub fn answers_stay_clean(before: State, after: State) -> Bool {
 pub fn changed_by_asker(before: State, after: State, user_id: Str) -> Bool {
   after.answers.all_changes(before.answers, (id, _, _) => {
     before.conversations.get(id) is some(stored) and unlock(stored).asker_id == user_id
+  })
+}
+
+// ## Drafts
+
+// Any change to a draft is its adviser's to make, apart from a yes or a no to one that's waiting.
+pub fn drafted_by_adviser(before: State, after: State, user_id: Str, is_adviser: Bool) -> Bool {
+  after.conversations.all_changes(before.conversations, (_, old_row, new_row) => {
+    now = unlock(new_row else return true)
+    was = unlock(old_row else return now.proposal is none)
+    is_decision = was.proposal is some(offered)
+      and offered.status is :waiting
+      and now.proposal is some(decided)
+      and decided.status is :approved | :declined
+      and decided == Proposal { ..offered, status: decided.status }
+    now.proposal == was.proposal or is_decision or (is_adviser and was.adviser_id == user_id)
+  })
+}
+
+pub fn declined_by_asker(before: State, after: State, user_id: Str) -> Bool {
+  after.conversations.all_changes(before.conversations, (_, old_row, new_row) => {
+    (was, now) = (unlock(old_row else return true), unlock(new_row else return true))
+    now.proposal == was.proposal
+      or now.proposal?.status is not some(:declined)
+      or was.asker_id == user_id
   })
 }
 
