@@ -43,6 +43,8 @@ Who may see and do what:
 - Forbidding a word that's in the published answer takes the answer down, after a warning.
 - A published answer stays up while a revision waits, or if that's declined. Taking the answer down
   declines a waiting revision too, even if an adviser had just retired the answer.
+- A take-down works while the server is too full to save a message. A long batch of new words may be
+  refused then, and so is everything if the disk takes no write at all. The asker is told.
 - An adviser who retires an answer isn't told who asked. The asker sees who retired it, and why.
 - An answer shows the month of its latest approval, and not the day.
 - "This helped me" counts each reader once. A revision keeps the count and the link, and an answer

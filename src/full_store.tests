@@ -1,10 +1,12 @@
 // The asker can take their answer down at any time, which includes when the server has no room.
 import runtime
 import server/scenarios { kill, main_host, set_disk_fault, start }
+import ../share/forbidden { Word }
+import ../share/wording { Wording }
 import ./conversations
 import ./drafts
 import ./main { play }
-import ./office { after_publishing, general, revealing }
+import ./office { after_publishing, general }
 
 with scenarios
 
@@ -21,7 +23,12 @@ test "an answer comes down while the store is too full to take a message" {
   (shortage, is_by_word) = (each(Shortage.memory, :disk), each(false, true))
   play(() => {
     office = after_publishing()
-    office.propose(revealing)
+
+    // A take-down frees a short answer, and has to write both of these long drafts again.
+    for _ in 0..2 {
+      office.propose(Wording { ..general, answer: "東".repeat(5_000) })
+    }
+
     run_out_of(shortage)
     replying = Server.conversations.reply(office.id, "é".repeat(5_000))
     expect office.priya.post_call(replying).status() == 507
@@ -35,6 +42,19 @@ test "an answer comes down while the store is too full to take a message" {
     kill()
     start([])
     expect office.thread().published is none and office.seen().value.status is :declined
+  })
+}
+
+test "with memory short, many words at once are refused whole, and a take-down still works" {
+  play(() => {
+    office = after_publishing()
+    run_out_of(:memory)
+    var words = List.filled_by(48, i => Word.of("{i}".pad_end(60, 'x')) else never)
+    words.push("parent")
+    expect office.priya.post_call(Server.drafts.change_words(office.id, words, [])).status() == 507
+    expect office.thread().forbidden_words == ["Priya"]
+    office.priya.send(Server.drafts.take_down(office.id))
+    expect office.thread().published is none
   })
 }
 
