@@ -26,11 +26,14 @@ Who may see and do what:
 4. No published answer has a word that its asker forbids, even one that they list later.
 5. A published answer doesn't show who asked, who advised, or which conversation it came from.
 6. Only the asker and their adviser can read a conversation. One that was sent to any adviser can be
-   read by all of them, until one picks it up or it's settled.
+   read by all of them, until one picks it up or it's settled. Nobody but those two changes it or
+   writes in it, apart from the reason that an adviser gives for retiring its answer.
 7. Only the asker can change their forbidden words, or move their conversation to another adviser.
 8. Nobody asks or writes in someone else's name, or advises on their own question.
 9. What has been said in a conversation is never changed or removed.
 10. Only a conversation's adviser sends or withdraws a draft, and only its asker declines one.
+11. Only an admin renames someone who has joined. Until then, an adviser can invite them again under
+    another name, or withdraw the invitation.
 
 ## Other rules
 - Either person can settle or reopen a conversation, but can't settle it over something that their

@@ -67,13 +67,23 @@ Invitation is backend.Change {
     if @role is not :employee { roles.check_at_least(staff.role, :admin) }
     member = password_reset.invite(edit tx, @email, members.as_staff(staff), database)
     members.set_role(edit tx, member.id, @role.rank(), members.as_staff(staff), database)
+    check_has_not_joined(tx, member.id)
     db.names.put(member.id, @name)
+  }
+}
+
+// The library has already refused anyone who has joined, but the proof of the rule on names can't
+// see that.
+fn check_has_not_joined(tx: Tx, id: Str) {
+  if id == tx.user_id or tx.members.get(id)?.invited == false {
+    panic("an invitation can't be for someone who has joined")
   }
 }
 
 // Removes someone who hasn't accepted, which ends their link and frees their address.
 export mutation withdraw(staff: Staff, edit db: State, edit tx: Tx, id: Text) {
   members.withdraw_invitation(edit tx, id, members.as_staff(staff), database)
+  check_has_not_joined(tx, id)
   db.names.remove(id)
 }
 

@@ -1,6 +1,6 @@
 import test_tabs { css }
 import server/scenarios { TestClient, anonymous, checkpoint }
-import ./account { mailed_code, signed_in }
+import ./account { joined, mailed_code, signed_in }
 import ./main { play }
 import ./people
 import ./reset
@@ -73,6 +73,30 @@ test "an adviser can't disable or rename an employee" with scenarios, test_tabs 
     expect helen.send(Server.people.rename(priya_id, Edit.of("Priya", "P"))) fails e
       and e.kind is :forbidden
   })
+}
+
+test "an invitation can rename or remove someone only until they've joined" with scenarios {
+  play(() => {
+    ((helen, _), _, _) = (invited("Helen", :adviser), invited("Priya"), joined("Marek"))
+    for name in ["Priya", "Marek", "Helen"] {
+      inviting = Server.people.invite("Impostor", "{name.lower_ascii()}@example.com", :employee)
+      expect helen.send(inviting) fails e and e.code == "taken"
+      expect helen.send(Server.people.withdraw(id_of(helen, name))) fails e
+        and e.code == if name == "Helen" { "outranked" } else { "in_use" }
+    }
+
+    for name in ["Cy", "Cyrus"] {
+      helen.send(Server.people.invite(name, "cy@example.com", :employee))
+    }
+
+    expect names(helen) == ["Admin", "Cyrus", "Helen", "Marek", "Priya"]
+    helen.send(Server.people.withdraw(id_of(helen, "cy")))
+    expect names(helen) == ["Admin", "Helen", "Marek", "Priya"]
+  })
+}
+
+fn names(staff: TestClient) -> List<Text> {
+  staff.send(Server.people.list()).map(it => Text(it.name)).sorted()
 }
 
 test "the first admin gives themselves a name" with scenarios, test_tabs {

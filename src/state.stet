@@ -114,8 +114,13 @@ pub State is saved_state.Stored {
   // nothing is saved. Each `proved require` also has the prover show that no mutation breaks it.
   fn rules(before: State, after: State, edit tx: saved_state.Tx) {
     is_adviser = tx.role >= Role.adviser.rank()
-    only_own_name = after.names.all_changes(before.names, (id, _, _) => id == tx.user_id)
-    tx.guard_rule("only an adviser can set someone else's name", only_own_name or is_adviser)
+
+    kept_names = tx.keeps_rule(
+      "only an admin renames someone who has joined",
+      tx.role >= Role.admin.rank()
+        or state_rules.only_names_newcomers(before, after, tx, is_adviser),
+    )
+    proved require kept_names
 
     kept_approval = tx.keeps_rule(
       "nothing is published unless the asker approved that exact wording",
@@ -176,5 +181,11 @@ pub State is saved_state.Stored {
       state_rules.history_is_honest(before, after, tx.user_id),
     )
     proved require kept_history
+
+    kept_outsiders_out = tx.keeps_rule(
+      "only the asker and their adviser change a conversation, or write in it",
+      state_rules.only_its_people_write(before, after, tx.user_id, is_adviser),
+    )
+    proved require kept_outsiders_out
   }
 }

@@ -1,5 +1,7 @@
 // These tests break each rule in `State.rules` on purpose. The mutations never do, so nothing else
 // would notice if a rule were weakened or removed.
+import system { FakeDisk }
+import server/password_reset
 
 const question = Conversation { asker_id: "priya", adviser_id: "helen", subject: "Carer's leave" }
 
@@ -7,7 +9,11 @@ const question = Conversation { asker_id: "priya", adviser_id: "helen", subject:
 // the other, or "" if that's allowed.
 fn broken_rule(user_id: Str, before: State, make_edit: fn(edit State)) -> Text {
   role: Role = if user_id is "helen" | "omar" { :adviser } else { :employee }
-  var after = copy before, tx = saved_state.fake_tx(user_id, Moment.epoch(), role.rank())
+  rule_broken_in(saved_state.fake_tx(user_id, Moment.epoch(), role.rank()), before, make_edit)
+}
+
+fn rule_broken_in(take tx: saved_state.Tx, before: State, make_edit: fn(edit State)) -> Text {
+  var after = copy before
   make_edit(edit after)
   saved_state.run_rules(before, after, edit tx)
   if tx.broken_rule is some(broken) { "{broken.text()}" } else { "" }
@@ -21,12 +27,6 @@ fn state_with(conversation: Conversation) -> State {
   var db = State {}
   save(edit db, conversation)
   db
-}
-
-test "only an adviser can set someone else's name" {
-  rule = "only an adviser can set someone else's name"
-  expect broken_rule(each("priya", "helen"), State {}, db => db.names.put("priya", "Priya")) == ""
-  expect broken_rule("marek", State {}, db => db.names.put("priya", "Priya")) == rule
 }
 
 test "nobody asks in someone else's name" {
@@ -60,6 +60,22 @@ test "people write in their own name, and what's written stays" {
   expect broken_rule("helen", start, db => write(edit db, 1, "priya", "I agree.")) == rule
   expect broken_rule("priya", start, db => write(edit db, 0, "priya", "May I?")) == rule
   expect broken_rule("priya", start, db => db.entries.remove(("talk", 0))) == rule
+}
+
+test "only the asker and their adviser change a conversation, or write in it" {
+  rule = "only the asker and their adviser change a conversation, or write in it"
+  (user_id, adviser_id, expected) = each(
+    ("priya", "helen", ""),
+    ("helen", "helen", ""),
+    ("omar", "helen", rule),
+    ("marek", "helen", rule),
+    ("marek", "marek", rule),  // He has been demoted.
+    ("omar", "", rule),        // He hasn't picked it up.
+  )
+  was = Conversation { ..question, adviser_id: if adviser_id == "" { none } else { adviser_id } }
+  settled = Conversation { ..was, is_settled: true }
+  expect broken_rule(user_id, state_with(was), db => save(edit db, settled)) == expected
+  expect broken_rule(user_id, state_with(was), db => write(edit db, 0, user_id, "Hi.")) == expected
 }
 
 fn write(edit db: State, position: Int, author_id: Str, message: Message) {
@@ -171,4 +187,50 @@ test "only the asker declines a draft" {
   expect broken_rule("priya", start, db => save(edit db, declined)) == ""
   expect broken_rule("helen", start, db => save(edit db, declined))
     == "only the asker declines a draft"
+}
+
+// ## Names
+
+const names_rule = "only an admin renames someone who has joined"
+
+test "people name themselves as they join, but can't rename themselves" {
+  id = each("priya", "helen")
+  var db = State {}
+  expect broken_rule(id, db, after => after.names.put(id, "First")) == ""
+  db.names.put(id, "First")
+  expect broken_rule(id, db, after => after.names.put(id, "Second")) == names_rule
+}
+
+test "an admin can set anyone's name, an adviser only an invitee's, and an employee nobody's"
+    with Fs, Disk, FileInfo, FileControl = FakeDisk.new() {
+  (role, has_joined, is_allowed) = each(
+    (Role.admin, true, true),
+    (Role.admin, false, true),
+    (Role.adviser, true, false),
+    (Role.adviser, false, true),
+    (Role.employee, true, false),
+    (Role.employee, false, false),
+  )
+  var tx = saved_state.fake_tx("someone", Moment.epoch(), role.rank())
+  id = if has_joined {
+    members.add_account(edit tx, "priya@example.com", hashed_password(), database).id
+  } else {
+    password_reset.invite(edit tx, "priya@example.com", members.allowed_by_app(), database).id
+  }
+
+  (had_name, has_name) = each((false, true), (true, true), (true, false))
+  var db = State {}
+  if had_name { db.names.put(id, "Priya") }
+  broken = rule_broken_in(tx, db, after => {
+    if has_name { after.names.put(id, "Impostor") } else { after.names.remove(id) }
+  })
+
+  expect broken == if is_allowed { "" } else { names_rule }
+}
+
+// A member with no password counts as invited, and hashing one takes an open store.
+fn hashed_password() -> members.PasswordHash {
+  with saved_state.Store = database.open_in("data") {
+    members.hash_password("a-password", database)
+  }
 }

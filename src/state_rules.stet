@@ -1,5 +1,6 @@
 // The tests behind `State.rules`. Each compares the rows before and after a change.
 import server/private_rows { Private }
+import server/saved_state { Tx }
 import ../share/forbidden
 import ./state { Proposal, State }
 
@@ -102,8 +103,35 @@ pub fn asker_chooses_words(before: State, after: State, user_id: Str) -> Bool {
   })
 }
 
+// Any adviser can retire an answer, which adds an entry that tells its asker why.
+pub fn only_its_people_write(before: State, after: State, user_id: Str, is_adviser: Bool) -> Bool {
+  after.conversations.all_changes(before.conversations, (id, _, _) => {
+    takes_part(after, id, user_id, is_adviser)
+  })
+    and after.entries.all_changes(before.entries, (key, _, new_row) => {
+      entry = unlock(new_row else return true)
+      takes_part(after, key.0, user_id, is_adviser) or (is_adviser and entry.event is :retired(_))
+    })
+}
+
+fn takes_part(db: State, id: Str, user_id: Str, is_adviser: Bool) -> Bool {
+  conversation = unlock(db.conversations.get(id) else return false)
+  conversation.asker_id == user_id or (is_adviser and conversation.adviser_id == user_id)
+}
+
 pub fn history_is_honest(before: State, after: State, user_id: Str) -> Bool {
   after.entries.all_changes(before.entries, (_, old_row, new_row) => {
     old_row is none and new_row is some(added) and unlock(added).author_id == user_id
+  })
+}
+
+// ## Names
+
+// People give their own name as they join. Until someone accepts an invitation, an adviser can send
+// it again with another name, or withdraw it.
+pub fn only_names_newcomers(before: State, after: State, tx: Tx, is_adviser: Bool) -> Bool {
+  after.names.all_changes(before.names, (id, old_name, _) => {
+    if id == tx.user_id { return old_name is none }
+    is_adviser and (tx.members.get(id)?.invited else true)
   })
 }
