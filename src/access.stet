@@ -51,9 +51,11 @@ pub fn find_seat(db: State, user: User, id: Str) -> Seat? {
 }
 
 // A stranger gets the same words whether or not the conversation exists.
+pub const not_yours = "That conversation is private to other people, or doesn't exist."
+pub const not_waiting = "That question isn't waiting. Another adviser may have picked it up."
+
 pub fn seat(db: State, user: User, id: Str) -> Seat {
-  find_seat(db, user, id)
-    else fail calls.not_found("That conversation is private to other people, or doesn't exist.")
+  find_seat(db, user, id) else fail calls.not_found(not_yours)
 }
 
 // A seat from which to write, which only the asker and their adviser have.
@@ -80,8 +82,7 @@ pub fn advisers_seat(db: State, user: User, id: Str) -> Seat {
 
 // A seat in a question that the user may pick up, or has just picked up.
 pub fn vacant_seat(db: State, user: User, id: Str) -> Seat {
-  found = find_seat(db, user, id)
-    else fail calls.not_found("That question isn't waiting. Another adviser may have picked it up.")
+  found = find_seat(db, user, id) else fail calls.not_found(not_waiting)
   if found.side is :asker {
     fail calls.forbidden("You can't advise on your own question.")
   }
@@ -91,6 +92,9 @@ pub fn vacant_seat(db: State, user: User, id: Str) -> Seat {
 
 // What has happened in the conversation, oldest first, leaving out the first `skipping` entries.
 pub fn Seat.entries(self, db: State, skipping: Int = 0) -> List<Entry> {
+  // None of them is another conversation's.
+  claim every entry in result { terms.has_entry(db, @id, entry) }
+
   rows = db.entries.all().under(@id).from((@id, skipping)).values()
   rows.filter_map(stored => copy stored.read(@reader))
 }

@@ -11,7 +11,8 @@ import ./ids { random_id }
 import ./inbox { Stage }
 import ./nudges
 import ./saving { record, save }
-import ./state { Conversation, State }
+import ./state { Conversation, Entry, State }
+import ./terms
 
 pub type Subject = state.Subject
 pub type Message = state.Message
@@ -39,6 +40,13 @@ pub data Thread {
 }
 
 export query thread(user: User, db: State, id: Text) -> Thread {
+  claim succeeds == terms.may_read(db, user, id)
+  claim if succeeds {
+    every post in result.posts {
+      any entry: Entry { terms.has_entry(db, id, entry) and post.event == entry.event }
+    }
+  }
+
   seat = access.seat(db, user, id)
   Conversation { asker_id, adviser_id, subject, is_settled, forbidden_words, proposal } =
     seat.conversation

@@ -4,6 +4,7 @@ import server/backend { User }
 import ./access { Seat }
 import ./account { name_of }
 import ./state { Entry, State }
+import ./terms
 
 pub type Stage =
   | unclaimed
@@ -31,11 +32,27 @@ pub Summary is fields.Fields
 pub data Attention { asked: Int, desk: Int }
 
 export query asked(user: User, db: State) -> List<Summary> {
+  claim if succeeds {
+    every listed in result { is_theirs_to_read(db, user, listed) }
+  }
+
   summaries(db, user, access.asked_by(db, user))
 }
 
 export query desk(user: User, db: State) -> List<Summary> {
+  claim if succeeds {
+    every listed in result { is_theirs_to_read(db, user, listed) }
+  }
+
   summaries(db, user, access.desk_of(db, user))
+}
+
+// The user may read the conversation, and it's listed with its own subject and asker.
+spec fn is_theirs_to_read(db: State, user: User, listed: Summary) -> Bool {
+  terms.may_read(db, user, listed.id)
+    and terms.conversation(db, listed.id) is some(saved)
+    and listed.subject == saved.subject
+    and listed.asker == name_of(db, saved.asker_id)
 }
 
 export query attention(user: User, db: State) -> Attention {

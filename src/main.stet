@@ -16,6 +16,7 @@ import ./access
 import ./conversations
 import ./drafts
 import ./people
+import ./privacy  // so that its proofs are checked
 import ./routes
 import ./saving
 import ./state { database }

@@ -4,11 +4,20 @@ import server/backend { User }
 import server/private_rows
 import ../share/forbidden { Word }
 import ./roles { Role }
-import ./state { Conversation, Proposal, State }
+import ./state { Conversation, Entry, Proposal, State }
 
 pub spec fn conversation(db: State, id: Str) -> Conversation? {
   stored = try db.conversations.row(id)
   stored.read(private_rows.read_as(stored.owner))
+}
+
+spec fn entry(db: State, key: (Text, Int)) -> Entry? {
+  stored = try db.entries.row(key)
+  stored.read(private_rows.read_as(stored.owner))
+}
+
+pub spec fn has_entry(db: State, id: Str, wanted: Entry) -> Bool {
+  any key: (Text, Int) { key.0 == id and entry(db, key) == wanted }
 }
 
 pub spec fn forbidden_words(db: State, id: Str) -> List<Word> {

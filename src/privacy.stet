@@ -1,0 +1,130 @@
+// Proves that replies don't depend on what their caller may not read. The server never runs this
+// code, which calls the real exports with any rows, any user and any arguments.
+import calls { CallError, Edit, Seen }
+import server/backend { Tx, User }
+import server/private_rows { Private }
+import ../share/forbidden { Word }
+import ../share/wording { Topic, Wording }
+import ./advisers
+import ./answers { Order, Search, Shared, Shelf }
+import ./conversations
+import ./drafts
+import ./inbox
+import ./state { Conversation, Message, Proposal, Reason, State }
+import ./terms
+import ./access
+
+type Outcome<T, E> = replied(T) | refused(E)
+
+fn outcome<T, E>(call: fn() -> T fails E) -> Outcome<T, E> {
+  :replied(call() catch refusal { return :refused(refusal) })
+}
+
+// ## Conversations
+
+// Every export that takes a conversation's id, with its other arguments. Add each new one.
+pub type PrivateCall =
+  | thread
+  | reply(Message)
+  | settle(posts_seen: Int)
+  | reopen
+  | mark_read(posts_seen: Int)
+  | pick_up
+  | move_to(adviser_id: Text)
+  | propose(Edit<Wording?>)
+  | withdraw(Seen<Proposal>)
+  | decline(Seen<Proposal>, Reason)
+  | approve(Seen<Proposal>)
+  | take_down
+  | change_words(added: List<Word>, removed: List<Word>)
+
+// It's given no rows, so it's the same whatever is in the conversation, or if there's none.
+spec fn PrivateCall.refusal(self) -> CallError {
+  calls.not_found(if self is :pick_up { access.not_waiting } else { access.not_yours })
+}
+
+pub fn PrivateCall.make(self, user: User, edit db: State, edit tx: Tx, id: Text) {
+  // That refusal is all that an outsider ever gets.
+  claim if not terms.may_read(old db, user, id) {
+    fails CallError(sent) and identical(sent, @refusal())
+  }
+
+  match self {
+    :thread => _ = conversations.thread(user, db, id)
+    :reply(message) => conversations.reply(user, edit db, edit tx, id, message)
+    :settle(posts_seen) => conversations.settle(user, edit db, edit tx, id, posts_seen)
+    :reopen => conversations.reopen(user, edit db, edit tx, id)
+    :mark_read(posts_seen) => inbox.mark_read(user, edit db, id, posts_seen)
+    :pick_up => advisers.pick_up(user, edit db, edit tx, id)
+    :move_to(adviser_id) => advisers.move_to(user, edit db, edit tx, id, adviser_id)
+    :propose(change) => _ = drafts.propose(user, edit db, edit tx, id, change)
+    :withdraw(seen) => drafts.withdraw(user, edit db, edit tx, id, seen)
+    :decline(seen, reason) => drafts.decline(user, edit db, edit tx, id, seen, reason)
+    :approve(seen) => drafts.approve(user, edit db, edit tx, id, seen)
+    :take_down => drafts.take_down(user, edit db, edit tx, id)
+    :change_words(added, removed) => drafts.change_words(user, edit db, edit tx, id, added, removed)
+  }
+}
+
+// Adding, changing or removing one conversation's row makes no difference to how another is shown.
+pub fn threads_are_separate(
+  edit db: State,
+  user: User,
+  shown_id: Text,
+  hidden_id: Text,
+  hidden: Private<Conversation>?,
+) -> ProofOnly<Bool> fails nothing {
+  claim result
+
+  if shown_id == hidden_id { return proof_only(true) }
+  first = outcome(() => conversations.thread(user, db, shown_id))
+  if hidden is some(row) {
+    db.conversations.put(hidden_id, row)
+  } else {
+    db.conversations.remove(hidden_id)
+  }
+
+  second = outcome(() => conversations.thread(user, db, shown_id))
+  proof_only(identical(first, second))
+}
+
+// ## Published answers
+
+// Every export in answers.stet, with its arguments. Add each new one.
+pub type PublicCall =
+  | browse(Search, Topic?, Order, page: Int)
+  | related(Search)
+  | one(id: Text)
+  | set_helped(id: Text, helped_me: Bool)
+  | retire(id: Text, Seen<Wording>, Reason)
+
+type PublicReply = shelf(Shelf) | several(List<Shared>) | one(Shared) | nothing(())
+
+fn PublicCall.make(self, user: User, edit db: State, edit tx: Tx) -> PublicReply {
+  match self {
+    :browse(search, topic, order, page) =>
+      :shelf(answers.browse(user, db, search, topic, order, page))
+    :related(typed) => :several(answers.related(user, db, typed))
+    :one(id) => :one(answers.one(user, db, id))
+    :set_helped(id, helped_me) => :nothing(answers.set_helped(user, edit db, id, helped_me))
+    :retire(id, seen, reason) => :nothing(answers.retire(user, edit db, edit tx, id, seen, reason))
+  }
+}
+
+// The two worlds share only their answers and thanks. So no reply depends on who asked or advised,
+// on anyone's name, or on anything in a conversation.
+pub fn answers_give_nobody_away(
+  edit db: State,
+  edit other: State,
+  edit tx: Tx,
+  user: User,
+  call: PublicCall,
+) -> ProofOnly<Bool> fails nothing {
+  claim result
+
+  other.answers = copy db.answers
+  other.thanks = copy db.thanks
+  first = outcome(() => call.make(user, edit db, edit tx))
+  second = outcome(() => call.make(user, edit other, edit tx))
+  proof_only(identical(first, second))
+}
