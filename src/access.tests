@@ -1,14 +1,18 @@
+import calls { Seen }
 import server/access_test { Customer }
-import server/scenarios { anonymous }
+import server/scenarios { Reply, anonymous }
 import server/two_worlds
 import ../share/wording { Wording }
 import ./account { joined, signed_in }
 import ./advisers
 import ./answers
-import ./conversations
+import ./conversations { Proposal }
 import ./drafts
+import ./inbox
 import ./main { play }
-import ./office { Office, after_publishing, after_settling, general, revealing }
+import ./office {
+  Office, after_asking, after_drafting, after_publishing, after_settling, general, revealing,
+}
 import ./people { invited }
 
 // This fails if a user can see or change what's another's, or use what's only for staff. It finds
@@ -89,6 +93,62 @@ test "a reader can't tell who asked for a published answer, or who advised" with
     }
   })
 }
+
+// ## People who could once read the conversation, and so know its id
+
+test "an adviser learns nothing more once the asker has moved to another" with scenarios {
+  set_time_limit(5m)
+  two_worlds.run(play, worlds => {
+    (office, (omar, omar_id)) = (after_asking(), invited("Omar", :adviser))
+    office.helen.send(Server.inbox.mark_read(office.id, 1))
+    office.priya.send(Server.advisers.move_to(office.id, omar_id))
+    moved = Office { ..office, helen: omar, helen_id: omar_id }
+    _ = worlds.secretly(owner: office.priya, outsiders: [copy office.helen], () => carry_on(moved))
+  })
+}
+
+test "an adviser learns nothing more once they've been demoted" with scenarios {
+  set_time_limit(5m)
+  two_worlds.run(play, worlds => {
+    office = after_drafting(general)
+    office.helen.send(Server.inbox.mark_read(office.id, 4))
+    signed_in("admin").send(Server.people.set_role(office.helen_id, :employee))
+    _ = worlds.secretly(owner: office.priya, outsiders: [copy office.helen], () => {
+      office.priya.send(Server.drafts.decline(office.id, office.seen(), "Helen got it wrong."))
+      office.priya.send(Server.conversations.reopen(office.id))
+      office.priya.post_call(Server.conversations.reply(office.id, "Is anyone there?"))
+    })
+  })
+}
+
+test "the rest of the team learns nothing more once one of them has picked it up" with scenarios {
+  set_time_limit(5m)
+  two_worlds.run(play, worlds => {
+    (priya, (helen, helen_id)) = (joined("Priya"), invited("Helen", :adviser))
+    rest = [invited("Omar", :adviser).0, signed_in("admin")]
+    id = priya.send(Server.conversations.ask("Pay", "When?", none))
+    for onlooker in rest { onlooker.send(Server.inbox.mark_read(id, 1)) }
+    helen.send(Server.advisers.pick_up(id))
+    office = Office { priya, helen, helen_id, id }
+    _ = worlds.secretly(owner: office.priya, outsiders: rest, () => carry_on(office))
+
+    // The test can't make up these two calls by itself.
+    guess = Seen.of(Proposal { number: 1, wording: revealing, previous: none, status: :waiting })
+    for onlooker in rest {
+      _ = onlooker.post_call(Server.drafts.withdraw(id, guess))
+      _ = onlooker.post_call(Server.people.withdraw(helen_id))
+    }
+  })
+}
+
+fn carry_on(office: Office) -> Reply {
+  office.priya.send(Server.conversations.reply(office.id, "It's really about my manager."))
+  office.helen.send(Server.conversations.settle(office.id, office.thread().posts.size))
+  office.propose(revealing)
+  office.priya.post_call(Server.drafts.change_words(office.id, ["Leeds"], []))
+}
+
+// ## Setting up the first test
 
 // List what a lower role may use after `except`, so that a route that's added later is refused too.
 const only_for_admins =
