@@ -55,5 +55,5 @@ Who may see and do what:
 - Someone who stops being an adviser can't read the conversations that they advised on. Each of
   those then tells its asker to choose another adviser.
 - A question, a message or a draft that's unread after ten minutes brings a mail with only a link
-  to the app.
+  to the app, unless its recipient can no longer open that conversation.
 - A private message or draft that's half typed isn't stored on the device, so a reload loses it.

@@ -2,6 +2,7 @@
 // test the user themselves.
 import calls
 import server/backend { User }
+import server/members { Member }
 import server/private_rows { Reader }
 import ./roles { Role }
 import ./state { Answer, Conversation, Entry, State }
@@ -21,10 +22,10 @@ pub check Seat {
 
 pub fn is_adviser(user: User) -> Bool { user.role >= Role.adviser.rank() }
 
-fn side_of(user: User, conversation: Conversation) -> Side? {
-  if conversation.asker_id == user.id { return :asker }
-  if not is_adviser(user) { return none }
-  if conversation.adviser_id == some(user.id) { return :adviser }
+fn side_of(user_id: Text, role: Int, conversation: Conversation) -> Side? {
+  if conversation.asker_id == user_id { return :asker }
+  if role < Role.adviser.rank() { return none }
+  if conversation.adviser_id == some(user_id) { return :adviser }
   if conversation.adviser_id is none and not conversation.is_settled { :onlooker } else { none }
 }
 
@@ -47,7 +48,18 @@ pub fn find_seat(db: State, user: User, id: Str) -> Seat? {
   stored = try db.conversations.get(id)
   reader = private_rows.read_as(stored.owner)
   conversation = try stored.read(reader)
-  Seat { id, side: try side_of(user, conversation), conversation, reader }
+  Seat { id, side: try side_of(user.id, user.role, conversation), conversation, reader }
+}
+
+// Whether `find_seat` would let a member in, for work that's done while they aren't calling.
+pub fn could_open(db: State, member: Member, id: Str) -> Bool {
+  claim every user: User {
+    if user.id == member.id and user.role == member.role { result == terms.may_read(db, user, id) }
+  }
+
+  stored = db.conversations.get(id) else return false
+  conversation = stored.read(private_rows.read_as(stored.owner)) else return false
+  side_of(member.id, member.role, conversation) is not none
 }
 
 // A stranger gets the same words whether or not the conversation exists.

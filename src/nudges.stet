@@ -5,6 +5,7 @@ import smtp
 import server/backend { Tx }
 import server/jobs
 import server/mail
+import ./access
 import ./advisers
 import ./inbox
 import ./mail_settings
@@ -49,7 +50,9 @@ fn send_if_unread(nudge: Nudge) {
   if time_left > 0s { fail jobs.again_in(time_left) }
   if inbox.has_read_all(database.state(), nudge.conversation_id, nudge.user_id) { return }
   member = database.members().get(nudge.user_id) else return
-  if not member.disabled {
+
+  // To someone who has since been shut out, a mail would show that more has been written.
+  if not member.disabled and access.could_open(database.state(), member, nudge.conversation_id) {
     send(smtp.Address.parse_international(member.name) else return)
   }
 }

@@ -1,5 +1,5 @@
 import server/scenarios { Checkpoint, checkpoint, kill, last_as_reply, start, wait }
-import ./account { joined }
+import ./account { joined, signed_in }
 import ./conversations
 import ./main { play }
 import ./office { after_asking, general }
@@ -49,5 +49,27 @@ test "an asker is told of a draft" {
     office.propose(general)
     wait(20m)
     expect mail_count(since, "priya") == 1
+  })
+}
+
+test "mail doesn't tell an adviser who has been demoted that the asker has written again" {
+  play(() => {
+    (office, since) = (after_asking(), checkpoint())
+    office.helen.send(Server.inbox.mark_read(office.id, 1))
+    signed_in("admin").send(Server.people.set_role(office.helen_id, :employee))
+    office.priya.send(Server.conversations.reply(office.id, "Are you there?"))
+    wait(20m)
+    expect mail_count(since, "helen") == 0
+  })
+}
+
+test "once a question has been picked up, only its adviser is mailed about it" {
+  play(() => {
+    (priya, (helen, _), _) =
+      (joined("Priya"), invited("Helen", :adviser), invited("Omar", :adviser))
+    since = checkpoint()
+    helen.send(Server.advisers.pick_up(priya.send(Server.conversations.ask("Pay", "When?", none))))
+    wait(20m)
+    expect mail_count(since, "helen") == 1 and mail_count(since, "omar") == 0
   })
 }
