@@ -25,14 +25,23 @@ test "every adviser can read a question to the team, until one of them picks it 
 }
 
 test "of three advisers who pick up a question at once, one gets it" {
+  // A simulation tries about ten orders for each choice of these, which are in milliseconds.
+  delays = [each(0..3), each(0..3), each(0..3)]
   play(() => {
+    team = ["Helen", "Omar", "Ines"].map(name => invited(name, :adviser).0)
+    priya = joined("Priya")
+    id = priya.send(Server.conversations.ask("Pay", "When?", none))
     simulate(only: [], () => {
-      team = ["Helen", "Omar", "Ines"].map(name => invited(name, :adviser).0)
-      priya = joined("Priya")
-      id = priya.send(Server.conversations.ask("Pay", "When?", none))
-      replies = tasks.map_index(team.size, i => team[i].post_call(Server.advisers.pick_up(id)))
+      replies = tasks.map_index(team.size, i => {
+        scenarios.wait(1ms * delays[i])
+        team[i].post_call(Server.advisers.pick_up(id))
+      })
+
       expect replies.count(reply => reply.contains("Another adviser may have picked it up")) == 2
       expect priya.send(Server.conversations.thread(id)).posts.size == 2
+      for i, adviser in team {
+        expect adviser.post_call(Server.conversations.thread(id)).status() == replies[i].status()
+      }
     })
   })
 }

@@ -118,19 +118,26 @@ test "an approval is refused unless it's of the very draft that's waiting" {
 }
 
 test "a draft that's swapped during an approval isn't published" {
+  // A simulation tries about ten orders for each choice of these.
+  (approval_delay, swap_delay) = (1ms * each(0..5), 1ms * each(0..5))
   play(() => {
+    office = after_drafting(general)
+    approving = Server.drafts.approve(office.id, office.seen())
+    swapping = Server.drafts.propose(office.id, Edit.of(some(general), some(revealing)))
     simulate(only: [], () => {
-      office = after_drafting(general)
-      approving = Server.drafts.approve(office.id, office.seen())
-      swapping = Server.drafts.propose(office.id, Edit.of(some(general), some(revealing)))
       replies = tasks.map_index(2, i => if i == 0 {
+        scenarios.wait(approval_delay)
         office.priya.post_call(approving)
       } else {
+        scenarios.wait(swap_delay)
         office.helen.post_call(swapping)
       })
 
       expected: Wording? = if replies[0].status() == 200 { general } else { none }
       expect office.thread().published?.wording == expected
+      expect replies[0].status() == 200 or replies[0].contains("There's a newer draft")
+      expect office.thread().proposal
+        == Proposal { number: 2, wording: revealing, previous: general, status: :waiting }
     })
   })
 }

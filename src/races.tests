@@ -1,0 +1,139 @@
+// The store makes one change at a time, so a race has to end as some order of its calls would.
+// These tests try every such order against a plain model, and then make the calls overlap.
+import calls { Edit, Seen }
+import tasks
+import server/scenarios { Call, wait }
+import ../share/wording { Wording }
+import ./answers
+import ./conversations
+import ./drafts
+import ./main { play }
+import ./office { Office, after_publishing, general, revealing }
+import ./state { ProposalStatus }
+
+with scenarios
+
+// Returns whether the call was accepted. A refusal has to be the app's own, and not a broken rule.
+fn is_accepted(call: Call) -> Bool {
+  status = call.send().status()
+  expect status < 500
+  status == 200
+}
+
+// Each call starts up to 3 ms late, which is less than it takes to answer one.
+fn send_together(racing: [Call], delays: [u8]) -> List<Bool> {
+  tasks.map_index(racing.size, i => {
+    wait(1ms * Int(delays[i] % 4))
+    is_accepted(racing[i])
+  })
+}
+
+// `general` is published, and everyone's screen shows that `revealing` is waiting.
+type Move = approve | swap | withdraw | forbid | take_down | retire
+
+const swapped_in = Wording { ..general, answer: "The asker has never seen this." }
+
+// These are in the order of `Move.all`.
+fn moves_in(office: Office) -> List<Call> {
+  Office { priya, helen, id, .. } = office
+  (seen, public_id) = (office.seen(), office.public_id())
+  Move.all.map(move => match move {
+    :approve => priya.new_call(Server.drafts.approve(id, seen))
+    :swap => helen.new_call(Server.drafts.propose(id, Edit.of(some(revealing), some(swapped_in))))
+    :withdraw => helen.new_call(Server.drafts.withdraw(id, seen))
+    :forbid => priya.new_call(Server.drafts.change_words(id, ["Leeds"], []))
+    :take_down => priya.new_call(Server.drafts.take_down(id))
+    :retire => helen.new_call(Server.answers.retire(public_id, Seen.of(general), ""))
+  })
+}
+
+data Model {
+  published: Wording? = general,
+  draft: Wording = revealing,
+  status: ProposalStatus = :waiting,
+  forbids_leeds: Bool = false,
+}
+
+// This is written from NOTES.md. It returns whether the move is accepted.
+fn Model.make(edit self, move: Move) -> Bool {
+  is_as_seen = @draft == revealing and @status is :waiting
+  match move {
+    :approve if is_as_seen and not @forbids_leeds => {
+      @published = revealing
+      @status = :approved
+    }
+    :swap => {
+      @draft = swapped_in
+      @status = :waiting
+    }
+    :withdraw if is_as_seen => @status = :withdrawn
+    :forbid => {
+      @forbids_leeds = true
+      if @published == revealing { @take_down() }
+    }
+    :take_down => @take_down()
+    :retire if @published == general => @published = none
+    else => return false
+  }
+
+  true
+}
+
+fn Model.take_down(edit self) {
+  @published = none
+  if @status is :waiting { @status = :declined }
+}
+
+fn as_saved(office: Office) -> Model {
+  thread = office.thread()
+  proposal = thread.proposal else panic("no draft")
+  Model {
+    published: thread.published?.wording,
+    draft: proposal.wording,
+    status: proposal.status,
+    forbids_leeds: thread.forbidden_words.has("Leeds"),
+  }
+}
+
+fn orders_of(moves: [Move]) -> List<List<Move>> {
+  if moves.is_empty() { return [[]] }
+  moves.flat_map(first => orders_of(moves.filter(it => it != first)).map(rest => [first] + rest))
+}
+
+const orders = orders_of(Move.all)
+
+expect orders.size == 720
+
+test "six calls about one revision follow the model, in each of their orders" {
+  set_time_limit(5m)
+  order = orders[each(0..orders.size)]
+  play(() => {
+    office = after_publishing()
+    office.propose(revealing)
+    racing = moves_in(office)
+    var model = Model {}
+    for move in order {
+      expect is_accepted(racing[Int(move)]) == model.make(move)
+      expect as_saved(office) == model
+    }
+
+    // Wherever the take-down comes, it has the last word.
+    expect as_saved(office).published is none
+  })
+}
+
+test "six calls about one revision that overlap end as one of their orders would" (
+  delays: [u8; 6],
+) {
+  set_time_limit(5m)
+  play(() => {
+    office = after_publishing()
+    office.propose(revealing)
+    accepted = send_together(moves_in(office), delays)
+    ending = as_saved(office)
+    expect orders.any(order => {
+      var model = Model {}
+      order.all(move => model.make(move) == accepted[Int(move)]) and model == ending
+    })
+  })
+}
