@@ -30,6 +30,8 @@ pub data Shelf {
 const page_size = 12
 
 fn shared(db: State, user: User, answer: Answer) -> Shared {
+  claim if is_saved(db, answer) { is_published(db, result) }
+
   day = time.date(answer.published_at)
   Shared {
     id: answer.public_id,
@@ -40,7 +42,23 @@ fn shared(db: State, user: User, answer: Answer) -> Shared {
   }
 }
 
+// A reader is sent the very wording that was published, under its public id.
+spec fn is_published(db: State, sent: Shared) -> Bool {
+  any id: Text {
+    db.answers.row(id) is some(saved)
+      and saved.public_id == sent.id
+      and saved.wording == sent.wording
+  }
+}
+
+spec fn is_saved(db: State, answer: Answer) -> Bool {
+  opaque
+  any id: Text { db.answers.row(id) == answer }
+}
+
 fn newest_first(db: State) -> List<Answer> {
+  claim every answer in result { is_saved(db, answer) }
+
   db.answers.all().values().sorted_by(answer => (-answer.published_at.ms(), answer.public_id[..]))
 }
 
@@ -52,6 +70,10 @@ export query browse(
   order: Order,
   page: Int,
 ) -> Shelf {
+  claim if succeeds {
+    every sent in result.answers { is_published(db, sent) }
+  }
+
   var found = newest_first(db).filter(answer => searching.has_every_word(answer.wording, search))
   topics = Topic.all.map(it => TopicCount {
     topic: it,
@@ -63,6 +85,7 @@ export query browse(
     found.sort_by(answer => -db.thanks.count_under(answer.public_id))
   }
 
+  prove every answer in found { is_saved(db, answer) }
   page_count = max(1, found.size.ceil_div(page_size))
   shown_page = page.clamp(1, page_count)
   shown = found[(shown_page - 1) * page_size..min(shown_page * page_size, found.size)]
@@ -72,14 +95,21 @@ export query browse(
 
 // A few answers that may save someone from asking what they've begun to type.
 export query related(user: User, db: State, typed: Search) -> List<Shared> {
+  claim if succeeds {
+    every sent in result { is_published(db, sent) }
+  }
+
   var scored = newest_first(db).map(answer => (searching.closeness(answer.wording, typed), answer))
   scored.retain(((score, _)) => score >= 2)
   scored.sort_by(((score, _)) => -score)
+  prove every (_, answer) in scored { is_saved(db, answer) }
   scored.truncate(3)
   scored.map(((_, answer)) => shared(db, user, answer))
 }
 
 export query one(user: User, db: State, id: Text) -> Shared {
+  claim if succeeds { result.id == id and is_published(db, result) }
+
   shared(db, user, access.answer(db, id))
 }
 

@@ -54,6 +54,19 @@ test "a colleague, another adviser and the admin can't read or join a conversati
   })
 }
 
+test "an outsider's open tab is sent nothing when someone writes in private" with test_tabs {
+  play(() => {
+    office = after_asking()
+    (insider, outsider) = (office.open_as(office.helen), signed_in("admin").open_tab("/desk"))
+    scenarios.wait(2s)
+    received = outsider.received_text()
+    office.priya.send(Server.conversations.reply(office.id, "One more thing."))
+    scenarios.wait(2s)
+    expect insider.received_text().contains("One more thing.")
+    expect outsider.received_text() == received
+  })
+}
+
 test "someone who leaves the team can't read their old conversations, or be asked" {
   play(() => {
     Office { priya, helen, helen_id, id } = after_asking()

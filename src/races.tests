@@ -5,7 +5,6 @@ import tasks
 import server/scenarios { Call, wait }
 import ../share/wording { Wording }
 import ./answers
-import ./conversations
 import ./drafts
 import ./main { play }
 import ./office { Office, after_publishing, general, revealing }
