@@ -43,6 +43,7 @@ pub fn edited(words: [Word], added: [Word], removed: [Word]) -> List<Word> {
 
 // Each added word is listed, and so is each earlier one that wasn't removed. No other word is.
 pub spec fn is_edit(before: [Word], added: [Word], removed: [Word], after: [Word]) -> Bool {
+  opaque
   (every word in added { is_listed(after, word) })
     and (every word in before { removed.has(word) or is_listed(after, word) })
     and (every word in after {

@@ -196,4 +196,8 @@ export mutation change_words(
       and not forbidden.is_clean(answer.wording, forbidden_words) {
     unpublish(edit db, edit tx, id, changed)
   }
+
+  // With these two steps, the first claim is just the one that `edited` makes.
+  prove identical(before, conversation.forbidden_words)
+  prove identical(terms.forbidden_words(db, id), forbidden_words)
 }
