@@ -1,6 +1,7 @@
 #!/usr/bin/env python3
-"""Has the built server publish 200 of the longest answers, each checked against the longest list."""
+"""Runs the largest inputs through the built server, which is given little memory."""
 import http.cookiejar, json, os, re, subprocess, tempfile, time, urllib.error, urllib.request, uuid
+from concurrent.futures import ThreadPoolExecutor
 
 PASSWORD = "a long test password"
 WORDS = [f"{i:02}".rjust(60, "é") for i in range(49)]  # The asker's name is the fiftieth.
@@ -39,14 +40,22 @@ def publish(asker, adviser):
     return id
 
 
-def play(log_path):
+def sign_in(log_path):
     asker, adviser = Person(), Person()
     wait_for(lambda: adviser.call("account/sign_in", email="admin@example.com", password=PASSWORD))
     account = {"name": "Priya", "email": "priya@example.com", "password": PASSWORD}
     asker.call("account/join", **account)
     code = wait_for(lambda: re.findall(r"mail: +(\w+-\w+-\w+)\n", open(log_path).read())[0])
     asker.call("account/join", code=code, **account)
+    return asker, adviser
 
+
+def repeat(count, step):
+    with ThreadPoolExecutor(16) as pool:
+        list(pool.map(lambda _: step(), range(count)))
+
+
+def longest_answers(asker, adviser):
     ids = [publish(asker, adviser) for _ in range(200)]
     asker.call("drafts/take_down", id=ids[0])
     assert len(adviser.call("inbox/desk")) == 200
@@ -56,14 +65,30 @@ def play(log_path):
     print(f"The longest search took {time.monotonic() - start:.2f} s.")
 
 
-with tempfile.TemporaryDirectory() as folder, open(f"{folder}/log", "w") as log:
-    settings = {"DATA": f"{folder}/data", "SMTP": "log", "ADMIN_EMAIL": "admin@example.com", "ADMIN_PASSWORD": PASSWORD}
-    server = subprocess.Popen([os.environ["PROGRAM"]], env=os.environ | settings, stdout=log, stderr=log)
-    try:
-        play(log.name)
-    except Exception:
-        print(open(log.name).read()[-3000:])
-        raise
-    finally:
-        server.terminate()
-        server.wait()
+def long_conversation(asker, adviser):
+    """An adviser can't bury the asker's Take it down under 80 MB of messages."""
+    id = publish(asker, adviser)
+    repeat(4000, lambda: adviser.call("conversations/reply", id=id, message="𠀀" * 5000))
+    assert asker.call("inbox/attention") == {"asked": 1, "desk": 0}
+    assert [row["id"] for row in asker.call("inbox/asked") + adviser.call("inbox/desk")] == [id, id]
+    assert asker.call("conversations/thread", id=id)["published"]["wording"] == WORDING
+    asker.call("drafts/take_down", id=id)
+
+
+def play(scene):
+    with tempfile.TemporaryDirectory() as folder, open(f"{folder}/log", "w") as log:
+        admin = {"ADMIN_EMAIL": "admin@example.com", "ADMIN_PASSWORD": PASSWORD}
+        settings = admin | {"DATA": f"{folder}/data", "SMTP": "log", "STET_MEMORY": "256M"}
+        server = subprocess.Popen([os.environ["PROGRAM"]], env=os.environ | settings, stdout=log, stderr=log)
+        try:
+            scene(*sign_in(log.name))
+        except Exception:
+            print(open(log.name).read()[-3000:])
+            raise
+        finally:
+            server.terminate()
+            server.wait()
+
+
+play(longest_answers)
+play(long_conversation)
