@@ -107,6 +107,9 @@ pub fn Seat.entries(self, db: State, skipping: Int = 0) -> List<Entry> {
   // None of them is another conversation's.
   claim every entry in result { terms.has_entry(db, @id, entry) }
 
+  // Nothing limits a conversation's length, so no caller may hold all of one.
+  claim result.size <= 100
+
   rows = db.entries.all().under(@id).from((@id, skipping)).values()
   rows.filter_map(stored => copy stored.read(@reader))
 }

@@ -41,6 +41,7 @@ pub data Thread {
 
 export query thread(user: User, db: State, id: Text) -> Thread {
   claim succeeds == terms.may_read(db, user, id)
+  claim if succeeds { result.posts.size <= 100 }
   claim if succeeds {
     every post in result.posts {
       any entry: Entry { terms.has_entry(db, id, entry) and post.event == entry.event }
