@@ -3,7 +3,8 @@
 import calls
 import server/backend { User }
 import server/members { Member }
-import server/private_rows { Reader }
+import server/private_rows { Private, Reader }
+import server/store
 import ./roles { Role }
 import ./state { Answer, Conversation, Entry, State }
 import ./terms
@@ -102,16 +103,55 @@ pub fn vacant_seat(db: State, user: User, id: Str) -> Seat {
   found
 }
 
-// What has happened in the conversation, oldest first, leaving out the first `skipping` entries.
-pub fn Seat.entries(self, db: State, skipping: Int = 0) -> List<Entry> {
+// A loop is given just this table, so that a proof can see that it reads no conversation's row.
+type Entries = store.Table<(Text, Int), Private<Entry>>
+
+const page_size = 100
+
+fn Seat.entry(self, saved: Entries, position: Int) -> Entry {
+  stored = saved.get((@id, position)) else panic("entries are numbered with no gaps")
+  copy (stored.read(@reader) else panic("an entry's owner is its conversation"))
+}
+
+// `earlier` and `later` count the entries that come before and after these, which are oldest first.
+pub data Page { entries: List<Entry>, earlier: Int, later: Int }
+
+// Page 1 has the latest entries.
+pub fn Seat.page(self, db: State, number: Int) -> Page {
   // None of them is another conversation's.
-  claim every entry in result { terms.has_entry(db, @id, entry) }
+  claim every entry in result.entries { terms.has_entry(db, @id, entry) }
 
   // Nothing limits a conversation's length, so no caller may hold all of one.
-  claim result.size <= 100
+  claim result.entries.size <= 100
 
-  rows = db.entries.all().under(@id).from((@id, skipping)).values()
-  rows.filter_map(stored => copy stored.read(@reader))
+  @page_of(db.entries, number)
+}
+
+fn Seat.page_of(self, saved: Entries, number: Int) -> Page {
+  count = saved.count_under(@id)
+  later = (number.clamp(1, count.ceil_div(page_size)) - 1) * page_size
+  earlier = max(0, count - later - page_size)
+  entries = List.filled_by(count - later - earlier, i => @entry(saved, earlier + i))
+  Page { entries, earlier, later }
+}
+
+// The first thing that anyone but the user did, after the `seen` entries that they know of.
+pub fn Seat.first_unseen(self, saved: Entries, user_id: Str, seen: Int) -> Entry? {
+  for position in max(0, seen)..saved.count_under(@id) {
+    entry = @entry(saved, position)
+    if entry.author_id != user_id { return entry }
+  }
+
+  none
+}
+
+pub fn Seat.last_entry(self, saved: Entries, is_wanted: fn(Entry) -> Bool) -> Entry? {
+  for position in reverse 0..saved.count_under(@id) {
+    entry = @entry(saved, position)
+    if is_wanted(entry) { return entry }
+  }
+
+  none
 }
 
 pub fn asked_by(db: State, user: User) -> List<Seat> {

@@ -24,7 +24,8 @@ pub data Post { author: Text, is_mine: Bool, at: Moment, event: Event }
 
 pub data Published { public_id: Text, wording: Wording }
 
-// A conversation, as one person in it sees it.
+// A conversation, as one person in it sees it. `earlier` and `later` count the posts that come
+// before and after this page of them.
 pub data Thread {
   id: Text,
   subject: Text,
@@ -37,9 +38,12 @@ pub data Thread {
   proposal: Proposal?,
   published: Published?,
   posts: List<Post>,
+  earlier: Int,
+  later: Int,
 }
 
-export query thread(user: User, db: State, id: Text) -> Thread {
+// Page 1 has the latest posts.
+export query thread(user: User, db: State, id: Text, page: Int = 1) -> Thread {
   claim succeeds == terms.may_read(db, user, id)
   claim if succeeds { result.posts.size <= 100 }
   claim if succeeds {
@@ -51,14 +55,14 @@ export query thread(user: User, db: State, id: Text) -> Thread {
   seat = access.seat(db, user, id)
   Conversation { asker_id, adviser_id, subject, is_settled, forbidden_words, proposal } =
     seat.conversation
-  entries = seat.entries(db)
+  access.Page { entries, earlier, later } = seat.page(db, page)
   Thread {
     id,
     subject,
     side: seat.side,
     asker: name_of(db, asker_id),
     adviser: adviser_id.map(it => Adviser { id: it, name: name_of(db, it) }),
-    stage: inbox.stage_of(db, seat, entries),
+    stage: inbox.stage_of(db, seat),
     is_settled,
     forbidden_words,
     proposal,
@@ -70,6 +74,8 @@ export query thread(user: User, db: State, id: Text) -> Thread {
       at: entry.at,
       event: entry.event,
     }),
+    earlier,
+    later,
   }
 }
 
@@ -108,12 +114,12 @@ export mutation reply(user: User, edit db: State, edit tx: Tx, id: Text, message
   nudges.tell_other_side(edit tx, id, seat.conversation)
 }
 
-// `posts_seen` is how many posts the person's screen had, so that a follow-up question can't be
-// marked as settled before it has been seen.
+// `posts_seen` counts the posts up to the last on the person's screen, so that a follow-up question
+// can't be marked as settled before it has been seen.
 export mutation settle(user: User, edit db: State, edit tx: Tx, id: Text, posts_seen: Int) {
   seat = access.speaking_seat(db, user, id)
   if seat.conversation.is_settled { return }
-  if seat.entries(db, skipping: posts_seen).any(entry => entry.author_id != user.id) {
+  if seat.first_unseen(db.entries, user.id, posts_seen) is not none {
     fail calls.invalid("Something new has just arrived. Read it before you settle this.")
   }
 

@@ -3,7 +3,7 @@ import fields
 import server/backend { User }
 import ./access { Seat }
 import ./account { name_of }
-import ./state { Entry, State }
+import ./state { State }
 import ./terms
 
 pub type Stage =
@@ -81,9 +81,8 @@ fn summaries(db: State, user: User, seats: [Seat]) -> List<Summary> {
 }
 
 fn summary(db: State, user: User, seat: Seat) -> Summary {
-  entries = seat.entries(db)
-  stage = stage_of(db, seat, entries)
-  is_unread = entries[read_count(db, seat.id, user.id)..].any(entry => entry.author_id != user.id)
+  stage = stage_of(db, seat)
+  is_unread = seat.first_unseen(db.entries, user.id, read_count(db, seat.id, user.id)) is not none
   is_my_move = if seat.side is :asker {
     stage is :awaiting_approval
   } else {
@@ -96,13 +95,14 @@ fn summary(db: State, user: User, seat: Seat) -> Summary {
     asker: name_of(db, seat.conversation.asker_id),
     adviser: seat.conversation.adviser_id.map(id => name_of(db, id)),
     stage,
-    updated_at: entries.last()?.at else panic("a conversation begins with a message"),
+    updated_at: seat.last_entry(db.entries, _ => true)?.at
+      else panic("a conversation begins with a message"),
     is_unread,
     needs_me: is_unread or is_my_move,
   }
 }
 
-pub fn stage_of(db: State, seat: Seat, entries: [Entry]) -> Stage {
+pub fn stage_of(db: State, seat: Seat) -> Stage {
   conversation = seat.conversation
   status = conversation.proposal?.status
   if status is some(:waiting) { return :awaiting_approval }
@@ -112,6 +112,7 @@ pub fn stage_of(db: State, seat: Seat, entries: [Entry]) -> Stage {
   }
 
   if conversation.adviser_id is none { return :unclaimed }
-  last_word = entries.last_where(entry => entry.event is :said(_) | :reopened | :moved_to(_))
+  last_word =
+    seat.last_entry(db.entries, entry => entry.event is :said(_) | :reopened | :moved_to(_))
   if last_word?.author_id == conversation.asker_id { :advisers_turn } else { :askers_turn }
 }

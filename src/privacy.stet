@@ -24,7 +24,7 @@ fn outcome<T, E>(call: fn() -> T fails E) -> Outcome<T, E> {
 
 // Every export that takes a conversation's id, with its other arguments. Add each new one.
 pub type PrivateCall =
-  | thread
+  | thread(page: Int)
   | reply(Message)
   | settle(posts_seen: Int)
   | reopen
@@ -50,7 +50,7 @@ pub fn PrivateCall.make(self, user: User, edit db: State, edit tx: Tx, id: Text)
   }
 
   match self {
-    :thread => _ = conversations.thread(user, db, id)
+    :thread(page) => _ = conversations.thread(user, db, id, page: page)
     :reply(message) => conversations.reply(user, edit db, edit tx, id, message)
     :settle(posts_seen) => conversations.settle(user, edit db, edit tx, id, posts_seen)
     :reopen => conversations.reopen(user, edit db, edit tx, id)
@@ -71,20 +71,21 @@ pub fn threads_are_separate(
   edit db: State,
   user: User,
   shown_id: Text,
+  page: Int,
   hidden_id: Text,
   hidden: Private<Conversation>?,
 ) -> ProofOnly<Bool> fails nothing {
   claim result
 
   if shown_id == hidden_id { return proof_only(true) }
-  first = outcome(() => conversations.thread(user, db, shown_id))
+  first = outcome(() => conversations.thread(user, db, shown_id, page: page))
   if hidden is some(row) {
     db.conversations.put(hidden_id, row)
   } else {
     db.conversations.remove(hidden_id)
   }
 
-  second = outcome(() => conversations.thread(user, db, shown_id))
+  second = outcome(() => conversations.thread(user, db, shown_id, page: page))
   proof_only(identical(first, second))
 }
 

@@ -4,6 +4,7 @@ import server/scenarios { becomes_true, wait }
 import ./account { joined, signed_in }
 import ./conversations
 import ./drafts
+import ./inbox
 import ./main { play }
 import ./office { after_asking, after_publishing, first_message, general }
 import ./people { invited }
@@ -48,6 +49,38 @@ test "two people talk, each sees the other's words arrive, and they settle and r
     wait(2s)
     helen.click("Reopen")
     expect helen.texts(css(".event span")) == ["Priya marked this as settled", "You reopened this"]
+  })
+}
+
+test "a long conversation is read a page at a time, and can still be answered and settled" {
+  play(() => {
+    office = after_asking()
+    numbers = List.filled_by(200, i => Text("{i}"))
+    for number in numbers {
+      office.priya.send(Server.conversations.reply(office.id, "{number}"))
+    }
+
+    tab = office.open_as(office.helen)
+    expect tab.texts(css(".message p")) == numbers[100..] and not tab.is_visible("Later messages")
+    expect not office.helen.send(Server.inbox.desk())[0].is_unread
+    for _ in 0..2 { tab.click("Earlier messages") }
+    expect tab.texts(css(".message p")) == [first_message]
+      and not tab.is_visible("Earlier messages")
+    tab.click("Mark as settled")
+    expect not office.thread().is_settled
+    tab.click("Later messages")
+    expect tab.texts(css(".message p")) == numbers[..100]
+
+    tab.type("Your message", "Yes to all.")
+    tab.click("Send")
+    expect tab.texts(css(".message p"))[98..] == ["199", "Yes to all."]
+    tab.click("Mark as settled")
+    expect office.thread().is_settled
+
+    for (page, earlier) in [(Int.min_value(), 103), (Int.max_value(), 0)] {
+      expect office.priya.send(Server.conversations.thread(office.id, page: page)).earlier
+        == earlier
+    }
   })
 }
 

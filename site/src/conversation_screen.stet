@@ -9,7 +9,7 @@ import ./readers { Readers }
 import ./sharing { Sharing }
 import ./shell { Shell }
 import ./stage_badge { StageBadge }
-import ./talk { Talk }
+import ./talk { Talk, posts_seen }
 import ./word_list { WordList }
 
 table Part | label: Str       | icon: icons.Drawing {
@@ -17,16 +17,21 @@ table Part | label: Str       | icon: icons.Drawing {
   sharing  | "Public version" | icons.book_open
 }
 
-view ConversationScreen(id: Text, edit part: Part = :talk) at "/conversations/{id}" in Shell {
-  live thread = await Server.conversations.thread(id)
+view ConversationScreen(
+  id: Text,
+  edit part: Part = :talk,
+  edit page: Int = 1,
+) at "/conversations/{id}" in Shell {
+  live thread = await Server.conversations.thread(id, page: @page)
   live team = await Server.advisers.list()
+  live seen = posts_seen(@thread)
 
   task mark_read {
     run while tab.visible and @part is :talk
-    restart on @thread.posts.size
+    restart on @seen
 
     // If this fails, the conversation is just listed as new for longer.
-    await Server.inbox.mark_read(id, @thread.posts.size) catch _ {}
+    await Server.inbox.mark_read(id, @seen) catch _ {}
   }
 
   // The subject stays out of the title, which the browser keeps in its history.
@@ -58,7 +63,7 @@ view ConversationScreen(id: Text, edit part: Part = :talk) at "/conversations/{i
     // Both parts stay drawn, so that a look at one doesn't lose what was typed in the other.
     <div>
       <div hidden={@part is not :talk}>
-        <Talk thread={@thread} on.open_sharing={@part = :sharing}/>
+        <Talk thread={@thread} page={edit @page} on.open_sharing={@part = :sharing}/>
       </div>
       <div hidden={@part is not :sharing}><Sharing thread={@thread}/></div>
     </div>

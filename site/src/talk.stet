@@ -5,11 +5,15 @@ import widgets/relative_time { RelativeTime }
 import ../../src/advisers
 import ../../src/conversations { Event, Post, Thread }
 
-pub view Talk(thread: Thread, on.open_sharing) {
+pub fn posts_seen(thread: Thread) -> Int { thread.earlier + thread.posts.size }
+
+pub view Talk(thread: Thread, edit page: Int, on.open_sharing) {
   <div class="stack">
+    if thread.earlier > 0 { <button on.click={@page += 1}>"Earlier messages"</button> }
     <ol class="posts" aria-label="Messages" aria-live="polite">
-      for i, post in thread.posts key i { <PostRow post={post}/> }
+      for i, post in thread.posts key thread.earlier + i { <PostRow post={post}/> }
     </ol>
+    if thread.later > 0 { <button on.click={@page -= 1}>"Later messages"</button> }
     if thread.side is :asker and thread.stage is :awaiting_approval {
       <div class="callout">
         <p>
@@ -34,7 +38,7 @@ pub view Talk(thread: Thread, on.open_sharing) {
         </button>
       </div>
     } else {
-      <ReplyForm thread={thread}/>
+      <ReplyForm thread={thread} on.send={@page = 1}/>
     }
   </div>
 }
@@ -78,7 +82,7 @@ fn deed(happened: Event) -> Text {
   }
 }
 
-view ReplyForm(thread: Thread) {
+view ReplyForm(thread: Thread, on.send) {
   // A work computer may be shared, so nothing that's typed here is kept on it.
   <form
     data-never-store=""
@@ -86,6 +90,7 @@ view ReplyForm(thread: Thread) {
     on.submit={
       await Server.conversations.reply(thread.id, form)
       form.reset()
+      on.send()
     }
   >
     <div>
@@ -112,7 +117,7 @@ view ReplyForm(thread: Thread) {
         <button
           type="button"
           class="end"
-          on.click={await Server.conversations.settle(thread.id, thread.posts.size)}
+          on.click={await Server.conversations.settle(thread.id, posts_seen(thread))}
         >
           <Icon name={icons.check}/>
           "Mark as settled"
