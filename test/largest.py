@@ -75,6 +75,17 @@ def long_conversation(asker, adviser):
     asker.call("drafts/take_down", id=id)
 
 
+def many_questions(asker, adviser):
+    """An employee can't shut the team out with thousands of questions that have the longest lists."""
+    def ask():
+        id = asker.call("conversations/ask", subject="s" * 120, message="m")
+        asker.call("drafts/change_words", id=id, added=[word.replace("é", "𠀀") for word in WORDS], removed=[])
+
+    repeat(6000, ask)
+    assert adviser.call("inbox/attention") == {"asked": 0, "desk": 6000}
+    assert len(adviser.call("inbox/desk")) == 6000
+
+
 def play(scene):
     with tempfile.TemporaryDirectory() as folder, open(f"{folder}/log", "w") as log:
         admin = {"ADMIN_EMAIL": "admin@example.com", "ADMIN_PASSWORD": PASSWORD}
@@ -92,3 +103,4 @@ def play(scene):
 
 play(longest_answers)
 play(long_conversation)
+play(many_questions)
