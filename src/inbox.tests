@@ -5,7 +5,7 @@ import ./advisers
 import ./conversations
 import ./drafts
 import ./main { play }
-import ./office { after_asking, after_settling, stocked, general }
+import ./office { after_asking, after_publishing, after_settling, stocked, general }
 import ./people { invited }
 
 with scenarios
@@ -88,6 +88,23 @@ test "an asker's list puts what's new first, until they've read it" with test_ta
     expect tab.count(css(".count")) == 0 and not tab.is_visible("New")
     expect not tab.is_visible("Desk") and not tab.is_visible("People")
     expect office.helen.open_tab("/questions").is_visible("You haven't asked anything yet.")
+  })
+}
+
+test "every screen opens, even if the header's counts never come" with test_tabs {
+  play(() => {
+    office = after_publishing()
+    (person, link, shown) = each(
+      (office.priya, "Answers", general.question),
+      (office.priya, "My questions", "Time off for Dad"),
+      (office.helen, "People", "Invite someone"),
+    )
+    tab = person.open_tab("/forgot-password")
+    tab.set_network(:lost_reply(1_000), only: "inbox/attention")
+    tab.click("Back")
+    wait(1m)
+    tab.click(link)
+    expect tab.is_visible(shown)
   })
 }
 
