@@ -154,20 +154,24 @@ pub fn Seat.last_entry(self, saved: Entries, is_wanted: fn(Entry) -> Bool) -> En
   none
 }
 
-pub fn asked_by(db: State, user: User) -> List<Seat> {
+// A seat holds a whole row, so these two open one at a time, and keep only what `sum_up` gives.
+pub fn asked_by<T: Owned>(db: State, user: User, sum_up: fn(Seat) -> T) -> List<T> {
   ids = db.conversations.all_with_key(it => it.asker, user.id).keys()
-  ids.filter_map(id => find_seat(db, user, id))
+  ids.filter_map(id => some(sum_up(try find_seat(db, user, id))))
 }
 
 // The conversations that the user advises on, or could pick up.
-pub fn desk_of(db: State, user: User) -> List<Seat> {
+pub fn desk_of<T: Owned>(db: State, user: User, sum_up: fn(Seat) -> T) -> List<T> {
   if not is_adviser(user) {
     fail calls.forbidden("The desk is only for the personnel team.")
   }
 
   own = db.conversations.all_with_key(it => it.adviser, user.id).keys()
   unclaimed = db.conversations.all_with_key(it => it.adviser, "").keys()
-  (own + unclaimed).filter_map(id => find_seat(db, user, id)).filter(it => it.side is not :asker)
+  (own + unclaimed).filter_map(id => {
+    found = try find_seat(db, user, id)
+    if found.side is :asker { none } else { some(sum_up(found)) }
+  })
 }
 
 // ## Published answers

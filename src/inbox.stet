@@ -36,7 +36,7 @@ export query asked(user: User, db: State) -> List<Summary> {
     every listed in result { is_theirs_to_read(db, user, listed) }
   }
 
-  summaries(db, user, access.asked_by(db, user))
+  in_order(access.asked_by(db, user, seat => summary(db, user, seat)))
 }
 
 export query desk(user: User, db: State) -> List<Summary> {
@@ -44,7 +44,7 @@ export query desk(user: User, db: State) -> List<Summary> {
     every listed in result { is_theirs_to_read(db, user, listed) }
   }
 
-  summaries(db, user, access.desk_of(db, user))
+  in_order(access.desk_of(db, user, seat => summary(db, user, seat)))
 }
 
 // The user may read the conversation, and it's listed with its own subject and asker.
@@ -76,8 +76,8 @@ pub fn has_read_all(db: State, id: Str, user_id: Str) -> Bool {
 fn read_count(db: State, id: Str, user_id: Str) -> Int { db.read_counts.get((id, user_id)) else 0 }
 
 // What needs the person comes first, and then what changed last.
-fn summaries(db: State, user: User, seats: [Seat]) -> List<Summary> {
-  seats.map(seat => summary(db, user, seat)).sorted_by(it => (not it.needs_me, -it.updated_at.ms()))
+fn in_order(summaries: [Summary]) -> List<Summary> {
+  summaries.sorted_by(it => (not it.needs_me, -it.updated_at.ms()))
 }
 
 fn summary(db: State, user: User, seat: Seat) -> Summary {

@@ -11,7 +11,9 @@ import ./layout { Brand, Layout }
 
 pub view Shell(children: view()) in Layout {
   live me = await Server.account.me()
-  live attention = await Server.inbox.attention()
+
+  // No screen waits for these counts, since other people decide how long they take.
+  live attention = Server.inbox.attention()
   live section = router.segments().first() else ""
 
   task live { await Server.follow_changes() }
@@ -31,7 +33,7 @@ pub view Shell(children: view()) in Layout {
           label="My questions"
           icon={icons.lock}
           is_current={@section == "questions"}
-          count={@attention.asked}
+          count={@attention?.asked else 0}
         />
         if @me.is_adviser {
           <NavLink
@@ -39,7 +41,7 @@ pub view Shell(children: view()) in Layout {
             label="Desk"
             icon={icons.inbox}
             is_current={@section == "desk"}
-            count={@attention.desk}
+            count={@attention?.desk else 0}
           />
           <NavLink
             href="/people"
