@@ -1,9 +1,10 @@
 // What an asker does with a draft, through the page.
 import test_tabs { BrowserTab, css }
 import server/scenarios { wait }
+import ../share/forbidden { Word }
 import ./drafts
 import ./main { play }
-import ./office { after_drafting, after_publishing, after_settling, general, revealing }
+import ./office { Office, after_drafting, after_publishing, after_settling, general, revealing }
 
 with scenarios, test_tabs
 
@@ -89,6 +90,29 @@ test "words that are typed quickly on a slow line are all kept, and a lost one i
     wait(1m)
     expect tab.has_text(css(".words"), "Your list may not have changed.")
       and tab.count(css(".chip")) == 3
+  })
+}
+
+fn fill_list(office: Office) {
+  teams = List.filled_by(49, i => Word.of("Team {i}") else never)
+  office.priya.send(Server.drafts.change_words(office.id, teams, []))
+}
+
+test "an approval can't follow a word that's on its way, and will be refused" {
+  play(() => {
+    office = after_drafting(revealing)
+    fill_list(office)
+    tab = office.open_sharing(office.priya)
+    tab.set_network(:late_request(5s))
+    forbid(tab, "Leeds")
+    if tab.is_enabled("Approve and publish") {
+      tab.click("Approve and publish")
+      tab.click("Publish")
+    }
+
+    wait(20s)
+    expect office.thread().published is none
+    expect tab.has_text(css(".words"), "You can list up to 50 words.")
   })
 }
 
