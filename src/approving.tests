@@ -116,6 +116,23 @@ test "an approval can't follow a word that's on its way, and will be refused" {
   })
 }
 
+test "at every moment, a draft is judged by the list that the asker sees" {
+  play(() => {
+    office = after_drafting(revealing)
+    if each(false, true) { fill_list(office) }
+    tab = office.open_sharing(office.priya)
+    tab.set_network(each(:ok, :late_request(5s), :lost_request(2), :lost_reply(2), :offline))
+    forbid(tab, "Leeds")
+    for _ in 0..45 {
+      is_listed = tab.texts(css(".chip")).any(chip => chip.contains("Leeds"))
+      expect tab.is_disabled("Approve and publish") == is_listed
+      expect tab.is_visible(css("mark")) == is_listed
+      expect tab.is_visible("None of the words to keep out is in this draft.") != is_listed
+      wait(1s)
+    }
+  })
+}
+
 test "an asker is warned that forbidding a published word takes the answer down" {
   play(() => {
     office = after_publishing()
