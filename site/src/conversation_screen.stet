@@ -2,8 +2,9 @@
 import icons { Icon }
 import tab
 import widgets/tabs
+import ../../share/forbidden { Word }
 import ../../src/advisers
-import ../../src/conversations
+import ../../src/conversations { Thread }
 import ../../src/inbox
 import ./readers { Readers }
 import ./sharing { Sharing }
@@ -25,6 +26,13 @@ view ConversationScreen(
   live thread = await Server.conversations.thread(id, page: @page)
   live team = await Server.advisers.list()
   live seen = posts_seen(@thread)
+
+  // A word is listed, and stops an approval, from the moment that it's typed.
+  var unsaved: List<Word> = []
+  live as_typed = Thread {
+    ..@thread,
+    forbidden_words: forbidden.without_repeats(@thread.forbidden_words + @unsaved),
+  }
 
   task mark_read {
     run while tab.visible and @part is :talk
@@ -65,11 +73,11 @@ view ConversationScreen(
       <div hidden={@part is not :talk}>
         <Talk thread={@thread} page={edit @page} on.open_sharing={@part = :sharing}/>
       </div>
-      <div hidden={@part is not :sharing}><Sharing thread={@thread}/></div>
+      <div hidden={@part is not :sharing}><Sharing thread={@as_typed}/></div>
     </div>
     <aside>
       if @part is :talk { <Readers thread={@thread} team={@team}/> }
-      <div hidden={@part is not :sharing}><WordList thread={@thread}/></div>
+      <div hidden={@part is not :sharing}><WordList thread={@as_typed} unsaved={edit @unsaved}/></div>
     </aside>
   </tabs.Panel>
 }

@@ -6,11 +6,12 @@ import ../../src/conversations { Thread }
 import ../../src/drafts
 import ./suggestions
 
-pub view WordList(thread: Thread) {
+// `unsaved` has the words that are on their way to the server, and `thread` already lists them.
+pub view WordList(thread: Thread, edit unsaved: List<Word>) {
   <div class="card stack words" data-never-store="">
     <h2>"Words to keep out"</h2>
     if thread.side is :asker {
-      <WordEditor thread={thread}/>
+      <WordEditor thread={thread} unsaved={edit @unsaved}/>
     } else {
       <div class="row">
         for word in thread.forbidden_words { <span class="badge">{word}</span> }
@@ -23,12 +24,9 @@ pub view WordList(thread: Thread) {
   </div>
 }
 
-view WordEditor(thread: Thread) {
+view WordEditor(thread: Thread, edit unsaved: List<Word>) {
   var problem = ""
-
-  // The field shows a change at once, so that the next word can be typed while this one is saved.
-  var unsaved: List<Word> = []
-  live shown = forbidden.without_repeats(thread.forbidden_words + @unsaved)
+  live shown = thread.forbidden_words
 
   action change(typed: List<Text>, removed: List<Word>) {
     overlap if running
