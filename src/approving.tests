@@ -166,3 +166,13 @@ test "a word stays on the list if its correction is refused" {
     expect office.thread().forbidden_words == ["Priya"]
   })
 }
+
+test "a word stays on the list if a part of its correction is refused" {
+  play(() => {
+    office = after_settling()
+    tab = office.open_sharing(office.priya)
+    tab.press_in("Add a word", "backspace")
+    tab.paste("Add a word", "{"Priya".repeat(13)}, York")
+    expect office.thread().forbidden_words == ["Priya", "York"]
+  })
+}
