@@ -32,17 +32,19 @@ view WordEditor(thread: Thread, edit unsaved: List<Word>) {
     overlap if running
 
     added = typed.filter_map(text => Word.of(Text(text.trim())))
-    @problem = if added.size < typed.size {
+    is_any_refused = added.size < typed.size
+    @problem = if is_any_refused {
       "A word needs a letter or a digit, and can have up to 60 characters."
     } else {
       ""
     }
 
     // A correction that's refused mustn't remove the word that it was meant to replace.
-    if added.is_empty() and not typed.is_empty() { return }
+    dropped: List<Word> = if is_any_refused { [] } else { removed }
+    if added.is_empty() and dropped.is_empty() { return }
     if not await is_sure(added) { return }
     @unsaved += added
-    await Server.drafts.change_words(thread.id, added, removed) catch error {
+    await Server.drafts.change_words(thread.id, added, dropped) catch error {
       @problem = "Your list may not have changed. {error.message}"
     }
 
