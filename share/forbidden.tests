@@ -32,6 +32,11 @@ test "accents, spacing, hyphens and invisible characters don't hide a word" {
   expect mentions("King’s Lynn", " King's Lynn ")
 }
 
+test "nor does leaving the stroke off a letter" {
+  (text, word) = each(("Lodz", "Łódź"), ("TROMSO", "Tromsø"), ("Da Nang", "Đà Nẵng"))
+  expect mentions(text, word) and mentions(word, text)
+}
+
 test "other words aren't taken for it" {
   expect not mentions(each("", "Leads", "Leed", "Lee D's", "le eds"), "Leeds")
 }
