@@ -1,3 +1,5 @@
+import text_search
+
 fn mentions(text: Str, word: Str) -> Bool { searchable(text).has(word) }
 
 // Puts brackets round what the page would mark.
@@ -35,6 +37,15 @@ test "accents, spacing, hyphens and invisible characters don't hide a word" {
 test "nor does leaving the stroke off a letter" {
   (text, word) = each(("Lodz", "Łódź"), ("TROMSO", "Tromsø"), ("Da Nang", "Đà Nẵng"))
   expect mentions(text, word) and mentions(word, text)
+}
+
+test "a reader who searches for a forbidden letter can't find a text that passed" {
+  for code in 0..0x2_0000 {
+    character = Char.of(u32(code)) else continue
+    word = Word.of(unicode.fold_full("{character}")) else continue
+    searched_for = text_search.fold(word)
+    expect searched_for.is_blank() or mentions(searched_for, word)
+  }
 }
 
 test "other words aren't taken for it" {
