@@ -1,4 +1,5 @@
 // Finding forbidden words. The page points out the same ones that the server refuses.
+import text_search
 import unicode
 import ./wording { Wording }
 
@@ -151,18 +152,20 @@ fn plain_character(character: Char) -> Text {
   parts = unicode.fold_full(unicode.nfkd(unicode.fold_full("{character}")))
   var form = ""
   for part in parts.chars { form.add(plain_part(part)) }
-  form
+
+  // A few letters are dropped as accents, and a word of only those would be found in any text.
+  if form.is_blank() and has_letter_or_digit("{character}") { parts } else { form }
 }
 
 fn plain_part(part: Char) -> Text {
   match part {
-    '\u{300}'..='\u{36f}' => ""  // These are the accents.
-    '-' | '_' | '\u{2010}'..='\u{2015}' => " "
+    '\u{300}'..='\u{36f}' | '·' => ""  // These are the accents, and the dot of ŀ.
+    '-' | '_' | '\u{2010}'..='\u{2015}' | '\u{2212}' => " "
     '‘' | '’' => "'"
     'ı' => "i"  // In Turkish, its capital is I.
     _ if part.is_space() => " "
     _ if unicode.is_default_ignorable(part) => ""
-    else => "{part}"
+    else => text_search.fold("{part}")  // This knows letters that don't come apart, such as ł.
   }
 }
 
