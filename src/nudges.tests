@@ -1,8 +1,9 @@
+import test_tabs
 import server/scenarios { Checkpoint, checkpoint, kill, last_as_reply, start, wait }
 import ./account { joined, signed_in }
 import ./conversations
 import ./main { play }
-import ./office { after_asking, general }
+import ./office { after_asking, after_drafting, general }
 import ./people { invited }
 
 with scenarios
@@ -71,5 +72,28 @@ test "once a question has been picked up, only its adviser is mailed about it" {
     helen.send(Server.advisers.pick_up(priya.send(Server.conversations.ask("Pay", "When?", none))))
     wait(20m)
     expect mail_count(since, "helen") == 1 and mail_count(since, "omar") == 0
+  })
+}
+
+test "an asker who reads and approves a draft isn't mailed about it" with test_tabs {
+  play(() => {
+    (office, since) = (after_drafting(general), checkpoint())
+    tab = office.open_as(office.priya)
+    for button in ["Review the draft", "Approve and publish", "Publish"] { tab.click(button) }
+    wait(20m)
+    expect mail_count(since, "priya") == 0
+  })
+}
+
+test "a message gets its own ten minutes, if the one before it has been read" {
+  play(() => {
+    (office, since) = (after_asking(), checkpoint())
+    office.helen.send(Server.inbox.mark_read(office.id, 1))
+    wait(9m)
+    office.priya.send(Server.conversations.reply(office.id, "One more thing."))
+    wait(9m)
+    expect mail_count(since, "helen") == 0
+    wait(2m)
+    expect mail_count(since, "helen") == 1
   })
 }
