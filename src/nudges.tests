@@ -97,3 +97,36 @@ test "a message gets its own ten minutes, if the one before it has been read" {
     expect mail_count(since, "helen") == 1
   })
 }
+
+type Step = helen_writes | priya_writes | priya_reads | nothing
+
+test "mail comes just when another's message has been unread for ten minutes" {
+  chosen = [each(0..4), each(0..4), each(0..4)].map(i => Step.all[i])
+  steps = [Step.helen_writes] + chosen + List.filled(3, Step.nothing)
+  play(() => {
+    (office, since) = (after_asking(), checkpoint())
+
+    // For each message that Priya hasn't read: its step, and how many mails she'd had by then.
+    var unread = List<(Int, Int)>()
+    for now, step in steps {
+      mailed = mail_count(since, "priya")
+      match step {
+        :helen_writes => {
+          office.helen.send(Server.conversations.reply(office.id, "Yes."))
+          unread.push((now, mailed))
+        }
+        :priya_writes => office.priya.send(Server.conversations.reply(office.id, "And?"))
+        :priya_reads => {
+          office.priya.send(Server.inbox.mark_read(office.id, office.thread().posts.size))
+          unread.clear()
+        }
+        :nothing => {}
+      }
+
+      wait(4m)
+      overdue = unread.filter(((written, _)) => 4m * (now + 1 - written) > 10m)
+      expect overdue.all(((_, had)) => mail_count(since, "priya") > had)
+      expect mail_count(since, "priya") <= mailed + min(1, overdue.size)
+    }
+  })
+}
