@@ -12,7 +12,7 @@ import ./terms
 // An onlooker is an adviser who is reading an open question that nobody has picked up yet.
 pub type Side = asker | adviser | onlooker
 
-// One person's place in one conversation. Only `find_seat` makes one, and it takes one to read
+// One person's place in one conversation. Only `find_seat` gives one out, and it takes one to read
 // anything in a conversation.
 pub check Seat {
   pub readonly id: Text,
@@ -46,21 +46,29 @@ pub fn find_seat(db: State, user: User, id: Str) -> Seat? {
       and (found.conversation.adviser_id is none or found.conversation.adviser_id == some(user.id))
   }
 
+  open_seat(db, user.id, user.role, id)
+}
+
+fn open_seat(db: State, user_id: Text, role: Int, id: Str) -> Seat? {
   stored = try db.conversations.get(id)
   reader = private_rows.read_as(stored.owner)
   conversation = try stored.read(reader)
-  Seat { id, side: try side_of(user.id, user.role, conversation), conversation, reader }
+  Seat { id, side: try side_of(user_id, role, conversation), conversation, reader }
 }
 
-// Whether `find_seat` would let a member in, for work that's done while they aren't calling.
-pub fn could_open(db: State, member: Member, id: Str) -> Bool {
+pub type News = shut_out | all_read | unread_since(Moment)
+
+// All that a job may know of a conversation, for a member who has read `seen` of its entries.
+pub fn news_for(db: State, member: Member, id: Str, seen: Int) -> News {
   claim every user: User {
-    if user.id == member.id and user.role == member.role { result == terms.may_read(db, user, id) }
+    if user.id == member.id and user.role == member.role {
+      (result is not :shut_out) == terms.may_read(db, user, id)
+    }
   }
 
-  stored = db.conversations.get(id) else return false
-  conversation = stored.read(private_rows.read_as(stored.owner)) else return false
-  side_of(member.id, member.role, conversation) is not none
+  found = open_seat(db, member.id, member.role, id) else return :shut_out
+  unread = found.first_unseen(db.entries, member.id, seen) else return :all_read
+  :unread_since(unread.at)
 }
 
 // A stranger gets the same words whether or not the conversation exists.

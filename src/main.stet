@@ -23,8 +23,8 @@ import ./state { database }
 
 // Only access.stet, which says who may, and the rules, which show nothing, can open a private row.
 claim never uses private_rows.read_as except [
-  access.could_open,
   access.find_seat,
+  access.news_for,
   state.State.rules,
 ]
 

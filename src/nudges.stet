@@ -46,15 +46,21 @@ pub fn send_all() {
 }
 
 fn send_if_unread(nudge: Nudge) {
-  time_left = nudge.due - Clock.now()
-  if time_left > 0s { fail jobs.again_in(time_left) }
-  if inbox.has_read_all(database.state(), nudge.conversation_id, nudge.user_id) { return }
+  put_off_until(nudge.due)
   member = database.members().get(nudge.user_id) else return
+  if member.disabled { return }
+  seen = inbox.read_count(database.state(), nudge.conversation_id, member.id)
+  news = access.news_for(database.state(), member, nudge.conversation_id, seen)
 
   // To someone who has since been shut out, a mail would show that more has been written.
-  if not member.disabled and access.could_open(database.state(), member, nudge.conversation_id) {
-    send(smtp.Address.parse_international(member.name) else return)
-  }
+  :unread_since(written_at) = news else return
+  put_off_until(written_at + delay)
+  send(smtp.Address.parse_international(member.name) else return)
+}
+
+fn put_off_until(due: Moment) {
+  time_left = due - Clock.now()
+  if time_left > 0s { fail jobs.again_in(time_left) }
 }
 
 fn send(address: smtp.Address) {
