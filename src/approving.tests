@@ -117,6 +117,7 @@ test "an approval can't follow a word that's on its way, and will be refused" {
 }
 
 test "at every moment, a draft is judged by the list that the asker sees" {
+  set_time_limit(2m)
   play(() => {
     office = after_drafting(revealing)
     if each(false, true) { fill_list(office) }

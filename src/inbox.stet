@@ -69,7 +69,9 @@ export mutation mark_read(user: User, edit db: State, id: Text, posts_seen: Int)
   if count > read_count(db, id, user.id) { db.read_counts.put((id, user.id), count) }
 }
 
-pub fn read_count(db: State, id: Str, user_id: Str) -> Int { db.read_counts.get((id, user_id)) else 0 }
+pub fn read_count(db: State, id: Str, user_id: Str) -> Int {
+  db.read_counts.get((id, user_id)) else 0
+}
 
 // What needs the person comes first, and then what changed last.
 fn in_order(summaries: [Summary]) -> List<Summary> {

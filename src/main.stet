@@ -22,11 +22,7 @@ import ./saving
 import ./state { database }
 
 // Only access.stet, which says who may, and the rules, which show nothing, can open a private row.
-claim never uses private_rows.read_as except [
-  access.find_seat,
-  access.news_for,
-  state.State.rules,
-]
+claim never uses private_rows.read_as except [access.find_seat, access.news_for, state.State.rules]
 
 // So that a new mutation has to meet the condition on `saving.save`, it can't make a row itself.
 claim never uses private_rows.Private.new except [

@@ -77,7 +77,9 @@ view ConversationScreen(
     </div>
     <aside>
       if @part is :talk { <Readers thread={@thread} team={@team}/> }
-      <div hidden={@part is not :sharing}><WordList thread={@as_typed} unsaved={edit @unsaved}/></div>
+      <div hidden={@part is not :sharing}>
+        <WordList thread={@as_typed} unsaved={edit @unsaved}/>
+      </div>
     </aside>
   </tabs.Panel>
 }
