@@ -8,6 +8,7 @@ import ./roles { Role }
 import ./nudges
 import ./saving { record, save }
 import ./state { Conversation, database, State }
+import ./terms
 
 pub data Adviser { key id: Text, name: Text }
 
@@ -30,6 +31,8 @@ pub fn check_can_advise(tx: Tx, adviser_id: Str, asker_id: Str) {
 
 // From here on, the other advisers can't read the conversation.
 export mutation pick_up(user: User, edit db: State, edit tx: Tx, id: Text) {
+  claim if succeeds { terms.is_its_adviser(db, user, id) }
+
   seat = access.vacant_seat(db, user, id)
   if seat.side is :adviser { return }
   save(edit db, id, Conversation { ..seat.conversation, adviser_id: user.id })
@@ -38,6 +41,12 @@ export mutation pick_up(user: User, edit db: State, edit tx: Tx, id: Text) {
 
 // The new adviser can read the whole conversation, and the old one can't read any of it.
 export mutation move_to(user: User, edit db: State, edit tx: Tx, id: Text, adviser_id: Text) {
+  claim if succeeds {
+    every reader: User {
+      if terms.may_read(db, reader, id) { reader.id == user.id or reader.id == adviser_id }
+    }
+  }
+
   seat = access.askers_seat(db, user, id)
   if seat.conversation.adviser_id == some(adviser_id) { return }
   check_can_advise(tx, adviser_id, user.id)

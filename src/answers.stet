@@ -128,6 +128,13 @@ export mutation retire(
   seen: Seen<Wording>,
   reason: Reason,
 ) {
+  // No answer comes down but the one that the adviser was looking at.
+  claim every key: Text {
+    if (old db).answers.row(key) is some(saved) and db.answers.row(key) != saved {
+      saved.public_id == id and saved.wording == seen.value
+    }
+  }
+
   (conversation_id, answer) = access.answer_to_retire(db, user, id)
   seen.check_unchanged(
     answer.wording,

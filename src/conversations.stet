@@ -88,6 +88,15 @@ export mutation ask(
   message: Message,
   adviser_id: Text?,
 ) -> Text {
+  // A question that's meant for one adviser is never open to anyone else.
+  claim if succeeds and adviser_id is some(meant_for) {
+    every reader: User {
+      if terms.may_read(db, reader, result) { reader.id == user.id or reader.id == meant_for }
+    }
+  }
+
+  claim identical(db.answers, old db.answers)
+
   if adviser_id is some(chosen) { advisers.check_can_advise(tx, chosen, user.id) }
   id = random_id()
   conversation = Conversation {

@@ -49,6 +49,17 @@ pub fn PrivateCall.make(self, user: User, edit db: State, edit tx: Tx, id: Text)
     fails CallError(sent) and identical(sent, @refusal())
   }
 
+  // The store's rules can't tell which button was pressed, so they'd let a reply count as a yes.
+  claim if self is not :approve(_) and db.answers.row(id) is some(answer) {
+    (old db).answers.row(id) == answer
+  }
+
+  claim if self is not :approve(_) | :take_down | :change_words(_, _) {
+    identical(db.answers, old db.answers)
+  }
+
+  claim db.answers.differs_only_at(old db.answers, id)
+
   match self {
     :thread(page) => _ = conversations.thread(user, db, id, page: page)
     :reply(message) => conversations.reply(user, edit db, edit tx, id, message)
