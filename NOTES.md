@@ -8,7 +8,21 @@
   account, so on the open internet, set `anyone_may_join` to false in share/joining.stet.
 - **What happens to a leaver's answers?** They stay up, since an answer that vanished on someone's
   last day would show who had asked. A disabled account can't sign in, so a leaver has to ask an
-  adviser to take theirs down.
+  adviser to take theirs down. So an admin can also defeat rule 2 by disabling an asker. The
+  alternative is to take a disabled account's answers down.
+- **Should an adviser see the asker's email address?** They see only the name that the asker typed on
+  joining, so someone can join as "Priya Shah" and ask about her affairs. Showing the address, or
+  joining only by invitation, would stop that.
+- **How much may one account write?** There's no quota. One account can bury the desk in questions,
+  each of which mails every adviser, or fill the store so that nobody can ask. An admin can disable
+  it, but nothing removes what it wrote.
+- **How close does a forbidden word have to be?** A space or a mark that's added or left out makes
+  another word, so "night shift" doesn't stop "nightshift", nor "St. Albans" "St Albans". Ignoring
+  those would also have "Tim" stop "it impacts". Nor is a deliberate disguise found, such as a
+  Cyrillic "е", letters that are stored backwards, or a name in invisible characters, which the asker
+  can't see either. The alternative for the last two is to refuse drafts with such characters.
+- **Should an answer appear as soon as it's approved?** It does, so a reader who is watching learns
+  the moment of approval, though only its month is printed. Publishing in batches would hide that.
 
 ## Rules that always hold
 Who may see and do what:
@@ -29,7 +43,7 @@ Who may see and do what:
    read by all of them, until one picks it up or it's settled. Nobody but those two changes it or
    writes in it, apart from the reason that an adviser gives for retiring its answer.
 7. Only the asker can change their forbidden words, or move their conversation to another adviser.
-8. Nobody asks or writes in someone else's name, or advises on their own question.
+8. Nobody asks or writes as another account, or advises on their own question.
 9. What has been said in a conversation is never changed or removed.
 10. Only a conversation's adviser sends or withdraws a draft, and only its asker declines one.
 11. Only an admin renames someone who has joined. Until then, an adviser can invite them again under
@@ -42,13 +56,16 @@ Who may see and do what:
 - A draft can only be sent while the conversation is settled, and replaces any that's waiting.
 - A draft with a forbidden word can be sent, since the asker may choose to drop that word.
 - The adviser can read the forbidden words. The list starts with the parts of the asker's name that
-  have three letters or more, or else the whole name, and holds up to 50 words or phrases.
-- A word also counts with other accents, spacing or hyphens, and in the name of the draft's topic.
+  have three letters or more, or else the whole name, and holds up to 50 words or phrases. It
+  doesn't follow a later change of name.
+- A word also counts with other accents, as "Lodz" does for "Łódź", with hyphens or longer gaps for its
+  spaces, and in the name of the draft's topic.
+- Correcting a word removes the old one only if all that replaces it is accepted.
 - Forbidding a word that's in the published answer takes the answer down, after a warning.
 - A published answer stays up while a revision waits, or if that's declined. Taking the answer down
   declines a waiting revision too, even if an adviser had just retired the answer.
-- A take-down works while the server is too full to save a message. A long batch of new words may be
-  refused then, and so is everything if the disk takes no write at all. The asker is told.
+- A take-down works while the server is too full to save a message. A long batch of new words or a
+  sign-in may be refused then, and so is everything if the disk takes no write at all. The asker is told.
 - An adviser who retires an answer isn't told who asked. The asker sees who retired it, and why.
 - An answer shows the month of its latest approval, and not the day.
 - "This helped me" counts each reader once. A revision keeps the count and the link, and an answer
