@@ -53,6 +53,7 @@ Who may see and do what:
 - Either person can settle or reopen a conversation, but can't settle it over something that their
   screen hasn't shown yet. A settled one still takes messages, if it has an adviser.
 - A conversation shows its latest 100 messages and events, with buttons to page through the rest.
+  Seeing a page counts as having read the earlier ones.
 - A draft can only be sent while the conversation is settled, and replaces any that's waiting.
 - A draft with a forbidden word can be sent, since the asker may choose to drop that word.
 - The adviser can read the forbidden words. The list starts with the parts of the asker's name that
