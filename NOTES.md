@@ -4,8 +4,6 @@
 - **Does a forbidden word count inside a longer one?** It does, as that's the safer reading. "Leeds"
   stops "Leedsbound", but "Ann" also stops "annual". The asker sees each match, and can take the
   word off their list.
-- **Who is "everyone"?** Everyone who is signed in. Anyone who can reach the server can create an
-  account, so on the open internet, set `anyone_may_join` to false in share/joining.stet.
 - **What happens to a leaver's answers?** They stay up, since an answer that vanished on someone's
   last day would show who had asked. A disabled account can't sign in, so a leaver has to ask an
   adviser to take theirs down. So an admin can also defeat rule 2 by disabling an asker. The
@@ -13,16 +11,9 @@
 - **Should an adviser see the asker's email address?** They see only the name that the asker typed on
   joining, so someone can join as "Priya Shah" and ask about her affairs. Showing the address, or
   joining only by invitation, would stop that.
-- **How much may one account write?** There's no quota. One account can bury the desk in questions,
-  each of which mails every adviser, or fill the store so that nobody can ask. An admin can disable
-  it, but nothing removes what it wrote.
 - **How close does a forbidden word have to be?** A space or a mark that's added or left out makes
   another word, so "night shift" doesn't stop "nightshift", nor "St. Albans" "St Albans". Ignoring
-  those would also have "Tim" stop "it impacts". Nor is a deliberate disguise found, such as a
-  Cyrillic "е", letters that are stored backwards, or a name in invisible characters, which the asker
-  can't see either. The alternative for the last two is to refuse drafts with such characters.
-- **Should an answer appear as soon as it's approved?** It does, so a reader who is watching learns
-  the moment of approval, though only its month is printed. Publishing in batches would hide that.
+  those would also have "Tim" stop "it impacts".
 
 ## Rules that always hold
 Who may see and do what:
@@ -50,6 +41,10 @@ Who may see and do what:
     another name, or withdraw the invitation.
 
 ## Other rules
+- "Everyone" is everyone who is signed in. Anyone who can reach the server can create an account, so
+  on the open internet, set `anyone_may_join` to false in share/joining.stet.
+- There's no quota. One account can bury the desk in questions, each of which mails every adviser, or
+  fill the store so that nobody can ask. An admin can disable it, but nothing removes what it wrote.
 - Either person can settle or reopen a conversation, but can't settle it over something that their
   screen hasn't shown yet. A settled one still takes messages, if it has an adviser.
 - A conversation shows its latest 100 messages and events, with buttons to page through the rest.
@@ -68,7 +63,8 @@ Who may see and do what:
 - A take-down works while the server is too full to save a message. A long batch of new words or a
   sign-in may be refused then, and so is everything if the disk takes no write at all. The asker is told.
 - An adviser who retires an answer isn't told who asked. The asker sees who retired it, and why.
-- An answer shows the month of its latest approval, and not the day.
+- An answer appears when it's approved, so a reader who is watching learns that moment. It shows only
+  the month of its latest approval.
 - "This helped me" counts each reader once. A revision keeps the count and the link, and an answer
   that's taken down loses both.
 - Someone who stops being an adviser can't read the conversations that they advised on. Each of
