@@ -61,7 +61,8 @@ Who may see and do what:
 - A published answer stays up while a revision waits, or if that's declined. Taking the answer down
   declines a waiting revision too, even if an adviser had just retired the answer.
 - A take-down works while the server is too full to save a message. A long batch of new words or a
-  sign-in may be refused then, and so is everything if the disk takes no write at all. The asker is told.
+  sign-in may be refused then, and so may a take-down of an answer that's already down. Everything is
+  refused if the disk takes no write at all. The asker is told.
 - An adviser who retires an answer isn't told who asked. The asker sees who retired it, and why.
 - An answer appears when it's approved, so a reader who is watching learns that moment. It shows only
   the month of its latest approval.

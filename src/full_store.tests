@@ -1,12 +1,14 @@
 // The asker can take their answer down at any time, which includes when the server has no room.
+import calls { Seen }
 import runtime
 import server/scenarios { kill, main_host, set_disk_fault, start }
 import ../share/forbidden { Word }
 import ../share/wording { Wording }
+import ./answers
 import ./conversations
 import ./drafts
 import ./main { play }
-import ./office { after_publishing, general }
+import ./office { Office, after_publishing, general }
 
 with scenarios
 
@@ -19,22 +21,29 @@ fn run_out_of(shortage: Shortage) {
   }
 }
 
+// A take-down frees a short answer, and has to write 50 long words and two long drafts again.
+fn with_largest_row() -> Office {
+  office = after_publishing()
+  words = List.filled_by(50, i => Word.of("{i.zero_pad(2)}{"𠀁".repeat(58)}") else never)
+  office.priya.send(Server.drafts.change_words(office.id, words, ["Priya"]))
+  for _ in 0..2 {
+    office.propose(Wording { ..general, question: "𠀀".repeat(200), answer: "𠀀".repeat(5_000) })
+  }
+
+  office
+}
+
 test "an answer comes down while the store is too full to take a message" {
   (shortage, is_by_word) = (each(Shortage.memory, :disk), each(false, true))
   play(() => {
-    office = after_publishing()
-
-    // A take-down frees a short answer, and has to write both of these long drafts again.
-    for _ in 0..2 {
-      office.propose(Wording { ..general, answer: "東".repeat(5_000) })
-    }
-
+    office = with_largest_row()
     run_out_of(shortage)
     replying = Server.conversations.reply(office.id, "é".repeat(5_000))
     expect office.priya.post_call(replying).status() == 507
 
     if is_by_word {
-      office.priya.send(Server.drafts.change_words(office.id, ["parent"], []))
+      replaced = office.thread().forbidden_words[0]
+      office.priya.send(Server.drafts.change_words(office.id, ["parent"], [replaced]))
     } else {
       office.priya.send(Server.drafts.take_down(office.id))
     }
@@ -42,6 +51,17 @@ test "an answer comes down while the store is too full to take a message" {
     kill()
     start([])
     expect office.thread().published is none and office.seen().value.status is :declined
+  })
+}
+
+// The store lets a change through if it removes a row, so only this one needs `allow_when_full`.
+test "with the disk full, a take-down declines the revision of an answer that was just retired" {
+  play(() => {
+    office = with_largest_row()
+    office.helen.send(Server.answers.retire(office.public_id(), Seen.of(general), "Out of date."))
+    run_out_of(:disk)
+    office.priya.send(Server.drafts.take_down(office.id))
+    expect office.seen().value.status is :declined
   })
 }
 
