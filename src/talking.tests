@@ -1,12 +1,12 @@
 // Asking and talking, through the page.
 import test_tabs { css }
 import server/scenarios { becomes_true, wait }
-import ./account { joined, signed_in }
+import ./account { joined, joined_as, signed_in }
 import ./conversations
 import ./drafts
 import ./inbox
 import ./main { play }
-import ./office { after_asking, after_publishing, first_message, general }
+import ./office { Office, after_asking, after_publishing, first_message, general }
 import ./people { invited }
 
 with scenarios, test_tabs
@@ -143,5 +143,26 @@ test "a conversation keeps a record of each draft and each decision" {
       "Helen withdrew draft 3",
       "You took the published answer down",
     ]
+  })
+}
+
+test "Helen can tell two Priya Shahs apart, and no published answer shows either's address" {
+  play(() => {
+    (helen, helen_id) = invited("Helen", :adviser)
+    for (login, other) in [("priya", "impostor"), ("impostor", "priya")] {
+      priya = joined_as(login, "Priya Shah")
+      id = priya.send(Server.conversations.ask("Pay", "What do I earn?", helen_id))
+      office = Office { priya, helen, helen_id, id }
+      screen = office.open_as(helen).screen()
+      expect screen.contains("{login}@example.com") and not screen.contains("{other}@example.com")
+
+      priya.send(Server.conversations.settle(id, 1))
+      office.propose(general)
+      office.approve()
+      for address in [Text("/"), "/answers/{office.public_id()}"] {
+        tab = helen.open_tab(address)
+        expect tab.is_visible(general.question) and not tab.received_text().contains("@example.com")
+      }
+    }
   })
 }
