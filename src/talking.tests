@@ -2,12 +2,13 @@
 import test_tabs { css }
 import server/scenarios { becomes_true, wait }
 import ./account { joined, joined_as, signed_in }
+import ./advisers
 import ./conversations
 import ./drafts
 import ./inbox
 import ./main { play }
 import ./office { Office, after_asking, after_publishing, first_message, general }
-import ./people { invited }
+import ./people { id_of, invited }
 
 with scenarios, test_tabs
 
@@ -163,6 +164,31 @@ test "Helen can tell two Priya Shahs apart, and no published answer shows either
         tab = helen.open_tab(address)
         expect tab.is_visible(general.question) and not tab.received_text().contains("@example.com")
       }
+    }
+  })
+}
+
+type WayIn = looking_on | picking_up | being_chosen
+
+test "whichever adviser opens a conversation, each part of it shows who really asked" {
+  (way_in, has_left) = (each(WayIn.looking_on, :picking_up, :being_chosen), each(false, true))
+  play(() => {
+    ((helen, helen_id), admin) = (invited("Helen", :adviser), signed_in("admin"))
+    marek = joined_as("marek", "Signed in as priya@example.com")
+    id = marek.send(Server.conversations.ask("Pay", "What do I earn?", none))
+    match way_in {
+      :looking_on => {}
+      :picking_up => helen.send(Server.advisers.pick_up(id))
+      :being_chosen => marek.send(Server.advisers.move_to(id, helen_id))
+    }
+
+    if has_left {
+      admin.send(Server.people.set_disabled(id_of(admin, "marek"), true))
+    }
+
+    for part in ["talk", "sharing"] {
+      tab = helen.open_tab("/conversations/{id}?part={part}")
+      expect tab.texts(css(".asker-email")) == ["Signed in as marek@example.com"]
     }
   })
 }
