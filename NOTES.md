@@ -8,9 +8,6 @@
   last day would show who had asked. A disabled account can't sign in, so a leaver has to ask an
   adviser to take theirs down. So an admin can also defeat rule 2 by disabling an asker. The
   alternative is to take a disabled account's answers down.
-- **Should an adviser see the asker's email address?** They see only the name that the asker typed on
-  joining, so someone can join as "Priya Shah" and ask about her affairs. Showing the address, or
-  joining only by invitation, would stop that.
 - **How close does a forbidden word have to be?** A space or a mark that's added or left out makes
   another word, so "night shift" doesn't stop "nightshift", nor "St. Albans" "St Albans". Ignoring
   those would also have "Tim" stop "it impacts".
@@ -45,6 +42,8 @@ Who may see and do what:
   on the open internet, set `anyone_may_join` to false in share/joining.stet.
 - There's no quota. One account can bury the desk in questions, each of which mails every adviser, or
   fill the store so that nobody can ask. An admin can disable it, but nothing removes what it wrote.
+- Two accounts can have the same name, so an adviser who opens a conversation, even before picking it
+  up, sees the asker's email address under its heading.
 - Either person can settle or reopen a conversation, but can't settle it over something that their
   screen hasn't shown yet. A settled one still takes messages, if it has an adviser.
 - A conversation shows its latest 100 messages and events, with buttons to page through the rest.

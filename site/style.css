@@ -34,6 +34,7 @@ hgroup { display: grid; gap: 0.3rem }
 .back, .note { display: flex; gap: 0.5rem; color: var(--muted-foreground); font-size: 0.875rem; text-decoration: none }
 .back { width: fit-content }
 :is(.back, .note) > svg { flex: none; margin-top: 0.15em }
+.asker-email { overflow-wrap: anywhere }
 .reading { width: 100%; max-width: 46rem; margin-inline: auto }
 
 .with-aside { display: grid; grid-template-columns: minmax(0, 1fr) 21rem; gap: 1.5rem 2.5rem; align-items: start }

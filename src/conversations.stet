@@ -1,6 +1,7 @@
 // Asking a question in private, and talking until it's settled.
 import calls
 import server/backend { Tx, User }
+import server/members { Members }
 import server/private_rows { Private }
 import ../share/forbidden { Word }
 import ../share/wording { Wording }
@@ -11,7 +12,7 @@ import ./ids { random_id }
 import ./inbox { Stage }
 import ./nudges
 import ./saving { record, save }
-import ./state { Conversation, Entry, State }
+import ./state { Conversation, database, Entry, State }
 import ./terms
 
 pub type Subject = state.Subject
@@ -77,6 +78,19 @@ export query thread(user: User, db: State, id: Text, page: Int = 1) -> Thread {
     earlier,
     later,
   }
+}
+
+// Anyone can join under any name, but only with an address that's theirs. This isn't part of
+// `thread`, since a query that takes `db` can't read the accounts.
+export query asker_email(user: User, id: Text) -> Text {
+  asker_email_in(user, database.state(), database.members(), id)
+}
+
+pub fn asker_email_in(user: User, db: State, accounts: Members, id: Text) -> Text {
+  claim succeeds == terms.may_read(db, user, id)
+
+  asker_id = access.seat(db, user, id).conversation.asker_id
+  accounts.get(asker_id)?.name else panic("an account that has joined is never removed")
 }
 
 // Returns the new conversation's id. With no `adviser_id`, any adviser can pick it up.

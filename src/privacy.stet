@@ -25,6 +25,7 @@ fn outcome<T, E>(call: fn() -> T fails E) -> Outcome<T, E> {
 // Every export that takes a conversation's id, with its other arguments. Add each new one.
 pub type PrivateCall =
   | thread(page: Int)
+  | asker_email
   | reply(Message)
   | settle(posts_seen: Int)
   | reopen
@@ -62,6 +63,7 @@ pub fn PrivateCall.make(self, user: User, edit db: State, edit tx: Tx, id: Text)
 
   match self {
     :thread(page) => _ = conversations.thread(user, db, id, page: page)
+    :asker_email => _ = conversations.asker_email_in(user, db, tx.members, id)
     :reply(message) => conversations.reply(user, edit db, edit tx, id, message)
     :settle(posts_seen) => conversations.settle(user, edit db, edit tx, id, posts_seen)
     :reopen => conversations.reopen(user, edit db, edit tx, id)

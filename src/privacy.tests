@@ -3,10 +3,11 @@ import ./main { play }
 
 // These are the cases of PrivateCall and PublicCall.
 const proved: List<Text> = [
-  "conversations/thread", "conversations/reply", "conversations/settle", "conversations/reopen",
-  "inbox/mark_read", "advisers/pick_up", "advisers/move_to", "drafts/propose", "drafts/withdraw",
-  "drafts/decline", "drafts/approve", "drafts/take_down", "drafts/change_words", "answers/browse",
-  "answers/related", "answers/one", "answers/set_helped", "answers/retire",
+  "conversations/thread", "conversations/asker_email", "conversations/reply",
+  "conversations/settle", "conversations/reopen", "inbox/mark_read", "advisers/pick_up",
+  "advisers/move_to", "drafts/propose", "drafts/withdraw", "drafts/decline", "drafts/approve",
+  "drafts/take_down", "drafts/change_words", "answers/browse", "answers/related", "answers/one",
+  "answers/set_helped", "answers/retire",
 ]
 
 // These take no conversation's id, and are left to the two-worlds tests in access.tests.

@@ -77,7 +77,7 @@ pub AnswerIndexes is store.Indexes<Text, Answer> {
 
 // The owner of each private row is the id of its conversation.
 pub type State {
-  // By user id. Show these to others, and not email addresses.
+  // By user id. Show these to others. Only the team may see an email address.
   pub names: store.Table<Text, UserName> = store.Table(),
   pub conversations: store.Table<Text, Private<Conversation>, store.InMemory, ConversationIndexes> =
     store.Table(),

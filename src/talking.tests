@@ -161,7 +161,7 @@ test "Helen can tell two Priya Shahs apart, and no published answer shows either
       office.propose(general)
       office.approve()
       for address in [Text("/"), "/answers/{office.public_id()}"] {
-        tab = helen.open_tab(address)
+        tab = helen.open_tab(address, browser: "phone")
         expect tab.is_visible(general.question) and not tab.received_text().contains("@example.com")
       }
     }

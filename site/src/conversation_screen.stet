@@ -24,6 +24,7 @@ view ConversationScreen(
   edit page: Int = 1,
 ) at "/conversations/{id}" in Shell {
   live thread = await Server.conversations.thread(id, page: @page)
+  live asker_email = await Server.conversations.asker_email(id)
   live team = await Server.advisers.list()
   live seen = posts_seen(@thread)
 
@@ -55,6 +56,10 @@ view ConversationScreen(
           "A private question from {@thread.asker}"
         }
       </p>
+      // This has a line to itself, so that nothing in a name can pass for it.
+      if @thread.side is not :asker {
+        <p class="note asker-email"><Icon name={icons.mail}/>"Signed in as {@asker_email}"</p>
+      }
     </hgroup>
     <StageBadge stage={@thread.stage} is_asker={@thread.side is :asker}/>
   </header>
