@@ -2,6 +2,7 @@
 import test_tabs { BrowserTab, css }
 import server/scenarios { wait }
 import ../share/forbidden { Word }
+import ../share/wording { Wording }
 import ./drafts
 import ./main { play }
 import ./office { Office, after_drafting, after_publishing, after_settling, general, revealing }
@@ -49,6 +50,51 @@ test "forbidden words are pointed out and stop the approval, and the asker decli
     tab.click("Decline it")
     expect tab.is_visible("Draft 1 was declined.")
     expect office.open_as(office.helen).is_visible("Leave out the town.")
+  })
+}
+
+// Priya has listed `word`, and is looking at a draft whose answer is `answer`.
+fn reviewing(word: Str, answer: Str) -> (Office, BrowserTab) {
+  office = after_drafting(Wording { topic: :pay, question: "Who knows?", answer: "{answer}" })
+  tab = office.open_sharing(office.priya)
+  forbid(tab, word)
+  (office, tab)
+}
+
+test "a word is marked and stops the approval" {
+  (word, answer, marked) = each(
+    ("Ana", "ANA's", "ANA"),
+    ("Zoë", "ZOE", "ZOE"),
+    ("HR", "HR-led", "HR"),
+    ("HR", "HR部", "HR"),
+    ("IT", "it", "it"),
+    ("Leeds", "Leedsbound", "Leeds"),
+    ("night shift", "midnight shifts", "night shift"),
+    ("東京", "東京都", "東京"),
+  )
+  play(() => {
+    (office, tab) = reviewing(word, answer)
+    expect tab.texts(css("mark")) == [marked] and tab.is_disabled("Approve and publish")
+    expect office.approve() fails e and e.message.contains("since it has “{word}” in it")
+  })
+}
+
+test "an innocent draft isn't marked, and can be approved" {
+  (word, answer) = each(
+    ("Ana", "Ask your manager"),
+    ("HR", "three"),
+    ("Tim", "time"),
+    ("Tim", "it impacts"),
+    ("Andy", "and you"),
+    ("R&D", "word"),
+    ("IT", "Yes."),  // The topic is "Pay and benefits".
+  )
+  play(() => {
+    (office, tab) = reviewing(word, answer)
+    expect tab.texts(css("mark")).is_empty()
+    tab.click("Approve and publish")
+    tab.click("Publish")
+    expect office.thread().published?.wording.answer == answer
   })
 }
 
