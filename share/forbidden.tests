@@ -1,3 +1,4 @@
+import random
 import text_search
 
 fn mentions(text: Str, word: Str) -> Bool { searchable(text).has(word) }
@@ -133,5 +134,68 @@ test "dropping a repeat never lets through a text that it would have stopped" (
   for word in words {
     text: Text = "{spelled(left)}{unicode.upper(word)}{spelled(right)}"
     expect kept.any(it => mentions(text, it))
+  }
+}
+
+// ## A slow model of a reader, which is written from NOTES.md and uses none of the code
+
+// `plain` is what a reader takes it for. A sign that isn't a letter or a digit ends a word.
+data Sign { written: Text, plain: Text, is_letter: Bool }
+
+fn letter(written: Str, plain: Str) -> Sign { Sign { written, plain, is_letter: true } }
+fn mark(written: Str, plain: Str) -> Sign { Sign { written, plain, is_letter: false } }
+
+const signs: List<Sign> = [
+  letter("a", "a"), letter("A", "a"), letter("á", "a"), letter("A\u{301}", "a"),
+  letter("l", "l"), letter("Ł", "l"), letter("l\u{200d}", "l"), letter("2", "2"),
+  letter("部", "部"), letter("Ж", "ж"), mark(" ", " "), mark("-", " "), mark(".", "."),
+  mark("’", "'"), mark("&", "&"), mark("·", ""), mark("²", "2"),
+]
+
+fn written(text: [Sign]) -> Text { text.map(it => copy it.written).join("") }
+
+fn as_read(text: [Sign]) -> Text {
+  text.map(it => copy it.plain).join("").words().list().join(" ")
+}
+
+fn is_a_to_z_or_digit(sign: Sign) -> Bool { sign.is_letter and sign.plain is "a" | "l" | "2" }
+
+fn reads_as(word: [Sign], text: [Sign], first: Int, last: Int) -> Bool {
+  (seen, letters) = (text[first..last + 1], word.filter(it => it.is_letter))
+  beside = [first - 1, last + 1].filter_map(at => copy text.get(at))
+  is_short_word = letters.size <= 3 and letters.all(is_a_to_z_or_digit)
+  if is_short_word and beside.any(is_a_to_z_or_digit) { return false }
+  if text[first].plain.is_blank() or text[last].plain.is_blank() { return false }
+  as_read(seen) == as_read(word)
+}
+
+fn bracketed_by_model(text: [Sign], word: [Sign]) -> Text {
+  var shown = text.map(it => copy it.written)
+  for first in 0..text.size {
+    for last in first..text.size {
+      if not reads_as(word, text, first, last) { continue }
+      for at in first..=last { shown[at] = "[{text[at].written}]" }
+    }
+  }
+
+  shown.join("").replace("][", "")
+}
+
+test "a word is found and marked just where the model's reader sees it" (seed: u32) {
+  var rng = random.new(seed)
+  for _ in 0..50 {
+    word = List.filled_by(1 + rng.below(7), _ => copy signs[rng.below(signs.size)])
+    listed = Word.of(written(word)) else continue
+
+    // A few edits leave a text that often has the word, and often only just doesn't.
+    var text = copy word
+    for _ in 0..rng.below(5) {
+      text.insert(rng.below(text.size + 1), signs[rng.below(signs.size)])
+      if rng.below(3) == 0 { _ = text.remove(rng.below(text.size)) }
+    }
+
+    expected = bracketed_by_model(text, word)
+    expect (listed, bracketed(written(text), [listed])) == (listed, expected)
+    expect mentions(written(text), listed) == expected.has('[')
   }
 }
