@@ -1,9 +1,6 @@
 # Notes
 
 ## Open questions
-- **Does a forbidden word count inside a longer one?** It does, as that's the safer reading. "Leeds"
-  stops "Leedsbound", but "Ann" also stops "annual". The asker sees each match, and can take the
-  word off their list.
 - **What happens to a leaver's answers?** They stay up, since an answer that vanished on someone's
   last day would show who had asked. A disabled account can't sign in, so a leaver has to ask an
   adviser to take theirs down. So an admin can also defeat rule 2 by disabling an asker. The
@@ -24,7 +21,8 @@ Who may see and do what:
 
 1. Nothing is published unless the asker approved that exact wording.
 2. The asker can take their answer down at any time. It takes a new approval to put it back.
-3. A draft that has one of the asker's forbidden words, in any mix of capitals, can't be approved.
+3. A draft can't be approved if it has one of the asker's forbidden words standing on its own, in any
+   mix of capitals, or has anywhere in it one that isn't short.
 4. No published answer has a word that its asker forbids, even one that they list later.
 5. A published answer doesn't show who asked, who advised, or which conversation it came from.
 6. Only the asker and their adviser can read a conversation. One that was sent to any adviser can be
@@ -55,6 +53,9 @@ Who may see and do what:
   doesn't follow a later change of name.
 - A word also counts with other accents, as "Lodz" does for "Łódź", with hyphens or longer gaps for its
   spaces, and in the name of the draft's topic.
+- A word is short if it has at most three letters and digits, all a to z or 0 to 9 once capitals and
+  accents are ignored. It isn't found where another of those directly touches it. "ß" counts as "ss".
+  A symbol such as ™ or ² is a mark, and an invisible character neither touches nor separates.
 - Correcting a word removes the old one only if all that replaces it is accepted.
 - Forbidding a word that's in the published answer takes the answer down, after a warning.
 - A published answer stays up while a revision waits, or if that's declined. Taking the answer down

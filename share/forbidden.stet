@@ -1,6 +1,6 @@
 // Finding forbidden words. The page points out the same ones that the server refuses.
-import text_search
 import unicode
+import ./reading { Form, Reading, first_kind, has_letter_or_digit, last_kind }
 import ./wording { Wording }
 
 pub const max_words = 50
@@ -9,17 +9,8 @@ pub const max_words = 50
 pub type Word = Text
   where it.char_count() <= 60 and has_letter_or_digit(it), "Enter a word of up to 60 characters."
 
-fn has_letter_or_digit(text: Str) -> Bool {
-  for character in text.chars {
-    if unicode.is_default_ignorable(character) { continue }
-    if unicode.is_letter(character) or unicode.is_digit(character) { return true }
-  }
-
-  false
-}
-
-// What an asker's list starts with. An initial or a "de" would be found in almost any text, so
-// short parts are left out, unless they're all that there is.
+// What an asker's list starts with. An initial such as "A" would be found in almost any text, so
+// the shortest parts are left out, unless they're all that there is.
 pub fn words_in_name(name: Str) -> List<Word> {
   parts = unicode.split_where(name, it => not unicode.is_word_char(it))
   long_parts = parts.filter(part => part.char_count() >= 3)
@@ -32,7 +23,7 @@ pub fn without_repeats(words: [Word]) -> List<Word> {
   claim every word in words { is_listed(result, word) }
   claim result.size <= words.size and every word in result { words.has(word) }
 
-  var seen = Set<Text>()
+  var seen = Set<PlainWord>()
   words.filter(word => seen.add(plain_word(word)))
 }
 
@@ -67,7 +58,8 @@ pub fn found_in(wording: Wording, words: [Word]) -> List<Word> {
 }
 
 pub fn is_clean(wording: Wording, words: [Word]) -> Bool {
-  // With capitals ignored, no word is anywhere in a wording that passes.
+  // With capitals ignored, no word is anywhere in a wording that passes, unless it's a short one
+  // that a basic letter touches.
   claim if result {
     every word in words {
       not has_no_case(wording.question, word)
@@ -101,10 +93,31 @@ spec fn has_any_form(text: Str, word: Str) -> Bool {
   has_no_case(text, word) or has_plain_form(text, word)
 }
 
-spec fn has_plain_form(text: Str, word: Str) -> Bool { plain(text).text.contains(plain_word(word)) }
+spec fn has_plain_form(text: Str, word: Str) -> Bool {
+  (seen, sought) = (Reading.of(text), plain_word(word))
+  any start in 0..seen.plain.text.size {
+    is_at(seen.plain.text, sought.plain, start)
+      and not (counts_as_short(sought)
+        and is_touched(seen, span(seen.plain, start, sought.plain.size)))
+  }
+}
 
 spec fn has_no_case(text: Str, word: Str) -> Bool {
-  unicode.fold_full(text).contains(unicode.fold_full(word))
+  (folded, sought) = (unicode.fold_full(text), unicode.fold_full(word))
+  if not counts_as_short(plain_word(word)) { return folded.contains(sought) }
+  any start in 0..folded.size {
+    is_at(folded, sought, start)
+      and last_kind(folded[..start]) is not :basic
+      and first_kind(folded[start + sought.size..]) is not :basic
+  }
+}
+
+spec fn counts_as_short(word: PlainWord) -> Bool {
+  1 <= word.letters.size <= 3 and every byte in word.letters.bytes { byte is 'a'..='z' | '0'..='9' }
+}
+
+spec fn is_at(text: Str, sought: Str, start: Int) -> Bool {
+  text.bytes[start..].starts_with(sought)
 }
 
 // Gives a list such as “Leeds”, “York” and “Payroll”.
@@ -114,59 +127,64 @@ pub fn quoted(words: [Word]) -> Text {
   "{parts[..parts.size - 1].join(", ")} and {parts[parts.size - 1]}"
 }
 
+// Two words that have the same one of these find the same things.
+data PlainWord { plain: Text, letters: Text }
+
+fn plain_word(word: Str) -> PlainWord {
+  Reading { plain, letters, .. } = Reading.of(word)
+  PlainWord { plain: plain.text.trim(), letters: letters.text }
+}
+
+fn PlainWord.is_short(self) -> Bool {
+  1 <= @letters.size <= 3 and @letters.bytes.all(it => it is 'a'..='z' | '0'..='9')
+}
+
 // A text that's ready to be searched for many words.
-data Searchable { folded: Text, plain: Text }
+data Searchable { folded: Text, seen: Reading }
 
 fn searchable(text: Str) -> Searchable {
-  Searchable { folded: unicode.fold_full(text), plain: plain(text).text }
+  Searchable { folded: unicode.fold_full(text), seen: Reading.of(text) }
 }
 
-// A word counts in any mix of capitals, and inside a longer word. To be safe, it also counts if it
-// only differs in its accents, its spacing or the like.
+// `matches` should miss nothing. The second search keeps the rule on capitals from resting on that.
 fn Searchable.has(self, word: Str) -> Bool {
-  @folded.contains(unicode.fold_full(word)) or @plain.contains(plain_word(word))
+  (sought, folded_word) = (plain_word(word), unicode.fold_full(word))
+  if not matches(@seen, sought).is_empty() { return true }
+  if not sought.is_short() { return @folded.contains(folded_word) }
+  starts(@folded, folded_word).any(start => {
+    last_kind(@folded[..start]) is not :basic
+      and first_kind(@folded[start + folded_word.size..]) is not :basic
+  })
 }
 
-// A text without the differences that wouldn't stop a reader from recognizing a word. `sources` has
-// the position in the original of the character that each of its bytes came from.
-data Plain { text: Text = "", sources: List<Int> = [] }
+// The numbers of a match's first and last parts.
+data Span { first: Int, last: Int }
 
-fn plain(original: Str) -> Plain {
-  var found = Plain {}
-  for (at, character) in unicode.char_indices(original) {
-    form = plain_character(character)
-    if form == " " and found.text.ends_with(" ") { continue }
-    found.text.add(form)
-    found.sources.grow_by(form.size, at)
+// Each place where a reader would see `word`.
+fn matches(seen: Reading, word: PlainWord) -> List<Span> {
+  spans(seen.plain, word.plain).filter(it => not (word.is_short() and is_touched(seen, it)))
+}
+
+fn is_touched(seen: Reading, found: Span) -> Bool {
+  seen.kind(found.first - 1) is :basic or seen.kind(found.last + 1) is :basic
+}
+
+fn spans(form: Form, sought: Str) -> List<Span> {
+  starts(form.text, sought).map(start => span(form, start, sought.size))
+}
+
+fn span(form: Form, start: Int, size: Int) -> Span {
+  Span { first: form.sources[start], last: form.sources[start + size - 1] }
+}
+
+fn starts(text: Str, sought: Str) -> List<Int> {
+  var found = List<Int>()
+  if not text.contains(sought) { return found }  // This is much quicker than the loop.
+  for start in 0..text.size {
+    if text.bytes[start..].starts_with(sought) { found.push(start) }
   }
 
   found
-}
-
-fn plain_word(word: Str) -> Text { plain(word).text.trim() }
-
-fn plain_character(character: Char) -> Text {
-  if Int(character) < 128 { return plain_part(character.lower_ascii()) }
-
-  // Taking a character apart can give new capitals, as ™ does.
-  parts = unicode.fold_full(unicode.nfkd(unicode.fold_full("{character}")))
-  var form = ""
-  for part in parts.chars { form.add(plain_part(part)) }
-
-  // A few letters are dropped as accents, and a word of only those would be found in any text.
-  if form.is_blank() and has_letter_or_digit("{character}") { parts } else { form }
-}
-
-fn plain_part(part: Char) -> Text {
-  match part {
-    '\u{300}'..='\u{36f}' | '·' => ""  // These are the accents, and the dot of ŀ.
-    '-' | '_' | '\u{2010}'..='\u{2015}' | '\u{2212}' => " "
-    '‘' | '’' => "'"
-    'ı' => "i"  // In Turkish, its capital is I.
-    _ if part.is_space() => " "
-    _ if unicode.is_default_ignorable(part) => ""
-    else => text_search.fold("{part}")  // This knows letters that don't come apart, such as ł.
-  }
 }
 
 pub data Piece { text: Text, is_forbidden: Bool }
@@ -189,13 +207,11 @@ pub fn pieces(text: Str, words: [Word]) -> List<Piece> {
 // For each byte of `text`, whether a forbidden word covers it. Of the last character of a word,
 // only the first byte is marked.
 fn marked_positions(text: Str, words: [Word]) -> List<Bool> {
-  searched = plain(text)
+  seen = Reading.of(text)
   var marked = List.filled(text.size, false)
-  for word in words.map(it => plain_word(it)) {
-    for start in 0..searched.text.size {
-      if not searched.text.bytes[start..].starts_with(word) { continue }
-      (first, last) = (searched.sources[start], searched.sources[start + word.size - 1])
-      for at in first..=last { marked[at] = true }
+  for word in words {
+    for found in matches(seen, plain_word(word)) {
+      for at in seen.parts[found.first].at..=seen.parts[found.last].at { marked[at] = true }
     }
   }
 

@@ -53,6 +53,18 @@ test "other words aren't taken for it" {
   expect not mentions(each("", "Leads", "Leed", "Lee D's", "le eds"), "Leeds")
 }
 
+test "only a letter or a digit that touches a short word hides it" {
+  for code in 0..0x2_0000 {
+    character = Char.of(u32(code)) else continue
+    if unicode.is_word_char(character) or unicode.is_default_ignorable(character) { continue }
+    expect bracketed("x{character}ZOE{character}y", ["Zoë"]).has('[')
+  }
+
+  expect mentions(each("Zoeʼs", "Zoe\u{308}", "ЖZoe", "Zoey, Zoe"), "Zoë")
+  expect not mentions(each("Zoe2", "ñzoe", "n\u{303}zoe", "Zoe\u{308}y", "Zoe\u{ad}y"), "Zoe")
+  expect not mentions("beneﬁt", "IT") and mentions("Яна", "Ян")
+}
+
 test "the question, the answer and the topic are all searched" {
   wording = Wording { topic: :wellbeing, question: "Is Leeds open?", answer: "Ask Payroll." }
   expect found_in(wording, ["York", "payroll", "health", "leeds"]) == ["payroll", "health", "leeds"]
@@ -63,7 +75,7 @@ test "a word that would match everything can't be listed" {
   expect Word.of(each("", "  ", "-", "\u{200b}", "\u{301}")) is none
   for code in 0..0x2_0000 {
     character = Char.of(u32(code)) else continue
-    if Word.of("{character}") is some(word) { expect plain_word(word) != "" }
+    if Word.of("{character}") is some(word) { expect plain_word(word).plain != "" }
   }
 }
 
@@ -74,7 +86,7 @@ test "a list starts with the longer parts of the asker's name" {
 
 test "each match is marked, even inside a word or over another match" {
   expect bracketed("LEEDS and Leedsbound", ["leeds"]) == "[LEEDS] and [Leeds]bound"
-  expect bracketed("a banana", ["ana"]) == "a b[anana]"
+  expect bracketed("a bananana", ["anan"]) == "a b[ananan]a"
   expect bracketed("New  York City!", ["new york", "york city"]) == "[New  York City]!"
   expect bracketed("İß Malmo\u{308}.", ["malmö"]) == "İß [Malmo\u{308}]."
   expect bracketed("", ["leeds"]) == ""
@@ -101,14 +113,15 @@ const awkward: [Str] = [
 
 fn spelled(choices: [u8]) -> Text { choices.map(it => awkward[Int(it) % awkward.size]).join("") }
 
-test "a word is found and marked whatever is round it" (
+test "a word is found and marked whatever is round it, if it's long or stands on its own" (
   left: List<u8>,
   middle: List<u8>,
   right: List<u8>,
 ) {
   word = Word.of(spelled(middle)) else return
+  gap = if plain_word(word).is_short() { " " } else { "" }
   for changed in [unicode.upper(word), unicode.lower(word)] {
-    text: Text = "{spelled(left)}{changed}{spelled(right)}"
+    text: Text = "{spelled(left)}{gap}{changed}{gap}{spelled(right)}"
     expect mentions(text, word) and pieces(text, [word]).any(piece => piece.is_forbidden)
   }
 }
@@ -133,7 +146,7 @@ test "dropping a repeat never lets through a text that it would have stopped" (
   kept = without_repeats(words)
   for word in words {
     text: Text = "{spelled(left)}{unicode.upper(word)}{spelled(right)}"
-    expect kept.any(it => mentions(text, it))
+    expect kept.any(it => mentions(text, it)) == words.any(it => mentions(text, it))
   }
 }
 

@@ -19,7 +19,7 @@ pub view WordList(thread: Thread, edit unsaved: List<Word>) {
       </div>
     }
     <small class="muted">
-      "A draft can't be approved if it has one of these, in any capitals, even inside a longer word."
+      "A draft can't be approved if it has one of these, in any capitals. One of four letters or more counts even inside a longer word."
     </small>
   </div>
 }

@@ -1,0 +1,100 @@
+// A text without the differences that wouldn't stop a reader from recognizing a word.
+import text_search
+import unicode
+
+// A basic letter is a to z or 0 to 9. A gap is a space or a mark, either of which ends a word.
+pub type Kind = basic | other_letter | gap
+
+// One letter, digit or gap. "ß" has two parts, and an accent has none. `at` is the position in the
+// original of the character that it came from.
+pub data Part { at: Int, kind: Kind }
+
+// `sources` has the number of the part that each byte came from.
+pub data Form { text: Text = "", sources: List<Int> = [] }
+
+// `plain` has no capitals, accents or extra spacing, and `letters` is its letters and digits alone.
+pub data Reading { parts: List<Part> = [], plain: Form = Form {}, letters: Form = Form {} }
+
+pub fn Reading.of(original: Str) -> Reading {
+  var found = Reading {}
+  for (at, character) in unicode.char_indices(original) {
+    is_in_word = unicode.is_word_char(character)  // ™ isn't, though its plain form is "tm".
+    for part in plain_character(character).chars {
+      kind: Kind = if not (is_in_word and unicode.is_word_char(part)) {
+        :gap
+      } else if Int(part) < 128 {
+        :basic
+      } else {
+        :other_letter
+      }
+
+      // The dot is left out since ŀ can be typed as "l·".
+      is_left_out = part == '·' or (part == ' ' and found.plain.text.ends_with(" "))
+      if not is_left_out { found.plain.add(part, found.parts.size) }
+      if kind is not :gap { found.letters.add(part, found.parts.size) }
+      found.parts.push(Part { at, kind })
+    }
+  }
+
+  found
+}
+
+fn Form.add(edit self, part: Char, source: Int) {
+  @text.push_char(part)
+  @sources.grow_by(@text.size - @sources.size, source)
+}
+
+// There's a gap beyond each end of a text.
+pub fn Reading.kind(self, part: Int) -> Kind { @parts.get(part)?.kind else :gap }
+
+// What a reader sees first in `text`, which may begin with accents or invisible characters.
+pub fn first_kind(text: Str) -> Kind {
+  for character in text.chars {
+    if Reading.of("{character}").parts.first() is some(part) { return part.kind }
+  }
+
+  :gap
+}
+
+pub fn last_kind(text: Str) -> Kind {
+  var rest = text
+  while rest.next_back() is some(character) {
+    if Reading.of("{character}").parts.last() is some(part) { return part.kind }
+  }
+
+  :gap
+}
+
+pub fn has_letter_or_digit(text: Str) -> Bool {
+  for character in text.chars {
+    if unicode.is_default_ignorable(character) { continue }
+    if unicode.is_letter(character) or unicode.is_digit(character) { return true }
+  }
+
+  false
+}
+
+fn plain_character(character: Char) -> Text {
+  if Int(character) < 128 { return plain_part(character.lower_ascii()) }
+
+  // Taking a character apart can give new capitals, as ™ does.
+  parts = unicode.fold_full(unicode.nfkd(unicode.fold_full("{character}")))
+  if parts == "·" { return parts }  // On its own, it's a mark and not an accent.
+  var form = ""
+  for part in parts.chars { form.add(plain_part(part)) }
+
+  // A few letters are dropped as accents, and a word of only those would be found in any text.
+  if form.is_blank() and has_letter_or_digit("{character}") { parts } else { form }
+}
+
+fn plain_part(part: Char) -> Text {
+  match part {
+    '\u{300}'..='\u{36f}' | '·' => ""  // These are the accents, and the dot of ŀ.
+    '-' | '_' | '\u{2010}'..='\u{2015}' | '\u{2212}' => " "
+    '‘' | '’' => "'"
+    'ı' => "i"  // In Turkish, its capital is I.
+    _ if part.is_space() => " "
+    _ if unicode.is_default_ignorable(part) => ""
+    else => text_search.fold("{part}")  // This knows letters that don't come apart, such as ł.
+  }
+}
