@@ -63,6 +63,14 @@ fn reviewing(word: Str, answer: Str) -> (Office, BrowserTab) {
 
 test "a word is marked and stops the approval" {
   (word, answer, marked) = each(
+    ("St Albans", "St. Albans", "St. Albans"),
+    ("St. Albans", "ST ALBANS", "ST ALBANS"),
+    ("King's Lynn", "Kings Lynn", "Kings Lynn"),
+    ("night shift", "nightshifts", "nightshift"),
+    ("nightshift", "night shift", "night shift"),
+    ("R&D", "R & D", "R & D"),
+    ("Leeds.", "Leeds", "Leeds"),
+    ("HR", "H.R.", "H.R"),
     ("Ana", "ANA's", "ANA"),
     ("Zoë", "ZOE", "ZOE"),
     ("HR", "HR-led", "HR"),
@@ -188,6 +196,19 @@ test "an asker is warned that forbidding a published word takes the answer down"
     expect office.thread().published is not none
     tab.click("Add it and take the answer down")
     expect tab.is_visible("Nothing is published")
+  })
+}
+
+test "listing Ana leaves an answer up, and listing St Albans takes it down after a warning" {
+  play(() => {
+    office = after_drafting(Wording { ..general, answer: "Ask your manager in St. Albans" })
+    office.approve()
+    tab = office.open_sharing(office.priya)
+    for word in ["Ana", "St Albans"] { forbid(tab, word) }
+    expect office.thread().forbidden_words == ["Priya", "Ana"]
+    expect office.thread().published is not none
+    tab.click("Add it and take the answer down")
+    expect office.thread().published is none
   })
 }
 
