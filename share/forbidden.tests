@@ -179,7 +179,13 @@ fn reads_as(word: [Sign], text: [Sign], first: Int, last: Int) -> Bool {
   is_short_word = letters.size <= 3 and letters.all(is_a_to_z_or_digit)
   if is_short_word and beside.any(is_a_to_z_or_digit) { return false }
   if text[first].plain.is_blank() or text[last].plain.is_blank() { return false }
-  as_read(seen) == as_read(word)
+  if as_read(seen) == as_read(word) { return true }
+
+  is_inside_one_word = seen.all(it => it.is_letter)
+  is_whole_words =
+    text[first].is_letter and text[last].is_letter and not beside.any(it => it.is_letter)
+  as_read(seen.filter(it => it.is_letter)) == as_read(letters)
+    and (is_inside_one_word or is_whole_words)
 }
 
 fn bracketed_by_model(text: [Sign], word: [Sign]) -> Text {
@@ -201,7 +207,11 @@ test "a word is found and marked just where the model's reader sees it" (seed: u
     listed = Word.of(written(word)) else continue
 
     // A few edits leave a text that often has the word, and often only just doesn't.
-    var text = copy word
+    var text = List<Sign>()
+    for sign in word {
+      if sign.is_letter or rng.below(3) > 0 { text.push(sign) }
+    }
+
     for _ in 0..rng.below(5) {
       text.insert(rng.below(text.size + 1), signs[rng.below(signs.size)])
       if rng.below(3) == 0 { _ = text.remove(rng.below(text.size)) }
