@@ -5,9 +5,6 @@
   last day would show who had asked. A disabled account can't sign in, so a leaver has to ask an
   adviser to take theirs down. So an admin can also defeat rule 2 by disabling an asker. The
   alternative is to take a disabled account's answers down.
-- **How close does a forbidden word have to be?** A space or a mark that's added or left out makes
-  another word, so "night shift" doesn't stop "nightshift", nor "St. Albans" "St Albans". Ignoring
-  those would also have "Tim" stop "it impacts".
 
 ## Rules that always hold
 Who may see and do what:
@@ -23,7 +20,8 @@ Who may see and do what:
 2. The asker can take their answer down at any time. It takes a new approval to put it back.
 3. A draft can't be approved if it has one of the asker's forbidden words standing on its own, in any
    mix of capitals, or has anywhere in it one that isn't short.
-4. No published answer has a word that its asker forbids, even one that they list later.
+4. No published answer has a word that its asker forbids, even one that they list later. One that went
+   up under an older way of finding words is judged anew when its list next changes.
 5. A published answer doesn't show who asked, who advised, or which conversation it came from.
 6. Only the asker and their adviser can read a conversation. One that was sent to any adviser can be
    read by all of them, until one picks it up or it's settled. Nobody but those two changes it or
@@ -53,11 +51,14 @@ Who may see and do what:
   doesn't follow a later change of name.
 - A word also counts with other accents, as "Lodz" does for "Łódź", with hyphens or longer gaps for its
   spaces, and in the name of the draft's topic.
+- It also counts if its letters and digits, taken alone, lie inside one word of the draft, or spell
+  several whole words in a row. A draft's words end at spaces and marks.
 - A word is short if it has at most three letters and digits, all a to z or 0 to 9 once capitals and
   accents are ignored. It isn't found where another of those directly touches it. "ß" counts as "ss".
   A symbol such as ™ or ² is a mark, and an invisible character neither touches nor separates.
 - Correcting a word removes the old one only if all that replaces it is accepted.
-- Forbidding a word that's in the published answer takes the answer down, after a warning.
+- Forbidding a word that's in the published answer takes the answer down, after a warning. Each change
+  to the list has the answer judged anew by all of its words.
 - A published answer stays up while a revision waits, or if that's declined. Taking the answer down
   declines a waiting revision too, even if an adviser had just retired the answer.
 - A take-down works while the server is too full to save a message. A long batch of new words or a

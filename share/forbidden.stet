@@ -95,10 +95,19 @@ spec fn has_any_form(text: Str, word: Str) -> Bool {
 
 spec fn has_plain_form(text: Str, word: Str) -> Bool {
   (seen, sought) = (Reading.of(text), plain_word(word))
-  any start in 0..seen.plain.text.size {
-    is_at(seen.plain.text, sought.plain, start)
-      and not (counts_as_short(sought)
-        and is_touched(seen, span(seen.plain, start, sought.plain.size)))
+  any found: Span { is_match(seen, sought, found) }
+}
+
+spec fn is_match(seen: Reading, word: PlainWord, found: Span) -> Bool {
+  has_its_letters = spells(seen.letters, word.letters, found)
+    and (is_inside_one_word(seen, found) or is_whole_words(seen, found))
+  (spells(seen.plain, word.plain, found) or has_its_letters)
+    and not (counts_as_short(word) and is_touched(seen, found))
+}
+
+spec fn spells(form: Form, sought: Str, found: Span) -> Bool {
+  sought.size > 0 and any start in 0..form.text.size {
+    is_at(form.text, sought, start) and found == span(form, start, sought.size)
   }
 }
 
@@ -162,7 +171,19 @@ data Span { first: Int, last: Int }
 
 // Each place where a reader would see `word`.
 fn matches(seen: Reading, word: PlainWord) -> List<Span> {
-  spans(seen.plain, word.plain).filter(it => not (word.is_short() and is_touched(seen, it)))
+  by_letters = spans(seen.letters, word.letters)
+    .filter(it => is_inside_one_word(seen, it) or is_whole_words(seen, it))
+  (spans(seen.plain, word.plain) + by_letters).filter(
+    it => not (word.is_short() and is_touched(seen, it))
+  )
+}
+
+fn is_inside_one_word(seen: Reading, found: Span) -> Bool {
+  seen.parts[found.first..found.last].all(part => part.kind is not :gap)
+}
+
+fn is_whole_words(seen: Reading, found: Span) -> Bool {
+  seen.kind(found.first - 1) is :gap and seen.kind(found.last + 1) is :gap
 }
 
 fn is_touched(seen: Reading, found: Span) -> Bool {
@@ -170,6 +191,7 @@ fn is_touched(seen: Reading, found: Span) -> Bool {
 }
 
 fn spans(form: Form, sought: Str) -> List<Span> {
+  if sought.is_empty() { return [] }  // The letter ʼ is read as a mark, so it has no `letters`.
   starts(form.text, sought).map(start => span(form, start, sought.size))
 }
 

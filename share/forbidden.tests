@@ -50,7 +50,8 @@ test "a reader who searches for a forbidden letter can't find a text that passed
 }
 
 test "other words aren't taken for it" {
-  expect not mentions(each("", "Leads", "Leed", "Lee D's", "le eds"), "Leeds")
+  expect not mentions(each("", "Leads", "Leed", "Ashlee D's", "le edsel"), "Leeds")
+  expect not mentions("Leeds", "ʼ") and not mentions("रोम", "राम")
 }
 
 test "only a letter or a digit that touches a short word hides it" {

@@ -194,7 +194,7 @@ test "an asker is warned that forbidding a published word takes the answer down"
     tab = office.open_sharing(office.priya)
     forbid(tab, "parent")
     expect office.thread().published is not none
-    tab.click("Add it and take the answer down")
+    tab.click("Save and take the answer down")
     expect tab.is_visible("Nothing is published")
   })
 }
@@ -207,7 +207,7 @@ test "listing Ana leaves an answer up, and listing St Albans takes it down after
     for word in ["Ana", "St Albans"] { forbid(tab, word) }
     expect office.thread().forbidden_words == ["Priya", "Ana"]
     expect office.thread().published is not none
-    tab.click("Add it and take the answer down")
+    tab.click("Save and take the answer down")
     expect office.thread().published is none
   })
 }

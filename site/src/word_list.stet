@@ -42,7 +42,7 @@ view WordEditor(thread: Thread, edit unsaved: List<Word>) {
     // A correction that's refused mustn't remove the word that it was meant to replace.
     dropped: List<Word> = if is_any_refused { [] } else { removed }
     if added.is_empty() and dropped.is_empty() { return }
-    if not await is_sure(added) { return }
+    if not await is_sure(forbidden.edited(@shown, added, dropped)) { return }
     @unsaved += added
     await Server.drafts.change_words(thread.id, added, dropped) catch error {
       @problem = "Your list may not have changed. {error.message}"
@@ -51,14 +51,15 @@ view WordEditor(thread: Thread, edit unsaved: List<Word>) {
     @unsaved.retain(word => not added.has(word))
   }
 
-  fn is_sure(added: List<Word>) -> Bool {
-    found = forbidden.found_in(thread.published?.wording else return true, added)
+  // The whole list counts, since an answer may have gone up under an older way of finding words.
+  fn is_sure(words: List<Word>) -> Bool {
+    found = forbidden.found_in(thread.published?.wording else return true, words)
     if found.is_empty() { return true }
-    detail: Text = "It has {forbidden.quoted(found)} in it, so it can't stay up if you add that."
+    detail: Text = "It has {forbidden.quoted(found)} in it, so it can't stay up after this change."
     await dialog.confirm(
       "Take the published answer down?",
       detail: detail,
-      accept: "Add it and take the answer down",
+      accept: "Save and take the answer down",
       is_destructive: true,
     )
   }
