@@ -1,13 +1,13 @@
 // The link by which an asker takes their answer down without an account.
 import test_tabs { css, open_tab }
-import server/scenarios { kill, start }
-import ./account { signed_in }
+import server/scenarios { anonymous, checkpoint, day, kill, start, wait }
+import ./account { joined, mailed_code, signed_in }
 import ./answers
 import ./conversations
-import ./inbox
 import ./main { play }
-import ./office { Office, general, revealing, stocked }
+import ./office { Office, after_publishing, general, revealing, stocked }
 import ./people { id_of }
+import ./reset
 
 with scenarios, test_tabs
 
@@ -56,5 +56,43 @@ test "a leaver's link takes down its own answer, once, and as theirs" {
     for private in [Text("Priya"), "Helen", general.question, "Time off for Dad", office.id] {
       expect not tab.received_text().contains(private)
     }
+  })
+}
+
+type Fate = unchanged | signed_out | long_away | password_reset | promoted | disabled
+
+fn Fate.befall(self, office: Office) {
+  match self {
+    :unchanged => {}
+    :signed_out => _ = office.priya.post("/_calls/sign_out", "")
+    :long_away => wait(day * 400)
+    :password_reset => {
+      since = checkpoint()
+      anonymous().send(Server.reset.send_link("priya@example.com"))
+      anonymous().send(Server.reset.set_password(mailed_code("priya", since), "not-hers-any-more"))
+    }
+    :promoted => {
+      admin = signed_in("admin")
+      admin.send(Server.people.set_role(id_of(admin, "priya"), :adviser))
+    }
+    :disabled => disable_priya()
+  }
+}
+
+test "a link works whatever has happened to the account, in anyone's browser" {
+  set_time_limit(2m)
+  (fate, is_open_already) = (Fate.all[each(0..Fate.all.size)], each(false, true))
+  play(() => {
+    office = after_publishing()
+    link = keep_link(office)
+    owner = copy [anonymous(), copy office.priya, joined("Marek")][each(0..3)]
+    if not is_open_already { fate.befall(office) }
+    tab = owner.open_tab(link)
+    if is_open_already { fate.befall(office) }
+
+    tab.click("Take it down")
+    thread = signed_in("helen").send(Server.conversations.thread(office.id))
+    expect tab.is_visible(is_down) and thread.published is none
+    expect thread.posts.last() is some(post) and post.author == "Priya" and post.event is :took_down
   })
 }
