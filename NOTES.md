@@ -1,23 +1,21 @@
 # Notes
 
 ## Open questions
-- **What happens to a leaver's answers?** They stay up, since an answer that vanished on someone's
-  last day would show who had asked. A disabled account can't sign in, so a leaver has to ask an
-  adviser to take theirs down. So an admin can also defeat rule 2 by disabling an asker. The
-  alternative is to take a disabled account's answers down.
+None.
 
 ## Rules that always hold
 Who may see and do what:
 
 | Person | Sees | Does |
 |-|-|-|
-| A visitor | Only the sign-in form | Joins or signs in |
-| An employee | The published answers, the advisers' names, and their own conversations | Asks, replies, settles, chooses their adviser, lists forbidden words, approves or declines a draft, and takes their answer down |
+| A visitor | Only the sign-in form, and a take-down link's button | Joins, signs in, or uses a take-down link |
+| An employee | The published answers, the advisers' names, and their own conversations | Asks, replies, settles, chooses their adviser, lists forbidden words, approves or declines a draft, takes their answer down, and gets links for that |
 | An adviser | The same, and the conversations that they advise on or that wait for any adviser, and the list of accounts | Picks up a question, replies, settles, drafts, retires any answer, and invites employees |
 | An admin, who leads the team | No more conversations than any other adviser | What an adviser does, and gives roles, and renames and disables accounts |
 
 1. Nothing is published unless the asker approved that exact wording.
-2. The asker can take their answer down at any time. It takes a new approval to put it back.
+2. The asker can take their answer down at any time: signed in, or by a link that they kept, whatever
+   has happened to their account. It takes a new approval to put it back.
 3. A draft can't be approved if it has one of the asker's forbidden words standing on its own, in any
    mix of capitals, or has anywhere in it one that isn't short.
 4. No published answer has a word that its asker forbids, even one that they list later. One that went
@@ -27,11 +25,14 @@ Who may see and do what:
    read by all of them, until one picks it up or it's settled. Nobody but those two changes it or
    writes in it, apart from the reason that an adviser gives for retiring its answer.
 7. Only the asker can change their forbidden words, or move their conversation to another adviser.
-8. Nobody asks or writes as another account, or advises on their own question.
+8. Nobody asks or writes as another account, or advises on their own question. A take-down by link
+   counts as the asker's, here and in rules 6 and 10, whoever is signed in.
 9. What has been said in a conversation is never changed or removed.
 10. Only a conversation's adviser sends or withdraws a draft, and only its asker declines one.
 11. Only an admin renames someone who has joined. Until then, an adviser can invite them again under
     another name, or withdraw the invitation.
+12. Only the asker is ever given a take-down link. It can't be guessed, is never mailed or logged,
+    reveals nothing private, and does nothing but that one take-down.
 
 ## Other rules
 - "Everyone" is everyone who is signed in. Anyone who can reach the server can create an account, so
@@ -61,6 +62,9 @@ Who may see and do what:
   to the list has the answer judged anew by all of its words.
 - A published answer stays up while a revision waits, or if that's declined. Taking the answer down
   declines a waiting revision too, even if an adviser had just retired the answer.
+- Disabling an account blocks its sign-in, and removes no answer.
+- A take-down link is shown once, since only its hash is saved. The asker can get more, and each works
+  for good, on whatever answer that conversation has up. None can be revoked.
 - A take-down works while the server is too full to save a message. A long batch of new words or a
   sign-in may be refused then, and so may a take-down of an answer that's already down. Everything is
   refused if the disk takes no write at all. The asker is told.

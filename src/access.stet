@@ -5,6 +5,7 @@ import server/backend { User }
 import server/members { Member }
 import server/private_rows { Private, Reader }
 import server/store
+import ./links
 import ./roles { Role }
 import ./state { Answer, Conversation, Entry, State }
 import ./terms
@@ -180,6 +181,22 @@ pub fn desk_of<T: Owned>(db: State, user: User, sum_up: fn(Seat) -> T) -> List<T
     found = try find_seat(db, user, id)
     if found.side is :asker { none } else { some(sum_up(found)) }
   })
+}
+
+// ## Take-down links
+
+pub const wrong_link =
+  "That link isn't right, so nothing has changed. Check that you have all of it."
+
+// The conversation that a link is for, and its id. No account comes into it.
+pub fn linked(db: State, secret: Str) -> (Text, Conversation) {
+  claim if succeeds {
+    terms.is_link_to(db, secret, result.0) and terms.conversation(db, result.0) == result.1
+  }
+
+  id = db.links.get(links.hash_of(secret)) else fail calls.not_found(wrong_link)
+  stored = db.conversations.get(id) else panic("a conversation is never removed")
+  (id, copy (stored.read(private_rows.read_as(stored.owner)) else never))
 }
 
 // ## Published answers

@@ -1,6 +1,6 @@
 import calls { Seen }
 import server/access_test { Customer }
-import server/scenarios { Reply, anonymous }
+import server/scenarios { Reply, anonymous, as_user }
 import server/two_worlds
 import ../share/wording { Wording }
 import ./account { joined, signed_in }
@@ -26,6 +26,8 @@ test "each route keeps users apart" with scenarios {
     :shared("/_calls/answers/* except /_calls/answers/retire"),
     // Anyone may choose any adviser.
     :shared_input("/_calls/advisers/move_to /_calls/conversations/ask", "adviser_id"),
+    // A take-down link works for whoever has it.
+    :shared_input("/_calls/drafts/take_down_by_link", "secret"),
   ])
 }
 
@@ -69,6 +71,27 @@ test "a reader can't tell that a revision is waiting, or which words are forbidd
       },
     )
   })
+}
+
+test "not even the adviser can tell that the asker has looked in and got a link" with scenarios {
+  set_time_limit(5m)
+  two_worlds.run(
+    play,
+    worlds => {
+      office = after_publishing()
+      office.propose(revealing)
+      office.helen.send(Server.drafts.withdraw(office.id, office.seen()))
+      _ = worlds.secretly(
+        owner: office.priya,
+        outsiders: [copy office.helen, signed_in("admin"), anonymous()],
+        () => {
+          office.priya.send(Server.inbox.mark_read(office.id, 7))
+          office.priya.post_call(Server.drafts.new_take_down_link(office.id))
+        },
+      )
+    },
+    except: ["POST /_calls/drafts/take_down_by_link"],
+  )  // The test would hand them the secret.
 }
 
 test "a reader can't tell who asked for a published answer, or who advised" with scenarios {
@@ -157,7 +180,9 @@ const only_for_admins =
 // This is called for each of two users, on one server. If the test can't make an export work, it
 // prints a line to add here, and a release waits for that.
 fn set_up_users(name: Str) -> Customer {
-  (user, signed_out, admin) = (joined(name), joined("old-{name}"), signed_in("admin"))
+  (newcomer, signed_out, admin) = (joined(name), joined("old-{name}"), signed_in("admin"))
+  changing = Server.account.change_password("a-password", "a-password")
+  user = as_user(name).with_login(newcomer.post_call(changing))
   expect signed_out.post("/_calls/sign_out", "").status() == 204
   ((clerk, clerk_id), (leaver, leaver_id)) =
     (invited("clerk-{name}", :adviser), invited("left-{name}", :adviser))

@@ -1,6 +1,7 @@
 // The adviser's draft of a general version, and the asker's say over whether it's published.
-import calls { Edit, Seen }
-import server/backend { Tx, User }
+import calls { CallError, Edit, Seen }
+import server/auth
+import server/backend { ShownOnce, Tx, User }
 import server/private_rows { Private }
 import ../share/forbidden { Word }
 import ../share/wording { Wording }
@@ -121,11 +122,50 @@ export mutation take_down(user: User, edit db: State, edit tx: Tx, id: Text) {
   claim db.conversations.differs_only_at(old db.conversations, id)
 
   seat = access.askers_seat(db, user, id)
+  if needs_take_down(db, id, seat.conversation) { unpublish(edit db, edit tx, id, seat.conversation) }
+}
 
-  // An adviser may have just retired the answer, which leaves its revision waiting.
-  if db.answers.has(id) or seat.conversation.proposal?.status is some(:waiting) {
-    unpublish(edit db, edit tx, id, seat.conversation)
+// Returns the secret of a new link. The earlier ones keep working, since any may be the one that the
+// asker kept.
+export mutation new_take_down_link(user: User, edit db: State, id: Text) -> ShownOnce {
+  claim succeeds == terms.is_asker(old db, user, id)
+
+  _ = access.askers_seat(db, user, id)
+  secret = auth.new_token()
+  db.links.insert(secret.hash, id)
+  backend.show_once(secret)
+}
+
+// This is `take_down` for an asker who can't sign in.
+export mutation take_down_by_link(edit db: State, edit tx: Tx, secret: Text) by anyone {
+  // A link is never refused. Its answer is gone, nothing is left to approve, and the others stay.
+  claim every id: Text {
+    if terms.is_link_to(old db, secret, id) {
+      succeeds
+        and db.answers.row(id) is none
+        and terms.proposal(db, id)?.status is not some(:waiting)
+        and db.answers.differs_only_at(old db.answers, id)
+        and db.conversations.differs_only_at(old db.conversations, id)
+    }
   }
+
+  // Any other secret gets one fixed refusal, and changes nothing.
+  claim if every id: Text { not terms.is_link_to(old db, secret, id) } {
+    fails CallError(sent) and identical(sent, calls.not_found(access.wrong_link)) and identical(db, old db)
+  }
+
+  (linked_id, conversation) = access.linked(db, secret)
+  if needs_take_down(db, linked_id, conversation) {
+    db.last_link_use.note(secret)
+    unpublish(edit db, edit tx, linked_id, conversation)
+  } else {
+    tx.rollback()  // Otherwise the call itself is saved, which a full store would refuse.
+  }
+}
+
+// An adviser may have just retired the answer, which leaves its revision waiting.
+fn needs_take_down(db: State, id: Str, conversation: Conversation) -> Bool {
+  db.answers.has(id) or conversation.proposal?.status is some(:waiting)
 }
 
 // A revision that's waiting is declined too, so that an approval that's still on its way can't put
@@ -140,7 +180,7 @@ fn unpublish(edit db: State, edit tx: Tx, id: Str, take conversation: Conversati
   }
 
   save(edit db, id, conversation)
-  record(edit db, edit tx, id, :took_down)
+  saving.record_as(edit db, tx, conversation.asker_id, id, :took_down)
 }
 
 // Returns the saved draft, if it's the one that the person saw and it hasn't been decided.

@@ -1,7 +1,7 @@
 // The asker can take their answer down at any time, which includes when the server has no room.
 import calls { Seen }
 import runtime
-import server/scenarios { kill, main_host, set_disk_fault, start }
+import server/scenarios { anonymous, kill, main_host, set_disk_fault, start }
 import ../share/forbidden { Word }
 import ../share/wording { Wording }
 import ./answers
@@ -33,21 +33,30 @@ fn with_largest_row() -> Office {
   office
 }
 
+type Way = signed_in | by_link | by_word
+
+fn Way.take_down(self, office: Office, secret: Text) {
+  match self {
+    :signed_in => office.priya.send(Server.drafts.take_down(office.id))
+    :by_link => anonymous().send(Server.drafts.take_down_by_link(secret))
+    :by_word => {
+      replaced = office.thread().forbidden_words[0]
+      office.priya.send(Server.drafts.change_words(office.id, ["parent"], [replaced]))
+    }
+  }
+}
+
 test "an answer comes down while the store is too full to take a message" {
-  (shortage, is_by_word) = (each(Shortage.memory, :disk), each(false, true))
+  (shortage, way) = (each(Shortage.memory, :disk), each(Way.signed_in, :by_link, :by_word))
   play(() => {
     office = with_largest_row()
+    secret = office.new_link()
     run_out_of(shortage)
     replying = Server.conversations.reply(office.id, "é".repeat(5_000))
     expect office.priya.post_call(replying).status() == 507
 
-    if is_by_word {
-      replaced = office.thread().forbidden_words[0]
-      office.priya.send(Server.drafts.change_words(office.id, ["parent"], [replaced]))
-    } else {
-      office.priya.send(Server.drafts.take_down(office.id))
-    }
-
+    way.take_down(office, secret)
+    Way.by_link.take_down(office, secret)  // It still says that the answer is down.
     kill()
     start([])
     expect office.thread().published is none and office.seen().value.status is :declined
@@ -59,8 +68,9 @@ test "with the disk full, a take-down declines the revision of an answer that wa
   play(() => {
     office = with_largest_row()
     office.helen.send(Server.answers.retire(office.public_id(), Seen.of(general), "Out of date."))
+    secret = office.new_link()
     run_out_of(:disk)
-    office.priya.send(Server.drafts.take_down(office.id))
+    each(Way.signed_in, :by_link).take_down(office, secret)
     expect office.seen().value.status is :declined
   })
 }

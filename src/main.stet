@@ -22,13 +22,16 @@ import ./saving
 import ./state { database }
 
 // Only access.stet, which says who may, and the rules, which show nothing, can open a private row.
-claim never uses private_rows.read_as except [access.find_seat, access.news_for, state.State.rules]
+claim never uses private_rows.read_as except [access.find_seat, access.linked, access.news_for, state.State.rules]
+
+// A link opens its conversation for the take-down alone.
+claim never uses access.linked except [drafts.take_down_by_link]
 
 // So that a new mutation has to meet the condition on `saving.save`, it can't make a row itself.
 claim never uses private_rows.Private.new except [
   conversations.ask,
   drafts.change_words,
-  saving.record,
+  saving.record_as,
   saving.save,
 ]
 

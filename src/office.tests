@@ -75,6 +75,9 @@ pub fn Office.propose(self, wording: Wording) {
 
 pub fn Office.approve(self) { @priya.send(Server.drafts.approve(@id, @seen())) }
 
+// Returns the secret of a take-down link.
+pub fn Office.new_link(self) -> Text { @priya.send(Server.drafts.new_take_down_link(@id)) }
+
 pub fn Office.public_id(self) -> Text { @thread().published?.public_id else panic("not published") }
 
 pub fn Office.open_as(self, person: TestClient) -> BrowserTab {

@@ -37,6 +37,7 @@ pub type PrivateCall =
   | decline(Seen<Proposal>, Reason)
   | approve(Seen<Proposal>)
   | take_down
+  | new_take_down_link
   | change_words(added: List<Word>, removed: List<Word>)
 
 // It's given no rows, so it's the same whatever is in the conversation, or if there's none.
@@ -75,6 +76,7 @@ pub fn PrivateCall.make(self, user: User, edit db: State, edit tx: Tx, id: Text)
     :decline(seen, reason) => drafts.decline(user, edit db, edit tx, id, seen, reason)
     :approve(seen) => drafts.approve(user, edit db, edit tx, id, seen)
     :take_down => drafts.take_down(user, edit db, edit tx, id)
+    :new_take_down_link => _ = drafts.new_take_down_link(user, edit db, id)
     :change_words(added, removed) => drafts.change_words(user, edit db, edit tx, id, added, removed)
   }
 }
@@ -100,6 +102,27 @@ pub fn threads_are_separate(
 
   second = outcome(() => conversations.thread(user, db, shown_id, page: page))
   proof_only(identical(first, second))
+}
+
+// ## Take-down links
+
+// A link leaves the very rows that its asker's own take-down would.
+pub fn a_link_acts_as_its_asker(
+  edit db: State,
+  edit own: State,
+  edit tx: Tx,
+  user: User,
+  id: Text,
+  secret: Text,
+) -> ProofOnly<Bool> fails nothing {
+  claim result
+
+  own = copy db
+  spec is_theirs = terms.is_asker(db, user, id) and terms.is_link_to(db, secret, id)
+  first = outcome(() => drafts.take_down(user, edit own, edit tx, id))
+  second = outcome(() => drafts.take_down_by_link(edit db, edit tx, secret))
+  own.last_link_use = db.last_link_use
+  proof_only(not is_theirs or (identical(first, second) and identical(own, db)))
 }
 
 // ## Published answers

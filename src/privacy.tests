@@ -1,13 +1,14 @@
 import server/scenarios { served_routes }
 import ./main { play }
 
-// These are the cases of PrivateCall and PublicCall.
+// These are the cases of PrivateCall and PublicCall, and the take-down by link.
 const proved: List<Text> = [
   "conversations/thread", "conversations/asker_email", "conversations/reply",
   "conversations/settle", "conversations/reopen", "inbox/mark_read", "advisers/pick_up",
   "advisers/move_to", "drafts/propose", "drafts/withdraw", "drafts/decline", "drafts/approve",
-  "drafts/take_down", "drafts/change_words", "answers/browse", "answers/related", "answers/one",
-  "answers/set_helped", "answers/retire",
+  "drafts/take_down", "drafts/new_take_down_link", "drafts/change_words", "answers/browse",
+  "answers/related", "answers/one", "answers/set_helped", "answers/retire",
+  "drafts/take_down_by_link",
 ]
 
 // These take no conversation's id, and are left to the two-worlds tests in access.tests.

@@ -2,7 +2,7 @@
 // These tests try every such order against a plain model, and then make the calls overlap.
 import calls { Edit, Seen }
 import tasks
-import server/scenarios { Call, wait }
+import server/scenarios { Call, anonymous, wait }
 import ../share/wording { Wording }
 import ./answers
 import ./drafts
@@ -33,7 +33,7 @@ type Move = approve | swap | withdraw | forbid | take_down | retire
 const swapped_in = Wording { ..general, answer: "The asker has never seen this." }
 
 // These are in the order of `Move.all`.
-fn moves_in(office: Office) -> List<Call> {
+fn moves_in(office: Office, is_by_link: Bool = false) -> List<Call> {
   Office { priya, helen, id, .. } = office
   (seen, public_id) = (office.seen(), office.public_id())
   Move.all.map(move => match move {
@@ -41,6 +41,8 @@ fn moves_in(office: Office) -> List<Call> {
     :swap => helen.new_call(Server.drafts.propose(id, Edit.of(some(revealing), some(swapped_in))))
     :withdraw => helen.new_call(Server.drafts.withdraw(id, seen))
     :forbid => priya.new_call(Server.drafts.change_words(id, ["Leeds"], []))
+    :take_down if is_by_link =>
+      anonymous().new_call(Server.drafts.take_down_by_link(office.new_link()))
     :take_down => priya.new_call(Server.drafts.take_down(id))
     :retire => helen.new_call(Server.answers.retire(public_id, Seen.of(general), ""))
   })
@@ -123,12 +125,13 @@ test "six calls about one revision follow the model, in each of their orders" {
 
 test "six calls about one revision that overlap end as one of their orders would" (
   delays: [u8; 6],
+  is_by_link: Bool,
 ) {
   set_time_limit(5m)
   play(() => {
     office = after_publishing()
     office.propose(revealing)
-    accepted = send_together(moves_in(office), delays)
+    accepted = send_together(moves_in(office, is_by_link: is_by_link), delays)
     ending = as_saved(office)
     expect orders.any(order => {
       var model = Model {}

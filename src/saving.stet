@@ -13,7 +13,11 @@ pub fn save(edit db: State, id: Str, conversation: Conversation) {
 
 // Adds what the caller has just done to the end of a conversation.
 pub fn record(edit db: State, edit tx: Tx, id: Str, event: Event) {
-  entry = Entry { author_id: tx.user_id, at: tx.now, event }
+  record_as(edit db, tx, tx.user_id, id, event)
+}
+
+pub fn record_as(edit db: State, tx: Tx, author_id: Str, id: Str, event: Event) {
+  entry = Entry { author_id, at: tx.now, event }
   db.entries.insert((id, db.entries.count_under(id)), Private(id, entry))
 }
 

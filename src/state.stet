@@ -6,6 +6,7 @@ import server/saved_state
 import server/store
 import ../share/forbidden { Word }
 import ../share/wording { Wording }
+import ./links { Hash, LastUse }
 import ./roles { Role }
 import ./state_rules
 
@@ -89,6 +90,9 @@ pub type State {
   pub answers: store.Table<Text, Answer, store.InMemory, AnswerIndexes> = store.Table(),
   // Who has said that an answer helped, by its public id and their own.
   pub thanks: store.Table<(Text, Text), Bool> = store.Table(),
+  // The conversation that each take-down link is for, by the hash of its secret.
+  pub links: store.Table<Hash, Text> = store.Table(),
+  pub last_link_use: LastUse = LastUse(),
 }
 
 pub State is store.Tables
@@ -114,6 +118,21 @@ pub State is saved_state.Stored {
   // nothing is saved. Each `proved require` also has the prover show that no mutation breaks it.
   fn rules(before: State, after: State, edit tx: saved_state.Tx) {
     is_adviser = tx.role >= Role.adviser.rank()
+
+    // A link stands in for its asker, but only in the rules that a take-down has to pass.
+    actor_id = state_rules.asker_by_link(before, after) else copy tx.user_id
+
+    kept_link_maker = tx.keeps_rule(
+      "only the asker makes a take-down link, and none is ever changed or removed",
+      state_rules.asker_makes_links(before, after, tx.user_id),
+    )
+    proved require kept_link_maker
+
+    kept_link_use = tx.keeps_rule(
+      "a link does nothing but take its own answer down",
+      state_rules.link_only_takes_down(before, after),
+    )
+    proved require kept_link_use
 
     kept_names = tx.keeps_rule(
       "only an admin renames someone who has joined",
@@ -142,7 +161,7 @@ pub State is saved_state.Stored {
 
     kept_removal = tx.keeps_rule(
       "only its asker or an adviser takes an answer down",
-      is_adviser or state_rules.changed_by_asker(before, after, tx.user_id),
+      is_adviser or state_rules.changed_by_asker(before, after, actor_id),
     )
     proved require kept_removal
 
@@ -154,7 +173,7 @@ pub State is saved_state.Stored {
 
     kept_decliner = tx.keeps_rule(
       "only the asker declines a draft",
-      state_rules.declined_by_asker(before, after, tx.user_id),
+      state_rules.declined_by_asker(before, after, actor_id),
     )
     proved require kept_decliner
 
@@ -178,13 +197,13 @@ pub State is saved_state.Stored {
 
     kept_history = tx.keeps_rule(
       "people write in their own name, and what's written stays",
-      state_rules.history_is_honest(before, after, tx.user_id),
+      state_rules.history_is_honest(before, after, actor_id),
     )
     proved require kept_history
 
     kept_outsiders_out = tx.keeps_rule(
       "only the asker and their adviser change a conversation, or write in it",
-      state_rules.only_its_people_write(before, after, tx.user_id, is_adviser),
+      state_rules.only_its_people_write(before, after, actor_id, is_adviser),
     )
     proved require kept_outsiders_out
   }

@@ -152,6 +152,62 @@ test "only its asker or an adviser takes an answer down" {
     == "only its asker or an adviser takes an answer down"
 }
 
+// ## Take-down links
+
+test "only the asker makes a take-down link, and none is ever changed or removed" {
+  rule = "only the asker makes a take-down link, and none is ever changed or removed"
+  hash = links.hash_of("secret")
+  expect broken_rule("priya", published_state(), db => db.links.put(hash, "talk")) == ""
+  expect broken_rule(each("helen", ""), published_state(), db => db.links.put(hash, "talk")) == rule
+  expect broken_rule("priya", linked_state(), db => db.links.remove(hash)) == rule
+  expect broken_rule("priya", linked_state(), db => db.links.put(hash, "other")) == rule
+  expect broken_by_link("secret", db => db.links.put(links.hash_of("new"), "talk")) == rule
+}
+
+// Priya has two answers up. The first has a link, and a revision waiting.
+fn linked_state() -> State {
+  var db = state_with(drafted(clean, :waiting))
+  db.conversations.put("other", Private("other", drafted(clean, :waiting)))
+  for id in ["talk", "other"] { publish(edit db, clean, id: id) }
+  db.links.put(links.hash_of("secret"), "talk")
+  db.last_link_use.note("secret")  // An earlier use allows nothing now.
+  db
+}
+
+fn broken_by_link(secret: Str, make_edit: fn(edit State)) -> Text {
+  broken_rule("", linked_state(), db => {
+    db.last_link_use.note(secret)
+    make_edit(edit db)
+  })
+}
+
+fn take_down(edit db: State, author_id: Str) {
+  db.answers.remove("talk")
+  save(edit db, drafted(clean, :declined))
+  entry = Entry { author_id, at: Moment.epoch(), event: :took_down }
+  db.entries.put(("talk", 0), Private("talk", entry))
+}
+
+test "a take-down with no account needs the link's secret, and is recorded as the asker's" {
+  rule = "only its asker or an adviser takes an answer down"
+  expect broken_by_link("secret", db => take_down(edit db, "priya")) == ""
+  expect broken_by_link("guess", db => take_down(edit db, "priya")) == rule
+  expect broken_rule("", linked_state(), db => take_down(edit db, "priya")) == rule
+  expect broken_by_link("secret", db => take_down(edit db, ""))
+    == "people write in their own name, and what's written stays"
+}
+
+test "a link does nothing but take its own answer down" {
+  rule = "a link does nothing but take its own answer down"
+  expect broken_by_link("secret", db => db.answers.remove("other")) == rule
+  expect broken_by_link("secret", db => publish(edit db, revealing)) == rule
+  expect broken_by_link("secret", db => save(edit db, drafted(clean, :approved))) == rule
+  expect broken_by_link("secret", db => write(edit db, 0, "priya", "Hello.")) == rule
+  expect broken_by_link("secret", db => {
+    db.conversations.put("other", Private("other", drafted(clean, :declined)))
+  }) == rule
+}
+
 // ## Drafts
 
 test "only a conversation's adviser sends or withdraws a draft" {

@@ -2,7 +2,7 @@
 import server/private_rows { Private }
 import server/saved_state { Tx }
 import ../share/forbidden
-import ./state { Proposal, State }
+import ./state { Conversation, Proposal, State }
 
 // A rule has to see every row, whoever made the change.
 fn unlock<T: Copy + Owned>(stored: Private<T>) -> T {
@@ -50,6 +50,40 @@ pub fn changed_by_asker(before: State, after: State, user_id: Str) -> Bool {
   after.answers.all_changes(before.answers, (id, _, _) => {
     before.conversations.get(id) is some(stored) and unlock(stored).asker_id == user_id
   })
+}
+
+// ## Take-down links
+
+pub fn asker_makes_links(before: State, after: State, user_id: Str) -> Bool {
+  after.links.all_changes(before.links, (_, old_row, new_row) => {
+    stored = before.conversations.get(new_row else return false) else return false
+    old_row is none and unlock(stored).asker_id == user_id
+  })
+}
+
+// The conversation whose link this change came by, if any.
+fn linked_id(before: State, after: State) -> Text? {
+  if after.last_link_use.count == before.last_link_use.count { return none }
+  before.links.get(try after.last_link_use.hash)
+}
+
+pub fn asker_by_link(before: State, after: State) -> Text? {
+  unlock(try before.conversations.get(try linked_id(before, after))).asker_id
+}
+
+pub fn link_only_takes_down(before: State, after: State) -> Bool {
+  linked = linked_id(before, after) else return true
+  after.answers.all_changes(before.answers, (id, _, new_row) => id == linked and new_row is none)
+    and after.entries.all_changes(before.entries, (key, _, new_row) => {
+      key.0 == linked and new_row is some(added) and unlock(added).event is :took_down
+    })
+    and after.conversations.all_changes(before.conversations, (id, old_row, new_row) => {
+      (was, now) = (unlock(old_row else return false), unlock(new_row else return false))
+      is_declined = was.proposal is some(draft)
+        and draft.status is :waiting
+        and now == Conversation { ..was, proposal: Proposal { ..draft, status: :declined } }
+      id == linked and (now == was or is_declined)
+    })
 }
 
 // ## Drafts

@@ -1,9 +1,10 @@
 // The link by which an asker takes their answer down without an account.
 import test_tabs { css, open_tab }
-import server/scenarios { anonymous, checkpoint, day, kill, start, wait }
+import server/scenarios { anonymous, checkpoint, count_writes_containing, day, kill, start, wait }
 import ./account { joined, mailed_code, signed_in }
 import ./answers
 import ./conversations
+import ./drafts
 import ./main { play }
 import ./office { Office, after_publishing, general, revealing, stocked }
 import ./people { id_of }
@@ -94,5 +95,63 @@ test "a link works whatever has happened to the account, in anyone's browser" {
     thread = signed_in("helen").send(Server.conversations.thread(office.id))
     expect tab.is_visible(is_down) and thread.published is none
     expect thread.posts.last() is some(post) and post.author == "Priya" and post.event is :took_down
+  })
+}
+
+test "only the asker can get a link" {
+  play(() => {
+    office = after_publishing()
+    getting = Server.drafts.new_take_down_link(office.id)
+    expect office.helen.send(getting) fails e and e.kind is :forbidden
+    expect signed_in("admin").send(getting) fails e and e.kind is :not_found
+    expect anonymous().send(getting) fails e and e.kind is :signed_out
+  })
+}
+
+test "a link outlasts a republication and a newer link, and nothing like it works" {
+  play(() => {
+    office = after_publishing()
+    secret = office.new_link()
+    office.priya.send(Server.drafts.take_down(office.id))
+    office.propose(revealing)
+    office.approve()
+    expect secret.size == 32 and office.new_link() != secret
+
+    before = office.thread()
+    altered: Text = "{secret[..31]}{if secret.ends_with("0") { 1 } else { 0 }}"
+    for wrong in [altered, office.public_id(), office.id, ""] {
+      expect anonymous().send(Server.drafts.take_down_by_link(wrong)) fails e
+        and e.message.starts_with("That link isn't right")
+    }
+
+    expect office.thread() == before
+    anonymous().send(Server.drafts.take_down_by_link(secret))
+    expect office.thread().published is none
+  })
+}
+
+test "a link's secret is never mailed, logged or saved" {
+  play(() => {
+    (office, since) = (after_publishing(), checkpoint())
+    secret = office.new_link()
+    office.propose(revealing)
+    wait(1h)
+    expect anonymous().send(Server.drafts.take_down_by_link("{secret}0")) fails _
+    anonymous().send(Server.drafts.take_down_by_link(secret))
+    wait(1h)
+    expect since.was_logged("take_down_by_link") and since.outgoing_calls("MAIL priya").size == 1
+    expect since.places_reached(secret).is_empty() and count_writes_containing(secret) == 0
+  })
+}
+
+test "a take-down by link is saved once, even if the server crashes or its disk fails" {
+  play(() => {
+    office = after_publishing()
+    pressing = Server.drafts.take_down_by_link(office.new_link())
+    reply = simulate(() => anonymous().post_call(pressing))
+    expect reply.end is not :status(200) or office.thread().published is none
+    anonymous().send(pressing)
+    expect office.thread().published is none
+    expect office.thread().posts.count(post => post.event is :took_down) == 1
   })
 }

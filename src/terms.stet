@@ -1,5 +1,6 @@
 // The terms that the claims are written in. They read the saved rows themselves, and the server
 // never calls them, so a mistake in its code can't change what they mean.
+import sha256
 import server/backend { User }
 import server/private_rows
 import ../share/forbidden { Word }
@@ -50,4 +51,8 @@ pub spec fn may_read(db: State, user: User, id: Str) -> Bool {
 
 pub spec fn may_decide(db: State, user: User, id: Str, seen: Proposal) -> Bool {
   is_asker(db, user, id) and proposal(db, id) == seen and seen.status is :waiting
+}
+
+pub spec fn is_link_to(db: State, secret: Str, id: Str) -> Bool {
+  db.links.row(sha256.sha256(secret)) == id and conversation(db, id) is not none
 }
