@@ -1,5 +1,5 @@
 // Answers that were already up before this release.
-import test_tabs { BrowserTab, css }
+import test_tabs { BrowserTab, css, open_tab }
 import server/members
 import server/private_rows { Private }
 import server/rules
@@ -85,5 +85,16 @@ test "an older answer stays up if the word that it has is taken off the list" {
     tab = after_upgrading()
     tab.click(css(".chip:nth-child(2) .chip-remove"))
     expect tab.count(css(".chip")) == 1 and tab.is_visible("Published for everyone")
+  })
+}
+
+test "an older answer can have a take-down link" {
+  play(() => {
+    tab = after_upgrading()
+    tab.click("Get a take-down link")
+    secret = tab.value("Your take-down link").cut('#').1 else never
+    open_tab("/take-down#{secret}", browser: "home").click("Take it down")
+    tab.reload()
+    expect tab.is_visible("Nothing is published")
   })
 }

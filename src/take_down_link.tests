@@ -98,6 +98,23 @@ test "a link works whatever has happened to the account, in anyone's browser" {
   })
 }
 
+test "a wrong link says so, even in a tab where another has just worked" {
+  play(() => {
+    office = stocked([revealing, general])
+    tab = open_tab(keep_link(office), browser: "home")
+    tab.set_network(each(:ok, :lost_reply(1)))
+    tab.click("Take it down")
+    wait(10s)
+    expect tab.is_visible(is_down)
+
+    tab.visit("/take-down#{office.id}")
+    expect not tab.is_visible(is_down)
+    tab.click("Take it down")
+    expect tab.has_text(css("form"), "That link isn't right") and not tab.is_visible(is_down)
+    expect answers_up(office) == [revealing.answer]
+  })
+}
+
 test "only the asker can get a link" {
   play(() => {
     office = after_publishing()
@@ -105,6 +122,7 @@ test "only the asker can get a link" {
     expect office.helen.send(getting) fails e and e.kind is :forbidden
     expect signed_in("admin").send(getting) fails e and e.kind is :not_found
     expect anonymous().send(getting) fails e and e.kind is :signed_out
+    expect not office.open_sharing(office.helen).is_visible("Get a take-down link")
   })
 }
 

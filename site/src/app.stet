@@ -12,6 +12,7 @@ import ./desk_screen
 import ./people_screen
 import ./questions_screen
 import ./reset_screens
+import ./take_down_link
 import ./welcome { Welcome }
 
 // The page's settings, which an ordinary app leaves as they are.

@@ -7,6 +7,7 @@ import ../../src/conversations { Proposal, Published, Thread }
 import ../../src/drafts
 import ./draft_editor { DraftEditor }
 import ./reason_dialog { ReasonDialog }
+import ./take_down_link { TakeDownLink }
 import ./wording_card { Changes, Verdict, WordingCard }
 
 pub view Sharing(thread: Thread) {
@@ -164,5 +165,6 @@ view PublishedAnswer(thread: Thread, published: Published) {
         <button class="danger end" on.click={await take_down()}>"Take it down"</button>
       }
     </div>
+    if thread.side is :asker { <TakeDownLink conversation_id={thread.id}/> }
   </div>
 }
