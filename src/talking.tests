@@ -174,7 +174,7 @@ test "whichever adviser opens a conversation, each part of it shows who really a
   (way_in, has_left) = (each(WayIn.looking_on, :picking_up, :being_chosen), each(false, true))
   play(() => {
     ((helen, helen_id), admin) = (invited("Helen", :adviser), signed_in("admin"))
-    marek = joined_as("marek", "Signed in as priya@example.com")
+    marek = joined_as("marek", "Asked by priya@example.com")
     id = marek.send(Server.conversations.ask("Pay", "What do I earn?", none))
     match way_in {
       :looking_on => {}
@@ -188,7 +188,7 @@ test "whichever adviser opens a conversation, each part of it shows who really a
 
     for part in ["talk", "sharing"] {
       tab = helen.open_tab("/conversations/{id}?part={part}")
-      expect tab.texts(css(".asker-email")) == ["Signed in as marek@example.com"]
+      expect tab.texts(css(".asker-email")) == ["Asked by marek@example.com"]
     }
   })
 }

@@ -58,7 +58,7 @@ view ConversationScreen(
       </p>
       // This has a line to itself, so that nothing in a name can pass for it.
       if @thread.side is not :asker {
-        <p class="note asker-email"><Icon name={icons.mail}/>"Signed in as {@asker_email}"</p>
+        <p class="note asker-email"><Icon name={icons.mail}/>"Asked by {@asker_email}"</p>
       }
     </hgroup>
     <StageBadge stage={@thread.stage} is_asker={@thread.side is :asker}/>
