@@ -1,6 +1,6 @@
 // Finding forbidden words. The page points out the same ones that the server refuses.
 import unicode
-import ./reading { Form, Reading, first_kind, has_letter_or_digit, last_kind }
+import ./reading { Form, Reading, has_letter_or_digit, kind_after, kind_before }
 import ./wording { Wording }
 
 pub const max_words = 50
@@ -54,6 +54,14 @@ pub fn found_in(wording: Wording, words: [Word]) -> List<Word> {
 
   (question, answer) = (searchable(wording.question), searchable(wording.answer))
   topic = searchable(wording.topic.label)
+  prove every word in words {
+    has_folded(question.folded, word) == has_no_case(wording.question, word)
+  }
+
+  prove every word in words {
+    has_match(question.seen, plain_word(word)) == has_plain_form(wording.question, word)
+  }
+
   words.filter(word => question.has(word) or answer.has(word) or topic.has(word))
 }
 
@@ -65,6 +73,15 @@ pub fn is_clean(wording: Wording, words: [Word]) -> Bool {
       not has_no_case(wording.question, word)
         and not has_no_case(wording.answer, word)
         and not has_no_case(wording.topic.label, word)
+    }
+  }
+
+  // However short it is, none is there between spaces or ASCII marks.
+  claim if result {
+    every word in words {
+      not stands_alone(wording.question, word)
+        and not stands_alone(wording.answer, word)
+        and not stands_alone(wording.topic.label, word)
     }
   }
 
@@ -94,31 +111,55 @@ spec fn has_any_form(text: Str, word: Str) -> Bool {
 }
 
 spec fn has_plain_form(text: Str, word: Str) -> Bool {
-  (seen, sought) = (Reading.of(text), plain_word(word))
-  any found: Span { is_match(seen, sought, found) }
+  has_match(Reading.of(text), plain_word(word))
+}
+
+spec fn has_match(seen: Reading, word: PlainWord) -> Bool {
+  opaque
+  any found: Span { is_match(seen, word, found) }
 }
 
 spec fn is_match(seen: Reading, word: PlainWord, found: Span) -> Bool {
-  has_its_letters = spells(seen.letters, word.letters, found)
-    and (is_inside_one_word(seen, found) or is_whole_words(seen, found))
+  (before, after) = (seen.kind(found.first - 1), seen.kind(found.last + 1))
+  has_no_gap = every part in found.first..found.last { seen.kind(part) is not :gap }
+  has_its_letters =
+    spells(seen.letters, word.letters, found) and (has_no_gap or (before is :gap and after is :gap))
   (spells(seen.plain, word.plain, found) or has_its_letters)
-    and not (counts_as_short(word) and is_touched(seen, found))
+    and not (counts_as_short(word) and (before is :basic or after is :basic))
 }
 
 spec fn spells(form: Form, sought: Str, found: Span) -> Bool {
   sought.size > 0 and any start in 0..form.text.size {
-    is_at(form.text, sought, start) and found == span(form, start, sought.size)
+    is_at(form.text, sought, start)
+      and form.sources.get(start) == found.first
+      and form.sources.get(start + sought.size - 1) == found.last
   }
 }
 
-spec fn has_no_case(text: Str, word: Str) -> Bool {
-  (folded, sought) = (unicode.fold_full(text), unicode.fold_full(word))
+spec fn has_no_case(text: Str, word: Str) -> Bool { has_folded(unicode.fold_full(text), word) }
+
+spec fn has_folded(folded: Str, word: Str) -> Bool {
+  sought = unicode.fold_full(word)
   if not counts_as_short(plain_word(word)) { return folded.contains(sought) }
   any start in 0..folded.size {
     is_at(folded, sought, start)
-      and last_kind(folded[..start]) is not :basic
-      and first_kind(folded[start + sought.size..]) is not :basic
+      and kind_before(folded, start) is not :basic
+      and kind_after(folded, start + sought.size) is not :basic
   }
+}
+
+// This uses nothing from reading.stet, so no slip there can weaken it.
+spec fn stands_alone(text: Str, word: Str) -> Bool {
+  (folded, sought) = (unicode.fold_full(text), unicode.fold_full(word))
+  any start in 0..folded.size {
+    is_at(folded, sought, start)
+      and is_edge(folded, start - 1)
+      and is_edge(folded, start + sought.size)
+  }
+}
+
+spec fn is_edge(text: Str, at: Int) -> Bool {
+  text.get(at) is none | some(0..='/' | ':'..='@' | '['..='`' | '{'..='~')
 }
 
 spec fn counts_as_short(word: PlainWord) -> Bool {
@@ -157,20 +198,25 @@ fn searchable(text: Str) -> Searchable {
 
 // `matches` should miss nothing. The second search keeps the rule on capitals from resting on that.
 fn Searchable.has(self, word: Str) -> Bool {
+  claim result == (has_match(@seen, plain_word(word)) or has_folded(@folded, word))
+
   (sought, folded_word) = (plain_word(word), unicode.fold_full(word))
   if not matches(@seen, sought).is_empty() { return true }
   if not sought.is_short() { return @folded.contains(folded_word) }
   starts(@folded, folded_word).any(start => {
-    last_kind(@folded[..start]) is not :basic
-      and first_kind(@folded[start + folded_word.size..]) is not :basic
+    kind_before(@folded, start) is not :basic
+      and kind_after(@folded, start + folded_word.size) is not :basic
   })
 }
 
 // The numbers of a match's first and last parts.
-data Span { first: Int, last: Int }
+data Span { first: Size, last: Size }
 
 // Each place where a reader would see `word`.
 fn matches(seen: Reading, word: PlainWord) -> List<Span> {
+  claim every found: Span { result.has(found) == is_match(seen, word, found) }
+  claim result.is_empty() != has_match(seen, word)
+
   by_letters = spans(seen.letters, word.letters)
     .filter(it => is_inside_one_word(seen, it) or is_whole_words(seen, it))
   (spans(seen.plain, word.plain) + by_letters).filter(
@@ -191,15 +237,18 @@ fn is_touched(seen: Reading, found: Span) -> Bool {
 }
 
 fn spans(form: Form, sought: Str) -> List<Span> {
-  if sought.is_empty() { return [] }  // The letter ʼ is read as a mark, so it has no `letters`.
-  starts(form.text, sought).map(start => span(form, start, sought.size))
-}
+  claim every found: Span { result.has(found) == spells(form, sought, found) }
 
-fn span(form: Form, start: Int, size: Int) -> Span {
-  Span { first: form.sources[start], last: form.sources[start + size - 1] }
+  if sought.is_empty() { return [] }  // The letter ʼ is read as a mark, so it has no `letters`.
+  starts(form.text, sought)
+    .map(start => Span { first: form.sources[start], last: form.sources[start + sought.size - 1] })
 }
 
 fn starts(text: Str, sought: Str) -> List<Int> {
+  claim every start: Int {
+    result.has(start) == (0 <= start < text.size and is_at(text, sought, start))
+  }
+
   var found = List<Int>()
   if not text.contains(sought) { return found }  // This is much quicker than the loop.
   for start in 0..text.size {

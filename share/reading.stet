@@ -10,7 +10,7 @@ pub type Kind = basic | other_letter | gap
 pub data Part { at: Int, kind: Kind }
 
 // `sources` has the number of the part that each byte came from.
-pub data Form { text: Text = "", sources: List<Int> = [] }
+pub data Form { text: Text = "", sources: List<Size> = [] }
 
 // `plain` has no capitals, accents or extra spacing, and `letters` is its letters and digits alone.
 pub data Reading { parts: List<Part> = [], plain: Form = Form {}, letters: Form = Form {} }
@@ -39,7 +39,7 @@ pub fn Reading.of(original: Str) -> Reading {
   found
 }
 
-fn Form.add(edit self, part: Char, source: Int) {
+fn Form.add(edit self, part: Char, source: Size) {
   @text.push_char(part)
   @sources.grow_by(@text.size - @sources.size, source)
 }
@@ -47,22 +47,29 @@ fn Form.add(edit self, part: Char, source: Int) {
 // There's a gap beyond each end of a text.
 pub fn Reading.kind(self, part: Int) -> Kind { @parts.get(part)?.kind else :gap }
 
-// What a reader sees first in `text`, which may begin with accents or invisible characters.
-pub fn first_kind(text: Str) -> Kind {
-  for character in text.chars {
+// What a reader sees just before position `at`, passing over accents and invisible characters.
+pub fn kind_before(text: Str, at: Int) -> Kind {
+  if is_simple_gap(text.get(at - 1)) { return :gap }
+  var rest = text.first_bytes(at)
+  while rest.next_back() is some(character) {
+    if Reading.of("{character}").parts.last() is some(part) { return part.kind }
+  }
+
+  :gap
+}
+
+pub fn kind_after(text: Str, at: Int) -> Kind {
+  if is_simple_gap(text.get(at)) { return :gap }
+  for character in text.last_bytes(text.size - at).chars {
     if Reading.of("{character}").parts.first() is some(part) { return part.kind }
   }
 
   :gap
 }
 
-pub fn last_kind(text: Str) -> Kind {
-  var rest = text
-  while rest.next_back() is some(character) {
-    if Reading.of("{character}").parts.last() is some(part) { return part.kind }
-  }
-
-  :gap
+// The end of a text, or an ASCII space or mark, needs no tables.
+fn is_simple_gap(byte: u8?) -> Bool {
+  byte is not some('a'..='z' | 'A'..='Z' | '0'..='9' | 128..=255)
 }
 
 pub fn has_letter_or_digit(text: Str) -> Bool {

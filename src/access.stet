@@ -191,7 +191,7 @@ pub const wrong_link =
 // The conversation that a link is for, and its id. No account comes into it.
 pub fn linked(db: State, secret: Str) -> (Text, Conversation) {
   claim if succeeds {
-    terms.is_link_to(db, secret, result.0) and terms.conversation(db, result.0) == result.1
+    terms.linked_id(db, secret) == result.0 and terms.conversation(db, result.0) == result.1
   }
 
   id = db.links.get(links.hash_of(secret)) else fail calls.not_found(wrong_link)

@@ -1,5 +1,5 @@
 // The adviser's draft of a general version, and the asker's say over whether it's published.
-import calls { CallError, Edit, Seen }
+import calls { Edit, Seen }
 import server/auth
 import server/backend { ShownOnce, Tx, User }
 import server/private_rows { Private }
@@ -122,11 +122,13 @@ export mutation take_down(user: User, edit db: State, edit tx: Tx, id: Text) {
   claim db.conversations.differs_only_at(old db.conversations, id)
 
   seat = access.askers_seat(db, user, id)
-  if needs_take_down(db, id, seat.conversation) { unpublish(edit db, edit tx, id, seat.conversation) }
+  if needs_take_down(db, id, seat.conversation) {
+    unpublish(edit db, edit tx, id, seat.conversation)
+  }
 }
 
-// Returns the secret of a new link. The earlier ones keep working, since any may be the one that the
-// asker kept.
+// Returns the secret of a new link. The earlier ones keep working, since any may be the one that
+// the asker kept.
 export mutation new_take_down_link(user: User, edit db: State, id: Text) -> ShownOnce {
   claim succeeds == terms.is_asker(old db, user, id)
 
@@ -136,28 +138,12 @@ export mutation new_take_down_link(user: User, edit db: State, id: Text) -> Show
   backend.show_once(secret)
 }
 
-// This is `take_down` for an asker who can't sign in.
+// This is `take_down` for an asker who can't sign in. Its claims are in privacy.stet.
 export mutation take_down_by_link(edit db: State, edit tx: Tx, secret: Text) by anyone {
-  // A link is never refused. Its answer is gone, nothing is left to approve, and the others stay.
-  claim every id: Text {
-    if terms.is_link_to(old db, secret, id) {
-      succeeds
-        and db.answers.row(id) is none
-        and terms.proposal(db, id)?.status is not some(:waiting)
-        and db.answers.differs_only_at(old db.answers, id)
-        and db.conversations.differs_only_at(old db.conversations, id)
-    }
-  }
-
-  // Any other secret gets one fixed refusal, and changes nothing.
-  claim if every id: Text { not terms.is_link_to(old db, secret, id) } {
-    fails CallError(sent) and identical(sent, calls.not_found(access.wrong_link)) and identical(db, old db)
-  }
-
-  (linked_id, conversation) = access.linked(db, secret)
-  if needs_take_down(db, linked_id, conversation) {
+  (id, conversation) = access.linked(db, secret)
+  if needs_take_down(db, id, conversation) {
     db.last_link_use.note(secret)
-    unpublish(edit db, edit tx, linked_id, conversation)
+    unpublish(edit db, edit tx, id, conversation)
   } else {
     tx.rollback()  // Otherwise the call itself is saved, which a full store would refuse.
   }

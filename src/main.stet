@@ -22,7 +22,12 @@ import ./saving
 import ./state { database }
 
 // Only access.stet, which says who may, and the rules, which show nothing, can open a private row.
-claim never uses private_rows.read_as except [access.find_seat, access.linked, access.news_for, state.State.rules]
+claim never uses private_rows.read_as except [
+  access.find_seat,
+  access.linked,
+  access.news_for,
+  state.State.rules,
+]
 
 // A link opens its conversation for the take-down alone.
 claim never uses access.linked except [drafts.take_down_by_link]

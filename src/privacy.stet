@@ -106,6 +106,25 @@ pub fn threads_are_separate(
 
 // ## Take-down links
 
+pub fn use_link(edit db: State, edit tx: Tx, secret: Text) {
+  // A link is never refused. Its answer is gone, nothing is left to approve, and the others stay.
+  claim if terms.linked_id(old db, secret) is some(id) {
+    succeeds
+      and db.answers.row(id) is none
+      and terms.proposal(db, id)?.status is not some(:waiting)
+      and db.answers.differs_only_at(old db.answers, id)
+  }
+
+  // Any other secret gets one fixed refusal, and changes nothing.
+  claim if terms.linked_id(old db, secret) is none {
+    fails CallError(sent)
+      and identical(sent, calls.not_found(access.wrong_link))
+      and identical(db, old db)
+  }
+
+  drafts.take_down_by_link(edit db, edit tx, secret)
+}
+
 // A link leaves the very rows that its asker's own take-down would.
 pub fn a_link_acts_as_its_asker(
   edit db: State,
@@ -118,7 +137,7 @@ pub fn a_link_acts_as_its_asker(
   claim result
 
   own = copy db
-  spec is_theirs = terms.is_asker(db, user, id) and terms.is_link_to(db, secret, id)
+  spec is_theirs = terms.is_asker(db, user, id) and terms.linked_id(db, secret) == id
   first = outcome(() => drafts.take_down(user, edit own, edit tx, id))
   second = outcome(() => drafts.take_down_by_link(edit db, edit tx, secret))
   own.last_link_use = db.last_link_use

@@ -53,6 +53,5 @@ pub spec fn may_decide(db: State, user: User, id: Str, seen: Proposal) -> Bool {
   is_asker(db, user, id) and proposal(db, id) == seen and seen.status is :waiting
 }
 
-pub spec fn is_link_to(db: State, secret: Str, id: Str) -> Bool {
-  db.links.row(sha256.sha256(secret)) == id and conversation(db, id) is not none
-}
+// The conversation that a take-down link with this secret was made for.
+pub spec fn linked_id(db: State, secret: Str) -> Text? { db.links.row(sha256.sha256(secret)) }

@@ -17,7 +17,13 @@ pub view TakeDownLink(conversation_id: Text) {
     </p>
     if @link is some(link) {
       // An input would cut it off on a phone, and so in a picture that someone keeps.
-      <textarea aria-label="Your take-down link" value={link} readonly autocomplete="off" autofocus></textarea>
+      <textarea
+        aria-label="Your take-down link"
+        value={link}
+        readonly
+        autocomplete="off"
+        autofocus
+      ></textarea>
       <small class="muted">
         "Copy it now, since it isn't shown again or mailed. If you get another, this one still works."
       </small>
