@@ -209,6 +209,13 @@ export mutation change_words(
   claim db.conversations.differs_only_at(old db.conversations, id)
   claim if terms.is_asker(old db, user, id) and before.size + added.size <= 50 { succeeds }
 
+  // Any take-down is recorded as the asker's own. The proofs of the store's rules need this.
+  claim if succeeds {
+    terms.is_asker(db, user, id)
+      and terms.only_adds_entries(old db, db, user, id)
+      and identical(db.last_link_use, old db.last_link_use)
+  }
+
   conversation = access.askers_seat(db, user, id).conversation
   forbidden_words = forbidden.edited(conversation.forbidden_words, added, removed)
   if forbidden_words.size > forbidden.max_words {

@@ -21,6 +21,15 @@ pub spec fn has_entry(db: State, id: Str, wanted: Entry) -> Bool {
   any key: (Text, Int) { key.0 == id and entry(db, key) == wanted }
 }
 
+pub spec fn only_adds_entries(before: State, after: State, user: User, id: Str) -> Bool {
+  every key: (Text, Int) {
+    after.entries.row(key) == before.entries.row(key)
+      or (key.0 == id
+        and before.entries.row(key) is none
+        and entry(after, key)?.author_id == user.id)
+  }
+}
+
 pub spec fn forbidden_words(db: State, id: Str) -> List<Word> {
   conversation(db, id)?.forbidden_words else []
 }
