@@ -64,6 +64,11 @@ def longest_answers(asker, adviser):
     assert adviser.call("answers/browse", search="z " * 100, order="newest", page=1)["total"] == 199
     print(f"The longest search took {time.monotonic() - start:.2f} s.")
 
+    # Each of these short words is at 5,000 places in the answer, and is touched at every one.
+    short_words = ["é" * (1 + i % 3) + "." * (i // 3) for i in range(49)]
+    asker.call("drafts/change_words", id=ids[1], added=short_words, removed=WORDS)
+    assert asker.call("conversations/thread", id=ids[1])["published"]["wording"] == WORDING
+
 
 def long_conversation(asker, adviser):
     """An adviser can't bury the asker's Take it down under 80 MB of messages."""
@@ -72,7 +77,14 @@ def long_conversation(asker, adviser):
     assert asker.call("inbox/attention") == {"asked": 1, "desk": 0}
     assert [row["id"] for row in asker.call("inbox/asked") + adviser.call("inbox/desk")] == [id, id]
     assert asker.call("conversations/thread", id=id)["published"]["wording"] == WORDING
+    assert adviser.call("conversations/asker_email", id=id) == "priya@example.com"
+    secret = asker.call("drafts/new_take_down_link", id=id)
     asker.call("drafts/take_down", id=id)
+
+    adviser.call("drafts/propose", id=id, change={"was": WORDING, "now": WORDING})
+    asker.call("drafts/approve", id=id, seen=asker.call("conversations/thread", id=id)["proposal"])
+    Person().call("drafts/take_down_by_link", secret=secret)
+    assert asker.call("conversations/thread", id=id).get("published") is None
 
 
 def many_questions(asker, adviser):
