@@ -1,7 +1,9 @@
 # Notes
 
 ## Open questions
-None.
+- **Should a name of two short parts count inside a longer word?** Li Na's list starts with "Li Na".
+  That has four letters, so it isn't short, and it stops "disciplinary". She can list "Li" and "Na"
+  instead. The alternative is to start her list with those.
 
 ## Rules that always hold
 Who may see and do what:

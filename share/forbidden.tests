@@ -66,6 +66,11 @@ test "only a letter or a digit that touches a short word hides it" {
   expect not mentions("beneﬁt", "IT") and mentions("Яна", "Ян")
 }
 
+test "the limits are as README.md gives them" {
+  expect mentions("it", "IT") and mentions("disciplinary", "Li Na") and mentions("a man", "Aman")
+  expect not mentions("HRBP", "HR") and not mentions("night shifts", "nightshift")
+}
+
 test "the question, the answer and the topic are all searched" {
   wording = Wording { topic: :wellbeing, question: "Is Leeds open?", answer: "Ask Payroll." }
   expect found_in(wording, ["York", "payroll", "health", "leeds"]) == ["payroll", "health", "leeds"]

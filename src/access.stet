@@ -13,7 +13,7 @@ import ./terms
 // An onlooker is an adviser who is reading an open question that nobody has picked up yet.
 pub type Side = asker | adviser | onlooker
 
-// One person's place in one conversation. Only `find_seat` gives one out, and it takes one to read
+// One person's place in one conversation. Only `find_seat` gives one out, and it takes one to show
 // anything in a conversation.
 pub check Seat {
   pub readonly id: Text,
