@@ -1,9 +1,9 @@
 # Notes
 
 ## Open questions
-- **Should a name of two short parts count inside a longer word?** Li Na's list starts with "Li Na".
-  That has four letters, so it isn't short, and it stops "disciplinary". She can list "Li" and "Na"
-  instead. The alternative is to start her list with those.
+- **Should a group apply to a common word in a longer search?** With the group "IT, computers", the
+  search "IT" finds "computers", but "IT help" doesn't, since "it" isn't one of its terms. Counting it
+  would have "is it paid" find every answer about computers.
 
 ## Rules that always hold
 Who may see and do what:
@@ -11,8 +11,8 @@ Who may see and do what:
 | Person | Sees | Does |
 |-|-|-|
 | A visitor | Only the sign-in form, and a take-down link's button | Joins, signs in, or uses a take-down link |
-| An employee | The published answers, the advisers' names, and their own conversations | Asks, replies, settles, chooses their adviser, lists forbidden words, approves or declines a draft, takes their answer down, and gets links for that |
-| An adviser | The same, and the conversations that they advise on or that wait for any adviser, and the list of accounts | Picks up a question, replies, settles, drafts, retires any answer, and invites employees |
+| An employee | The published answers, the advisers' names, and their own conversations | Searches, asks, replies, settles, chooses their adviser, lists forbidden words, approves or declines a draft, takes their answer down, and gets links for that |
+| An adviser | The same, and the conversations that they advise on or that wait for any adviser, the list of accounts, and the groups of words | Picks up a question, replies, settles, drafts, retires any answer, invites employees, and adds, changes and removes groups |
 | An admin, who leads the team | No more conversations than any other adviser | What an adviser does, and gives roles, and renames and disables accounts |
 
 1. Nothing is published unless the asker approved that exact wording.
@@ -35,6 +35,12 @@ Who may see and do what:
     another name, or withdraw the invitation.
 12. Only the asker is ever given a take-down link. It can't be guessed, is never mailed or logged,
     reveals nothing private, and does nothing but that one take-down.
+13. What someone searches for is never saved, logged, mailed, put in an address or shown to anyone
+    else, unless they send it as a question.
+14. Results depend only on the search, the groups and the published answers with their helped counts,
+    and show only wording that's published now. So forbidden words play no part in searching.
+15. Adding a group never loses a result.
+16. Only advisers can see or change the groups.
 
 ## Other rules
 - "Everyone" is everyone who is signed in. Anyone who can reach the server can create an account, so
@@ -50,8 +56,8 @@ Who may see and do what:
 - A draft can only be sent while the conversation is settled, and replaces any that's waiting.
 - A draft with a forbidden word can be sent, since the asker may choose to drop that word.
 - The adviser can read the forbidden words. The list starts with the parts of the asker's name that
-  have three letters or more, or else the whole name, and holds up to 50 words or phrases. It
-  doesn't follow a later change of name.
+  have two letters or digits or more, or else the whole name, and holds up to 50 words or phrases.
+  It doesn't follow a later change of name, or of this rule.
 - A word also counts with other accents, as "Lodz" does for "Łódź", with hyphens or longer gaps for its
   spaces, and in the name of the draft's topic.
 - It also counts if its letters and digits, taken alone, lie inside one word of the draft, or spell
@@ -80,3 +86,29 @@ Who may see and do what:
 - A question, a message or a draft that's unread after ten minutes brings a mail with only a link
   to the app, unless its recipient can no longer open that conversation.
 - A private message or draft that's half typed isn't stored on the device, so a reload loses it.
+
+### Searching
+- Questions and answers are searched, and topics' names aren't. Words end, and capitals and accents are
+  ignored, just as for forbidden words.
+- A search's *terms* are its different words, less the single letters a to z and the common words in
+  src/searching.stet. If that leaves none, all count. Text with no words is no search.
+- Two words are *forms* of each other if they're equal, or are the same three or more letters, each
+  followed by nothing or one of: e, s, es, ed, ing, y, ies, ied, ying, ness. A digit counts as a
+  letter, so "P45s" finds "P45".
+- A term matches its forms, and any word that contains it, but a short term has to begin that word.
+  An answer is found if any term matches.
+- A text *has* an entry of a group if forms of the entry's words stand in it in a row, whatever marks
+  lie between them. If the search has an entry, and a question or an answer has any entry of that
+  group, the terms that made up the typed entry all match there. Groups don't chain.
+- There are up to 100 groups, which apply at once. Each has 2 to 10 entries, of up to 40 characters
+  and at least one word. Of entries with equal words, the first is kept. Changing or removing a group
+  is refused if it's no longer as the adviser saw it.
+- Each change to a search puts it in the order "Best match first": most terms matched, then most
+  matched in the question, then most helpful, then newest. Browsing keeps its own order.
+- A card highlights the whole words that matched. If any is in the answer, it shows an unbroken stretch
+  around the first, with "…" at each cut, and all of that is in sight at any width.
+- The Ask screen suggests the best three by the same search, and none before a word is typed.
+- "Ask an adviser" follows every search's results. It fills in the subject with the search's first 120
+  characters, and sends no question.
+- A search is kept in the page's memory, under a random number that's in the address. So going back
+  restores it, and a reload, a sign-out, a new tab or a link to all the answers has none.
