@@ -10,12 +10,17 @@ pub type Word = Text
   where it.char_count() <= 60 and has_letter_or_digit(it), "Enter a word of up to 60 characters."
 
 // What an asker's list starts with. An initial such as "A" would be found in almost any text, so
-// the shortest parts are left out, unless they're all that there is.
+// parts of one letter are left out, unless they're all that there is.
 pub fn words_in_name(name: Str) -> List<Word> {
   parts = unicode.split_where(name, it => not unicode.is_word_char(it))
-  long_parts = parts.filter(part => part.char_count() >= 3)
+  long_parts = parts.filter(part => letter_count(part) >= 2)
   if long_parts.is_empty() { return [name].filter_map(it => Word.of(Text(it))) }
   without_repeats(long_parts.filter_map(it => Word.of(Text(it))))
+}
+
+// An accent that's typed separately doesn't make "É" two letters.
+fn letter_count(part: Str) -> Int {
+  unicode.nfc(part).char_list().count(it => unicode.is_letter(it) or unicode.is_digit(it))
 }
 
 // Keeps the first of any words that would find the same things.

@@ -85,9 +85,11 @@ test "a word that would match everything can't be listed" {
   }
 }
 
-test "a list starts with the longer parts of the asker's name" {
-  expect words_in_name("Ana P. de Souza-Reis") == ["Ana", "Souza", "Reis"]
-  expect words_in_name("Li Na") == ["Li Na"] and words_in_name("Ali ALI") == ["Ali"]
+test "a list starts with each part of the asker's name that has two letters, or else all of it" {
+  expect words_in_name("Ana P. de Souza-Reis") == ["Ana", "de", "Souza", "Reis"]
+  expect words_in_name("Li Na") == ["Li", "Na"] and words_in_name("Ali ALI") == ["Ali"]
+  expect words_in_name("Jo Smith") == ["Jo", "Smith"] and words_in_name("李 娜") == ["李 娜"]
+  expect words_in_name("E\u{301}. Zola") == ["Zola"]
 }
 
 test "each match is marked, even inside a word or over another match" {

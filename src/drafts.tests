@@ -1,10 +1,12 @@
 import tasks
 import server/scenarios { kill, start }
-import ./account { joined, signed_in }
+import ./account { joined, joined_as, signed_in }
 import ./answers
 import ./people
 import ./main { play }
-import ./office { after_asking, after_drafting, after_publishing, general, revealing, stocked }
+import ./office {
+  Office, after_asking, after_drafting, after_publishing, general, revealing, stocked,
+}
 import ./conversations
 
 with scenarios
@@ -56,6 +58,22 @@ test "the asker's list starts with their name, has no repeats, and is theirs alo
     expect office.helen.send(removing) fails e and e.kind is :forbidden
     office.priya.send(removing)
     expect office.thread().forbidden_words == ["Priya", "Payroll"]
+  })
+}
+
+test "a name of two short parts stops each of them, but not a word that they lie in" {
+  play(() => {
+    (li, (helen, helen_id)) = (joined_as("li", "Li Na"), people.invited("Helen", :adviser))
+    id = li.send(Server.conversations.ask("A warning", "What now?", helen_id))
+    li.send(Server.conversations.settle(id, 1))
+    office = Office { priya: li, helen, helen_id, id }
+    expect office.thread().forbidden_words == ["Li", "Na"]
+
+    office.propose(Wording { ..general, answer: "Li asked" })
+    expect office.approve() fails e and e.message.contains("since it has “Li” in it")
+    office.propose(Wording { ..general, answer: "disciplinary" })
+    office.approve()
+    expect office.thread().published?.wording.answer == "disciplinary"
   })
 }
 

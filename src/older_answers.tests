@@ -9,6 +9,7 @@ import server/store
 import ../share/forbidden { Word }
 import ../share/wording { Wording }
 import ./account { signed_in }
+import ./conversations
 import ./main { play }
 import ./office { first_message, general }
 import ./state { Answer, Conversation, Entry, Proposal, UserName }
@@ -36,7 +37,8 @@ OlderState is saved_state.Stored {
 
 const older_database = saved_state.Database<OlderState>.new()
 
-// Priya's answer with "St. Albans" is up, though she had listed "St Albans".
+// Priya's answer with "St. Albans" is up, though she had listed "St Albans". Li Na's list started
+// with her whole name.
 fn write_older_data() {
   wording = Wording { ..general, answer: "Ask in St. Albans." }
   proposal = Proposal { number: 1, wording, previous: none, status: :approved }
@@ -51,6 +53,18 @@ fn write_older_data() {
       db.conversations.insert("older", Private("older", asked))
       db.entries.insert(("older", 0), Private("older", entry))
       db.answers.insert("older", Answer { public_id: "public", wording, published_at: tx.now })
+
+      li_id = members.add_account(edit tx, "li@example.com", password, older_database).id
+      by_li = Conversation {
+        asker_id: li_id,
+        adviser_id: none,
+        subject: "Pay",
+        forbidden_words: ["Li Na"],
+      }
+
+      db.names.insert(li_id, "Li Na")
+      db.conversations.insert("li", Private("li", by_li))
+      db.entries.insert(("li", 0), Private("li", Entry { ..entry, author_id: li_id }))
     })
   }
 }
@@ -96,5 +110,12 @@ test "an older answer can have a take-down link" {
     open_tab("/take-down#{secret}", browser: "home").click("Take it down")
     tab.reload()
     expect tab.is_visible("Nothing is published")
+  })
+}
+
+test "a list that started under the older rule for names is as it was" {
+  play(() => {
+    _ = after_upgrading()
+    expect signed_in("li").send(Server.conversations.thread("li")).forbidden_words == ["Li Na"]
   })
 }
