@@ -47,6 +47,56 @@ fn Form.add(edit self, part: Char, source: Size) {
 // There's a gap beyond each end of a text.
 pub fn Reading.kind(self, part: Int) -> Kind { @parts.get(part)?.kind else :gap }
 
+// A word's plain letters and digits, and the bytes of the original that it takes up.
+pub data PlacedWord { letters: Text, start: Int, end: Int }
+
+// The words that `Reading.of` sees. A search reads every published answer, so this keeps less, and
+// only looks a character up once.
+pub fn words_in(text: Str) -> List<PlacedWord> {
+  var found = WordsSoFar {}, known = Map<Char, Text>()
+  for (at, character) in unicode.char_indices(text) {
+    end = at + character.utf8_size()
+    if Int(character) < 128 {
+      part = character.lower_ascii()
+      found.add(if part is 'a'..='z' | '0'..='9' { part } else { ' ' }, at, end)
+      continue
+    }
+
+    if not known.has(character) { known[character] = letters_and_spaces(character) }
+    parts = known.get(character) else never
+    for part in parts.chars { found.add(part, at, end) }
+
+    // An accent goes with its letter.
+    if parts.is_empty() and found.is_in_word { found.words[found.words.size - 1].end = end }
+  }
+
+  found.words
+}
+
+data WordsSoFar { words: List<PlacedWord> = [], is_in_word: Bool = false }
+
+fn WordsSoFar.add(edit self, part: Char, start: Int, end: Int) {
+  if part != ' ' {
+    if not @is_in_word { @words.push(PlacedWord { letters: "", start, end }) }
+    edit word = @words[@words.size - 1]
+    word.letters.push_char(part)
+    word.end = end
+  }
+
+  @is_in_word = part != ' '
+}
+
+// A character's plain form, with a space for each gap.
+fn letters_and_spaces(character: Char) -> Text {
+  var form = ""
+  for part in plain_character(character).chars {
+    is_letter = unicode.is_word_char(character) and unicode.is_word_char(part)
+    form.push_char(if is_letter { part } else { ' ' })
+  }
+
+  form
+}
+
 // What a reader sees just before position `at`, passing over accents and invisible characters.
 pub fn kind_before(text: Str, at: Int) -> Kind {
   if is_simple_gap(text.get(at - 1)) { return :gap }
