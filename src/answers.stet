@@ -7,7 +7,7 @@ import ../share/wording { Topic, Wording }
 import ./access
 import ./drafts { Reason }
 import ./saving
-import ./searching
+import ./searching { Score, Sought }
 import ./state { Answer, State }
 
 pub type Search = Text where it.char_count() <= 200, "Search for up to 200 characters."
@@ -16,7 +16,7 @@ pub type Search = Text where it.char_count() <= 200, "Search for up to 200 chara
 pub data Shared { key id: Text, wording: Wording, month: time.Date, helped: Int, helped_me: Bool }
 
 pub data TopicCount { key topic: Topic, count: Int }
-pub type Order = most_helpful | newest
+pub type Order = best_match | most_helpful | newest
 
 // `topics` counts what the search finds under every topic, and `total` under the chosen one.
 pub data Shelf {
@@ -62,6 +62,31 @@ fn newest_first(db: State) -> List<Answer> {
   db.answers.all().values().sorted_by(answer => (-answer.published_at.ms(), answer.public_id[..]))
 }
 
+data Found { answer: Answer, score: Score }
+
+// What a search finds, with the newest first.
+fn found_by(db: State, sought: Sought) -> List<Found> {
+  claim every found in result { is_saved(db, found.answer) }
+
+  var found = List<Found>()
+  for answer in take newest_first(db) {
+    if sought.score(answer.wording) is some(score) { found.push(Found { answer, score }) }
+  }
+
+  found
+}
+
+// Sorts are stable, so each of these leaves its ties in the order before it.
+fn put_in_order(db: State, edit found: List<Found>, order: Order) {
+  if order is not :newest {
+    found.sort_by(it => -db.thanks.count_under(it.answer.public_id))
+  }
+
+  if order is :best_match {
+    found.sort_by(it => (-it.score.terms, -it.score.in_question))
+  }
+}
+
 export query browse(
   user: User,
   db: State,
@@ -74,22 +99,19 @@ export query browse(
     every sent in result.answers { is_published(db, sent) }
   }
 
-  var found = newest_first(db).filter(answer => searching.has_every_word(answer.wording, search))
-  topics = Topic.all.map(it => TopicCount {
-    topic: it,
-    count: found.count(answer => answer.wording.topic == it),
+  var found = found_by(db, Sought.of(search))
+  topics = Topic.all.map(counted => TopicCount {
+    topic: counted,
+    count: found.count(it => it.answer.wording.topic == counted),
   })
 
-  found.retain(answer => topic is none or topic == answer.wording.topic)
-  if order is :most_helpful {
-    found.sort_by(answer => -db.thanks.count_under(answer.public_id))
-  }
-
-  prove every answer in found { is_saved(db, answer) }
+  found.retain(it => topic is none or topic == it.answer.wording.topic)
+  put_in_order(db, edit found, order)
+  prove every it in found { is_saved(db, it.answer) }
   page_count = max(1, found.size.ceil_div(page_size))
   shown_page = page.clamp(1, page_count)
   shown = found[(shown_page - 1) * page_size..min(shown_page * page_size, found.size)]
-  answers = shown.map(answer => shared(db, user, answer))
+  answers = shown.map(it => shared(db, user, it.answer))
   Shelf { answers, topics, total: found.size, page: shown_page, page_count }
 }
 
@@ -99,12 +121,13 @@ export query related(user: User, db: State, typed: Search) -> List<Shared> {
     every sent in result { is_published(db, sent) }
   }
 
-  var scored = newest_first(db).map(answer => (searching.closeness(answer.wording, typed), answer))
-  scored.retain(((score, _)) => score >= 2)
-  scored.sort_by(((score, _)) => -score)
-  prove every (_, answer) in scored { is_saved(db, answer) }
-  scored.truncate(3)
-  scored.map(((_, answer)) => shared(db, user, answer))
+  sought = Sought.of(typed)
+  if sought.is_empty() { return [] }
+  var found = found_by(db, sought)
+  put_in_order(db, edit found, :best_match)
+  prove every it in found { is_saved(db, it.answer) }
+  found.truncate(3)
+  found.map(it => shared(db, user, it.answer))
 }
 
 export query one(user: User, db: State, id: Text) -> Shared {

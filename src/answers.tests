@@ -1,7 +1,7 @@
 import server/scenarios { TestClient, anonymous, wait }
 import ./account { joined }
 import ./main { play }
-import ./office { after_drafting, after_publishing, general, stocked }
+import ./office { after_drafting, after_publishing, everyday, general, lettered, stocked }
 import ./people { invited }
 
 with scenarios
@@ -72,5 +72,72 @@ test "the second page starts where the first ends, and a page that's gone shows 
     }
 
     expect questions(office.priya, search: "12", page: -1) == ["Question 12"]
+  })
+}
+
+// ## Searching
+
+fn letters(answers: [Shared]) -> Text { lettered(answers.map(it => Text(it.wording.question))) }
+
+// The letters of the everyday answers that a search gives.
+pub fn results(reader: TestClient, search: Search, order: Order = :best_match) -> Text {
+  letters(reader.send(Server.answers.browse(search, none, order, 1)).answers)
+}
+
+test "an answer is found by a form of a word, or a part of one, but not by its topic" {
+  play(() => {
+    reader = copy stocked(everyday).priya
+    cases: [(Search, Str)] = [
+      ("sickness", "B"), ("ill", "B"), ("BULLIED", "C"), ("bul", "C"), ("conduct", "C"),
+      ("it", "C"), ("holidays", "D"), ("nótice", "D"), ("notice period", "D"), ("HR", ""),
+      ("pension", ""), ("absence", ""), (" ? ", "DCBA"), ("", "DCBA"),
+    ]
+    for (search, expected) in cases {
+      expect (search, results(reader, search)) == (search, expected)
+    }
+  })
+}
+
+test "the best match has most terms, then most in its question, then most thanks, then is newest" {
+  play(() => {
+    (_, marek) = (stocked(everyday), joined("Marek"))
+    expect results(marek, "can I carry over my leave") == "AD"
+    shelf = marek.send(Server.answers.browse("pay leave", none, :best_match, 1))
+    expect letters(shelf.answers) == "DBA" and shelf.total == 3
+    expect shelf.topics.map(it => it.count) == [1, 1, 0, 0, 0, 0, 1]
+
+    marek.send(Server.answers.set_helped(shelf.answers[2].id, true))
+    expect results(marek, "pay leave") == "DAB" and results(marek, "sick sick leave") == "ABD"
+    expect results(marek, "pay leave", order: :most_helpful) == "ADB"
+    expect results(marek, "pay leave", order: :newest) == "DBA"
+    expect results(marek, "sick lapse") == "BA"
+  })
+}
+
+test "someone who is asking is offered the best three, and none before they've typed a word" {
+  play(() => {
+    reader = copy stocked(everyday).priya
+    cases: [(Search, Str)] = [
+      ("can I carry over my leave", "AD"),
+      ("pay leave adviser", "DBA"),
+      (" ? ", ""),
+      ("", ""),
+    ]
+    for (typed, expected) in cases {
+      expect letters(reader.send(Server.answers.related(typed))) == expected
+    }
+
+    expect results(reader, "pay leave adviser") == "DBAC"
+  })
+}
+
+test "the pages and the counts follow what a search finds, with the best match on the first page" {
+  play(() => {
+    best = Wording { ..general, topic: :pay, question: "Parental pay" }
+    reader = copy stocked([best, everyday[2]] + List.filled(12, general)).priya
+    first = reader.send(Server.answers.browse("parent pay", none, :best_match, 1))
+    expect (first.total, first.page_count, first.answers[0].wording) == (13, 2, best)
+    narrowed = reader.send(Server.answers.browse("parent pay", :leave, :best_match, 2))
+    expect (narrowed.total, narrowed.page, narrowed.topics) == (12, 1, first.topics)
   })
 }

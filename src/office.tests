@@ -63,6 +63,36 @@ pub fn stocked(wordings: [Wording]) -> Office {
   office
 }
 
+// Four answers to search in, which tests call A, B, C and D.
+pub const everyday: List<Wording> = [
+  Wording {
+    topic: :leave,
+    question: "How much annual leave can I carry over?",
+    answer: "Up to five days. They will lapse in March.",
+  },
+  Wording {
+    topic: :pay,
+    question: "What sick pay do I get?",
+    answer: "Full pay for six weeks of illness.",
+  },
+  Wording {
+    topic: :conduct,
+    question: "How do I report bullying?",
+    answer: "Write to any adviser. It counts as misconduct.",
+  },
+  Wording {
+    topic: :general,
+    question: "How much notice do I give?",
+    answer: "Three months. We pay for unused holiday when you leave.",
+  },
+]
+
+// Gives a text such as "AD" for questions of those.
+pub fn lettered(questions: [Text]) -> Text {
+  positions = questions.map(question => everyday.find_where(it => it.question == question))
+  positions.map(at => ["A", "B", "C", "D"][at else panic("not an everyday question")]).join("")
+}
+
 // The conversation as Priya sees it now.
 pub fn Office.thread(self) -> Thread { @priya.send(Server.conversations.thread(@id)) }
 
