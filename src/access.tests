@@ -8,6 +8,7 @@ import ./advisers
 import ./answers
 import ./conversations { Proposal }
 import ./drafts
+import ./groups
 import ./inbox
 import ./main { play }
 import ./office {
@@ -117,6 +118,18 @@ test "a reader can't tell who asked for a published answer, or who advised" with
   })
 }
 
+test "only the team can tell what the groups are, while no answer has their words" with scenarios {
+  set_time_limit(5m)
+  two_worlds.run(play, worlds => {
+    (helen, _) = invited("Helen", :adviser)
+    _ = worlds.secretly(
+      owner: helen,
+      outsiders: [joined("Marek"), anonymous()],
+      () => helen.post_call(Server.groups.add(["holiday", "vacation"])),
+    )
+  })
+}
+
 // ## People who could once read the conversation, and so know its id
 
 test "an adviser learns nothing more once the asker has moved to another" with scenarios {
@@ -188,6 +201,7 @@ fn set_up_users(name: Str) -> Customer {
     (invited("clerk-{name}", :adviser), invited("left-{name}", :adviser))
   id = user.send(Server.conversations.ask("Subject of {name}", "Message of {name}", none))
   clerk.send(Server.advisers.pick_up(id))
+  clerk.send(Server.groups.add(["holiday", "leave of {name}"]))
   go_through_every_step(
     Office { priya: copy user, helen: copy clerk, helen_id: clerk_id, id },
     name,
@@ -205,6 +219,7 @@ fn set_up_users(name: Str) -> Customer {
     staff_only: [
       "/_calls/people/*", "/_calls/inbox/desk", "/_calls/advisers/pick_up",
       "/_calls/answers/retire", "/_calls/drafts/propose", "/_calls/drafts/withdraw",
+      "/_calls/groups/*",
     ],
     refused: [(signed_out, "/_calls/account/me"), (clerk, only_for_admins)],
     leavers: [(leaver, admin.new_call(Server.people.set_disabled(leaver_id, true)))],

@@ -16,7 +16,8 @@ const tested: List<Text> = [
   "conversations/ask", "inbox/asked", "inbox/desk", "inbox/attention", "advisers/list",
   "account/me", "account/join", "account/sign_in", "account/change_password", "people/list",
   "people/invite", "people/withdraw", "people/set_role", "people/rename", "people/set_disabled",
-  "reset/send_link", "reset/set_password", "sign_out", "session", "live",
+  "reset/send_link", "reset/set_password", "sign_out", "session", "live", "groups/list",
+  "groups/add", "groups/change", "groups/remove",
 ]
 
 test "a new export isn't left out of the privacy proofs unnoticed" with scenarios {

@@ -7,6 +7,7 @@ import ./advisers
 import ./answers
 import ./conversations
 import ./drafts
+import ./groups
 import ./inbox
 import ./nudges
 import ./people
@@ -27,6 +28,7 @@ pub fn add(edit router: backend.Router) {
   answers.add_routes(edit router)
   conversations.add_routes(edit router)
   drafts.add_routes(edit router)
+  groups.add_routes(edit router)
   inbox.add_routes(edit router)
   people.add_routes(edit router)
   reset.add_routes(edit router)

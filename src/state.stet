@@ -76,6 +76,13 @@ pub AnswerIndexes is store.Indexes<Text, Answer> {
   }
 }
 
+pub const max_groups = 100
+
+pub type Phrase = Text where it.char_count() <= 40
+
+// A group of words or phrases that mean the same to a search.
+pub data Synonyms { entries: List<Phrase> } where 2 <= entries.size <= 10
+
 // The owner of each private row is the id of its conversation.
 pub type State {
   // By user id. Show these to others. Only the team may see an email address.
@@ -93,6 +100,7 @@ pub type State {
   // The conversation that each take-down link is for, by the hash of its secret.
   pub links: store.Table<Hash, Text> = store.Table(),
   pub last_link_use: LastUse = LastUse(),
+  pub groups: store.Table<Text, Synonyms> = store.Table(),  // by id
 }
 
 pub State is store.Tables
@@ -206,5 +214,11 @@ pub State is saved_state.Stored {
       state_rules.only_its_people_write(before, after, actor_id, is_adviser),
     )
     proved require kept_outsiders_out
+
+    kept_groups = tx.keeps_rule(
+      "only an adviser changes the groups",
+      after.groups.all_changes(before.groups, (_, _, _) => is_adviser),
+    )
+    proved require kept_groups
   }
 }

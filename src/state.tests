@@ -29,6 +29,15 @@ fn state_with(conversation: Conversation) -> State {
   db
 }
 
+test "only an adviser changes the groups" {
+  var start = State {}
+  start.groups.put("leave", Synonyms { entries: ["holiday", "vacation"] })
+  other = Synonyms { entries: ["pay", "salary"] }
+  (user_id, expected) = each(("helen", ""), ("priya", "only an adviser changes the groups"))
+  expect broken_rule(user_id, start, db => db.groups.put(each("leave", "pay"), other)) == expected
+  expect broken_rule(user_id, start, db => db.groups.remove("leave")) == expected
+}
+
 test "nobody asks in someone else's name" {
   rule = "nobody asks in someone else's name"
   expect broken_rule("priya", State {}, db => save(edit db, question)) == ""
