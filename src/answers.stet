@@ -62,6 +62,8 @@ fn newest_first(db: State) -> List<Answer> {
   db.answers.all().values().sorted_by(answer => (-answer.published_at.ms(), answer.public_id[..]))
 }
 
+fn sought_in(db: State, typed: Str) -> Sought { Sought.of(typed, db.groups.all().values()) }
+
 data Found { answer: Answer, score: Score }
 
 // What a search finds, with the newest first.
@@ -99,7 +101,7 @@ export query browse(
     every sent in result.answers { is_published(db, sent) }
   }
 
-  var found = found_by(db, Sought.of(search))
+  var found = found_by(db, sought_in(db, search))
   topics = Topic.all.map(counted => TopicCount {
     topic: counted,
     count: found.count(it => it.answer.wording.topic == counted),
@@ -121,7 +123,7 @@ export query related(user: User, db: State, typed: Search) -> List<Shared> {
     every sent in result { is_published(db, sent) }
   }
 
-  sought = Sought.of(typed)
+  sought = sought_in(db, typed)
   if sought.is_empty() { return [] }
   var found = found_by(db, sought)
   put_in_order(db, edit found, :best_match)

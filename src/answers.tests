@@ -1,8 +1,10 @@
-import server/scenarios { TestClient, anonymous, wait }
+import server/scenarios { TestClient, anonymous, kill, start, wait }
 import ./account { joined }
+import ./groups { first_seen }
 import ./main { play }
-import ./office { after_drafting, after_publishing, everyday, general, lettered, stocked }
+import ./office { Office, after_drafting, after_publishing, everyday, general, lettered, stocked }
 import ./people { invited }
+import ./inbox
 
 with scenarios
 
@@ -139,5 +141,47 @@ test "the pages and the counts follow what a search finds, with the best match o
     expect (first.total, first.page_count, first.answers[0].wording) == (13, 2, best)
     narrowed = reader.send(Server.answers.browse("parent pay", :leave, :best_match, 2))
     expect (narrowed.total, narrowed.page, narrowed.topics) == (12, 1, first.topics)
+  })
+}
+
+test "a group applies at once and after a restart, until it's removed" {
+  play(() => {
+    (office, (omar, _)) = (stocked(everyday), invited("Omar", :adviser))
+    office.helen.send(Server.groups.add(["holiday", "annual leave", "vacation"]))
+    office.helen.send(Server.groups.add(["vacation", "PTO"]))
+    expect letters(office.priya.send(Server.answers.related("holidays"))) == "AD"
+    kill()
+    start([])
+    cases: [(Search, Str)] = [
+      ("holidays", "AD"), ("vacations", "AD"), ("annual", "A"), ("PTO", ""), ("vaca", ""),
+    ]
+    for (search, expected) in cases {
+      expect (search, results(office.priya, search)) == (search, expected)
+    }
+
+    omar.send(Server.groups.remove(first_seen(omar)))
+    expect results(office.priya, "holidays") == "D"
+  })
+}
+
+test "a search sees nothing of a conversation, not even its forbidden words" {
+  play(() => {
+    office = stocked(everyday)
+    asked = office.priya.send(Server.inbox.asked())
+    behind_a = Office { ..office, id: asked.first_where(it => it.subject != "More")?.id else never }
+    expect behind_a.thread().posts[0].event is :said(message) and message.contains("Leeds")
+    behind_a.propose(Wording { ..everyday[0], answer: "Take a sabbatical." })
+    for search in ["Leeds", "Priya", "sabbatical"] {
+      expect results(office.helen, Search.of(Text(search)) else never) == ""
+    }
+
+    office.helen.send(Server.groups.add(["holiday", "annual leave", "vacation"]))
+    office.priya.send(Server.drafts.change_words(behind_a.id, ["vacation"], []))
+    expect results(office.helen, "vacation") == "AD"
+    reply = joined("Marek").post_call(Server.answers.browse("vacation", none, :best_match, 1))
+    expect reply.contains("annual leave") and not reply.contains("vacation")
+
+    anonymous().send(Server.drafts.take_down_by_link(behind_a.new_link()))
+    expect results(office.helen, "vacation") == "D"
   })
 }

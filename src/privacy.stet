@@ -167,8 +167,8 @@ fn PublicCall.make(self, user: User, edit db: State, edit tx: Tx) -> PublicReply
   }
 }
 
-// The two worlds share only their answers and thanks. So no reply depends on who asked or advised,
-// on anyone's name, or on anything in a conversation.
+// The two worlds share only their answers, thanks and groups. So no reply depends on who asked or
+// advised, on anyone's name, or on anything in a conversation, such as its forbidden words.
 pub fn answers_give_nobody_away(
   edit db: State,
   edit other: State,
@@ -180,6 +180,7 @@ pub fn answers_give_nobody_away(
 
   other.answers = copy db.answers
   other.thanks = copy db.thanks
+  other.groups = copy db.groups
   first = outcome(() => call.make(user, edit db, edit tx))
   second = outcome(() => call.make(user, edit other, edit tx))
   proof_only(identical(first, second))

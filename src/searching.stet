@@ -1,6 +1,7 @@
 // Matching what someone types against the published answers.
 import ../share/reading { PlacedWord, words_in }
 import ../share/wording { Wording }
+import ./state { Synonyms }
 
 // ## Words
 
@@ -29,18 +30,21 @@ fn stems_of(word: Str) -> List<Text> {
   stems
 }
 
-// A word with all of its forms, which are listed once so that each comparison is quick.
-data Forms { word: Text, all: List<Text> }
+// A word with all of its forms, which are listed once so that each comparison is quick. They all
+// begin with `root`.
+data Forms { word: Text, root: Text, all: List<Text> }
 
 fn Forms.of(word: Str) -> Forms {
   stems = stems_of(word)
-  long_stems = stems.filter(stem => stem.char_count() >= 3)
-  Forms { word, all: stems + long_stems.flat_map(stem => endings.map(it => Text("{stem}{it}"))) }
+  var all = Set.of(stems)
+  for stem in stems.filter(it => it.char_count() >= 3) {
+    for ending in endings { all.add("{stem}{ending}") }
+  }
+
+  Forms { word, root: stems.min() else never, all: all.keys() }
 }
 
-fn Forms.has(self, other: Str) -> Bool {
-  other.get(0) == @word.get(0) and @all.any(form => form == other)
-}
+fn Forms.has(self, other: Str) -> Bool { other.starts_with(@root) and @all.any(it => it == other) }
 
 // Without the exception, "ill" would find "will", and "HR" would find "three".
 fn matches(term: Forms, word: Str) -> Bool {
@@ -53,17 +57,82 @@ fn matches(term: Forms, word: Str) -> Bool {
   is_inside or term.has(word)
 }
 
+// ## Texts
+
+// A text's words, and the positions among them of each different one.
+data Passage { words: List<PlacedWord>, positions: Map<Text, List<Int>> }
+
+fn Passage.of(text: Str) -> Passage {
+  var found = Passage { words: words_in(text), positions: Map() }
+  for at, word in found.words { found.positions.get_or_insert(word.letters, []).push(at) }
+  found
+}
+
+fn Passage.has_term(self, term: Forms) -> Bool { @positions.any((word, _) => matches(term, word)) }
+
+// An entry of a group, word by word.
+type Entry = List<Forms>
+
+fn Passage.has_entry(self, entry: Entry) -> Bool { not @starts_of(entry).is_empty() }
+
+// Each position from which forms of the entry's words stand in a row. There can be 1,000 entries to
+// try, so this only looks round the word that the text has least often.
+fn Passage.starts_of(self, entry: Entry) -> List<Int> {
+  counts = entry.map(word => word.all.sum(form => @positions.get(form)?.size else 0))
+  rarest = counts.find(counts.min() else return []) else never
+  var starts = List<Int>()
+  for form in entry[rarest].all {
+    for at in @positions.get(form) else continue {
+      if @has_at(entry, at - rarest) { starts.push(at - rarest) }
+    }
+  }
+
+  starts
+}
+
+fn Passage.has_at(self, entry: Entry, start: Int) -> Bool {
+  for i, forms in entry {
+    if not forms.has((@words.get(start + i) else return false).letters) { return false }
+  }
+
+  true
+}
+
 // ## Searches
 
-// A search that's ready to be tried on many answers.
-pub type Sought { terms: List<Forms> }
+// A group that the search has an entry of. Where a text has any of its entries, `terms` all match.
+data Link { entries: List<Entry>, terms: Set<Text> }
 
-pub fn Sought.of(typed: Str) -> Sought {
-  var seen = Set<Text>()
-  words = words_in(typed).map(word => copy word.letters).filter(word => seen.add(word))
+fn link_to(group: Synonyms, search: Passage, terms: [Text]) -> Link? {
+  entries = group.entries.map(entry => words_in(entry).map(word => Forms.of(word.letters)))
+  var typed = Set<Text>()
+  for entry in entries {
+    for start in search.starts_of(entry) {
+      for word in search.words[start..start + entry.size] { typed.add(word.letters) }
+    }
+  }
+
+  linked = terms.filter(term => typed.has(term))
+  if linked.is_empty() { none } else { Link { entries, terms: Set.of(linked) } }
+}
+
+fn terms_of(search: Passage) -> List<Text> {
+  words = search.positions.keys()
   telling = words.filter(word => is_telling(word))
-  terms = if telling.is_empty() { words } else { telling }
-  Sought { terms: terms.map(term => Forms.of(term)) }
+  if telling.is_empty() { words } else { telling }
+}
+
+// A search that's ready to be tried on many answers.
+pub type Sought { terms: List<Forms>, links: List<Link> }
+
+pub fn Sought.of(typed: Str, groups: [Synonyms]) -> Sought {
+  search = Passage.of(typed)
+  terms = terms_of(search)
+  if terms.is_empty() { return Sought { terms: [], links: [] } }
+  Sought {
+    terms: terms.map(term => Forms.of(term)),
+    links: groups.filter_map(group => link_to(group, search, terms)),
+  }
 }
 
 // Text with no words is no search.
@@ -75,10 +144,17 @@ pub data Score { terms: Int = 0, in_question: Int = 0 }
 // This is none if the wording isn't found. With no search, everything is.
 pub fn Sought.score(self, wording: Wording) -> Score? {
   if @is_empty() { return Score {} }
-  (question, answer) = (words_in(wording.question), words_in(wording.answer))
-  matched = @terms.filter(term => is_in(term, question) or is_in(term, answer))
-  if matched.is_empty() { return none }
-  Score { terms: matched.size, in_question: matched.count(term => is_in(term, question)) }
+  in_question = @terms_in(Passage.of(wording.question))
+  only_in_answer = @terms_in(Passage.of(wording.answer)).filter(term => not in_question.has(term))
+  if in_question.is_empty() and only_in_answer.is_empty() { return none }
+  Score { terms: in_question.size + only_in_answer.size, in_question: in_question.size }
 }
 
-fn is_in(term: Forms, words: [PlacedWord]) -> Bool { words.any(it => matches(term, it.letters)) }
+fn Sought.terms_in(self, text: Passage) -> List<Text> {
+  linked = @links
+    .filter(link => link.entries.any(entry => text.has_entry(entry)))
+    .map(link => copy link.terms)
+  @terms
+    .filter(term => text.has_term(term) or linked.any(terms => terms.has(term.word)))
+    .map(term => copy term.word)
+}

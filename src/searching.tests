@@ -1,6 +1,6 @@
 import random
 
-fn terms_of(typed: Str) -> List<Text> { Sought.of(typed).terms.map(term => copy term.word) }
+fn terms_for(typed: Str) -> List<Text> { terms_of(Passage.of(typed)) }
 
 fn saying(answer: Str) -> Wording {
   Wording {
@@ -10,18 +10,26 @@ fn saying(answer: Str) -> Wording {
   }
 }
 
-fn finds(typed: Str, answer: Str) -> Bool { Sought.of(typed).score(saying(answer)) is not none }
+fn group_of(entries: [Text]) -> Synonyms {
+  require 2 <= entries.size <= 10
+
+  Synonyms { entries: entries.map(entry => state.Phrase.of(entry) else never) }
+}
+
+fn finds(typed: Str, answer: Str, groups: [Synonyms] = []) -> Bool {
+  Sought.of(typed, groups).score(saying(answer)) is not none
+}
 
 test "the terms are a search's different words, less the common ones unless that's all of them" {
-  expect terms_of("Can I carry over my leave? LEAVE!") == ["carry", "over", "leave"]
-  expect terms_of("a carer's 5 ж") == ["carer", "5", "ж"]
-  expect terms_of("Is it? It is, I") == ["is", "it", "i"] and terms_of(each("", " ? ")).is_empty()
+  expect terms_for("Can I carry over my leave? LEAVE!") == ["carry", "over", "leave"]
+  expect terms_for("a carer's 5 ж") == ["carer", "5", "ж"]
+  expect terms_for("Is it? It is, I") == ["is", "it", "i"] and terms_for(each("", " ? ")).is_empty()
 
   skipped = """
     about after and are can does for from get have how need not should take that the this was what
     when where who why will with you am an as at be by do if in is it me my of on or to we
     """
-  expect terms_of("{skipped} pay") == ["pay"] and common_words.size == 45
+  expect terms_for("{skipped} pay") == ["pay"] and common_words.size == 45
 }
 
 test "a term finds its forms, which share three letters or more" {
@@ -47,7 +55,29 @@ test "a term finds a word that contains it, but a short one has to begin it" {
 
 test "the limits of searching are as README.md gives them" {
   expect not finds("pay", "paid") and not finds("pregnent", "pregnant")
+  expect finds("pay", "paid", groups: [group_of(["pay", "paid"])])
   expect not finds("Urlaubstagen", "Urlaubstage")
+}
+
+test "a group links forms of whole entries, in a row, and groups don't chain" {
+  groups = [group_of(["holiday", "annual leave", "vacation"]), group_of(["vacation", "PTO"])]
+  expect finds(each("holidays", "my vacation"), "Annual-leaves", groups: groups)
+  expect finds("vacation", "PTO", groups: groups)
+    and finds("annual leave", "holiday", groups: groups)
+  expect not finds("holiday", each("leave annual", "annual sick leave", "PTO"), groups: groups)
+  expect not finds(
+    each("annual", "leave annual", "annual a leave", "vaca"),
+    "holiday",
+    groups: groups,
+  )
+}
+
+test "a common word in an entry has to be there, but only counts if it's a term" {
+  groups = [group_of(["work from home", "WFH"]), group_of(["IT", "computers"])]
+  expect Sought.of("can I work from home", groups).score(saying("WFH"))?.terms == 2
+  expect not finds("work home", "WFH", groups: groups)
+  expect finds("IT", "computers", groups: groups)
+    and not finds("IT help", "computers", groups: groups)
 }
 
 // ## A slow model, which is written from the ticket and uses none of the code
@@ -83,10 +113,36 @@ fn model_terms(search: [Text]) -> List<Text> {
   if left.is_empty() { different } else { left }
 }
 
-fn model_score(search: [Text], question: [Text], answer: [Text]) -> Score? {
+// A group's entries, word by word.
+type ModelGroup = List<List<Text>>
+
+// The positions of the words that make up the entry, wherever the text has it.
+fn covered_by(entry: [Text], text: [Text]) -> List<Int> {
+  var covered = List<Int>()
+  for start in 0..=text.size - entry.size {
+    positions = List.filled_by(entry.size, i => start + i)
+    if positions.all(at => are_forms(entry[at - start], text[at])) { covered += positions }
+  }
+
+  covered
+}
+
+// The positions of the words that a term matches in a text.
+fn matched_by(term: Str, search: [Text], groups: [ModelGroup], text: [Text]) -> List<Int> {
+  var matched = List.filled_by(text.size, at => at).filter(at => model_matches(term, text[at]))
+  for group in groups {
+    if group.any(entry => covered_by(entry, search).any(at => search[at] == term)) {
+      matched += group.flat_map(entry => covered_by(entry, text))
+    }
+  }
+
+  matched
+}
+
+fn model_score(search: [Text], groups: [ModelGroup], question: [Text], answer: [Text]) -> Score? {
   terms = model_terms(search)
-  in_question = terms.filter(term => question.any(word => model_matches(term, word)))
-  in_answer = terms.filter(term => answer.any(word => model_matches(term, word)))
+  in_question = terms.filter(term => not matched_by(term, search, groups, question).is_empty())
+  in_answer = terms.filter(term => not matched_by(term, search, groups, answer).is_empty())
   matched = terms.count(term => in_question.has(term) or in_answer.has(term))
   if matched == 0 and not search.is_empty() { return none }
   Score { terms: matched, in_question: in_question.size }
@@ -118,13 +174,38 @@ fn wording_of(edit rng: random.Rng, question: [Text], answer: [Text]) -> Wording
   }
 }
 
-test "a search finds and scores just as the model does" (seed: u32) {
+// An entry is often a run of words from one of the texts, with perhaps one of them changed.
+fn drawn_entry(edit rng: random.Rng, texts: [List<Text>]) -> List<Text> {
+  text = texts[rng.below(texts.size)]
+  if text.is_empty() { return drawn_words(edit rng, 1, 2) }
+  start = rng.below(text.size)
+  var entry: List<Text> = text[start..min(text.size, start + 1 + rng.below(3))]
+  if rng.below(2) == 0 {
+    entry[rng.below(entry.size)] = vocabulary[rng.below(vocabulary.size)]
+  }
+
+  entry
+}
+
+test "a search finds and scores just as the model does, and one more group loses nothing" (
+  seed: u32,
+) {
   var rng = random.new(seed)
   for _ in 0..50 {
     search = drawn_words(edit rng, 0, 4)
     (question, answer) = (drawn_words(edit rng, 0, 4), drawn_words(edit rng, 0, 6))
+    texts = [search, question, answer]
+    groups = List.filled_by(rng.below(4), _ => {
+      List.filled_by(2 + rng.below(2), _ => drawn_entry(edit rng, texts))
+    })
+
     (typed, published) = (written(edit rng, search), wording_of(edit rng, question, answer))
-    expect (typed, published, Sought.of(typed).score(published))
-      == (typed, published, model_score(search, question, answer))
+    saved = groups.map(group => group_of(group.map(entry => written(edit rng, entry))))
+    score = Sought.of(typed, saved).score(published)
+    expect (typed, saved, published, score)
+      == (typed, saved, published, model_score(search, groups, question, answer))
+    if saved is [_, ..] and Sought.of(typed, saved[1..]).score(published) is some(without) {
+      expect score is some(kept) and kept.terms >= without.terms
+    }
   }
 }
