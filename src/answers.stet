@@ -3,6 +3,7 @@
 import calls { Seen }
 import time
 import server/backend { Tx, User }
+import ../share/highlights { Highlights }
 import ../share/wording { Topic, Wording }
 import ./access
 import ./drafts { Reason }
@@ -13,7 +14,14 @@ import ./state { Answer, State }
 pub type Search = Text where it.char_count() <= 200, "Search for up to 200 characters."
 
 // `month` is the first day of the month, since the very day might show who had asked.
-pub data Shared { key id: Text, wording: Wording, month: time.Date, helped: Int, helped_me: Bool }
+pub data Shared {
+  key id: Text,
+  wording: Wording,
+  month: time.Date,
+  helped: Int,
+  helped_me: Bool,
+  highlights: Highlights,
+}
 
 pub data TopicCount { key topic: Topic, count: Int }
 pub type Order = best_match | most_helpful | newest
@@ -29,7 +37,7 @@ pub data Shelf {
 
 const page_size = 12
 
-fn shared(db: State, user: User, answer: Answer) -> Shared {
+fn shared(db: State, user: User, answer: Answer, highlights: Highlights = Highlights {}) -> Shared {
   claim if is_saved(db, answer) { is_published(db, result) }
 
   day = time.date(answer.published_at)
@@ -39,6 +47,7 @@ fn shared(db: State, user: User, answer: Answer) -> Shared {
     month: day.plus_days(1 - day.day) else panic("every month has a first day"),
     helped: db.thanks.count_under(answer.public_id),
     helped_me: db.thanks.has((answer.public_id, user.id)),
+    highlights,
   }
 }
 
@@ -101,7 +110,8 @@ export query browse(
     every sent in result.answers { is_published(db, sent) }
   }
 
-  var found = found_by(db, sought_in(db, search))
+  sought = sought_in(db, search)
+  var found = found_by(db, sought)
   topics = Topic.all.map(counted => TopicCount {
     topic: counted,
     count: found.count(it => it.answer.wording.topic == counted),
@@ -113,7 +123,8 @@ export query browse(
   page_count = max(1, found.size.ceil_div(page_size))
   shown_page = page.clamp(1, page_count)
   shown = found[(shown_page - 1) * page_size..min(shown_page * page_size, found.size)]
-  answers = shown.map(it => shared(db, user, it.answer))
+  answers =
+    shown.map(it => shared(db, user, it.answer, highlights: sought.highlights(it.answer.wording)))
   Shelf { answers, topics, total: found.size, page: shown_page, page_count }
 }
 

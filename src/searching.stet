@@ -1,4 +1,5 @@
 // Matching what someone types against the published answers.
+import ../share/highlights { Highlights, Span }
 import ../share/reading { PlacedWord, words_in }
 import ../share/wording { Wording }
 import ./state { Synonyms }
@@ -157,4 +158,36 @@ fn Sought.terms_in(self, text: Passage) -> List<Text> {
   @terms
     .filter(term => text.has_term(term) or linked.any(terms => terms.has(term.word)))
     .map(term => copy term.word)
+}
+
+pub fn Sought.highlights(self, wording: Wording) -> Highlights {
+  if @is_empty() { return Highlights {} }
+  Highlights {
+    question: @spans_in(Passage.of(wording.question)),
+    answer: @spans_in(Passage.of(wording.answer)),
+  }
+}
+
+// An entry of several words has one span, and so do any that overlap.
+fn Sought.spans_in(self, text: Passage) -> List<Span> {
+  // How many words the longest match from each position has.
+  var lengths = text.words.map(word => Int(@terms.any(term => matches(term, word.letters))))
+  for link in @links {
+    for entry in link.entries {
+      for start in text.starts_of(entry) { lengths[start] = max(lengths[start], entry.size) }
+    }
+  }
+
+  var spans = List<Span>()
+  for at, length in lengths {
+    if length == 0 { continue }
+    span = Span { start: text.words[at].start, end: text.words[at + length - 1].end }
+    if edit spans.last() is some(last) and span.start < last.end {
+      last.end = max(last.end, span.end)
+    } else {
+      spans.push(span)
+    }
+  }
+
+  spans
 }

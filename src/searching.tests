@@ -1,4 +1,5 @@
 import random
+import ../share/highlights { bracketed, whole }
 
 fn terms_for(typed: Str) -> List<Text> { terms_of(Passage.of(typed)) }
 
@@ -78,6 +79,24 @@ test "a common word in an entry has to be there, but only counts if it's a term"
   expect not finds("work home", "WFH", groups: groups)
   expect finds("IT", "computers", groups: groups)
     and not finds("IT help", "computers", groups: groups)
+}
+
+fn highlighted(typed: Str, answer: Str, groups: [Synonyms] = []) -> Text {
+  bracketed(whole(answer, Sought.of(typed, groups).highlights(saying(answer)).answer))
+}
+
+test "each word that matched is highlighted whole, and each entry as one" {
+  expect highlighted("the ill conduct", "The Íllness, misconduct will.")
+    == "The [Íllness], [misconduct] will."
+  groups = [group_of(["holiday", "annual leave", "leave year"])]
+  expect highlighted("holiday", "Annual  leave, not sick leave.", groups: groups)
+    == "[Annual  leave], not sick leave."
+  expect highlighted("holiday annual", "An annual leave year holiday", groups: groups)
+    == "An [annual leave year] [holiday]"
+  expect highlighted(" ? ", "Is it?") == "Is it?"
+
+  // This one character is read as four words.
+  expect highlighted("ﷺ", "a ﷺ b") == "a [ﷺ] b"
 }
 
 // ## A slow model, which is written from the ticket and uses none of the code
@@ -187,7 +206,7 @@ fn drawn_entry(edit rng: random.Rng, texts: [List<Text>]) -> List<Text> {
   entry
 }
 
-test "a search finds and scores just as the model does, and one more group loses nothing" (
+test "a search finds, scores and highlights as the model does, and a group loses nothing" (
   seed: u32,
 ) {
   var rng = random.new(seed)
@@ -204,6 +223,13 @@ test "a search finds and scores just as the model does, and one more group loses
     score = Sought.of(typed, saved).score(published)
     expect (typed, saved, published, score)
       == (typed, saved, published, model_score(search, groups, question, answer))
+
+    spans = Sought.of(typed, saved).highlights(published).answer
+    matched = model_terms(search).flat_map(term => matched_by(term, search, groups, answer))
+    for at, word in words_in(published.answer) {
+      expect spans.any(it => it.start <= word.start and word.end <= it.end) == matched.has(at)
+    }
+
     if saved is [_, ..] and Sought.of(typed, saved[1..]).score(published) is some(without) {
       expect score is some(kept) and kept.terms >= without.terms
     }
