@@ -7,6 +7,7 @@ import ../../src/account
 import ../../src/answers { Shared }
 import ./answer_parts { Byline, TopicBadge }
 import ./reason_dialog { ReasonDialog }
+import ./searches
 import ./shell { Shell }
 
 view AnswerScreen(id: Text) at "/answers/{id}" in Shell {
@@ -15,7 +16,16 @@ view AnswerScreen(id: Text) at "/answers/{id}" in Shell {
 
   <title>{@answer.wording.question}</title>
   <div class="reading stack">
-    <a class="back" href="/"><Icon name={icons.arrow_left}/>"All answers"</a>
+    <div class="row">
+      if searches.last_shown is some(number) {
+        <button class="plain back" on.click={router.return_to("/?memo={number}")}>
+          <Icon name={icons.arrow_left}/>"Back to your search"
+        </button>
+        <a class="back end" href="/">"All answers"</a>
+      } else {
+        <a class="back" href="/"><Icon name={icons.arrow_left}/>"All answers"</a>
+      }
+    </div>
     <article class="card wording">
       <div class="row"><TopicBadge topic={@answer.wording.topic}/><Byline answer={@answer}/></div>
       <h1>{@answer.wording.question}</h1>

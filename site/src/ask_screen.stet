@@ -4,11 +4,14 @@ import router
 import ../../src/advisers { Adviser }
 import ../../src/answers { Search }
 import ../../src/conversations
+import ./searches
 import ./shell { Shell }
 
-view AskScreen() at "/ask" in Shell {
+// The subject starts as the search that `memo` stands for.
+view AskScreen(memo: Int? = none) at "/ask" in Shell {
   live team = await Server.advisers.list()
-  var subject = ""
+  live searched = Text(searches.recall(memo).search.first_chars(120))
+  var typed: Text? = none
 
   <title>"Ask privately"</title>
   <header>
@@ -36,7 +39,8 @@ view AskScreen() at "/ask" in Shell {
             maxlength="120"
             autocomplete="off"
             required
-            on.input={@subject = value}
+            value={@searched}
+            on.input={@typed = value}
           />
         </label>
       </div>
@@ -47,7 +51,7 @@ view AskScreen() at "/ask" in Shell {
       <button class="primary"><Icon name={icons.lock}/>"Send privately"</button>
     </form>
     <aside>
-      <Related subject={@subject}/>
+      <Related subject={@typed else @searched}/>
       <WhatHappensNext/>
     </aside>
   </div>
