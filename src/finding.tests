@@ -5,6 +5,7 @@ import ../share/wording { Wording }
 import ./account { joined, sign_in_by_form }
 import ./answers
 import ./drafts
+import ./groups
 import ./inbox
 import ./main { play }
 import ./office { everyday, general, lettered, stocked }
@@ -133,6 +134,44 @@ test "a search that can't be made says so, and doesn't show an earlier one's res
     expect cards(tab) == "" and tab.count(css("main .alert.danger")) == 1
     tab.set_network(:ok)
     expect becomes_true(30s, () => cards(tab) == "C")
+  })
+}
+
+// ## Highlights
+
+test "a card highlights the words that matched, and not the one that was typed for them" {
+  play(() => {
+    office = stocked(everyday)
+    tab = joined("Marek").open_tab("/")
+    expect tab.count(css("mark")) == 0
+    tab.type(search_box, "sickness pay")
+    expect tab.texts(css("mark")) == ["sick", "pay", "pay", "pay"]
+
+    tab.type(search_box, each("holidays", "vacations", "vacation"))
+    office.helen.send(Server.groups.add(["holiday", "annual leave", "vacation"]))
+    expect becomes_true(3s, () => cards(tab) == "AD")
+    expect tab.texts(css("h3 mark")) == ["annual leave"] and tab.texts(css("p mark")) == ["holiday"]
+    expect tab.texts(css(".answer-card p")) == [everyday[0].answer, everyday[3].answer]
+  })
+}
+
+test "a match at the end of the longest answer is in sight on a phone" {
+  play(() => {
+    last = "Time off to serve on a jury is paid."
+    long = Wording { ..general, answer: "{"Ask us first. ".repeat(354)}Really. {last}" }
+    expect long.answer.char_count() == 5_000
+    _ = stocked(everyday + [long])
+    tab = joined("Marek").open_tab("/")
+    tab.resize(320, 800)
+    tab.type(search_box, "jury duty")
+    expect tab.texts(css("h3")) == [long.question] and tab.texts(css("mark")) == ["jury"]
+    expect tab.texts(css(".answer-card p")) == ["…Ask us first. Ask us first. Really. {last}"]
+
+    (mark, card) = (tab.bounding_box(css("mark")), tab.bounding_box(css(".answer-card p")))
+    expect card.y <= mark.y and mark.y + mark.height <= card.y + card.height
+    expect not tab.overflows_horizontally(css("main"))
+    tab.click(long.question)
+    expect tab.texts(css(".written")) == [long.answer]
   })
 }
 

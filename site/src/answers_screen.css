@@ -25,7 +25,9 @@ select { width: auto }
 .answer-card h3 { font: 700 1.25rem/1.25 var(--font-heading) }
 .answer-card a { color: inherit; text-decoration: none }
 .answer-card a::after { content: ""; position: absolute; inset: 0 }
-.answer-card p { display: -webkit-box; -webkit-box-orient: vertical; -webkit-line-clamp: 2; overflow: hidden; color: var(--muted-foreground) }
+.answer-card p { color: var(--muted-foreground) }
+.two-lines { display: -webkit-box; -webkit-box-orient: vertical; -webkit-line-clamp: 2; overflow: hidden }
+mark { border-radius: 3px; background: light-dark(#fdeeb3, #57470f); color: var(--foreground) }
 
 @media (width < 48rem) {
   .library { grid-template-columns: minmax(0, 1fr) }

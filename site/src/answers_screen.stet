@@ -2,6 +2,7 @@
 import calls
 import icons { Icon }
 import extra/data_table/pagination { Pagination }
+import ../../share/highlights { Excerpt }
 import ../../share/reading { words_in }
 import ../../share/wording { Topic }
 import ../../src/answers { Order, Search, Shared, Shelf, TopicCount }
@@ -169,9 +170,22 @@ view TopicFilter(counts: List<TopicCount>, chosen: Topic?, on.choose: Topic?) {
 }
 
 view AnswerCard(answer: Shared) {
+  live question = highlights.whole(answer.wording.question, answer.highlights.question)
+  live excerpt = highlights.around_first(answer.wording.answer, answer.highlights.answer)
+
   <article class="card answer-card">
-    <h3><a href="/answers/{answer.id}">{answer.wording.question}</a></h3>
-    <p>{answer.wording.answer}</p>
+    <h3><a href="/answers/{answer.id}"><Highlighted shown={@question}/></a></h3>
+
+    // A phone's two lines might hide the match, so an excerpt takes as many as it needs.
+    <p class.two-lines={answer.highlights.answer.is_empty()}><Highlighted shown={@excerpt}/></p>
     <div class="row"><TopicBadge topic={answer.wording.topic}/><Byline answer={answer}/></div>
   </article>
+}
+
+view Highlighted(shown: Excerpt) {
+  if shown.is_cut_before { "…" }
+  for i, piece in shown.pieces key i {
+    if piece.is_match { <mark>{piece.text}</mark> } else { {piece.text} }
+  }
+  if shown.is_cut_after { "…" }
 }
