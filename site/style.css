@@ -18,8 +18,9 @@ h2 { font: 700 1.3rem/1.25 var(--font-heading) }
 
 .brand { display: inline-flex; gap: 0.5rem; align-items: center; color: var(--primary-text); font: 700 1.25rem var(--font-heading); text-decoration: none; white-space: nowrap }
 .count { min-width: 1.25rem; padding-inline: 0.35rem; border-radius: 1rem; background: var(--primary); color: var(--primary-foreground); font-size: 0.75rem; font-weight: 700; line-height: 1.25rem; text-align: center }
-@media (width < 66rem) { .roomy-only { display: none } }
-@media (48rem <= width < 56rem) { nav > a > svg { display: none } }
+@media (width < 74rem) { .roomy-only { display: none } }
+@media (48rem <= width < 62rem) { nav > a > svg { display: none } }
+@media (48rem < width < 54rem) { .shell > header nav > a { gap: 0.25rem; padding-inline: 0.3rem; font-size: 0.875rem } }
 @media (width < 48rem) {
   nav > a { position: relative }
   .count { position: absolute; inset-block-start: 0.15rem; inset-inline-start: calc(50% + 0.5rem) }

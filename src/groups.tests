@@ -1,10 +1,11 @@
 import tasks
-import server/scenarios { TestClient, anonymous, kill, start }
+import test_tabs { BrowserTab, css }
+import server/scenarios { TestClient, anonymous, becomes_true, kill, start, wait }
 import ./account { joined, signed_in }
 import ./main { play }
 import ./people { invited }
 
-with scenarios
+with scenarios, test_tabs
 
 pub fn listed(adviser: TestClient) -> List<Text> {
   adviser.send(Server.groups.list()).map(group => group.entries.join(", "))
@@ -130,5 +131,75 @@ test "a visitor, an employee and a former adviser can neither read nor change th
     }
 
     expect listed(helen) == ["holiday, vacation"]
+  })
+}
+
+// ## The screen
+
+fn enter(tab: BrowserTab, entry: Str) {
+  tab.type("Add an entry", entry)
+  tab.press_in("Add an entry", "enter")
+}
+
+test "an adviser adds a group, is told why one is refused, changes it and removes it" {
+  play(() => {
+    (helen, _) = invited("Helen", :adviser)
+    tab = helen.open_tab("/")
+    tab.click("Words")
+    expect tab.screen().contains("There are no groups yet.")
+    tab.click("Add a group")
+    enter(tab, "holiday")
+    tab.click("Save")
+    expect tab.has_text(css("dialog"), "A group needs 2 to 10 different entries.")
+
+    // The last entry counts without Enter.
+    tab.type("Add an entry", "annual leave, vacation")
+    tab.click("Save")
+    expect tab.texts(css("tbody .badge")) == ["holiday", "annual leave", "vacation"]
+
+    tab.click("Change holiday, annual leave, vacation")
+    tab.click("Change")
+    tab.click(css(".chip:nth-child(1) .chip-remove"))
+    enter(tab, "PTO")
+    tab.click("Save")
+    expect listed(helen) == ["annual leave, vacation, PTO"]
+
+    tab.click("Change annual leave, vacation, PTO")
+    tab.click("Remove")
+    tab.click("Remove it")
+    expect listed(helen).is_empty() and tab.count(css("tbody .badge")) == 0
+  })
+}
+
+test "the page can't change or remove a group that was changed after it was opened" {
+  play(() => {
+    ((helen, _), (omar, _)) = (invited("Helen", :adviser), invited("Omar", :adviser))
+    helen.send(Server.groups.add(["holiday", "vacation"]))
+    tab = helen.open_tab("/groups")
+    (opening, pressing) = each(("Change", "Save"), ("Remove", "Remove it"))
+    tab.click("Change holiday, vacation")
+    tab.click(opening)
+    omar.send(Server.groups.change(first_seen(omar), ["holiday", "annual leave"]))
+    wait(3s)
+    if opening == "Change" { enter(tab, "PTO") }
+    tab.click(pressing)
+    expect tab.screen().contains("changed") and listed(helen) == ["holiday, annual leave"]
+  })
+}
+
+test "the screen is only for advisers, and closes on one who is demoted" {
+  play(() => {
+    (helen, helen_id) = invited("Helen", :adviser)
+    helen.send(Server.groups.add(["holiday", "vacation"]))
+    for outsider in [anonymous(), joined("Marek")] {
+      tab = outsider.open_tab("/groups")
+      expect not tab.is_visible("Add a group") and not tab.received_text().contains("vacation")
+    }
+
+    expect not joined("Ines").open_tab("/").is_visible("Words")
+    tab = helen.open_tab("/groups")
+    expect tab.is_visible("vacation")
+    signed_in("admin").send(Server.people.set_role(helen_id, :employee))
+    expect becomes_true(5s, () => not tab.is_visible("vacation"))
   })
 }

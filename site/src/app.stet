@@ -9,6 +9,7 @@ import ./answers_screen
 import ./ask_screen
 import ./conversation_screen
 import ./desk_screen
+import ./groups_screen
 import ./people_screen
 import ./questions_screen
 import ./reset_screens

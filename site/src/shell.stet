@@ -44,6 +44,12 @@ pub view Shell(children: view()) in Layout {
             count={@attention?.desk else 0}
           />
           <NavLink
+            href="/groups"
+            label="Words"
+            icon={icons.equal}
+            is_current={@section == "groups"}
+          />
+          <NavLink
             href="/people"
             label="People"
             icon={icons.users}
