@@ -30,12 +30,12 @@ def wait_for(attempt):
     return attempt()
 
 
-def publish(asker, adviser):
+def publish(asker, adviser, wording=WORDING):
     id = asker.call("conversations/ask", subject="s" * 120, message="é" * 5000)
     adviser.call("advisers/pick_up", id=id)
     adviser.call("conversations/settle", id=id, posts_seen=2)
     asker.call("drafts/change_words", id=id, added=WORDS, removed=[])
-    adviser.call("drafts/propose", id=id, change={"now": WORDING})
+    adviser.call("drafts/propose", id=id, change={"now": wording})
     asker.call("drafts/approve", id=id, seen=asker.call("conversations/thread", id=id)["proposal"])
     return id
 
@@ -68,6 +68,25 @@ def longest_answers(asker, adviser):
     short_words = ["é" * (1 + i % 3) + "." * (i // 3) for i in range(49)]
     asker.call("drafts/change_words", id=ids[1], added=short_words, removed=WORDS)
     assert asker.call("conversations/thread", id=ids[1])["published"]["wording"] == WORDING
+
+
+def most_groups(asker, adviser):
+    """The longest search brings in all 1,000 entries, and each nearly fits at every word of 200 answers."""
+    for _ in range(200):
+        publish(asker, adviser, {"topic": "pay", "question": "1 " * 100, "answer": "1 " * 2498 + "jury"})
+    terms = [chr(0x4E00 + i) for i in range(100)]
+    for i, term in enumerate(terms):
+        near_misses = ["1 " * 18 + f"{9 * i + j:04}" for j in range(8)]
+        adviser.call("groups/add", entries=[term, *near_misses, "1 " * 18 + "jury"])
+    assert len(adviser.call("groups/list")) == 100
+
+    search = " ".join(terms) + " "
+    start = time.monotonic()
+    shelf = asker.call("answers/browse", search=search, order="best_match", page=1)
+    print(f"The longest search, with the most groups, took {time.monotonic() - start:.2f} s.")
+    assert shelf["total"] == 200
+    assert shelf["answers"][0]["highlights"]["answer"] == [{"start": 4960, "end": 5000}]
+    assert len(asker.call("answers/related", typed=search)) == 3
 
 
 def long_conversation(asker, adviser):
@@ -114,5 +133,6 @@ def play(scene):
 
 
 play(longest_answers)
+play(most_groups)
 play(long_conversation)
 play(many_questions)
