@@ -2,11 +2,12 @@
 // conversation, or sends the id of one.
 import calls { Seen }
 import time
-import server/backend { Tx, User }
+import server/backend { Staff, Tx, User }
 import ../share/highlights { Highlights }
 import ../share/wording { Topic, Wording }
 import ./access
 import ./drafts { Reason }
+import ./groups
 import ./saving
 import ./searching { Score, Sought }
 import ./state { Answer, State }
@@ -67,6 +68,9 @@ spec fn is_saved(db: State, answer: Answer) -> Bool {
 
 fn newest_first(db: State) -> List<Answer> {
   claim every answer in result { is_saved(db, answer) }
+  claim every id: Text {
+    if db.answers.row(id) is some(saved) { result.has(saved) }
+  }
 
   db.answers.all().values().sorted_by(answer => (-answer.published_at.ms(), answer.public_id[..]))
 }
@@ -77,10 +81,24 @@ data Found { answer: Answer, score: Score }
 
 // What a search finds, with the newest first.
 fn found_by(db: State, sought: Sought) -> List<Found> {
-  claim every found in result { is_saved(db, found.answer) }
+  claim every found in result {
+    is_saved(db, found.answer) and sought.finds(found.answer.wording)
+  }
+
+  claim every answer: Answer {
+    if sought.finds(answer.wording) returns true {
+      not is_saved(db, answer) or has_answer(result, answer)
+    }
+  }
 
   var found = List<Found>()
-  for answer in take newest_first(db) {
+  all = newest_first(db)
+  spec published = all
+  for at, answer in take all {
+    invariant every done in published[..at] {
+      if sought.finds(done.wording) returns true { has_answer(found, done) }
+    }
+
     if sought.score(answer.wording) is some(score) { found.push(Found { answer, score }) }
   }
 
@@ -178,4 +196,30 @@ export mutation retire(
   )
   saving.remove_answer(edit db, conversation_id)
   saving.record(edit db, edit tx, conversation_id, :retired(reason))
+}
+
+// ## Adding a group never loses a result
+
+spec fn has_answer(found: [Found], answer: Answer) -> Bool {
+  any it in found { it.answer == answer }
+}
+
+// The server never runs this. It searches before and after a real call that adds a group.
+pub fn a_new_group_loses_no_result(
+  staff: Staff,
+  edit db: State,
+  edit tx: Tx,
+  entries: List<Text>,
+  search: Search,
+) -> ProofOnly<Bool> {
+  claim if succeeds { result }
+
+  spec fewer = db.groups.all().values()
+  first = sought_in(db, search)
+  before = found_by(db, first)
+  groups.add(staff, edit db, edit tx, entries)
+  second = sought_in(db, search)
+  after = found_by(db, second)
+  proof searching.more_groups_lose_nothing(search, fewer, db.groups.all().values())
+  proof_only(every found in before { has_answer(after, found.answer) })
 }

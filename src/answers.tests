@@ -102,7 +102,7 @@ test "an answer is found by a form of a word, or a part of one, but not by its t
 
 test "the best match has most terms, then most in its question, then most thanks, then is newest" {
   play(() => {
-    (_, marek) = (stocked(everyday), joined("Marek"))
+    (office, marek) = (stocked(everyday), joined("Marek"))
     expect results(marek, "can I carry over my leave") == "AD"
     shelf = marek.send(Server.answers.browse("pay leave", none, :best_match, 1))
     expect letters(shelf.answers) == "DBA" and shelf.total == 3
@@ -113,6 +113,11 @@ test "the best match has most terms, then most in its question, then most thanks
     expect results(marek, "pay leave", order: :most_helpful) == "ADB"
     expect results(marek, "pay leave", order: :newest) == "DBA"
     expect results(marek, "sick lapse") == "BA"
+
+    // The asker and her adviser get what anyone does.
+    for reader in [copy office.priya, copy office.helen] {
+      expect results(reader, "pay leave") == "DAB"
+    }
   })
 }
 

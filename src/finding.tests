@@ -3,7 +3,6 @@ import test_tabs { BrowserTab, TabStorageArea, css }
 import server/scenarios { becomes_true, checkpoint, count_writes_containing, wait }
 import ../share/wording { Wording }
 import ./account { joined, sign_in_by_form }
-import ./answers
 import ./drafts
 import ./groups
 import ./inbox
@@ -190,7 +189,7 @@ test "a search is in no address, title, storage, log or saved data, and a sign-o
   play(() => {
     office = stocked(everyday)
     (marek, _, since) = (joined("Marek"), joined("ines"), checkpoint())
-    tab = marek.open_tab("/")
+    (tab, advisers) = (marek.open_tab("/"), office.helen.open_tab("/"))
     tab.type(search_box, owed)
     expect_no_trace(tab)
     tab.click(everyday[1].question)
@@ -217,6 +216,8 @@ test "a search is in no address, title, storage, log or saved data, and a sign-o
     expect tab.value(search_box) == "" and cards(tab) == "BDCA"
     expect_no_trace(tab)
 
+    expect advisers.received_text().contains("sick pay")
+      and not advisers.received_text().contains(owed)
     wait(1h)
     expect office.helen.send(Server.inbox.desk()).size == 4 and since.was_logged("set_helped")
     expect since.places_reached(owed).is_empty() and count_writes_containing(owed) == 0

@@ -117,6 +117,8 @@ fn link_to(group: Synonyms, search: Passage, terms: [Text]) -> Link? {
   if linked.is_empty() { none } else { Link { entries, terms: Set.of(linked) } }
 }
 
+fn Link.is_in(self, text: Passage) -> Bool { @entries.any(entry => text.has_entry(entry)) }
+
 fn terms_of(search: Passage) -> List<Text> {
   words = search.positions.keys()
   telling = words.filter(word => is_telling(word))
@@ -144,6 +146,8 @@ pub data Score { terms: Int = 0, in_question: Int = 0 }
 
 // This is none if the wording isn't found. With no search, everything is.
 pub fn Sought.score(self, wording: Wording) -> Score? {
+  claim (result is not none) == @finds(wording)
+
   if @is_empty() { return Score {} }
   in_question = @terms_in(Passage.of(wording.question))
   only_in_answer = @terms_in(Passage.of(wording.answer)).filter(term => not in_question.has(term))
@@ -152,9 +156,9 @@ pub fn Sought.score(self, wording: Wording) -> Score? {
 }
 
 fn Sought.terms_in(self, text: Passage) -> List<Text> {
-  linked = @links
-    .filter(link => link.entries.any(entry => text.has_entry(entry)))
-    .map(link => copy link.terms)
+  claim result.is_empty() != @matches_in(text)
+
+  linked = @links.filter(link => link.is_in(text)).map(link => copy link.terms)
   @terms
     .filter(term => text.has_term(term) or linked.any(terms => terms.has(term.word)))
     .map(term => copy term.word)
@@ -190,4 +194,44 @@ fn Sought.spans_in(self, text: Passage) -> List<Span> {
   }
 
   spans
+}
+
+// ## What claims mean by found
+
+spec fn Sought.matches_in(self, text: Passage) -> Bool {
+  any term in @terms {
+    text.has_term(term) or any link in @links { carries(link, term, text) }
+  }
+}
+
+spec fn carries(link: Link, term: Forms, text: Passage) -> Bool {
+  opaque
+  link.is_in(text) and link.terms.has(term.word)
+}
+
+pub spec fn Sought.finds(self, wording: Wording) -> Bool {
+  @is_empty()
+    or @matches_in(Passage.of(wording.question))
+    or @matches_in(Passage.of(wording.answer))
+}
+
+spec fn Sought.covers(self, other: Sought) -> Bool {
+  identical(@terms, other.terms) and every link in other.links {
+    any kept in @links { identical(kept, link) }
+  }
+}
+
+// Whatever a search finds with some groups, it finds with those and any others.
+pub proof fn more_groups_lose_nothing(typed: Str, fewer: [Synonyms], more: [Synonyms]) {
+  require every group in fewer {
+    any kept in more { identical(kept, group) }
+  }
+
+  claim if Sought.of(typed, fewer) returns before {
+    if Sought.of(typed, more) returns after {
+      after.covers(before) and every wording: Wording {
+        if before.finds(wording) { after.finds(wording) }
+      }
+    }
+  }
 }

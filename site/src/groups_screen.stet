@@ -26,7 +26,11 @@ view GroupsScreen() at "/groups" in Shell {
   <GroupTable saved={@saved} on.change={@editing = :changing(value)}/>
   match @editing {
     some(:adding) => <GroupDialog key={1} opened={none} on.close={@editing = none}/>
-    some(:changing(group)) => <GroupDialog key={group.id} opened={group} on.close={@editing = none}/>
+    some(:changing(group)) => <GroupDialog
+      key={group.id}
+      opened={group}
+      on.close={@editing = none}
+    />
     none => {}
   }
 }
@@ -67,7 +71,12 @@ view GroupMenu(group: Group, on.change) {
 
   fn remove() {
     detail: Text = "A search will no longer take these for the same: {listed(group)}."
-    if await dialog.confirm("Remove this group?", detail: detail, accept: "Remove it", is_destructive: true) {
+    if await dialog.confirm(
+      "Remove this group?",
+      detail: detail,
+      accept: "Remove it",
+      is_destructive: true,
+    ) {
       await Server.groups.remove(@decision.seen)
     }
   }
@@ -85,6 +94,7 @@ view GroupDialog(opened: Group?, on.close) {
 
   fn save() {
     if opened is some(group) {
+      // allow(unchecked-edit): No refresh changes `opened`.
       await Server.groups.change(Seen.of(group), @entries)
     } else {
       await Server.groups.add(@entries)
@@ -95,7 +105,9 @@ view GroupDialog(opened: Group?, on.close) {
 
   <dialog.Dialog aria-label="Group" on.close={on.close()}>
     <form on.submit={await save()}>
-      <h2>if opened is none { "Add a group" } else { "Change this group" }</h2>
+      <h2>
+        if opened is none { "Add a group" } else { "Change this group" }
+      </h2>
       <MultiSelect
         aria-label="Add an entry"
         placeholder="Type one, then Enter"
