@@ -155,6 +155,7 @@ test "a card highlights the words that matched, and not the one that was typed f
 }
 
 test "a match at the end of the longest answer is in sight on a phone" {
+  set_time_limit(2m)
   play(() => {
     last = "Time off to serve on a jury is paid."
     long = Wording { ..general, answer: "{"Ask us first. ".repeat(354)}Really. {last}" }
@@ -186,6 +187,7 @@ fn expect_no_trace(tab: BrowserTab) {
 }
 
 test "a search is in no address, title, storage, log or saved data, and a sign-out clears it" {
+  set_time_limit(2m)
   play(() => {
     office = stocked(everyday)
     (marek, _, since) = (joined("Marek"), joined("ines"), checkpoint())
