@@ -1,9 +1,9 @@
 # Notes
 
 ## Open questions
-- **Should a group apply to a common word in a longer search?** With the group "IT, computers", the
-  search "IT" finds "computers", but "IT help" doesn't, since "it" isn't one of its terms. Counting it
-  would have "is it paid" find every answer about computers.
+- **Should an adviser be able to retire an answer for good?** A leaver who kept no link can only ask an
+  adviser to retire theirs. Any other adviser can then put it back for seven days, and the list doesn't
+  say why it was retired.
 
 ## Rules that always hold
 Who may see and do what:
@@ -12,12 +12,13 @@ Who may see and do what:
 |-|-|-|
 | A visitor | Only the sign-in form, and a take-down link's button | Joins, signs in, or uses a take-down link |
 | An employee | The published answers, the advisers' names, and their own conversations | Searches, asks, replies, settles, chooses their adviser, lists forbidden words, approves or declines a draft, takes their answer down, and gets links for that |
-| An adviser | The same, and the conversations that they advise on or that wait for any adviser, the list of accounts, and the groups of words | Picks up a question, replies, settles, drafts, retires any answer, invites employees, and adds, changes and removes groups |
+| An adviser | The same, and the conversations that they advise on or that wait for any adviser, the list of accounts, the groups of words, and the recently retired answers | Picks up a question, replies, settles, drafts, retires any answer or puts it back, invites employees, and adds, changes and removes groups |
 | An admin, who leads the team | No more conversations than any other adviser | What an adviser does, and gives roles, and renames and disables accounts |
 
 1. Nothing is published unless the asker approved that exact wording.
 2. The asker can take their answer down at any time: signed in, or by a link that they kept, whatever
-   has happened to their account. It takes a new approval to put it back.
+   has happened to their account, and even while it's retired. It then takes a new approval to put
+   it back.
 3. A draft can't be approved if it has one of the asker's forbidden words standing on its own, in any
    mix of capitals, or has anywhere in it one that isn't short.
 4. No published answer has a word that its asker forbids, even one that they list later. One that went
@@ -25,7 +26,7 @@ Who may see and do what:
 5. A published answer doesn't show who asked, who advised, or which conversation it came from.
 6. Only the asker and their adviser can read a conversation. One that was sent to any adviser can be
    read by all of them, until one picks it up or it's settled. Nobody but those two changes it or
-   writes in it, apart from the reason that an adviser gives for retiring its answer.
+   writes in it, apart from an adviser's note that they retired its answer and why, or put it back.
 7. Only the asker can change their forbidden words, or move their conversation to another adviser.
 8. Nobody asks or writes as another account, or advises on their own question. A take-down by link
    counts as the asker's, here and in rules 6 and 10, whoever is signed in.
@@ -41,6 +42,9 @@ Who may see and do what:
     and show only wording that's published now. So forbidden words play no part in searching.
 15. Adding a group never loses a result.
 16. Only advisers can see or change the groups.
+17. An answer that's put back is just as it was when it was retired.
+18. Only advisers can see the recently retired answers or put one back, and neither tells them who
+    asked or advised.
 
 ## Other rules
 - "Everyone" is everyone who is signed in. Anyone who can reach the server can create an account, so
@@ -79,13 +83,27 @@ Who may see and do what:
 - An adviser who retires an answer isn't told who asked. The asker sees who retired it, and why.
 - An answer appears when it's approved, so a reader who is watching learns that moment. It shows only
   the month of its latest approval.
-- "This helped me" counts each reader once. A revision keeps the count and the link, and an answer
-  that's taken down loses both.
+- "This helped me" counts each reader once. A revision of an answer that's up keeps the count and the
+  link, and an answer that's taken down loses both.
 - Someone who stops being an adviser can't read the conversations that they advised on. Each of
   those then tells its asker to choose another adviser.
 - A question, a message or a draft that's unread after ten minutes brings a mail with only a link
   to the app, unless its recipient can no longer open that conversation.
 - A private message or draft that's half typed isn't stored on the device, so a reload loses it.
+
+### Putting back a retired answer
+- "Recently retired", which is linked from the desk, lists the answers that were retired less than 168
+  hours ago, latest first. It doesn't say who retired one, or why. Each retirement starts a new 168
+  hours, and those from before there was a list aren't on it.
+- Any adviser can put a listed answer back, with its address, month, place by newest and "This helped
+  me" marks. Its conversation records who did. That brings no mail, and a waiting revision stays waiting.
+- Until then it's in no search, suggestion or count, and its address doesn't open.
+- It leaves the list for good, and loses its address and marks, when its time is up, when a revision is
+  approved, when its asker takes it down (rule 2), or when their list of words changes and has one that's
+  in it (rule 4). They're warned before such a change, which leaves a waiting revision waiting.
+- While it's listed, its conversation shows it, and its asker can take it down or get a link for that.
+- An adviser gets the same refusal for any answer that isn't listed, whatever the reason. Putting back
+  is also refused if the wording isn't what their screen showed.
 
 ### Searching
 - Questions and answers are searched, and topics' names aren't. Words end, and capitals and accents are
@@ -99,7 +117,8 @@ Who may see and do what:
   An answer is found if any term matches.
 - A text *has* an entry of a group if forms of the entry's words stand in it in a row, whatever marks
   lie between them. If the search has an entry, and a question or an answer has any entry of that
-  group, the terms that made up the typed entry all match there. Groups don't chain.
+  group, the terms that made up the typed entry all match there. Groups don't chain, and don't apply
+  to a common word that a longer search skips.
 - There are up to 100 groups, which apply at once. Each has 2 to 10 entries, of up to 40 characters
   and at least one word. Of entries with equal words, the first is kept. Changing or removing a group
   is refused if it's no longer as the adviser saw it.
