@@ -7,7 +7,7 @@ import server/private_rows { Private, Reader }
 import server/store
 import ./links
 import ./roles { Role }
-import ./state { Answer, Conversation, Entry, State }
+import ./state { Answer, Conversation, Entry, Retired, State }
 import ./terms
 
 // An onlooker is an adviser who is reading an open question that nobody has picked up yet.
@@ -215,4 +215,15 @@ pub fn answer_to_retire(db: State, user: User, public_id: Str) -> (Text, Answer)
 fn answer_and_key(db: State, public_id: Str) -> (Text, Answer) {
   db.answers.find(it => it.public_id, public_id)
     else fail calls.not_found("That answer isn't published any more.")
+}
+
+// ## Retired answers
+
+// Those that can still be put back, without their keys.
+pub fn recently_retired(db: State, user: User, now: Moment) -> List<Retired> {
+  if not is_adviser(user) {
+    fail calls.forbidden("Only an adviser can see the retired answers.")
+  }
+
+  db.retired.all().values().filter(retired => now < retired.deadline())
 }

@@ -24,7 +24,7 @@ test "each route keeps users apart" with scenarios {
     :shared("/_calls/account/join"),
     :shared("/_calls/reset/*"),
     :shared("/_calls/advisers/list"),
-    :shared("/_calls/answers/* except /_calls/answers/retire"),
+    :shared("/_calls/answers/* except /_calls/answers/retire /_calls/answers/recently_retired"),
     // Anyone may choose any adviser.
     :shared_input("/_calls/advisers/move_to /_calls/conversations/ask", "adviser_id"),
     // A take-down link works for whoever has it.
@@ -219,7 +219,7 @@ fn set_up_users(name: Str) -> Customer {
     staff_only: [
       "/_calls/people/*", "/_calls/inbox/desk", "/_calls/advisers/pick_up",
       "/_calls/answers/retire", "/_calls/drafts/propose", "/_calls/drafts/withdraw",
-      "/_calls/groups/*",
+      "/_calls/groups/*", "/_calls/answers/recently_retired",
     ],
     refused: [(signed_out, "/_calls/account/me"), (clerk, only_for_admins)],
     leavers: [(leaver, admin.new_call(Server.people.set_disabled(leaver_id, true)))],

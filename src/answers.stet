@@ -2,7 +2,7 @@
 // conversation, or sends the id of one.
 import calls { Seen }
 import time
-import server/backend { Staff, Tx, User }
+import server/backend { Now, Staff, Tx, User }
 import ../share/highlights { Highlights }
 import ../share/wording { Topic, Wording }
 import ./access
@@ -10,7 +10,7 @@ import ./drafts { Reason }
 import ./groups
 import ./saving
 import ./searching { Score, Sought }
-import ./state { Answer, State }
+import ./state { Answer, Retired, State }
 
 pub type Search = Text where it.char_count() <= 200, "Search for up to 200 characters."
 
@@ -172,6 +172,8 @@ export mutation set_helped(user: User, edit db: State, id: Text, helped_me: Bool
   if helped_me { db.thanks.put((id, user.id), true) } else { db.thanks.remove((id, user.id)) }
 }
 
+// ## Retiring an answer, and putting it back
+
 // Any adviser can take down an answer that has gone out of date. Its asker is told why, and the
 // adviser doesn't learn who that is.
 export mutation retire(
@@ -194,8 +196,18 @@ export mutation retire(
     answer.wording,
     message: "This answer has just been revised. Read it again first.",
   )
-  saving.remove_answer(edit db, conversation_id)
+  db.answers.remove(conversation_id)
+  db.retired.put(conversation_id, Retired { answer, retired_at: tx.now })
   saving.record(edit db, edit tx, conversation_id, :retired(reason))
+}
+
+pub data RetiredAnswer { key id: Text, wording: Wording }
+
+// The latest retirement comes first.
+export query recently_retired(user: User, db: State, now: Now) -> List<RetiredAnswer> {
+  access.recently_retired(db, user, now)
+    .sorted_by(it => (-it.retired_at.micros(), it.answer.public_id[..]))
+    .map(it => RetiredAnswer { id: it.answer.public_id, wording: it.answer.wording })
 }
 
 // ## Adding a group never loses a result

@@ -98,6 +98,7 @@ export mutation approve(user: User, edit db: State, edit tx: Tx, id: Text, seen:
   }
 
   close(edit db, seat, proposal, :approved)
+  saving.forget_retired(edit db, id)
   public_id = db.answers.get(id)?.public_id else random_id()
   db.answers.put(id, Answer { public_id, wording: proposal.wording, published_at: tx.now })
   record(edit db, edit tx, id, :approved(proposal.number))
@@ -149,9 +150,9 @@ export mutation take_down_by_link(edit db: State, edit tx: Tx, secret: Text) by 
   }
 }
 
-// An adviser may have just retired the answer, which leaves its revision waiting.
+// An answer that an adviser has retired could be put back, and its revision is left waiting.
 fn needs_take_down(db: State, id: Str, conversation: Conversation) -> Bool {
-  db.answers.has(id) or conversation.proposal?.status is some(:waiting)
+  db.answers.has(id) or db.retired.has(id) or conversation.proposal?.status is some(:waiting)
 }
 
 // A revision that's waiting is declined too, so that an approval that's still on its way can't put
@@ -228,6 +229,12 @@ export mutation change_words(
   if db.answers.get(id) is some(answer)
       and not forbidden.is_clean(answer.wording, forbidden_words) {
     unpublish(edit db, edit tx, id, changed)
+  }
+
+  // Judging it now, and not when it's put back, keeps the words from the adviser who tries that.
+  if db.retired.get(id) is some(retired)
+      and not forbidden.is_clean(retired.answer.wording, forbidden_words) {
+    saving.forget_retired(edit db, id)
   }
 
   // With these two steps, the first claim is just the one that `edited` makes.

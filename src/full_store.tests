@@ -63,6 +63,17 @@ test "an answer comes down while the store is too full to take a message" {
   })
 }
 
+test "an adviser can retire the longest answer while the store is too full to take a message" {
+  play(() => {
+    office = with_largest_row()
+    office.approve()
+    retiring = Server.answers.retire(office.public_id(), Seen.of(office.seen().value.wording), "")
+    run_out_of(each(Shortage.memory, :disk))
+    office.helen.send(retiring)
+    expect office.thread().published is none
+  })
+}
+
 // The store lets a change through if it removes a row, so only this one needs `allow_when_full`.
 test "with the disk full, a take-down declines the revision of an answer that was just retired" {
   play(() => {

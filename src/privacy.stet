@@ -1,12 +1,12 @@
 // Proves that replies don't depend on what their caller may not read. The server never runs this
 // code, which calls the real exports with any rows, any user and any arguments.
 import calls { CallError, Edit, Seen }
-import server/backend { Tx, User }
+import server/backend { Now, Tx, User }
 import server/private_rows { Private }
 import ../share/forbidden { Word }
 import ../share/wording { Topic, Wording }
 import ./advisers
-import ./answers { Order, Search, Shared, Shelf }
+import ./answers { Order, RetiredAnswer, Search, Shared, Shelf }
 import ./conversations
 import ./drafts
 import ./inbox
@@ -153,8 +153,14 @@ pub type PublicCall =
   | one(id: Text)
   | set_helped(id: Text, helped_me: Bool)
   | retire(id: Text, Seen<Wording>, Reason)
+  | recently_retired(Now)
 
-type PublicReply = shelf(Shelf) | several(List<Shared>) | one(Shared) | nothing(())
+type PublicReply =
+  | shelf(Shelf)
+  | several(List<Shared>)
+  | one(Shared)
+  | retired(List<RetiredAnswer>)
+  | nothing(())
 
 fn PublicCall.make(self, user: User, edit db: State, edit tx: Tx) -> PublicReply {
   match self {
@@ -164,6 +170,7 @@ fn PublicCall.make(self, user: User, edit db: State, edit tx: Tx) -> PublicReply
     :one(id) => :one(answers.one(user, db, id))
     :set_helped(id, helped_me) => :nothing(answers.set_helped(user, edit db, id, helped_me))
     :retire(id, seen, reason) => :nothing(answers.retire(user, edit db, edit tx, id, seen, reason))
+    :recently_retired(now) => :retired(answers.recently_retired(user, db, now))
   }
 }
 
@@ -181,6 +188,9 @@ pub fn answers_give_nobody_away(
   other.answers = copy db.answers
   other.thanks = copy db.thanks
   other.groups = copy db.groups
+
+  // Only the team's calls about the retired answers depend on those too.
+  if call is :recently_retired(_) { other.retired = copy db.retired }
   first = outcome(() => call.make(user, edit db, edit tx))
   second = outcome(() => call.make(user, edit other, edit tx))
   proof_only(identical(first, second))

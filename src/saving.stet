@@ -21,8 +21,16 @@ pub fn record_as(edit db: State, tx: Tx, author_id: Str, id: Str, event: Event) 
   db.entries.insert((id, db.entries.count_under(id)), Private(id, entry))
 }
 
+// Removes a conversation's answer for good, whether it's up or retired.
 pub fn remove_answer(edit db: State, conversation_id: Str) {
+  forget_retired(edit db, conversation_id)
   answer = db.answers.get(conversation_id) else return
   _ = db.thanks.remove_range(:under(answer.public_id))
   db.answers.remove(conversation_id)
+}
+
+pub fn forget_retired(edit db: State, conversation_id: Str) {
+  retired = db.retired.get(conversation_id) else return
+  _ = db.thanks.remove_range(:under(retired.answer.public_id))
+  db.retired.remove(conversation_id)
 }

@@ -76,6 +76,19 @@ pub AnswerIndexes is store.Indexes<Text, Answer> {
   }
 }
 
+// An answer that an adviser has retired. It keeps its thanks for as long as it can be put back.
+pub data Retired { answer: Answer, retired_at: Moment }
+
+pub fn Retired.deadline(self) -> Moment { @retired_at + 168h }
+
+pub data RetiredIndexes { public_id: store.Index<Text> }
+
+pub RetiredIndexes is store.Indexes<Text, Retired> {
+  fn add_keys(edit self, _conversation_id: Text, retired: Retired) {
+    @public_id.add_unique(retired.answer.public_id)
+  }
+}
+
 pub const max_groups = 100
 
 pub type Phrase = Text where it.char_count() <= 40
@@ -101,6 +114,8 @@ pub type State {
   pub links: store.Table<Hash, Text> = store.Table(),
   pub last_link_use: LastUse = LastUse(),
   pub groups: store.Table<Text, Synonyms> = store.Table(),  // by id
+  // By conversation, so its keys are as private as those of `answers`.
+  pub retired: store.Table<Text, Retired, store.InMemory, RetiredIndexes> = store.Table(),
 }
 
 pub State is store.Tables
@@ -172,6 +187,12 @@ pub State is saved_state.Stored {
       is_adviser or state_rules.changed_by_asker(before, after, actor_id),
     )
     proved require kept_removal
+
+    kept_retired = tx.keeps_rule(
+      "a retired answer is kept as it was, and only while its conversation has none up",
+      state_rules.retired_as_it_was(before, after, tx.now, is_adviser),
+    )
+    proved require kept_retired
 
     kept_drafter = tx.keeps_rule(
       "only a conversation's adviser sends or withdraws a draft",

@@ -161,6 +161,49 @@ test "only its asker or an adviser takes an answer down" {
     == "only its asker or an adviser takes an answer down"
 }
 
+// ## Retired answers
+
+fn retire(edit db: State, id: Str = "talk", at: Moment = Moment.epoch()) {
+  db.retired.put(id, Retired { answer: db.answers.get(id) else never, retired_at: at })
+  db.answers.remove(id)
+}
+
+fn retired_state() -> State {
+  var db = published_state()
+  retire(edit db)
+  db
+}
+
+test "a retired answer is kept as it was, and only while its conversation has none up" {
+  rule = "a retired answer is kept as it was, and only while its conversation has none up"
+  expect broken_rule("omar", published_state(), db => retire(edit db)) == ""
+  expect broken_rule("priya", published_state(), db => retire(edit db)) == rule
+  expect broken_rule("omar", published_state(), db => retire(edit db, at: Moment.epoch() + 1h))
+    == rule
+  expect broken_rule("omar", each(published_state(), retired_state(), state_with(question)), db => {
+    publish(edit db, revealing)
+    retire(edit db)
+  }) == rule
+
+  expect broken_rule("omar", published_state(), db => {
+    retire(edit db)
+    publish(edit db, clean)
+  }) == rule
+
+  var revised = retired_state()
+  save(edit revised, drafted(clean, :waiting))
+  expect broken_rule("priya", revised, db => approve(edit db, clean)) == rule
+}
+
+test "a retired answer is kept clean, and out of a colleague's reach" {
+  stricter = Conversation { ..drafted(clean, :approved), forbidden_words: ["CARER"] }
+  expect broken_rule("priya", retired_state(), db => save(edit db, stricter))
+    == "no published answer has a word that its asker forbids"
+  expect broken_rule("priya", retired_state(), db => db.retired.remove("talk")) == ""
+  expect broken_rule("marek", retired_state(), db => db.retired.remove("talk"))
+    == "only its asker or an adviser takes an answer down"
+}
+
 // ## Take-down links
 
 test "only the asker makes a take-down link, and none is ever changed or removed" {
@@ -209,6 +252,7 @@ test "a take-down with no account needs the link's secret, and is recorded as th
 test "a link does nothing but take its own answer down" {
   rule = "a link does nothing but take its own answer down"
   expect broken_by_link("secret", db => db.answers.remove("other")) == rule
+  expect broken_by_link("secret", db => retire(edit db)) == rule
   expect broken_by_link("secret", db => publish(edit db, revealing)) == rule
   expect broken_by_link("secret", db => save(edit db, drafted(clean, :approved))) == rule
   expect broken_by_link("secret", db => write(edit db, 0, "priya", "Hello.")) == rule

@@ -36,20 +36,39 @@ pub fn approvals_are_clean(before: State, after: State, user_id: Str) -> Bool {
   })
 }
 
-// The two rules above make an answer clean when it's published, and this one keeps it so.
+// The two rules above make an answer clean when it's published, and this one keeps it so, even
+// while it's retired.
 pub fn answers_stay_clean(before: State, after: State) -> Bool {
   after.conversations.all_changes(before.conversations, (id, old_row, new_row) => {
     (was, now) = (unlock(old_row else return true), unlock(new_row else return true))
-    answer = after.answers.get(id) else return true
+    answer = after.answers.get(id) else after.retired.get(id)?.answer else return true
     now.forbidden_words == was.forbidden_words
       or forbidden.is_clean(answer.wording, now.forbidden_words)
   })
 }
 
 pub fn changed_by_asker(before: State, after: State, user_id: Str) -> Bool {
-  after.answers.all_changes(before.answers, (id, _, _) => {
-    before.conversations.get(id) is some(stored) and unlock(stored).asker_id == user_id
+  after.answers.all_changes(before.answers, (id, _, _) => is_asker(before, id, user_id))
+    and after.retired.all_changes(before.retired, (id, _, _) => is_asker(before, id, user_id))
+}
+
+fn is_asker(db: State, id: Str, user_id: Str) -> Bool {
+  db.conversations.get(id) is some(stored) and unlock(stored).asker_id == user_id
+}
+
+// ## Retired answers
+
+pub fn retired_as_it_was(before: State, after: State, now: Moment, is_adviser: Bool) -> Bool {
+  after.retired.all_changes(before.retired, (id, _, new_row) => {
+    retired = new_row else return true
+    is_adviser
+      and before.answers.get(id) == retired.answer
+      and retired.retired_at == now
+      and not after.answers.has(id)
   })
+    and after.answers.all_changes(before.answers, (id, _, new_row) => {
+      new_row is none or not after.retired.has(id)
+    })
 }
 
 // ## Take-down links
@@ -74,6 +93,10 @@ pub fn asker_by_link(before: State, after: State) -> Text? {
 pub fn link_only_takes_down(before: State, after: State) -> Bool {
   linked = linked_id(before, after) else return true
   after.answers.all_changes(before.answers, (id, _, new_row) => id == linked and new_row is none)
+    and after.retired.all_changes(
+      before.retired,
+      (id, _, new_row) => id == linked and new_row is none,
+    )
     and after.entries.all_changes(before.entries, (key, _, new_row) => {
       key.0 == linked and new_row is some(added) and unlock(added).event is :took_down
     })
