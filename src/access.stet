@@ -227,3 +227,18 @@ pub fn recently_retired(db: State, user: User, now: Moment) -> List<Retired> {
 
   db.retired.all().values().filter(retired => now < retired.deadline())
 }
+
+// This is the same whatever the reason, since that may be something that the asker did in private.
+const not_retired =
+  "That answer can't be put back. It may be up again already, or no longer be on the list."
+
+pub fn answer_to_put_back(db: State, user: User, public_id: Str, now: Moment) -> (Text, Answer) {
+  if not is_adviser(user) {
+    fail calls.forbidden("Only an adviser can put an answer back.")
+  }
+
+  (key, retired) =
+    db.retired.find(it => it.public_id, public_id) else fail calls.not_found(not_retired)
+  if now >= retired.deadline() { fail calls.not_found(not_retired) }
+  (key, retired.answer)
+}

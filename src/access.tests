@@ -1,6 +1,6 @@
 import calls { Seen }
 import server/access_test { Customer }
-import server/scenarios { Reply, anonymous, as_user }
+import server/scenarios { Reply, TestClient, anonymous, as_user }
 import server/two_worlds
 import ../share/wording { Wording }
 import ./account { joined, signed_in }
@@ -24,7 +24,9 @@ test "each route keeps users apart" with scenarios {
     :shared("/_calls/account/join"),
     :shared("/_calls/reset/*"),
     :shared("/_calls/advisers/list"),
-    :shared("/_calls/answers/* except /_calls/answers/retire /_calls/answers/recently_retired"),
+    :shared(
+      "/_calls/answers/browse /_calls/answers/related /_calls/answers/one /_calls/answers/set_helped"
+    ),
     // Anyone may choose any adviser.
     :shared_input("/_calls/advisers/move_to /_calls/conversations/ask", "adviser_id"),
     // A take-down link works for whoever has it.
@@ -62,16 +64,21 @@ test "no colleague, other adviser or admin can tell that someone has asked Helen
 test "a reader can't tell that a revision is waiting, or which words are forbidden" with scenarios {
   set_time_limit(5m)
   two_worlds.run(play, worlds => {
-    office = after_publishing()
-    _ = worlds.secretly(
-      owner: office.priya,
-      outsiders: [joined("Marek"), signed_in("admin")],
-      () => {
-        office.propose(revealing)
-        office.priya.post_call(Server.drafts.change_words(office.id, ["Leeds"], []))
-      },
-    )
+    (office, readers) = (after_publishing(), [joined("Marek"), signed_in("admin")])
+    _ = worlds.secretly(owner: office.priya, outsiders: readers, () => {
+      office.propose(revealing)
+      office.priya.post_call(Server.drafts.change_words(office.id, ["Leeds"], []))
+    })
+
+    try_putting_back(readers, office.public_id())
   })
+}
+
+// A two-worlds test can't make up this call by itself.
+fn try_putting_back(outsiders: [TestClient], public_id: Text) {
+  for outsider in outsiders {
+    _ = outsider.post_call(Server.answers.put_back(public_id, Seen.of(general)))
+  }
 }
 
 test "not even the adviser can tell that the asker has looked in and got a link" with scenarios {
@@ -82,14 +89,13 @@ test "not even the adviser can tell that the asker has looked in and got a link"
       office = after_publishing()
       office.propose(revealing)
       office.helen.send(Server.drafts.withdraw(office.id, office.seen()))
-      _ = worlds.secretly(
-        owner: office.priya,
-        outsiders: [copy office.helen, signed_in("admin"), anonymous()],
-        () => {
-          office.priya.send(Server.inbox.mark_read(office.id, 7))
-          office.priya.post_call(Server.drafts.new_take_down_link(office.id))
-        },
-      )
+      outsiders = [copy office.helen, signed_in("admin"), anonymous()]
+      _ = worlds.secretly(owner: office.priya, outsiders: outsiders, () => {
+        office.priya.send(Server.inbox.mark_read(office.id, 7))
+        office.priya.post_call(Server.drafts.new_take_down_link(office.id))
+      })
+
+      try_putting_back(outsiders, office.public_id())
     },
     except: ["POST /_calls/drafts/take_down_by_link"],
   )  // The test would hand them the secret.
@@ -98,12 +104,7 @@ test "not even the adviser can tell that the asker has looked in and got a link"
 test "a reader can't tell who asked for a published answer, or who advised" with scenarios {
   set_time_limit(5m)
   two_worlds.run(play, worlds => {
-    (first, ines, (omar, omar_id)) = (after_settling(), joined("Ines"), invited("Omar", :adviser))
-    id = ines.send(Server.conversations.ask("Mum", "May I?", omar_id))
-    ines.send(Server.conversations.settle(id, 1))
-    second = Office { priya: ines, helen: omar, helen_id: omar_id, id }
-    first.propose(general)
-    second.propose(general)
+    (first, second) = two_alike()
     readers = [joined("Marek"), signed_in("admin")]
     _ = worlds.secretly_either(
       owner: first.priya,
@@ -113,9 +114,48 @@ test "a reader can't tell who asked for a published answer, or who advised" with
     )
 
     for reader in readers {
-      expect reader.send(Server.answers.browse("", none, :newest, 1)).total == 1
+      shelf = reader.send(Server.answers.browse("", none, :newest, 1))
+      expect shelf.total == 1
+      try_putting_back([copy reader], shelf.answers[0].id)
     }
   })
+}
+
+test "an adviser can't tell who asked or advised from a retired answer, or by putting it back"
+    with scenarios {
+  set_time_limit(5m)
+  two_worlds.run(play, worlds => {
+    (first, second) = two_alike()
+    admin = signed_in("admin")
+    _ = worlds.secretly_either(
+      owner: first.priya,
+      outsiders: [copy admin],
+      () => publish_and_retire(first),
+      () => publish_and_retire(second),
+    )
+
+    [retired] = admin.send(Server.answers.recently_retired()) else panic("one is listed")
+    admin.send(Server.answers.put_back(retired.id, Seen.of(general)))
+    for office in [first, second] { _ = admin.post_call(Server.people.withdraw(office.helen_id)) }
+  })
+}
+
+// Two askers, with different advisers, each have the same draft waiting.
+fn two_alike() -> (Office, Office) {
+  (first, ines, (omar, omar_id)) = (after_settling(), joined("Ines"), invited("Omar", :adviser))
+  id = ines.send(Server.conversations.ask("Mum", "May I?", omar_id))
+  ines.send(Server.conversations.settle(id, 1))
+  second = Office { priya: ines, helen: omar, helen_id: omar_id, id }
+  first.propose(general)
+  second.propose(general)
+  (first, second)
+}
+
+fn publish_and_retire(office: Office) -> Reply {
+  office.approve()
+  office.helen.post_call(
+    Server.answers.retire(office.public_id(), Seen.of(general), "Out of date.")
+  )
 }
 
 test "only the team can tell what the groups are, while no answer has their words" with scenarios {
@@ -219,7 +259,7 @@ fn set_up_users(name: Str) -> Customer {
     staff_only: [
       "/_calls/people/*", "/_calls/inbox/desk", "/_calls/advisers/pick_up",
       "/_calls/answers/retire", "/_calls/drafts/propose", "/_calls/drafts/withdraw",
-      "/_calls/groups/*", "/_calls/answers/recently_retired",
+      "/_calls/groups/*", "/_calls/answers/recently_retired", "/_calls/answers/put_back",
     ],
     refused: [(signed_out, "/_calls/account/me"), (clerk, only_for_admins)],
     leavers: [(leaver, admin.new_call(Server.people.set_disabled(leaver_id, true)))],
@@ -235,5 +275,8 @@ fn go_through_every_step(office: Office, name: Str) {
   office.priya.send(Server.drafts.decline(office.id, office.seen(), "Reason of {name}"))
   office.propose(general)
   office.approve()
+  public_id = office.public_id()
+  office.helen.send(Server.answers.retire(public_id, Seen.of(general), "Retired for {name}"))
+  office.helen.send(Server.answers.put_back(public_id, Seen.of(general)))
   office.propose(Wording { ..general, answer: "Draft for {name}" })
 }

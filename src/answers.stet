@@ -210,6 +210,17 @@ export query recently_retired(user: User, db: State, now: Now) -> List<RetiredAn
     .map(it => RetiredAnswer { id: it.answer.public_id, wording: it.answer.wording })
 }
 
+export mutation put_back(user: User, edit db: State, edit tx: Tx, id: Text, seen: Seen<Wording>) {
+  (conversation_id, answer) = access.answer_to_put_back(db, user, id, tx.now)
+  seen.check_unchanged(
+    answer.wording,
+    message: "This answer has been revised and retired again. Read it again first.",
+  )
+  db.retired.remove(conversation_id)
+  db.answers.put(conversation_id, answer)
+  saving.record(edit db, edit tx, conversation_id, :put_back)
+}
+
 // ## Adding a group never loses a result
 
 spec fn has_answer(found: [Found], answer: Answer) -> Bool {

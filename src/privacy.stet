@@ -154,6 +154,7 @@ pub type PublicCall =
   | set_helped(id: Text, helped_me: Bool)
   | retire(id: Text, Seen<Wording>, Reason)
   | recently_retired(Now)
+  | put_back(id: Text, Seen<Wording>)
 
 type PublicReply =
   | shelf(Shelf)
@@ -171,6 +172,7 @@ fn PublicCall.make(self, user: User, edit db: State, edit tx: Tx) -> PublicReply
     :set_helped(id, helped_me) => :nothing(answers.set_helped(user, edit db, id, helped_me))
     :retire(id, seen, reason) => :nothing(answers.retire(user, edit db, edit tx, id, seen, reason))
     :recently_retired(now) => :retired(answers.recently_retired(user, db, now))
+    :put_back(id, seen) => :nothing(answers.put_back(user, edit db, edit tx, id, seen))
   }
 }
 
@@ -190,7 +192,7 @@ pub fn answers_give_nobody_away(
   other.groups = copy db.groups
 
   // Only the team's calls about the retired answers depend on those too.
-  if call is :recently_retired(_) { other.retired = copy db.retired }
+  if call is :recently_retired(_) | :put_back(_, _) { other.retired = copy db.retired }
   first = outcome(() => call.make(user, edit db, edit tx))
   second = outcome(() => call.make(user, edit other, edit tx))
   proof_only(identical(first, second))

@@ -8,7 +8,7 @@ const proved: List<Text> = [
   "advisers/move_to", "drafts/propose", "drafts/withdraw", "drafts/decline", "drafts/approve",
   "drafts/take_down", "drafts/new_take_down_link", "drafts/change_words", "answers/browse",
   "answers/related", "answers/one", "answers/set_helped", "answers/retire",
-  "answers/recently_retired", "drafts/take_down_by_link",
+  "answers/recently_retired", "answers/put_back", "drafts/take_down_by_link",
 ]
 
 // These take no conversation's id, and are left to the two-worlds tests in access.tests.

@@ -1,14 +1,16 @@
 // The week in which the team can put back an answer that it has retired.
 import calls { Seen }
-import server/scenarios { TestClient, anonymous, kill, start, wait }
+import tasks
+import server/scenarios { TestClient, anonymous, day, kill, start, wait }
 import ../share/wording { Wording }
-import ./account { joined }
-import ./answers
+import ./account { joined, signed_in }
+import ./answers { results }
+import ./conversations
 import ./drafts
 import ./inbox
 import ./main { play }
 import ./office { Office, everyday, lettered, stocked }
-import ./people { invited }
+import ./people { id_of, invited }
 
 with scenarios
 
@@ -44,12 +46,138 @@ fn retire(adviser: TestClient, story: Story) {
   adviser.send(Server.answers.retire(story.id, Seen.of(story.wording), "Out of date."))
 }
 
+fn put_back(adviser: TestClient, story: Story) {
+  adviser.send(Server.answers.put_back(story.id, Seen.of(story.wording)))
+}
+
+fn expect_refusal(adviser: TestClient, story: Story) {
+  shelf = Server.answers.browse("", none, :newest, 1)
+  before = (adviser.send(shelf), story.office.thread(), listed(adviser))
+  expect put_back(adviser, story) fails e
+    and e.message.starts_with("That answer can't be put back.")
+  expect (adviser.send(shelf), story.office.thread(), listed(adviser)) == before
+}
+
 // Gives a text such as "BA".
 fn listed(adviser: TestClient) -> Text {
   lettered(adviser.send(Server.answers.recently_retired()).map(it => Text(it.wording.question)))
 }
 
 const six_days = Wording { ..everyday[0], answer: "Up to six days. They will lapse in June." }
+
+test "an answer is nowhere while it's retired, and comes back in April just as it was in March" {
+  play(() => {
+    Cast { a, omar, marek, .. } = cast()
+    before = marek.send(Server.answers.one(a.id))
+    wait(day * 29)
+    retire(omar, a)
+    expect marek.send(Server.answers.one(a.id)) fails e and e.kind is :not_found
+    expect marek.send(Server.answers.set_helped(a.id, false)) fails e and e.kind is :not_found
+    expect results(marek, "carry") == "" and marek.send(Server.answers.related("carry")).is_empty()
+    shelf = marek.send(Server.answers.browse("", none, :newest, 1))
+    expect shelf.topics.map(it => it.count) == [1, 0, 0, 0, 0, 0, 0]
+
+    // Their sessions have ended by now.
+    wait(day * 3)
+    (helen, reader) = (signed_in("helen"), signed_in("marek"))
+    put_back(helen, a)
+    after = reader.send(Server.answers.one(a.id))
+    expect listed(helen) == "" and after == before
+    expect ("{after.month}", after.helped, after.helped_me) == ("2027-03-01", 1, true)
+    expect results(reader, "carry") == "A" and results(reader, "", order: :newest) == "BA"
+  })
+}
+
+test "retiring it again starts a new seven days" {
+  play(() => {
+    Cast { a, omar, .. } = cast()
+    retire(omar, a)
+    wait(day * 6 + 23h)
+    put_back(omar, a)
+    retire(omar, a)
+    wait(day * 2)
+    expect listed(omar) == "A"
+    wait(day * 5)
+    expect listed(omar) == ""
+    expect_refusal(omar, a)
+  })
+}
+
+test "of two advisers who put it back at once, one succeeds and the other is told" {
+  first = each(0, 1)
+  play(() => {
+    Cast { a, helen, omar, .. } = cast()
+    retire(omar, a)
+    team = [copy omar, copy helen]
+    statuses = tasks.map_index(2, i => {
+      wait(1ms * Int(i != first))
+      team[i].post_call(Server.answers.put_back(a.id, Seen.of(a.wording))).status()
+    })
+
+    expect statuses.sorted() == [200, 404] and results(omar, "") == "AB"
+    authors = a.office.thread().posts.filter(it => it.event is :put_back).map(it => copy it.author)
+    expect authors == [if statuses[0] == 200 { "Omar" } else { "Helen" }]
+    expect_refusal(helen, a)
+  })
+}
+
+test "a revision waits on, and then takes the place of the answer that was put back" {
+  play(() => {
+    Cast { a, omar, marek, .. } = cast()
+    a.office.propose(six_days)
+    retire(omar, a)
+    put_back(omar, a)
+    expect marek.send(Server.answers.one(a.id)).wording == a.wording
+    expect a.office.seen().value.status is :waiting
+    a.office.approve()
+    revised = marek.send(Server.answers.one(a.id))
+    expect revised.wording == six_days and revised.helped == 1
+
+    // A screen that still shows the first retirement can't put up what it doesn't show.
+    retire(omar, Story { ..a, wording: six_days })
+    expect put_back(omar, a) fails e and e.message.contains("revised and retired again")
+    expect results(marek, "") == "B"
+  })
+}
+
+test "a leaver's answer can be put back" {
+  play(() => {
+    (Cast { a, omar, marek, .. }, admin) = (cast(), signed_in("admin"))
+    admin.send(Server.people.set_disabled(id_of(admin, "priya"), true))
+    retire(omar, a)
+    put_back(omar, a)
+    expect marek.send(Server.answers.one(a.id)).wording == a.wording
+  })
+}
+
+test "a visitor, a colleague, the asker and a former adviser can't see the list or put it back" {
+  play(() => {
+    Cast { a, priya, helen, omar, marek, .. } = cast()
+    retire(omar, a)
+    signed_in("admin").send(Server.people.set_role(a.office.helen_id, :employee))
+    expect listed(anonymous()) fails e and e.kind is :signed_out
+    expect put_back(anonymous(), a) fails e and e.kind is :signed_out
+    for outsider in [marek, priya, helen] {
+      expect listed(outsider) fails e and e.kind is :forbidden
+      expect put_back(outsider, a) fails e and e.kind is :forbidden
+    }
+
+    expect listed(omar) == "A"
+  })
+}
+
+test "putting back is saved once and whole, even if the server crashes or its disk fails" {
+  play(() => {
+    Cast { a, omar, marek, .. } = cast()
+    retire(omar, a)
+    pressing = Server.answers.put_back(a.id, Seen.of(a.wording))
+    same_call = omar.with_header("idempotency-key", "putting-back")
+    _ = simulate(() => same_call.post_call(pressing))
+    same_call.send(pressing)
+    expect listed(omar) == "" and marek.send(Server.answers.one(a.id)).helped == 1
+    expect a.office.thread().posts.count(post => post.event is :put_back) == 1
+  })
+}
 
 test "the latest retirement is listed first, after a restart too, and for just seven days" {
   play(() => {
@@ -78,6 +206,7 @@ test "a revision that's approved first goes up as a new answer, and the retired 
     revised = marek.send(Server.answers.one(a.office.public_id()))
     expect revised.wording == six_days and revised.id != a.id and revised.helped == 0
     expect listed(omar) == ""
+    expect_refusal(omar, a)
   })
 }
 
@@ -96,6 +225,7 @@ test "an answer that its asker takes down while it's retired can't be put back" 
     }
 
     expect listed(omar) == "B" and a.office.thread().posts.last()?.event == some(:took_down)
+    expect_refusal(omar, a)
   })
 }
 
@@ -108,6 +238,7 @@ test "nor can one with a word that they forbid meanwhile, though its revision ca
     expect listed(omar) == "A"
     priya.send(Server.drafts.change_words(a.office.id, ["MARCH"], []))
     expect listed(omar) == ""
+    expect_refusal(omar, a)
     a.office.approve()
     expect a.office.thread().published?.wording == six_days
   })

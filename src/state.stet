@@ -61,6 +61,7 @@ pub type Event =
   | approved(number: Int)
   | took_down
   | retired(reason: Reason)
+  | put_back
 
 // One thing that happened in a conversation.
 pub data Entry { author_id: Text, at: Moment, event: Event }
@@ -193,6 +194,12 @@ pub State is saved_state.Stored {
       state_rules.retired_as_it_was(before, after, tx.now, is_adviser),
     )
     proved require kept_retired
+
+    kept_return = tx.keeps_rule(
+      "only an adviser puts an answer back, and only within seven days",
+      state_rules.put_back_in_time(before, after, tx.now, is_adviser),
+    )
+    proved require kept_return
 
     kept_drafter = tx.keeps_rule(
       "only a conversation's adviser sends or withdraws a draft",

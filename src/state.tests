@@ -195,6 +195,29 @@ test "a retired answer is kept as it was, and only while its conversation has no
   expect broken_rule("priya", revised, db => approve(edit db, clean)) == rule
 }
 
+fn put_back(edit db: State, wording: Wording = clean) {
+  db.retired.remove("talk")
+  publish(edit db, wording)
+}
+
+test "only an adviser puts an answer back, and only within seven days" {
+  rule = "only an adviser puts an answer back, and only within seven days"
+  expect broken_rule("priya", retired_state(), db => put_back(edit db)) == rule
+  (age, expected) = each((168h - 1ms, ""), (168h, rule))
+  tx = saved_state.fake_tx("omar", Moment.epoch() + age, Role.adviser.rank())
+  expect rule_broken_in(tx, retired_state(), db => put_back(edit db)) == expected
+}
+
+test "only the very answer that was retired goes back up with no new approval" {
+  rule = "nothing is published unless the asker approved that exact wording"
+  expect broken_rule("omar", retired_state(), db => put_back(edit db, wording: revealing)) == rule
+  expect broken_rule("omar", state_with(drafted(clean, :approved)), db => put_back(edit db)) == rule
+  expect broken_rule("omar", retired_state(), db => {
+    put_back(edit db)
+    _ = db.answers.update("talk", answer => { answer.published_at += 1h })
+  }) == rule
+}
+
 test "a retired answer is kept clean, and out of a colleague's reach" {
   stricter = Conversation { ..drafted(clean, :approved), forbidden_words: ["CARER"] }
   expect broken_rule("priya", retired_state(), db => save(edit db, stricter))

@@ -11,10 +11,12 @@ fn unlock<T: Copy + Owned>(stored: Private<T>) -> T {
 
 // ## Publishing
 
-// An answer only appears or changes as its asker approves a draft that was waiting for them.
+// An answer only appears or changes as its asker approves a draft that was waiting for them, or as
+// it's put back. `retired_as_it_was` makes sure that such a one is what they had approved.
 pub fn published_as_approved(before: State, after: State, user_id: Str) -> Bool {
   after.answers.all_changes(before.answers, (id, _, new_row) => {
     answer = new_row else return true
+    if before.retired.get(id)?.answer == answer { return true }
     was = unlock(before.conversations.get(id) else return false)
     now = unlock(after.conversations.get(id) else return false)
     (offered, decided) = (was.proposal else return false, now.proposal else return false)
@@ -69,6 +71,13 @@ pub fn retired_as_it_was(before: State, after: State, now: Moment, is_adviser: B
     and after.answers.all_changes(before.answers, (id, _, new_row) => {
       new_row is none or not after.retired.has(id)
     })
+}
+
+pub fn put_back_in_time(before: State, after: State, now: Moment, is_adviser: Bool) -> Bool {
+  after.answers.all_changes(before.answers, (id, _, new_row) => {
+    retired = before.retired.get(id) else return true
+    new_row != retired.answer or (is_adviser and now < retired.retired_at + 168h)
+  })
 }
 
 // ## Take-down links
@@ -160,14 +169,14 @@ pub fn asker_chooses_words(before: State, after: State, user_id: Str) -> Bool {
   })
 }
 
-// Any adviser can retire an answer, which adds an entry that tells its asker why.
+// Any adviser can retire an answer or put it back, which adds an entry that tells its asker.
 pub fn only_its_people_write(before: State, after: State, user_id: Str, is_adviser: Bool) -> Bool {
   after.conversations.all_changes(before.conversations, (id, _, _) => {
     takes_part(after, id, user_id, is_adviser)
   })
     and after.entries.all_changes(before.entries, (key, _, new_row) => {
       entry = unlock(new_row else return true)
-      takes_part(after, key.0, user_id, is_adviser) or (is_adviser and entry.event is :retired(_))
+      takes_part(after, key.0, user_id, is_adviser) or (is_adviser and entry.event is :retired(_) | :put_back)
     })
 }
 

@@ -79,6 +79,7 @@ fn deed(happened: Event) -> Text {
     :approved(number) => "approved draft {number}, and it was published"
     :took_down => "took the published answer down"
     :retired(_) => "retired the published answer"
+    :put_back => "put the retired answer back"
   }
 }
 
