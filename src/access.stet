@@ -68,7 +68,10 @@ pub fn news_for(db: State, member: Member, id: Str, seen: Int) -> News {
   }
 
   found = open_seat(db, member.id, member.role, id) else return :shut_out
-  unread = found.first_unseen(db.entries, member.id, seen) else return :all_read
+
+  // Putting an answer back brings no mail, even by a job that an earlier message left waiting.
+  unread = found.first_entry(db.entries, seen, it => it.author_id != member.id and it.event is not :put_back)
+    else return :all_read
   :unread_since(unread.at)
 }
 
@@ -146,9 +149,13 @@ fn Seat.page_of(self, saved: Entries, number: Int) -> Page {
 
 // The first thing that anyone but the user did, after the `seen` entries that they know of.
 pub fn Seat.first_unseen(self, saved: Entries, user_id: Str, seen: Int) -> Entry? {
+  @first_entry(saved, seen, entry => entry.author_id != user_id)
+}
+
+fn Seat.first_entry(self, saved: Entries, seen: Int, is_wanted: fn(Entry) -> Bool) -> Entry? {
   for position in max(0, seen)..saved.count_under(@id) {
     entry = @entry(saved, position)
-    if entry.author_id != user_id { return entry }
+    if is_wanted(entry) { return entry }
   }
 
   none

@@ -1,9 +1,11 @@
+import calls { Seen }
 import test_tabs
 import server/scenarios { Checkpoint, checkpoint, kill, last_as_reply, start, wait }
 import ./account { joined, signed_in }
+import ./answers
 import ./conversations
 import ./main { play }
-import ./office { after_asking, after_drafting, general }
+import ./office { after_asking, after_drafting, after_publishing, general }
 import ./people { invited }
 
 with scenarios
@@ -50,6 +52,28 @@ test "an asker is told of a draft" {
     office.propose(general)
     wait(20m)
     expect mail_count(since, "priya") == 1
+  })
+}
+
+test "putting an answer back brings no mail, even just after a message, and holds none up" {
+  has_later_message = each(false, true)
+  play(() => {
+    (office, (omar, _)) = (after_publishing(), invited("Omar", :adviser))
+    (id, since) = (office.public_id(), checkpoint())
+    omar.send(Server.answers.retire(id, Seen.of(general), ""))
+    office.helen.send(Server.conversations.reply(office.id, "That was a slip."))
+    office.priya.send(Server.conversations.reply(office.id, "Never mind."))
+    for person in [copy office.priya, copy office.helen] {
+      person.send(Server.inbox.mark_read(office.id, office.thread().posts.size))
+    }
+
+    omar.send(Server.answers.put_back(id, Seen.of(general)))
+    if has_later_message {
+      office.helen.send(Server.conversations.reply(office.id, "It's back."))
+    }
+
+    wait(1h)
+    expect ["priya", "helen"].map(name => mail_count(since, name)) == [Int(has_later_message), 0]
   })
 }
 
