@@ -3,6 +3,7 @@
 import calls { Seen }
 import time
 import server/backend { Now, Staff, Tx, User }
+import server/jobs
 import ../share/highlights { Highlights }
 import ../share/wording { Topic, Wording }
 import ./access
@@ -10,7 +11,7 @@ import ./drafts { Reason }
 import ./groups
 import ./saving
 import ./searching { Score, Sought }
-import ./state { Answer, Retired, State }
+import ./state { Answer, Retired, State, database }
 
 pub type Search = Text where it.char_count() <= 200, "Search for up to 200 characters."
 
@@ -219,6 +220,12 @@ export mutation put_back(user: User, edit db: State, edit tx: Tx, id: Text, seen
   db.retired.remove(conversation_id)
   db.answers.put(conversation_id, answer)
   saving.record(edit db, edit tx, conversation_id, :put_back)
+}
+
+// Drops each retired answer and its thanks as its time runs out, until the server stops. That can
+// be late, so the two exports above look at the deadline themselves.
+pub fn forget_retired_when_due() {
+  jobs.when_due(database, db => db.retired.times(it => it.deadline), (db, _, id) => saving.forget_retired(edit db, id))
 }
 
 // ## Adding a group never loses a result

@@ -1,7 +1,7 @@
 // The week in which the team can put back an answer that it has retired.
 import calls { Seen }
 import tasks
-import server/scenarios { TestClient, anonymous, day, kill, start, wait }
+import server/scenarios { TestClient, anonymous, day, kill, start, stored_rows, wait }
 import ../share/wording { Wording }
 import ./account { joined, signed_in }
 import ./answers { results }
@@ -207,6 +207,28 @@ test "a revision that's approved first goes up as a new answer, and the retired 
     expect revised.wording == six_days and revised.id != a.id and revised.helped == 0
     expect listed(omar) == ""
     expect_refusal(omar, a)
+  })
+}
+
+type Ending = time_is_up | revised | taken_down | forbidden
+
+test "once an answer can't be put back, nothing is kept of who it helped, and the other's stays" {
+  ending = Ending.all[each(0..Ending.all.size)]
+  play(() => {
+    Cast { a, b, priya, omar, marek, .. } = cast()
+    marek.send(Server.answers.set_helped(b.id, true))
+    a.office.propose(six_days)
+    retire(omar, a)
+    expect stored_rows(table: "retired").size == 1 and stored_rows(table: "thanks").size == 2
+    match ending {
+      :time_is_up => wait(day * 7 + 1s)
+      :revised => a.office.approve()
+      :taken_down => priya.send(Server.drafts.take_down(a.office.id))
+      :forbidden => priya.send(Server.drafts.change_words(a.office.id, ["lapse"], []))
+    }
+
+    expect stored_rows(table: "retired").size == 0 and stored_rows(table: "thanks").size == 1
+    expect marek.send(Server.answers.one(b.id)).helped == 1
   })
 }
 

@@ -36,6 +36,7 @@ pub fn add(edit router: backend.Router) {
   router.background(() => account_mail.send_codes(database))
   router.background(() => account_mail.send_links(database))
   router.background(() => nudges.send_all())
+  router.background(() => answers.forget_retired_when_due())
 }
 
 // Says who sent each request.

@@ -82,11 +82,12 @@ pub data Retired { answer: Answer, retired_at: Moment }
 
 pub fn Retired.deadline(self) -> Moment { @retired_at + 168h }
 
-pub data RetiredIndexes { public_id: store.Index<Text> }
+pub data RetiredIndexes { public_id: store.Index<Text>, deadline: store.Due }
 
 pub RetiredIndexes is store.Indexes<Text, Retired> {
   fn add_keys(edit self, _conversation_id: Text, retired: Retired) {
     @public_id.add_unique(retired.answer.public_id)
+    @deadline.add(retired.deadline())
   }
 }
 
@@ -185,7 +186,7 @@ pub State is saved_state.Stored {
 
     kept_removal = tx.keeps_rule(
       "only its asker or an adviser takes an answer down",
-      is_adviser or state_rules.changed_by_asker(before, after, actor_id),
+      is_adviser or state_rules.changed_by_asker(before, after, actor_id, tx.now),
     )
     proved require kept_removal
 

@@ -195,6 +195,13 @@ test "a retired answer is kept as it was, and only while its conversation has no
   expect broken_rule("priya", revised, db => approve(edit db, clean)) == rule
 }
 
+test "a change with no caller drops a retired answer only once its time is up" {
+  (age, expected) =
+    each((168h - 1ms, "only its asker or an adviser takes an answer down"), (168h, ""))
+  tx = saved_state.fake_tx("", Moment.epoch() + age, Role.employee.rank())
+  expect rule_broken_in(tx, retired_state(), db => db.retired.remove("talk")) == expected
+}
+
 fn put_back(edit db: State, wording: Wording = clean) {
   db.retired.remove("talk")
   publish(edit db, wording)

@@ -49,9 +49,12 @@ pub fn answers_stay_clean(before: State, after: State) -> Bool {
   })
 }
 
-pub fn changed_by_asker(before: State, after: State, user_id: Str) -> Bool {
+// The server itself drops a retired answer whose time is up.
+pub fn changed_by_asker(before: State, after: State, user_id: Str, now: Moment) -> Bool {
   after.answers.all_changes(before.answers, (id, _, _) => is_asker(before, id, user_id))
-    and after.retired.all_changes(before.retired, (id, _, _) => is_asker(before, id, user_id))
+    and after.retired.all_changes(before.retired, (id, old_row, _) => {
+      is_asker(before, id, user_id) or (old_row is some(retired) and now >= retired.retired_at + 168h)
+    })
 }
 
 fn is_asker(db: State, id: Str, user_id: Str) -> Bool {
