@@ -1,7 +1,8 @@
 // The week in which the team can put back an answer that it has retired.
 import calls { Seen }
 import tasks
-import server/scenarios { TestClient, anonymous, day, kill, start, stored_rows, wait }
+import test_tabs { BrowserTab, css }
+import server/scenarios { TestClient, anonymous, becomes_true, day, kill, start, stored_rows, wait }
 import ../share/wording { Wording }
 import ./account { joined, signed_in }
 import ./answers { results }
@@ -12,7 +13,7 @@ import ./main { play }
 import ./office { Office, everyday, lettered, stocked }
 import ./people { id_of, invited }
 
-with scenarios
+with scenarios, test_tabs
 
 // A published answer, and the conversation behind it.
 data Story { office: Office, id: Text, wording: Wording }
@@ -263,5 +264,98 @@ test "nor can one with a word that they forbid meanwhile, though its revision ca
     expect_refusal(omar, a)
     a.office.approve()
     expect a.office.thread().published?.wording == six_days
+  })
+}
+
+// ## The list's screen
+
+fn cards(tab: BrowserTab) -> Text { lettered(tab.texts(css("article h2"))) }
+
+fn press_put_back(tab: BrowserTab, story: Story) {
+  tab.click("Put it back: {story.wording.question}")
+}
+
+test "an adviser puts an answer back from a list that names nobody, and its conversation says so" {
+  play(() => {
+    Cast { a, b, priya, helen, omar, marek } = cast()
+    retire(helen, a)
+    retire(helen, b)
+    kill()
+    start([])
+
+    tab = omar.open_tab("/desk")
+    tab.click("Recently retired")
+    expect cards(tab) == "BA" and tab.texts(css(".written")) == [b.wording.answer, a.wording.answer]
+    expect tab.texts(css(".topic")) == ["Pay and benefits", "Leave and absence"]
+    press_put_back(tab, a)
+    expect cards(tab) == "B" and tab.is_visible("The answer is up again.")
+    for private in [Text("Priya"), "Helen", a.office.helen_id, a.office.id, b.office.id] {
+      expect not tab.received_text().contains(private)
+    }
+
+    deeds = a.office.open_as(priya).texts(css(".event span"))
+    expect deeds[deeds.size - 2..]
+      == ["Helen retired the published answer", "Omar put the retired answer back"]
+    expect omar.send(Server.conversations.thread(a.office.id)) fails e and e.kind is :not_found
+    page = marek.open_tab("/answers/{a.id}")
+    expect page.is_visible("March 2027 · Helped 1 colleague")
+    expect page.attribute("This helped me", "aria-pressed") == "true"
+
+    press_put_back(tab, b)
+    expect tab.is_visible("There's no retired answer to put back.")
+    expect marek.open_tab("/desk/retired")
+      .is_visible("Only an adviser can see the retired answers.")
+  })
+}
+
+test "an adviser who is beaten to it is told so, even though the card has gone" {
+  play(() => {
+    Cast { a, helen, omar, .. } = cast()
+    retire(omar, a)
+    tab = helen.open_tab("/desk/retired")
+    tab.set_network(:late_request(5s))
+    press_put_back(tab, a)
+    tab.set_network(:ok)
+    put_back(omar, a)
+    expect becomes_true(3s, () => cards(tab) == "")
+    expect becomes_true(10s, () => tab.screen().contains("That answer can't be put back."))
+    expect not tab.is_visible("The answer is up again.")
+    wait(10s)
+    expect a.office.thread().posts.count(post => post.event is :put_back) == 1
+  })
+}
+
+test "a screen that was left open is refused once the time is up, or a revision has gone up" {
+  is_revised = each(false, true)
+  play(() => {
+    Cast { a, omar, marek, .. } = cast()
+    a.office.propose(six_days)
+    retire(omar, a)
+    wait(day * 7 - 10s)
+    tab = omar.open_tab("/desk/retired")
+
+    // A screen that's online drops the card by itself.
+    tab.set_network(:offline)
+    if is_revised { a.office.approve() } else { wait(10s) }
+    press_put_back(tab, a)
+    tab.set_network(:ok)
+    expect becomes_true(10s, () => tab.screen().contains("That answer can't be put back."))
+    expect marek.send(Server.answers.one(a.id)) fails e and e.kind is :not_found
+    expect becomes_true(1m, () => cards(tab) == "")
+  })
+}
+
+test "the list fits a phone, even with the longest answer in one word" {
+  set_time_limit(2m)
+  play(() => {
+    long = Wording { topic: :wellbeing, question: "W".repeat(200), answer: "W".repeat(5_000) }
+    office = stocked([long])
+    retire(office.helen, Story { office, id: office.public_id(), wording: long })
+    tab = office.helen.open_tab("/desk/retired")
+    tab.resize(360, 800)
+    expect tab.texts(css(".written")) == [long.answer]
+    expect not tab.overflows_horizontally(css("html"))
+    tab.click(css("article button"))
+    expect office.thread().published?.wording == long
   })
 }

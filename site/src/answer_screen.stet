@@ -67,6 +67,7 @@ view RetireButton(answer: Shared) {
       on.close={@is_asking = false}
     >
       "It comes down for everyone. The person who asked will see your name and your reason."
+      " For seven days, any adviser can put it back from “Recently retired” on their desk."
     </ReasonDialog>
   }
 }

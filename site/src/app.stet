@@ -13,6 +13,7 @@ import ./groups_screen
 import ./people_screen
 import ./questions_screen
 import ./reset_screens
+import ./retired_screen
 import ./take_down_link
 import ./welcome { Welcome }
 

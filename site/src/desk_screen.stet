@@ -1,4 +1,5 @@
 // An adviser's conversations, and the questions that wait for anyone on the team.
+import icons { Icon }
 import extra/data_table { DataTable, FilterOption }
 import widgets/relative_time { RelativeTime }
 import ../../src/inbox { Stage, Summary }
@@ -16,6 +17,7 @@ view DeskScreen() at "/desk" in Shell {
       <h1>"Your desk"</h1>
       <p>"Your conversations, and the questions that any adviser can pick up."</p>
     </hgroup>
+    <a class="button" href="/desk/retired"><Icon name={icons.archive}/>"Recently retired"</a>
   </header>
   <dl class="stats">
     for stage in counted_stages {
