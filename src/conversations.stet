@@ -38,6 +38,7 @@ pub data Thread {
   forbidden_words: List<Word>,
   proposal: Proposal?,
   published: Published?,
+  retired: Wording?,  // while an adviser could put it back
   posts: List<Post>,
   earlier: Int,
   later: Int,
@@ -69,6 +70,7 @@ export query thread(user: User, db: State, id: Text, page: Int = 1) -> Thread {
     proposal,
     published: db.answers.get(id)
       .map(it => Published { public_id: it.public_id, wording: it.wording }),
+    retired: db.retired.get(id)?.answer.wording,
     posts: entries.map(entry => Post {
       author: name_of(db, entry.author_id),
       is_mine: entry.author_id == user.id,

@@ -359,3 +359,55 @@ test "the list fits a phone, even with the longest answer in one word" {
     expect office.thread().published?.wording == long
   })
 }
+
+// ## The asker's screen
+
+const could_return = "Retired, but it could be put back"
+
+test "the asker is shown that a retired answer could come back, and can take it down" {
+  has_revision = each(false, true)
+  play(() => {
+    Cast { a, priya, helen, omar, .. } = cast()
+    if has_revision { a.office.propose(six_days) }
+    retire(omar, a)
+    advisers_tab = a.office.open_sharing(helen)
+    expect advisers_tab.is_visible(could_return) and not advisers_tab.is_visible("Take it down")
+
+    tab = a.office.open_sharing(priya)
+    expect tab.is_visible(could_return)
+      and tab.texts(css(".retired .written")) == [a.wording.answer]
+    expect tab.is_visible("Get a take-down link") and not tab.screen().contains("new approval")
+    tab.click("Take it down")
+    tab.click("Take it down now")
+    expect tab.is_visible("Nothing is published") and not tab.is_visible(could_return)
+    expect_refusal(omar, a)
+  })
+}
+
+test "a take-down that's being confirmed as the answer is retired or put back still goes through" {
+  was_retired = each(false, true)
+  play(() => {
+    Cast { a, priya, omar, .. } = cast()
+    if was_retired { retire(omar, a) }
+    tab = a.office.open_sharing(priya)
+    tab.click("Take it down")
+    if was_retired { put_back(omar, a) } else { retire(omar, a) }
+    wait(5s)
+    tab.click("Take it down now")
+    expect listed(omar) == "" and results(omar, "") == "B"
+  })
+}
+
+test "the asker is warned before they forbid a word that's in the retired answer" {
+  play(() => {
+    Cast { a, priya, omar, .. } = cast()
+    retire(omar, a)
+    tab = a.office.open_sharing(priya)
+    tab.type("Add a word", "lapse")
+    tab.press("enter")
+    expect tab.has_text(css("dialog"), "It has “lapse” in it, so it can't be put back")
+    expect listed(omar) == "A"
+    tab.click("Save and take the answer down")
+    expect listed(omar) == "" and not tab.is_visible(could_return)
+  })
+}

@@ -1,9 +1,11 @@
-// The public side of a conversation: the draft that's waiting, and the answer that's published.
+// The public side of a conversation: the draft that's waiting, and the answer that's published or
+// has just been retired.
 import calls
 import icons { Icon }
 import widgets/dialog
 import ../../share/forbidden
-import ../../src/conversations { Proposal, Published, Thread }
+import ../../share/wording { Wording }
+import ../../src/conversations { Proposal, Thread }
 import ../../src/drafts
 import ./draft_editor { DraftEditor }
 import ./reason_dialog { ReasonDialog }
@@ -30,8 +32,8 @@ pub view Sharing(thread: Thread) {
         <WriteButton thread={thread} on.click={@is_editing = true}/>
       </div>
     }
-    if thread.published is some(published) {
-      <PublishedAnswer thread={thread} published={published}/>
+    if (thread.published?.wording else thread.retired) is some(approved) {
+      <ApprovedAnswer thread={thread} wording={approved}/>
     }
   </div>
 }
@@ -50,6 +52,7 @@ view NothingShared(thread: Thread, children: view()) {
     <h2>"Nothing is published"</h2>
     <p>
       match thread.proposal {
+        _ if thread.retired is not none => "An adviser has retired the answer."
         some(proposal)
           if proposal.status
             is :approved => "The answer was taken down. It would take a new approval to put it back."
@@ -135,9 +138,8 @@ view WaitingDraft(thread: Thread, proposal: Proposal, children: view()) {
   </div>
 }
 
-view PublishedAnswer(thread: Thread, published: Published) {
-  live wording = published.wording
-
+// A retired answer could be put back, so its asker can take it down just as if it were up.
+view ApprovedAnswer(thread: Thread, wording: Wording) {
   fn take_down() {
     detail = "Nobody will be able to open it, unless you approve a new draft."
     if await dialog.confirm(
@@ -151,16 +153,28 @@ view PublishedAnswer(thread: Thread, published: Published) {
   }
 
   <div class="stack">
-    <h2>"Published for everyone"</h2>
+    if thread.published is none {
+      <hgroup>
+        <h2>"Retired, but it could be put back"</h2>
+        <p>
+          "For seven days from when it was retired, any adviser can put this back as it was."
+          if thread.side is :asker { " To stop that, take it down." }
+        </p>
+      </hgroup>
+    } else {
+      <h2>"Published for everyone"</h2>
+    }
     <WordingCard
-      class="published"
-      topic={@wording.topic}
-      question={@wording.question}
-      answer={@wording.answer}
+      class={if thread.published is none { "retired" } else { "published" }}
+      topic={wording.topic}
+      question={wording.question}
+      answer={wording.answer}
       words={[]}
     />
     <div class="row">
-      <a class="button" href="/answers/{published.public_id}">"See it among the answers"</a>
+      if thread.published is some(published) {
+        <a class="button" href="/answers/{published.public_id}">"See it among the answers"</a>
+      }
       if thread.side is :asker {
         <button class="danger end" on.click={await take_down()}>"Take it down"</button>
       }
