@@ -1,7 +1,7 @@
 // The asker can take their answer down at any time, which includes when the server has no room.
 import calls { Seen }
 import runtime
-import server/scenarios { anonymous, kill, main_host, set_disk_fault, start }
+import server/scenarios { anonymous, kill, main_host, set_disk_fault, start, wait }
 import ../share/forbidden { Word }
 import ../share/wording { Wording }
 import ./answers
@@ -74,12 +74,25 @@ test "an adviser can retire the longest answer while the store is too full to ta
   })
 }
 
+test "a retired answer is kept down while the store is too full to take a message" {
+  (shortage, way) = (each(Shortage.memory, :disk), each(Way.signed_in, :by_link, :by_word))
+  play(() => {
+    office = with_largest_row()
+    secret = office.new_link()
+    office.helen.send(Server.answers.retire(office.public_id(), Seen.of(general), ""))
+    run_out_of(shortage)
+    way.take_down(office, secret)
+    expect office.helen.send(Server.answers.recently_retired()).is_empty()
+  })
+}
+
 // The store lets a change through if it removes a row, so only this one needs `allow_when_full`.
-test "with the disk full, a take-down declines the revision of an answer that was just retired" {
+test "with the disk full, a take-down declines the revision of a retired answer" {
   play(() => {
     office = with_largest_row()
     office.helen.send(Server.answers.retire(office.public_id(), Seen.of(general), "Out of date."))
     secret = office.new_link()
+    wait(each(0h, 169h))  // After a week it has no row to remove.
     run_out_of(:disk)
     each(Way.signed_in, :by_link).take_down(office, secret)
     expect office.seen().value.status is :declined
