@@ -70,8 +70,11 @@ pub fn news_for(db: State, member: Member, id: Str, seen: Int) -> News {
   found = open_seat(db, member.id, member.role, id) else return :shut_out
 
   // Putting an answer back brings no mail, even by a job that an earlier message left waiting.
-  unread = found.first_entry(db.entries, seen, it => it.author_id != member.id and it.event is not :put_back)
-    else return :all_read
+  unread = found.first_entry(
+    db.entries,
+    seen,
+    it => it.author_id != member.id and it.event is not :put_back,
+  ) else return :all_read
   :unread_since(unread.at)
 }
 

@@ -12,6 +12,7 @@ import ./groups
 import ./saving
 import ./searching { Score, Sought }
 import ./state { Answer, Retired, State, database }
+import ./terms
 
 pub type Search = Text where it.char_count() <= 200, "Search for up to 200 characters."
 
@@ -192,6 +193,8 @@ export mutation retire(
     }
   }
 
+  claim identical(db.thanks, old db.thanks)
+
   (conversation_id, answer) = access.answer_to_retire(db, user, id)
   seen.check_unchanged(
     answer.wording,
@@ -206,12 +209,50 @@ pub data RetiredAnswer { key id: Text, wording: Wording }
 
 // The latest retirement comes first.
 export query recently_retired(user: User, db: State, now: Now) -> List<RetiredAnswer> {
+  claim succeeds == terms.is_on_team(user)
+  claim if succeeds {
+    every listed in result { is_recently_retired(db, now, listed.id, listed.wording) }
+  }
+
+  claim if succeeds {
+    every key: Text {
+      if terms.recently_retired(db, key, now) is some(answer) {
+        any listed in result { listed.id == answer.public_id }
+      }
+    }
+  }
+
   access.recently_retired(db, user, now)
     .sorted_by(it => (-it.retired_at.micros(), it.answer.public_id[..]))
     .map(it => RetiredAnswer { id: it.answer.public_id, wording: it.answer.wording })
 }
 
+spec fn is_recently_retired(db: State, now: Moment, id: Str, wording: Wording) -> Bool {
+  any key: Text {
+    terms.recently_retired(db, key, now) is some(answer)
+      and answer.public_id == id
+      and answer.wording == wording
+  }
+}
+
 export mutation put_back(user: User, edit db: State, edit tx: Tx, id: Text, seen: Seen<Wording>) {
+  claim succeeds == (terms.is_on_team(user) and is_recently_retired(old db, tx.now, id, seen.value))
+  claim if fails { identical(db, old db) }
+
+  // The answer that was chosen is up just as it was retired, and no other changes.
+  claim if succeeds {
+    any key: Text {
+      terms.recently_retired(old db, key, tx.now) is some(answer)
+        and answer.public_id == id
+        and db.answers.row(key) == answer
+        and db.retired.row(key) is none
+        and db.answers.differs_only_at(old db.answers, key)
+    }
+  }
+
+  // Its thanks are still there, and a revision that's waiting stays waiting.
+  claim identical(db.thanks, old db.thanks) and identical(db.conversations, old db.conversations)
+
   (conversation_id, answer) = access.answer_to_put_back(db, user, id, tx.now)
   seen.check_unchanged(
     answer.wording,
@@ -225,7 +266,15 @@ export mutation put_back(user: User, edit db: State, edit tx: Tx, id: Text, seen
 // Drops each retired answer and its thanks as its time runs out, until the server stops. That can
 // be late, so the two exports above look at the deadline themselves.
 pub fn forget_retired_when_due() {
-  jobs.when_due(database, db => db.retired.times(it => it.deadline), (db, _, id) => saving.forget_retired(edit db, id))
+  jobs.when_due(
+    database,
+    db => db.retired.times(it => it.deadline),
+    (db, tx, id) => {
+      if db.retired.get(id) is some(retired) and tx.now >= retired.deadline() {
+        saving.forget_retired(edit db, id)
+      }
+    },
+  )
 }
 
 // ## Adding a group never loses a result

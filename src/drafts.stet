@@ -86,6 +86,7 @@ export mutation approve(user: User, edit db: State, edit tx: Tx, id: Text, seen:
   // It goes through just when the asker has seen the draft that's waiting, and that's clean.
   spec is_clean = forbidden.has_none(seen.value.wording, terms.forbidden_words(old db, id))
   claim succeeds == (terms.may_decide(old db, user, id, seen.value) and is_clean)
+  claim if succeeds { db.retired.row(id) is none }
   claim db.answers.differs_only_at(old db.answers, id)
 
   seat = access.askers_seat(db, user, id)
@@ -107,7 +108,9 @@ export mutation approve(user: User, edit db: State, edit tx: Tx, id: Text, seen:
 // This never asks whether the screen is up to date, since nothing may stand in the asker's way.
 export mutation take_down(user: User, edit db: State, edit tx: Tx, id: Text) {
   // Whatever state the conversation is in, its asker isn't refused, and the answer is gone.
-  claim if terms.is_asker(old db, user, id) { succeeds and db.answers.row(id) is none }
+  claim if terms.is_asker(old db, user, id) {
+    succeeds and db.answers.row(id) is none and db.retired.row(id) is none
+  }
 
   // A waiting draft is declined, and nothing is left that a late approval could publish.
   claim if succeeds and terms.proposal(old db, id) is some(draft) and draft.status is :waiting {

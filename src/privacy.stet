@@ -57,10 +57,11 @@ pub fn PrivateCall.make(self, user: User, edit db: State, edit tx: Tx, id: Text)
   }
 
   claim if self is not :approve(_) | :take_down | :change_words(_, _) {
-    identical(db.answers, old db.answers)
+    identical(db.answers, old db.answers) and identical(db.retired, old db.retired)
   }
 
   claim db.answers.differs_only_at(old db.answers, id)
+  claim db.retired.differs_only_at(old db.retired, id)
 
   match self {
     :thread(page) => _ = conversations.thread(user, db, id, page: page)
@@ -111,8 +112,10 @@ pub fn use_link(edit db: State, edit tx: Tx, secret: Text) {
   claim if terms.linked_id(old db, secret) is some(id) {
     succeeds
       and db.answers.row(id) is none
+      and db.retired.row(id) is none
       and terms.proposal(db, id)?.status is not some(:waiting)
       and db.answers.differs_only_at(old db.answers, id)
+      and db.retired.differs_only_at(old db.retired, id)
   }
 
   // Any other secret gets one fixed refusal, and changes nothing.
@@ -174,6 +177,24 @@ fn PublicCall.make(self, user: User, edit db: State, edit tx: Tx) -> PublicReply
     :recently_retired(now) => :retired(answers.recently_retired(user, db, now))
     :put_back(id, seen) => :nothing(answers.put_back(user, edit db, edit tx, id, seen))
   }
+}
+
+// Once its asker has taken an answer down, whether it was up or retired, no adviser can put it
+// back.
+pub fn a_take_down_is_never_undone(
+  edit db: State,
+  edit tx: Tx,
+  edit later: Tx,
+  asker: User,
+  id: Text,
+  other: User,
+  call: PublicCall,
+) -> ProofOnly<Bool> {
+  claim if succeeds { result }
+
+  drafts.take_down(asker, edit db, edit tx, id)
+  _ = outcome(() => call.make(other, edit db, edit later))
+  proof_only(db.answers.row(id) is none and db.retired.row(id) is none)
 }
 
 // The two worlds share only their answers, thanks and groups. So no reply depends on who asked or

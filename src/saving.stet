@@ -23,13 +23,17 @@ pub fn record_as(edit db: State, tx: Tx, author_id: Str, id: Str, event: Event) 
 
 // Removes a conversation's answer for good, whether it's up or retired.
 pub fn remove_answer(edit db: State, conversation_id: Str) {
-  forget_retired(edit db, conversation_id)
-  answer = db.answers.get(conversation_id) else return
+  answer = db.answers.get(conversation_id) else db.retired.get(conversation_id)?.answer else return
   _ = db.thanks.remove_range(:under(answer.public_id))
   db.answers.remove(conversation_id)
+  db.retired.remove(conversation_id)
 }
 
 pub fn forget_retired(edit db: State, conversation_id: Str) {
+  claim db.retired.row(conversation_id) is none
+  claim db.retired.differs_only_at(old db.retired, conversation_id)
+  claim identical(db, State { ..old db, retired: db.retired, thanks: db.thanks })
+
   retired = db.retired.get(conversation_id) else return
   _ = db.thanks.remove_range(:under(retired.answer.public_id))
   db.retired.remove(conversation_id)

@@ -168,7 +168,7 @@ pub State is saved_state.Stored {
 
     kept_approval = tx.keeps_rule(
       "nothing is published unless the asker approved that exact wording",
-      state_rules.published_as_approved(before, after, tx.user_id),
+      state_rules.published_as_approved(before, after, tx.user_id, tx.now, is_adviser),
     )
     proved require kept_approval
 
@@ -195,12 +195,6 @@ pub State is saved_state.Stored {
       state_rules.retired_as_it_was(before, after, tx.now, is_adviser),
     )
     proved require kept_retired
-
-    kept_return = tx.keeps_rule(
-      "only an adviser puts an answer back, and only within seven days",
-      state_rules.put_back_in_time(before, after, tx.now, is_adviser),
-    )
-    proved require kept_return
 
     kept_drafter = tx.keeps_rule(
       "only a conversation's adviser sends or withdraws a draft",

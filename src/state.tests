@@ -208,7 +208,7 @@ fn put_back(edit db: State, wording: Wording = clean) {
 }
 
 test "only an adviser puts an answer back, and only within seven days" {
-  rule = "only an adviser puts an answer back, and only within seven days"
+  rule = "nothing is published unless the asker approved that exact wording"
   expect broken_rule("priya", retired_state(), db => put_back(edit db)) == rule
   (age, expected) = each((168h - 1ms, ""), (168h, rule))
   tx = saved_state.fake_tx("omar", Moment.epoch() + age, Role.adviser.rank())

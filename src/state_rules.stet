@@ -2,7 +2,7 @@
 import server/private_rows { Private }
 import server/saved_state { Tx }
 import ../share/forbidden
-import ./state { Conversation, Proposal, State }
+import ./state { Conversation, Proposal, Retired, State }
 
 // A rule has to see every row, whoever made the change.
 fn unlock<T: Copy + Owned>(stored: Private<T>) -> T {
@@ -12,11 +12,20 @@ fn unlock<T: Copy + Owned>(stored: Private<T>) -> T {
 // ## Publishing
 
 // An answer only appears or changes as its asker approves a draft that was waiting for them, or as
-// it's put back. `retired_as_it_was` makes sure that such a one is what they had approved.
-pub fn published_as_approved(before: State, after: State, user_id: Str) -> Bool {
+// an adviser puts it back in time. By `retired_as_it_was`, that's the one that they had approved.
+pub fn published_as_approved(
+  before: State,
+  after: State,
+  user_id: Str,
+  time: Moment,
+  is_adviser: Bool,
+) -> Bool {
   after.answers.all_changes(before.answers, (id, _, new_row) => {
     answer = new_row else return true
-    if before.retired.get(id)?.answer == answer { return true }
+    is_put_back = before.retired.get(id) is some(retired)
+      and retired.answer == answer
+      and not is_out_of_time(retired, time)
+    if is_adviser and is_put_back { return true }
     was = unlock(before.conversations.get(id) else return false)
     now = unlock(after.conversations.get(id) else return false)
     (offered, decided) = (was.proposal else return false, now.proposal else return false)
@@ -53,7 +62,7 @@ pub fn answers_stay_clean(before: State, after: State) -> Bool {
 pub fn changed_by_asker(before: State, after: State, user_id: Str, now: Moment) -> Bool {
   after.answers.all_changes(before.answers, (id, _, _) => is_asker(before, id, user_id))
     and after.retired.all_changes(before.retired, (id, old_row, _) => {
-      is_asker(before, id, user_id) or (old_row is some(retired) and now >= retired.retired_at + 168h)
+      is_asker(before, id, user_id) or (old_row is some(retired) and is_out_of_time(retired, now))
     })
 }
 
@@ -76,12 +85,7 @@ pub fn retired_as_it_was(before: State, after: State, now: Moment, is_adviser: B
     })
 }
 
-pub fn put_back_in_time(before: State, after: State, now: Moment, is_adviser: Bool) -> Bool {
-  after.answers.all_changes(before.answers, (id, _, new_row) => {
-    retired = before.retired.get(id) else return true
-    new_row != retired.answer or (is_adviser and now < retired.retired_at + 168h)
-  })
-}
+fn is_out_of_time(retired: Retired, time: Moment) -> Bool { time >= retired.retired_at + 168h }
 
 // ## Take-down links
 
@@ -179,7 +183,8 @@ pub fn only_its_people_write(before: State, after: State, user_id: Str, is_advis
   })
     and after.entries.all_changes(before.entries, (key, _, new_row) => {
       entry = unlock(new_row else return true)
-      takes_part(after, key.0, user_id, is_adviser) or (is_adviser and entry.event is :retired(_) | :put_back)
+      takes_part(after, key.0, user_id, is_adviser)
+        or (is_adviser and entry.event is :retired(_) | :put_back)
     })
 }
 

@@ -5,7 +5,7 @@ import server/backend { User }
 import server/private_rows
 import ../share/forbidden { Word }
 import ./roles { Role }
-import ./state { Conversation, Entry, Proposal, State }
+import ./state { Answer, Conversation, Entry, Proposal, State }
 
 pub spec fn conversation(db: State, id: Str) -> Conversation? {
   stored = try db.conversations.row(id)
@@ -64,3 +64,9 @@ pub spec fn may_decide(db: State, user: User, id: Str, seen: Proposal) -> Bool {
 
 // The conversation that a take-down link with this secret was made for.
 pub spec fn linked_id(db: State, secret: Str) -> Text? { db.links.row(sha256.sha256(secret)) }
+
+// A conversation's answer, if that was retired less than seven days ago.
+pub spec fn recently_retired(db: State, id: Str, now: Moment) -> Answer? {
+  retired = try db.retired.row(id)
+  if now < retired.retired_at + 24h * 7 { retired.answer } else { none }
+}

@@ -53,9 +53,15 @@ view WordEditor(thread: Thread, edit unsaved: List<Word>) {
 
   // The whole list counts, since an answer may have gone up under an older way of finding words.
   fn is_sure(words: List<Word>) -> Bool {
-    found = forbidden.found_in(thread.published?.wording else thread.retired else return true, words)
+    found =
+      forbidden.found_in(thread.published?.wording else thread.retired else return true, words)
     if found.is_empty() { return true }
-    (state, fate) = if thread.published is none { ("retired", "be put back") } else { ("published", "stay up") }
+    (state, fate) = if thread.published is none {
+      ("retired", "be put back")
+    } else {
+      ("published", "stay up")
+    }
+
     detail: Text = "It has {forbidden.quoted(found)} in it, so it can't {fate} after this change."
     await dialog.confirm(
       "Take the {state} answer down?",
