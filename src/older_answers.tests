@@ -1,4 +1,5 @@
 // Answers that were already up before this release.
+import calls { Seen }
 import test_tabs { BrowserTab, css, open_tab }
 import server/members
 import server/private_rows { Private }
@@ -9,7 +10,9 @@ import server/store
 import ../share/forbidden { Word }
 import ../share/wording { Wording }
 import ./account { signed_in }
+import ./answers
 import ./conversations
+import ./drafts
 import ./main { play }
 import ./office { first_message, general }
 import ./state { Answer, Conversation, Entry, Proposal, UserName }
@@ -110,6 +113,22 @@ test "an older answer can have a take-down link" {
     open_tab("/take-down#{secret}", browser: "home").click("Take it down")
     tab.reload()
     expect tab.is_visible("Nothing is published")
+  })
+}
+
+test "an older answer can be retired and put back, until its list changes" {
+  play(() => {
+    _ = after_upgrading()
+    admin = signed_in("admin")
+    answer = admin.send(Server.answers.one("public"))
+    retiring = Server.answers.retire("public", Seen.of(answer.wording), "")
+    admin.send(retiring)
+    admin.send(Server.answers.put_back("public", Seen.of(answer.wording)))
+    expect admin.send(Server.answers.one("public")) == answer
+
+    admin.send(retiring)
+    signed_in("priya").send(Server.drafts.change_words("older", ["Leeds"], []))
+    expect admin.send(Server.answers.recently_retired()).is_empty()
   })
 }
 

@@ -89,6 +89,27 @@ def most_groups(asker, adviser):
     assert len(asker.call("answers/related", typed=search)) == 3
 
 
+def most_retired(asker, adviser):
+    """All of 200 answers of the most bytes are retired, listed, and put back."""
+    wording = {"topic": "pay", "question": "𠀀" * 200, "answer": "𠀀" * 5000}
+    threads = [asker.call("conversations/thread", id=publish(asker, adviser, wording)) for _ in range(200)]
+    ids = [thread["published"]["public_id"] for thread in threads]
+    for id in ids:
+        adviser.call("answers/retire", id=id, seen=wording, reason="𠀀" * 1000)
+
+    start = time.monotonic()
+    listed = adviser.call("answers/recently_retired")
+    print(f"Listing the longest retired answers took {time.monotonic() - start:.2f} s.")
+    assert listed == [{"id": id, "wording": wording} for id in reversed(ids)]
+
+    asker.call("drafts/change_words", id=threads[0]["id"], added=["𠀀" * 60], removed=WORDS)
+    asker.call("drafts/take_down", id=threads[1]["id"])
+    for id in ids[2:]:
+        adviser.call("answers/put_back", id=id, seen=wording)
+    assert adviser.call("answers/recently_retired") == []
+    assert asker.call("answers/browse", search="", order="newest", page=1)["total"] == 198
+
+
 def long_conversation(asker, adviser):
     """An adviser can't bury the asker's Take it down under 80 MB of messages."""
     id = publish(asker, adviser)
@@ -134,5 +155,6 @@ def play(scene):
 
 play(longest_answers)
 play(most_groups)
+play(most_retired)
 play(long_conversation)
 play(many_questions)
