@@ -21,8 +21,9 @@ Who may see and do what:
    it back.
 3. A draft can't be approved if it has one of the asker's forbidden words standing on its own, in any
    mix of capitals, or has anywhere in it one that isn't short.
-4. No published answer has a word that its asker forbids, even one that they list later. One that went
-   up under an older way of finding words is judged anew when its list next changes.
+4. No published answer has a word that its asker forbids, even one that they list later, or while it's
+   retired. One that went up under an older way of finding words is judged anew when its list next
+   changes.
 5. A published answer doesn't show who asked, who advised, or which conversation it came from.
 6. Only the asker and their adviser can read a conversation. One that was sent to any adviser can be
    read by all of them, until one picks it up or it's settled. Nobody but those two changes it or
