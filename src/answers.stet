@@ -271,7 +271,7 @@ pub fn forget_retired_when_due() {
     db => db.retired.times(it => it.deadline),
     (db, tx, id) => {
       if db.retired.get(id) is some(retired) and tx.now >= retired.deadline() {
-        saving.forget_retired(edit db, id)
+        saving.forget_retired(edit db.retired, edit db.thanks, id)
       }
     },
   )

@@ -88,6 +88,7 @@ export mutation approve(user: User, edit db: State, edit tx: Tx, id: Text, seen:
   claim succeeds == (terms.may_decide(old db, user, id, seen.value) and is_clean)
   claim if succeeds { db.retired.row(id) is none }
   claim db.answers.differs_only_at(old db.answers, id)
+  claim db.retired.differs_only_at(old db.retired, id)
 
   seat = access.askers_seat(db, user, id)
   proposal = still_waiting(seat, seen)
@@ -99,7 +100,7 @@ export mutation approve(user: User, edit db: State, edit tx: Tx, id: Text, seen:
   }
 
   close(edit db, seat, proposal, :approved)
-  saving.forget_retired(edit db, id)
+  saving.forget_retired(edit db.retired, edit db.thanks, id)
   public_id = db.answers.get(id)?.public_id else random_id()
   db.answers.put(id, Answer { public_id, wording: proposal.wording, published_at: tx.now })
   record(edit db, edit tx, id, :approved(proposal.number))
@@ -123,6 +124,7 @@ export mutation take_down(user: User, edit db: State, edit tx: Tx, id: Text) {
 
   // Every other answer and conversation stays as it was, even the same asker's.
   claim db.answers.differs_only_at(old db.answers, id)
+  claim db.retired.differs_only_at(old db.retired, id)
   claim db.conversations.differs_only_at(old db.conversations, id)
 
   seat = access.askers_seat(db, user, id)
@@ -211,6 +213,7 @@ export mutation change_words(
   }
 
   claim db.conversations.differs_only_at(old db.conversations, id)
+  claim db.retired.differs_only_at(old db.retired, id)
   claim if terms.is_asker(old db, user, id) and before.size + added.size <= 50 { succeeds }
 
   // Any take-down is recorded as the asker's own. The proofs of the store's rules need this.
@@ -237,7 +240,7 @@ export mutation change_words(
   // Judging it now, and not when it's put back, keeps the words from the adviser who tries that.
   if db.retired.get(id) is some(retired)
       and not forbidden.is_clean(retired.answer.wording, forbidden_words) {
-    saving.forget_retired(edit db, id)
+    saving.forget_retired(edit db.retired, edit db.thanks, id)
   }
 
   // With these two steps, the first claim is just the one that `edited` makes.

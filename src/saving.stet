@@ -1,8 +1,12 @@
 // The writes that the mutations share.
 import server/backend { Tx }
 import server/private_rows { Private }
-import ./state { Conversation, Entry, Event, State }
+import server/store
+import ./state { Conversation, Entry, Event, Retired, RetiredIndexes, State }
 import ./terms
+
+type RetiredTable = store.Table<Text, Retired, store.InMemory, RetiredIndexes>
+type ThanksTable = store.Table<(Text, Text), Bool>
 
 pub fn save(edit db: State, id: Str, conversation: Conversation) {
   // Nothing else that people do adds or drops a forbidden word.
@@ -29,12 +33,11 @@ pub fn remove_answer(edit db: State, conversation_id: Str) {
   db.retired.remove(conversation_id)
 }
 
-pub fn forget_retired(edit db: State, conversation_id: Str) {
-  claim db.retired.row(conversation_id) is none
-  claim db.retired.differs_only_at(old db.retired, conversation_id)
-  claim identical(db, State { ..old db, retired: db.retired, thanks: db.thanks })
+// This is given just its two tables, so that a proof can see that it touches no conversation.
+pub fn forget_retired(edit retired: RetiredTable, edit thanks: ThanksTable, conversation_id: Str) {
+  if retired.get(conversation_id) is some(kept) {
+    _ = thanks.remove_range(:under(kept.answer.public_id))
+  }
 
-  retired = db.retired.get(conversation_id) else return
-  _ = db.thanks.remove_range(:under(retired.answer.public_id))
-  db.retired.remove(conversation_id)
+  retired.remove(conversation_id)
 }
