@@ -64,3 +64,67 @@ I saw each of these. Most are limits that README.md or NOTES.md gives, but they 
 - **"note" finds every answer that says "not",** since NOTES.md's rule makes them forms of each other. So
   "sick note" will bring up much that's beside the point.
 - **At 320 px the account menu, which has "Sign out", runs off the side of the screen.**
+
+## 2027-01-08, second review, of 803b901
+Two more bugs. The code is the same as above, so I looked elsewhere, and didn't retry those two.
+
+### What I tried
+I used the built server, Chromium and one scene, and changed no code here. These found only what's below.
+- Typing, pasting and correcting forbidden words. Losing the line or the server during a word, a reply, a
+  draft and a take-down, with the other part of the conversation showing.
+- A draft that changes while it's being read or edited. Back after a sign-out, a session that ends under a
+  dialog, eight tabs, forms with no script, and a search typed on a slow line or by an input method.
+- Markup, control characters and lone accents in names, messages and drafts.
+- Invitations and reset links that were outranked, disabled, withdrawn or out of date. Two admins demoting
+  each other 200 times, repeated calls, calls from another site, and probing for who has an account.
+- A mail relay that refused, deferred or hung on some recipients, with `kill -9` while mail was waiting.
+- Data from the builds at 9a9bcbd and eeab5ad, and going back to those. Data files that were cut short,
+  damaged, linked, replaced in use, or opened by a second server.
+- 500 imitated tabs on 1,000 answers, under which a reply or a take-down took less than 0.1 s.
+- README.md's steps for going online, in a copy. The tools for `--verify`'s last check and for `stet deploy
+  docker` weren't installed, so I tried neither those nor out/backup.
+
+### Bugs
+**1. A forbidden word can be lost with no error, and a draft that has it is then published.**
+- *Input:* Priya is on "Public version" when her line drops for 35 s. She presses the suggestion "+ Leeds",
+  sees it join her list, and goes to "Conversation". Once the line is back she goes to "My questions".
+  Helen then sends the draft "Even in Leeds."
+- *Right:* Priya is told that the word wasn't saved, wherever she is, since she saw it listed and will rely
+  on it. A reply, a draft and a take-down that I lost behind the other part each left such a notice.
+- *Seen:* "Waiting for the server", and then "This page couldn't be brought up to date. It will keep
+  trying." That went when the line came back, as if all had been saved. The draft said "None of the words
+  to keep out is in this draft", and her approval published it.
+- *It can also leave an answer up.* With "Leeds" in her published answer, she confirmed "Save and take the
+  answer down". It stayed up, and no notice was left. A server that was stopped for 40 s did the same,
+  though that showed "may not have been saved" until it was back.
+- *How far it goes:* a 20 s gap lost nothing. The error does show if she stays on "Public version". A word
+  that she typed, and didn't pick, was quoted in a notice that stayed.
+
+**2. The app can't be released by README.md's steps once it's set up for the open internet.**
+- *Input:* set `anyone_may_join` to false in share/joining.stet, as NOTES.md says to, and change nothing
+  else. Run `stet release --verify --target x86_64-linux-gnu`, as README.md says to.
+- *Right:* a release is built, as it is with the setting left true. This setting is the app's one way to
+  keep strangers from reading the answers.
+- *Seen:* "The release wasn't built." Three tests fail, at src/drafts.tests:64, src/talking.tests:150 and
+  src/talking.tests:173, so the gate would be red too. The other 197 in src/ pass.
+
+### For the owner to decide
+I saw each of these, and none is in the list above.
+- **Whoever can read someone's work mail can read their conversations,** by resetting their password.
+- **Two advisers with one name look the same to an asker.** The admin renamed themselves "Helen", and the
+  Ask screen offered "Only Helen" twice. The first sent Priya's question to the admin, and her screen said
+  that admins can't open it.
+- **A question can wait unseen after its adviser leaves.** With Helen disabled, "My questions" still said
+  "With your adviser". Priya's next message was accepted, and two days brought nobody a mail. She's only
+  told inside the conversation.
+- **One Backspace too many takes a name off the list.** Priya typed "Yr", pressed it three times, and typed
+  "York". Her list then had "ShahYork" in place of "Shah", and "Ms Shah asked this" could be approved.
+- **Some pasted lists stop nothing.** "1. Leeds" and "Leeds/York" didn't stop "Leeds", and "北京，上海" didn't
+  stop "北京", since each is taken for one phrase.
+- **A family name of one character isn't listed.** 王 小明's list began with just "小明", and "王先生" was approved.
+- **Older data undoes a take-down.** With an earlier copy of the data folder, the answer was up again, and
+  the link that had taken it down was refused as wrong. Cutting 200 bytes off the store's log brought an
+  answer back too, with a warning in the server's log. README.md's advice on backups doesn't mention this.
+- **Mail about anything but a message or a draft depends on timing.** Priya read Helen's reply, and was
+  mailed if Helen settled 2 minutes later, but not 12. Helen got no mail when a draft was declined with a
+  request to reword it.
