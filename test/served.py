@@ -1,0 +1,51 @@
+"""What the scripts share: the built server, which is given little memory, and people who call it."""
+import http.cookiejar, json, os, re, subprocess, tempfile, time, urllib.error, urllib.request, uuid
+
+PASSWORD = "a long test password"
+
+
+class Person:
+    def __init__(self):
+        cookies = urllib.request.HTTPCookieProcessor(http.cookiejar.CookieJar())
+        self.opener = urllib.request.build_opener(urllib.request.ProxyHandler({}), cookies)
+
+    def call(self, export, **arguments):
+        url = os.environ["URL"]
+        headers = {"Content-Type": "application/json", "Idempotency-Key": str(uuid.uuid4()), "Origin": url}
+        request = urllib.request.Request(f"{url}/_calls/{export}", json.dumps(arguments).encode(), headers)
+        with self.opener.open(request, timeout=30) as reply:
+            return json.loads(reply.read() or "null")
+
+
+def wait_for(attempt):
+    for _ in range(300):
+        try:
+            return attempt()
+        except (urllib.error.URLError, IndexError):
+            time.sleep(0.1)
+    return attempt()
+
+
+def sign_in(log_path):
+    asker, adviser = Person(), Person()
+    wait_for(lambda: adviser.call("account/sign_in", email="admin@example.com", password=PASSWORD))
+    account = {"name": "Priya", "email": "priya@example.com", "password": PASSWORD}
+    asker.call("account/join", **account)
+    code = wait_for(lambda: re.findall(r"mail: +(\w+-\w+-\w+)\n", open(log_path).read())[0])
+    asker.call("account/join", code=code, **account)
+    return asker, adviser
+
+
+def play(scene):
+    with tempfile.TemporaryDirectory() as folder, open(f"{folder}/log", "w") as log:
+        admin = {"ADMIN_EMAIL": "admin@example.com", "ADMIN_PASSWORD": PASSWORD}
+        settings = admin | {"DATA": f"{folder}/data", "SMTP": "log", "STET_MEMORY": "256M"}
+        server = subprocess.Popen([os.environ["PROGRAM"]], env=os.environ | settings, stdout=log, stderr=log)
+        try:
+            scene(*sign_in(log.name))
+        except Exception:
+            print(open(log.name).read()[-3000:])
+            raise
+        finally:
+            server.terminate()
+            server.wait()
