@@ -3,18 +3,17 @@ import test_tabs { BrowserTab, open_tab }
 import server/scenarios {
   Checkpoint, Reply, TestClient, anonymous, as_user, becomes_true, checkpoint, last_as_reply,
 }
+import ./conversations
 import ./main { play }
-import ./people { invited }
+import ./people { invited, invited_as }
 
 // `Server.FILE.NAME(…)` makes the call that the page would. A client's `send` sends it and returns
 // the result, or fails as it would on the page. `post_call` returns the whole reply.
-pub fn joined(name: Str) -> TestClient {
-  if not anyone_may_join { return invited(name).0 }
-  joined_as(name, name)
-}
+pub fn joined(name: Str) -> TestClient { joined_as(name, name) }
 
-// `login` is the first part of their address, and `name` is what they call themselves.
+// `login` is the first part of their address, and `name` is what they're called.
 pub fn joined_as(login: Str, name: Str) -> TestClient {
+  if not anyone_may_join { return invited_as(login, name, :employee).0 }
   since = checkpoint()
   _ = post_join(login, name, none)
   as_user(login).with_login(post_join(login, name, mailed_code(login, since)))
@@ -84,5 +83,16 @@ test "nobody joins without the code that was mailed to their address" with scena
     refusal = if anyone_may_join { "That code is wrong" } else { "You need an invitation" }
     expect post_join("bo", "Bo", code).contains(refusal)
     expect anonymous().send(Server.account.sign_in("bo@example.com", "a-password")) fails _
+  })
+}
+
+test "a stranger can join just if joining is open, and an invited employee can ask either way"
+    with scenarios, test_tabs {
+  play(() => {
+    expect open_tab("/").is_visible("Create an account") == anyone_may_join
+    expect post_join("x", "X", none).contains("You need an invitation") != anyone_may_join
+    (priya, _) = invited("Priya")
+    id = priya.send(Server.conversations.ask("Pay", "When?", none))
+    expect signed_in("admin").send(Server.conversations.thread(id)).asker == "Priya"
   })
 }

@@ -29,10 +29,12 @@ def wait_for(attempt):
 def sign_in(log_path):
     asker, adviser = Person(), Person()
     wait_for(lambda: adviser.call("account/sign_in", email="admin@example.com", password=PASSWORD))
-    account = {"name": "Priya", "email": "priya@example.com", "password": PASSWORD}
-    asker.call("account/join", **account)
-    code = wait_for(lambda: re.findall(r"mail: +(\w+-\w+-\w+)\n", open(log_path).read())[0])
-    asker.call("account/join", code=code, **account)
+
+    # An invitation works whether or not joining is open.
+    adviser.call("people/invite", name="Priya", email="priya@example.com", role="employee")
+    code = wait_for(lambda: re.findall(r"/reset#(\w+)", open(log_path).read())[0])
+    asker.call("reset/set_password", code=code, password=PASSWORD)
+    asker.call("account/sign_in", email="priya@example.com", password=PASSWORD)
     return asker, adviser
 
 
