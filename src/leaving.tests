@@ -1,11 +1,14 @@
 // A conversation whose adviser has left the team.
+import tasks
 import test_tabs { BrowserTab, css }
 import server/scenarios { TestClient, becomes_true, checkpoint, wait }
 import ./account { signed_in }
+import ./advisers
 import ./conversations
+import ./drafts
 import ./inbox
 import ./main { play }
-import ./office { Office, after_asking, after_publishing }
+import ./office { Office, after_asking, after_publishing, general }
 import ./people { invited }
 
 with scenarios, test_tabs
@@ -82,5 +85,87 @@ test "a settled question needs no adviser, and its asker can do all but send a m
     tab.click("Conversation")
     tab.click("Reopen")
     expect becomes_true(5s, () => listing(list) == ["Choose another adviser", "1"])
+  })
+}
+
+type Step = flip(WayOut) | move | settle_or_reopen | send_draft | decline
+type Steps = List<Step> where it.size <= 8
+
+test "whatever has happened, a question that nobody can read says so, and takes no message" (
+  steps: Steps,
+) {
+  set_time_limit(2m)
+  play(() => {
+    (office, (_, omar_id)) = (after_asking(), invited("Omar", :adviser))
+    (priya, id, admin) = (office.priya, office.id, signed_in("admin"))
+    ids = [office.helen_id, omar_id]
+    var ways_out: List<List<WayOut>> = [[], []], hers = 0
+    var is_settled = false, has_draft = false
+    tab = priya.open_tab("/questions")
+    for step in steps {
+      match step {
+        :flip(way) => {
+          is_away = not ways_out[hers].has(way)
+          set_away(admin, ids[hers], way, is_away)
+          if is_away { ways_out[hers].push(way) } else { ways_out[hers].retain(it => it != way) }
+        }
+        :move => if ways_out[1 - hers].is_empty() {
+          hers = 1 - hers
+          priya.send(Server.advisers.move_to(id, ids[hers]))
+        }
+        :settle_or_reopen => {
+          is_settled = not is_settled
+          if is_settled {
+            priya.send(Server.conversations.settle(id, 99))
+          } else {
+            priya.send(Server.conversations.reopen(id))
+          }
+        }
+        :send_draft => if is_settled and ways_out[hers].is_empty() {
+          Office { ..office, helen: signed_in(["helen", "omar"][hers]) }.propose(general)
+          has_draft = true
+        }
+        :decline => if has_draft {
+          priya.send(Server.drafts.decline(id, office.seen(), "No."))
+          has_draft = false
+        }
+      }
+
+      is_gone = not ways_out[hers].is_empty()
+      posts = office.thread().posts.size
+      reply = priya.post_call(Server.conversations.reply(id, "Any news?"))
+      expect reply.contains("Choose another adviser") == is_gone
+      expect office.thread().posts.size == posts + Int(not is_gone)
+
+      priya.send(Server.inbox.mark_read(id, 99))
+      tab.reload()
+      match listing(tab) {
+        shown if has_draft => expect shown == ["Draft to review", "1"]
+        shown if is_settled => expect shown is ["Settled" | "Draft declined"]
+        shown if is_gone => expect shown == ["Choose another adviser", "1"]
+        shown => expect shown == ["With your adviser"]
+      }
+    }
+  })
+}
+
+test "a message that's sent as its adviser is disabled is either saved or explained" {
+  delays = [each(0..3), each(0..3)]
+  play(() => {
+    (office, admin) = (after_asking(), signed_in("admin"))
+    simulate(only: [], () => {
+      replies = tasks.map_index(2, i => {
+        wait(1ms * delays[i])
+        if i == 0 {
+          office.priya.post_call(Server.conversations.reply(office.id, "Any news?"))
+        } else {
+          admin.post_call(Server.people.set_disabled(office.helen_id, true))
+        }
+      })
+
+      is_saved = office.thread().posts.size == 2
+      expect (replies[0].status() == replies[1].status()) == is_saved
+      expect replies[0].contains("Choose another adviser") != is_saved
+    })
   })
 }

@@ -238,6 +238,12 @@ pub State is saved_state.Stored {
     )
     proved require kept_outsiders_out
 
+    kept_readable = tx.keeps_rule(
+      "no message is accepted while its conversation's adviser is off the team",
+      state_rules.adviser_is_there(before, after, tx.members),
+    )
+    proved require kept_readable
+
     kept_groups = tx.keeps_rule(
       "only an adviser changes the groups",
       after.groups.all_changes(before.groups, (_, _, _) => is_adviser),

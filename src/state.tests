@@ -87,6 +87,30 @@ test "only the asker and their adviser change a conversation, or write in it" {
   expect broken_rule(user_id, state_with(was), db => write(edit db, 0, user_id, "Hi.")) == expected
 }
 
+test "no message is accepted while its conversation's adviser is off the team"
+    with Fs, Disk, FileInfo, FileControl = FakeDisk.new() {
+  rule = "no message is accepted while its conversation's adviser is off the team"
+  (role, is_disabled, expected) = each(
+    (Role.adviser, false, ""),
+    (Role.admin, false, ""),
+    (Role.adviser, true, rule),
+    (Role.employee, false, rule),
+  )
+  (is_settled, is_message) = (each(false, true), each(false, true))
+  var tx = saved_state.fake_tx("priya", Moment.epoch())
+  adviser_id = members.add_account(edit tx, "helen@example.com", hashed_password(), database).id
+  members.set_role(edit tx, adviser_id, role.rank(), members.allowed_by_app(), database)
+  if is_disabled {
+    members.disable(edit tx, adviser_id, members.allowed_by_app(), database)
+  }
+
+  event: Event = if is_message { :said("Any news?") } else { :took_down }
+  entry = Private("talk", Entry { author_id: "priya", at: Moment.epoch(), event })
+  start = state_with(Conversation { ..question, adviser_id, is_settled })
+  expect rule_broken_in(tx, start, db => db.entries.put(("talk", 0), entry))
+    == if is_message { expected } else { "" }
+}
+
 fn write(edit db: State, position: Int, author_id: Str, message: Message) {
   entry = Entry { author_id, at: Moment.epoch(), event: :said(message) }
   db.entries.put(("talk", position), Private("talk", entry))

@@ -1,7 +1,9 @@
 // The tests behind `State.rules`. Each compares the rows before and after a change.
+import server/members { Members }
 import server/private_rows { Private }
 import server/saved_state { Tx }
 import ../share/forbidden
+import ./roles { Role }
 import ./state { Conversation, Proposal, Retired, State }
 
 // A rule has to see every row, whoever made the change.
@@ -196,6 +198,16 @@ fn takes_part(db: State, id: Str, user_id: Str, is_adviser: Bool) -> Bool {
 pub fn history_is_honest(before: State, after: State, user_id: Str) -> Bool {
   after.entries.all_changes(before.entries, (_, old_row, new_row) => {
     old_row is none and new_row is some(added) and unlock(added).author_id == user_id
+  })
+}
+
+// Only a message needs a reader. The asker's other doings are recorded whoever has left.
+pub fn adviser_is_there(before: State, after: State, accounts: Members) -> Bool {
+  after.entries.all_changes(before.entries, (key, _, new_row) => {
+    if unlock(new_row else return true).event is not :said(_) { return true }
+    conversation = unlock(after.conversations.get(key.0) else return true)
+    adviser = accounts.get(conversation.adviser_id else return true) else return true
+    adviser.role >= Role.adviser.rank() and not adviser.disabled
   })
 }
 
