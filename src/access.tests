@@ -61,6 +61,22 @@ test "no colleague, other adviser or admin can tell that someone has asked Helen
   })
 }
 
+test "nobody can tell that an adviser who leaves had a question waiting" with scenarios {
+  set_time_limit(5m)
+  two_worlds.run(play, worlds => {
+    (priya, (_, helen_id), admin) =
+      (joined("Priya"), invited("Helen", :adviser), signed_in("admin"))
+    outsiders = [invited("Omar", :adviser).0, copy admin]
+    _ = worlds.secretly(
+      owner: priya,
+      outsiders: outsiders,
+      () => priya.post_call(Server.conversations.ask("Bullying", "It's my manager.", helen_id)),
+    )
+    _ = admin.post_call(Server.people.set_disabled(helen_id, true))
+    for outsider in outsiders { _ = outsider.post_call(Server.people.withdraw(helen_id)) }
+  })
+}
+
 test "a reader can't tell that a revision is waiting, or which words are forbidden" with scenarios {
   set_time_limit(5m)
   two_worlds.run(play, worlds => {
@@ -192,7 +208,8 @@ test "an adviser learns nothing more once they've been demoted" with scenarios {
     _ = worlds.secretly(owner: office.priya, outsiders: [copy office.helen], () => {
       office.priya.send(Server.drafts.decline(office.id, office.seen(), "Helen got it wrong."))
       office.priya.send(Server.conversations.reopen(office.id))
-      office.priya.post_call(Server.conversations.reply(office.id, "Is anyone there?"))
+      expect office.priya.send(Server.conversations.reply(office.id, "Is anyone there?")) fails _
+      office.priya.post_call(Server.drafts.change_words(office.id, ["Leeds"], []))
     })
   })
 }

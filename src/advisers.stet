@@ -1,7 +1,7 @@
 // The personnel team, and which of them advises on a question.
 import calls
 import server/backend { Tx, User }
-import server/members { Member }
+import server/members { Member, Members }
 import ./access
 import ./account
 import ./roles { Role }
@@ -14,6 +14,12 @@ pub data Adviser { key id: Text, name: Text }
 
 pub fn is_on_duty(member: Member) -> Bool {
   member.role >= Role.adviser.rank() and not member.disabled and not member.invited
+}
+
+// Nobody but its asker can read such a conversation, until they move it or the adviser returns.
+pub fn has_lost_adviser(accounts: Members, conversation: Conversation) -> Bool {
+  adviser_id = conversation.adviser_id else return false
+  not (accounts.get(adviser_id) is some(member) and is_on_duty(member))
 }
 
 // Those whom the user can ask. An adviser can have a question too, but not for themselves.

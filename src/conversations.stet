@@ -44,8 +44,12 @@ pub data Thread {
   later: Int,
 }
 
-// Page 1 has the latest posts.
-export query thread(user: User, db: State, id: Text, page: Int = 1) -> Thread {
+// Page 1 has the latest posts. A query that takes `db` can't read the accounts, so this doesn't.
+export query thread(user: User, id: Text, page: Int = 1) -> Thread {
+  thread_in(user, database.state(), database.members(), id, page)
+}
+
+pub fn thread_in(user: User, db: State, accounts: Members, id: Text, page: Int) -> Thread {
   claim succeeds == terms.may_read(db, user, id)
   claim if succeeds { result.posts.size <= 100 }
   claim if succeeds {
@@ -64,7 +68,7 @@ export query thread(user: User, db: State, id: Text, page: Int = 1) -> Thread {
     side: seat.side,
     asker: name_of(db, asker_id),
     adviser: adviser_id.map(it => Adviser { id: it, name: name_of(db, it) }),
-    stage: inbox.stage_of(db, seat),
+    stage: inbox.stage_of(db, accounts, seat),
     is_settled,
     forbidden_words,
     proposal,
@@ -82,8 +86,7 @@ export query thread(user: User, db: State, id: Text, page: Int = 1) -> Thread {
   }
 }
 
-// Anyone can join under any name, but only with an address that's theirs. This isn't part of
-// `thread`, since a query that takes `db` can't read the accounts.
+// Anyone can join under any name, but only with an address that's theirs.
 export query asker_email(user: User, id: Text) -> Text {
   asker_email_in(user, database.state(), database.members(), id)
 }
@@ -133,6 +136,12 @@ export mutation reply(user: User, edit db: State, edit tx: Tx, id: Text, message
   seat = access.speaking_seat(db, user, id)
   if seat.conversation.is_settled and seat.conversation.adviser_id is none {
     fail calls.invalid("No adviser would see this. Reopen the question first.")
+  }
+
+  if advisers.has_lost_adviser(tx.members, seat.conversation) {
+    fail calls.invalid(
+      "Your adviser has left the team. Choose another adviser, and then send this."
+    )
   }
 
   record(edit db, edit tx, id, :said(message))

@@ -1,13 +1,16 @@
 // The lists of a person's conversations, and which of them need their attention.
 import fields
 import server/backend { User }
+import server/members { Members }
 import ./access { Seat }
 import ./account { name_of }
-import ./state { State }
+import ./advisers
+import ./state { database, State }
 import ./terms
 
 pub type Stage =
   | unclaimed
+  | adviser_left
   | advisers_turn
   | askers_turn
   | settled
@@ -31,20 +34,37 @@ pub Summary is fields.Fields
 // How many conversations need this person, as an asker and as an adviser.
 pub data Attention { asked: Int, desk: Int }
 
-export query asked(user: User, db: State) -> List<Summary> {
-  claim if succeeds {
-    every listed in result { is_theirs_to_read(db, user, listed) }
-  }
-
-  in_order(access.asked_by(db, user, seat => summary(db, user, seat)))
+export query asked(user: User) -> List<Summary> {
+  asked_in(user, database.state(), database.members())
 }
 
-export query desk(user: User, db: State) -> List<Summary> {
+fn asked_in(user: User, db: State, accounts: Members) -> List<Summary> {
   claim if succeeds {
     every listed in result { is_theirs_to_read(db, user, listed) }
   }
 
-  in_order(access.desk_of(db, user, seat => summary(db, user, seat)))
+  // No question is listed as if someone were dealing with it, when nobody can read it.
+  claim if succeeds {
+    every listed in result {
+      if terms.is_asker(db, user, listed.id) and terms.is_stranded(db, accounts, listed.id) {
+        listed.needs_me and listed.stage is :adviser_left | :awaiting_approval
+      }
+    }
+  }
+
+  in_order(access.asked_by(db, user, seat => summary(db, accounts, user, seat)))
+}
+
+export query desk(user: User) -> List<Summary> {
+  desk_in(user, database.state(), database.members())
+}
+
+fn desk_in(user: User, db: State, accounts: Members) -> List<Summary> {
+  claim if succeeds {
+    every listed in result { is_theirs_to_read(db, user, listed) }
+  }
+
+  in_order(access.desk_of(db, user, seat => summary(db, accounts, user, seat)))
 }
 
 // The user may read the conversation, and it's listed with its own subject and asker.
@@ -55,10 +75,10 @@ spec fn is_theirs_to_read(db: State, user: User, listed: Summary) -> Bool {
     and listed.asker == name_of(db, saved.asker_id)
 }
 
-export query attention(user: User, db: State) -> Attention {
+export query attention(user: User) -> Attention {
   Attention {
-    asked: asked(user, db).count(it => it.needs_me),
-    desk: if access.is_adviser(user) { desk(user, db).count(it => it.needs_me) } else { 0 },
+    asked: asked(user).count(it => it.needs_me),
+    desk: if access.is_adviser(user) { desk(user).count(it => it.needs_me) } else { 0 },
   }
 }
 
@@ -78,11 +98,11 @@ fn in_order(summaries: [Summary]) -> List<Summary> {
   summaries.sorted_by(it => (not it.needs_me, -it.updated_at.ms()))
 }
 
-fn summary(db: State, user: User, seat: Seat) -> Summary {
-  stage = stage_of(db, seat)
+fn summary(db: State, accounts: Members, user: User, seat: Seat) -> Summary {
+  stage = stage_of(db, accounts, seat)
   is_unread = seat.first_unseen(db.entries, user.id, read_count(db, seat.id, user.id)) is not none
   is_my_move = if seat.side is :asker {
-    stage is :awaiting_approval
+    stage is :awaiting_approval | :adviser_left
   } else {
     stage is :unclaimed | :advisers_turn
   }
@@ -100,7 +120,7 @@ fn summary(db: State, user: User, seat: Seat) -> Summary {
   }
 }
 
-pub fn stage_of(db: State, seat: Seat) -> Stage {
+pub fn stage_of(db: State, accounts: Members, seat: Seat) -> Stage {
   conversation = seat.conversation
   status = conversation.proposal?.status
   if status is some(:waiting) { return :awaiting_approval }
@@ -110,6 +130,7 @@ pub fn stage_of(db: State, seat: Seat) -> Stage {
   }
 
   if conversation.adviser_id is none { return :unclaimed }
+  if advisers.has_lost_adviser(accounts, conversation) { return :adviser_left }
   last_word =
     seat.last_entry(db.entries, entry => entry.event is :said(_) | :reopened | :moved_to(_))
   if last_word?.author_id == conversation.asker_id { :advisers_turn } else { :askers_turn }

@@ -81,8 +81,9 @@ test "mail doesn't tell an adviser who has been demoted that the asker has writt
   play(() => {
     (office, since) = (after_asking(), checkpoint())
     office.helen.send(Server.inbox.mark_read(office.id, 1))
-    signed_in("admin").send(Server.people.set_role(office.helen_id, :employee))
     office.priya.send(Server.conversations.reply(office.id, "Are you there?"))
+    signed_in("admin").send(Server.people.set_role(office.helen_id, :employee))
+    office.priya.send(Server.conversations.settle(office.id, 2))
     wait(20m)
     expect mail_count(since, "helen") == 0
   })

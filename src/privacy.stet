@@ -2,6 +2,7 @@
 // code, which calls the real exports with any rows, any user and any arguments.
 import calls { CallError, Edit, Seen }
 import server/backend { Now, Tx, User }
+import server/members { Members }
 import server/private_rows { Private }
 import ../share/forbidden { Word }
 import ../share/wording { Topic, Wording }
@@ -64,7 +65,7 @@ pub fn PrivateCall.make(self, user: User, edit db: State, edit tx: Tx, id: Text)
   claim db.retired.differs_only_at(old db.retired, id)
 
   match self {
-    :thread(page) => _ = conversations.thread(user, db, id, page: page)
+    :thread(page) => _ = conversations.thread_in(user, db, tx.members, id, page)
     :asker_email => _ = conversations.asker_email_in(user, db, tx.members, id)
     :reply(message) => conversations.reply(user, edit db, edit tx, id, message)
     :settle(posts_seen) => conversations.settle(user, edit db, edit tx, id, posts_seen)
@@ -85,6 +86,7 @@ pub fn PrivateCall.make(self, user: User, edit db: State, edit tx: Tx, id: Text)
 // Adding, changing or removing one conversation's row makes no difference to how another is shown.
 pub fn threads_are_separate(
   edit db: State,
+  accounts: Members,
   user: User,
   shown_id: Text,
   page: Int,
@@ -94,14 +96,14 @@ pub fn threads_are_separate(
   claim result
 
   if shown_id == hidden_id { return proof_only(true) }
-  first = outcome(() => conversations.thread(user, db, shown_id, page: page))
+  first = outcome(() => conversations.thread_in(user, db, accounts, shown_id, page))
   if hidden is some(row) {
     db.conversations.put(hidden_id, row)
   } else {
     db.conversations.remove(hidden_id)
   }
 
-  second = outcome(() => conversations.thread(user, db, shown_id, page: page))
+  second = outcome(() => conversations.thread_in(user, db, accounts, shown_id, page))
   proof_only(identical(first, second))
 }
 

@@ -2,6 +2,7 @@
 // never calls them, so a mistake in its code can't change what they mean.
 import sha256
 import server/backend { User }
+import server/members { Members }
 import server/private_rows
 import ../share/forbidden { Word }
 import ./roles { Role }
@@ -45,6 +46,15 @@ pub spec fn is_on_team(user: User) -> Bool { user.role >= Role.adviser.rank() }
 // Someone who has left the team is no longer its adviser, though the row still names them.
 pub spec fn is_its_adviser(db: State, user: User, id: Str) -> Bool {
   is_on_team(user) and conversation(db, id) is some(saved) and saved.adviser_id == some(user.id)
+}
+
+// It isn't settled, and its adviser has been disabled or demoted.
+pub spec fn is_stranded(db: State, accounts: Members, id: Str) -> Bool {
+  conversation(db, id) is some(saved)
+    and not saved.is_settled
+    and saved.adviser_id is some(adviser_id)
+    and accounts.get(adviser_id) is some(adviser)
+    and (adviser.disabled or adviser.role < Role.adviser.rank())
 }
 
 spec fn is_open_to_team(db: State, id: Str) -> Bool {

@@ -30,7 +30,10 @@ view DeskScreen() at "/desk" in Shell {
 }
 
 view DeskTable(rows: List<Summary>) {
-  live stages = Stage.all.map(it => FilterOption { value: it.name, label: stage_label(it, false) })
+  // A conversation whose adviser has left is on no desk.
+  live stages = Stage.all
+    .filter(it => it is not :adviser_left)
+    .map(it => FilterOption { value: it.name, label: stage_label(it, false) })
   live columns = [
     data_table.column("subject", "Question"),
     data_table.column("asker", "From"),

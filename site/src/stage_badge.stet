@@ -7,6 +7,7 @@ pub view StageBadge(stage: Stage, is_asker: Bool) {
 pub table stage_label(stage: Stage, is_asker: Bool) -> Str {
   :unclaimed         | true  => "Waiting for an adviser"
   :unclaimed         | false => "To pick up"
+  :adviser_left      | _     => "Choose another adviser"
   :advisers_turn     | true  => "With your adviser"
   :advisers_turn     | false => "Your turn"
   :askers_turn       | true  => "Your adviser replied"
@@ -19,9 +20,9 @@ pub table stage_label(stage: Stage, is_asker: Bool) -> Str {
 }
 
 table tone(stage: Stage, is_asker: Bool) -> Literal {
-  :unclaimed or :advisers_turn | false => "warning"
-  :awaiting_approval           | true  => "warning"
-  :askers_turn                 | true  => "primary"
-  :published                   | _     => "success"
-  _                            | _     => ""
+  :unclaimed or :advisers_turn        | false => "warning"
+  :awaiting_approval or :adviser_left | true  => "warning"
+  :askers_turn                        | true  => "primary"
+  :published                          | _     => "success"
+  _                                   | _     => ""
 }
