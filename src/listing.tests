@@ -43,3 +43,41 @@ test "one Backspace too many leaves the list alone, and the keyboard reaches a R
     expect office.words() == ["Priya", "Shah"]
   })
 }
+
+table Key    | pressed: Str {
+  backspace  | "backspace"
+  delete     | "delete"
+  left       | "left"
+  right      | "right"
+  up         | "up"
+  down       | "down"
+  home       | "home"
+  end        | "end"
+  enter      | "enter"
+  escape     | "escape"
+  space      | "space"
+  comma      | ","
+  letter     | "y"
+  select_all | "ctrl+a"
+  undo       | "ctrl+z"
+}
+
+type Keys = List<Key> where it.size <= 20
+
+test "no keys that are pressed in the box remove or change a listed word" (keys: Keys) {
+  set_time_limit(2m)
+  play(() => {
+    office = after_settling()
+    tab = open_list(office)
+    tab.focus(box)
+    var listed = office.words()
+    for key in keys + [Key.enter] {
+      tab.press(key.pressed)
+      expect tab.is_focused(box)
+      now = office.words()
+      expect now.size >= listed.size and now[..listed.size] == listed
+      expect tab.count(css(".chip")) == now.size
+      listed = now
+    }
+  })
+}
