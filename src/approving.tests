@@ -223,39 +223,15 @@ test "the names in a conversation are offered as words to keep out" {
   })
 }
 
-test "a word stays on the list if its correction is refused" {
-  play(() => {
-    office = after_settling()
-    tab = office.open_sharing(office.priya)
-    tab.press_in("Add a word", "backspace")
-    expect tab.value("Add a word") == "Priya"
-    forbid(tab, "Priya".repeat(13))
-    expect tab.has_text(css(".words"), "can have up to 60 characters")
-    expect office.thread().forbidden_words == ["Priya"]
-  })
-}
-
-test "a word stays on the list if a part of its correction is refused" {
-  play(() => {
-    office = after_settling()
-    tab = office.open_sharing(office.priya)
-    tab.press_in("Add a word", "backspace")
-    tab.paste("Add a word", "{"Priya".repeat(13)}, York")
-    expect office.thread().forbidden_words == ["Priya", "York"]
-  })
-}
-
-test "a correction adds its good parts, and replaces the word just if they're all good" {
+test "a pasted list adds its good parts, and the asker is told of any others" {
   parts = [each("Leeds", "--", "x".repeat(61)), each("York", "?", "y".repeat(61))]
   play(() => {
     office = after_settling()
     tab = office.open_sharing(office.priya)
     tab.press_in("Add a word", "backspace")
-    tab.type("Add a word", "")
     tab.paste("Add a word", parts.join(", "))
     good = parts.filter(it => it is "Leeds" | "York")
-    kept: List<Text> = if good.size == 2 { [] } else { ["Priya"] }
-    expect office.thread().forbidden_words.map(it => Text(it)) == kept + good
+    expect office.thread().forbidden_words.map(it => Text(it)) == [Text("Priya")] + good
     expect tab.has_text(css(".words"), "can have up to 60 characters") == (good.size < 2)
   })
 }

@@ -1,5 +1,5 @@
 // The words that have to stay out. The asker edits the list, and their adviser reads it.
-import widgets/combobox { MultiSelect, Option }
+import widgets/combobox { MultiSelect }
 import widgets/dialog
 import ../../share/forbidden { Word }
 import ../../src/conversations { Thread }
@@ -28,23 +28,28 @@ view WordEditor(thread: Thread, edit unsaved: List<Word>) {
   var problem = ""
   live shown = thread.forbidden_words
 
-  action change(typed: List<Text>, removed: List<Word>) {
-    overlap if running
-
+  fn add(typed: List<Text>) {
     added = typed.filter_map(text => Word.of(Text(text.trim())))
-    is_any_refused = added.size < typed.size
-    @problem = if is_any_refused {
+    @problem = if added.size < typed.size {
       "A word needs a letter or a digit, and can have up to 60 characters."
     } else {
       ""
     }
 
-    // A correction that's refused mustn't remove the word that it was meant to replace.
-    dropped: List<Word> = if is_any_refused { [] } else { removed }
-    if added.is_empty() and dropped.is_empty() { return }
-    if not await is_sure(forbidden.edited(@shown, added, dropped)) { return }
+    if not added.is_empty() { change(added, []) }
+  }
+
+  fn remove(word: Word) {
+    @problem = ""
+    change([], [word])
+  }
+
+  action change(added: List<Word>, removed: List<Word>) {
+    overlap if running
+
+    if not await is_sure(forbidden.edited(@shown, added, removed)) { return }
     @unsaved += added
-    await Server.drafts.change_words(thread.id, added, dropped) catch error {
+    await Server.drafts.change_words(thread.id, added, removed) catch error {
       @problem = "Your list may not have changed. {error.message}"
     }
 
@@ -71,25 +76,27 @@ view WordEditor(thread: Thread, edit unsaved: List<Word>) {
     )
   }
 
-  fn choose(options: List<Option>) {
-    listed = options.map(option => copy option.value)
-    change(
-      listed.filter(text => not @shown.any(word => word == text)),
-      @shown.filter(word => not listed.has(word)),
-    )
-  }
-
   <p class="muted">"List anything that could point to you, such as a team or a town."</p>
+  // This takes the focus when a word goes, so that the keyboard keeps its place.
+  <ul class="chips" aria-label="Listed words" tabindex="-1">
+    for word in @shown key word {
+      <li class="chip">
+        {word}
+        <button class="chip-remove" aria-label="Remove: {word}" on.click={remove(word)}>"×"</button>
+      </li>
+    }
+  </ul>
+  // The box is never given the list, since its keys would then edit that.
   <MultiSelect
     aria-label="Add a word"
     placeholder="Type one, then Enter"
     allows_custom={true}
     options={[]}
-    chosen={@shown.map(word => Option { value: word, label: word })}
-    on.change={choose(value)}
+    chosen={[]}
+    on.change={add(value.map(option => copy option.value))}
   />
   if not @problem.is_empty() { <p class="danger" role="alert">{@problem}</p> }
-  <Suggestions thread={thread} listed={@shown} on.pick={change([value], [])}/>
+  <Suggestions thread={thread} listed={@shown} on.pick={add([value])}/>
 }
 
 view Suggestions(thread: Thread, listed: List<Word>, on.pick: Text) {
