@@ -1,6 +1,6 @@
 // A word that an asker has seen on their list stays there, or else they're told.
 import test_tabs { BrowserTab, css }
-import server/scenarios
+import server/scenarios { wait }
 import ./drafts
 import ./main { play }
 import ./office { Office, after_drafting, after_settling, general }
@@ -79,5 +79,66 @@ test "no keys that are pressed in the box remove or change a listed word" (keys:
       expect tab.count(css(".chip")) == now.size
       listed = now
     }
+  })
+}
+
+// ## Changes that aren't saved
+
+fn notices(tab: BrowserTab) -> List<Text> { tab.texts(css(".toast")) }
+
+fn is_told(tab: BrowserTab, part: Str) -> Bool { notices(tab).any(it => it.contains(part)) }
+
+const lost_leeds = "“Leeds” may not have been saved"
+const still_up = "may still be up"
+
+// The line comes back after `gap`, and the page has time to notice.
+fn come_back(tab: BrowserTab, gap: Duration) {
+  wait(gap)
+  tab.set_network(:ok)
+  wait(20s)
+}
+
+test "a word that's lost in an outage is named in a notice, wherever the asker goes" {
+  (link, gap) = (each("Conversation", "My questions"), each(20s, 35s))
+  play(() => {
+    office = after_settling()
+    tab = open_list(office)
+    tab.set_network(:offline)
+    tab.click("Keep out Leeds")
+    tab.click(link)
+    come_back(tab, gap)
+    is_lost = gap == 35s
+    expect office.words().has("Leeds") != is_lost and is_told(tab, lost_leeds) == is_lost
+
+    wait(10m)
+    expect is_told(tab, lost_leeds) == is_lost
+    tab.click("My questions")
+    expect tab.address() == "/questions" and is_told(tab, lost_leeds) == is_lost
+    expect notices(tab).size == Int(is_lost) and not is_told(tab, still_up)
+    if not is_lost { expect not tab.screen().contains("saved") }
+  })
+}
+
+const in_leeds = Wording { ..general, answer: "Even in Leeds." }
+
+test "a lost take-down says that the answer may still be up, until it's made again" {
+  play(() => {
+    office = after_drafting(in_leeds)
+    office.approve()
+    tab = open_list(office)
+    tab.set_network(:offline)
+    tab.click("Keep out Leeds")
+    tab.click("Save and take the answer down")
+    tab.click("Conversation")
+    come_back(tab, 35s)
+    expect office.thread().published is not none
+    expect is_told(tab, lost_leeds) and is_told(tab, still_up)
+
+    tab.click("Public version")
+    tab.click("Keep out Leeds")
+    expect is_told(tab, still_up)
+    tab.click("Save and take the answer down")
+    expect office.thread().published is none and notices(tab).is_empty()
+    expect not tab.screen().contains("may not have")
   })
 }
