@@ -1,9 +1,9 @@
 // A word that an asker has seen on their list stays there, or else they're told.
 import test_tabs { BrowserTab, css }
-import server/scenarios { wait }
+import server/scenarios { kill, start, wait }
 import ./drafts
 import ./main { play }
-import ./office { Office, after_drafting, after_settling, general }
+import ./office { Office, after_drafting, after_publishing, after_settling, general }
 import ../share/wording { Wording }
 
 with scenarios, test_tabs
@@ -17,6 +17,11 @@ fn open_list(office: Office) -> BrowserTab {
 }
 
 fn Office.words(self) -> List<Text> { @thread().forbidden_words.map(it => Text(it)) }
+
+fn enter(tab: BrowserTab, word: Str) {
+  tab.type(box, word)
+  tab.press("enter")
+}
 
 // ## Keys
 
@@ -140,5 +145,78 @@ test "a lost take-down says that the answer may still be up, until it's made aga
     tab.click("Save and take the answer down")
     expect office.thread().published is none and notices(tab).is_empty()
     expect not tab.screen().contains("may not have")
+  })
+}
+
+type Deed = pick | enter | remove | take_down | too_long
+type Trouble = offline | lost_request | lost_reply | late_request | server_down
+type Move = other_part | questions | answers | conversation | no_such_page | reload | linger
+type Moves = List<Move> where it.size <= 3
+
+fn make(tab: BrowserTab, office: Office, moves: Moves) {
+  for move in moves {
+    match move {
+      :other_part => if tab.is_visible("Conversation") { tab.click("Conversation") }
+      :questions => if tab.is_visible(css("nav")) { tab.click("My questions") }
+      :answers => if tab.is_visible(css("nav")) { tab.click("Answers") }
+      :conversation => tab.visit("/conversations/{office.id}")
+      :no_such_page => tab.visit("/nowhere")
+      :reload => tab.reload()
+      :linger => wait(10s)
+    }
+  }
+}
+
+test "whatever goes wrong and wherever she goes, a change is saved or a notice names it" (
+  trouble: Trouble,
+  during: Moves,
+  later: Moves,
+) {
+  set_time_limit(5m)
+  deed = each(Deed.pick, :enter, :remove, :take_down, :too_long)
+  play(() => {
+    office = after_publishing()
+    tab = open_list(office)
+    match trouble {
+      :offline => tab.set_network(:offline)
+      :lost_request => tab.set_network(:lost_request(1_000), only: "change_words", optional: true)
+      :lost_reply => tab.set_network(:lost_reply(1_000), only: "change_words", optional: true)
+      :late_request => tab.set_network(:late_request(1m), only: "change_words", optional: true)
+      :server_down => kill()
+    }
+
+    word: Text = match deed {
+      :pick => "Leeds"
+      :enter => "York"
+      :remove => "Shah"
+      :take_down => "parent"
+      :too_long => "x".repeat(61)
+    }
+
+    match deed {
+      :pick => tab.click("Keep out Leeds")
+      :remove => tab.click("Remove: Shah")
+      else => enter(tab, word)
+    }
+
+    if deed is :take_down { tab.click("Save and take the answer down") }
+
+    // No page can be loaded without a server.
+    can_load = trouble is not :offline | :server_down
+    make(
+      tab,
+      office,
+      during.filter(it => can_load or it is not :conversation | :no_such_page | :reload),
+    )
+    wait(45s)
+    if trouble is :server_down { start([]) }
+    come_back(tab, 0s)
+    make(tab, office, later)
+
+    is_saved = office.words().has(word) != (deed is :remove)
+    expect is_saved or is_told(tab, "“{word}”")
+    if deed is :take_down {
+      expect office.thread().published is none or is_told(tab, still_up)
+    }
   })
 }
