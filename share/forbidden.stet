@@ -32,6 +32,12 @@ pub fn without_repeats(words: [Word]) -> List<Word> {
   words.filter(word => seen.add(plain_word(word)))
 }
 
+// Those of `words` that aren't a spelling of one of `others`.
+pub fn other_than(words: [Text], others: [Text]) -> List<Text> {
+  known = Set.of(others.map(it => plain_word(it)))
+  words.filter(it => not known.has(plain_word(it)))
+}
+
 pub fn edited(words: [Word], added: [Word], removed: [Word]) -> List<Word> {
   claim is_edit(words, added, removed, result) and result.size <= words.size + added.size
 
@@ -176,7 +182,7 @@ spec fn is_at(text: Str, sought: Str, start: Int) -> Bool {
 }
 
 // Gives a list such as “Leeds”, “York” and “Payroll”.
-pub fn quoted(words: [Word]) -> Text {
+pub fn quoted(words: [Text]) -> Text {
   parts = words.map(word => Text("“{word}”"))
   if parts.size < 2 { return parts.join("") }
   "{parts[..parts.size - 1].join(", ")} and {parts[parts.size - 1]}"

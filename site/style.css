@@ -58,6 +58,10 @@ hgroup { display: grid; gap: 0.3rem }
 .wording mark { border-radius: 3px; background: light-dark(#ffdcd8, #5c1f1a); color: light-dark(#8f1408, #ffd0ca); text-decoration: underline wavy; text-underline-offset: 0.2em }
 .topic { display: inline-flex; gap: 0.4rem; align-items: center; color: var(--public); font-size: 0.85rem; font-weight: 600 }
 
+/* A notice about lost words stays, so it has to fit the window and leave a phone's nav clear. */
+.toast[data-kind=error] { align-items: start; max-height: 40dvh; overflow-y: auto; overflow-wrap: anywhere }
+@media (width < 48rem) { .toasts { --toasts-inset: auto 1rem 4.5rem auto } }
+
 /* Signing in */
 .sign-in { width: 100%; max-width: 24rem; margin-inline: auto }
 .signed-out { visibility: hidden }

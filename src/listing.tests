@@ -1,10 +1,16 @@
 // A word that an asker has seen on their list stays there, or else they're told.
-import test_tabs { BrowserTab, css }
+import calls { Seen }
+import test_tabs { BrowserTab, TabStorageArea, css }
 import server/scenarios { kill, start, wait }
+import ../share/forbidden { Word }
+import ../share/wording { Wording }
+import ./account { sign_in_by_form, signed_in }
+import ./answers
+import ./conversations
 import ./drafts
 import ./main { play }
 import ./office { Office, after_drafting, after_publishing, after_settling, general }
-import ../share/wording { Wording }
+import ./people { id_of }
 
 with scenarios, test_tabs
 
@@ -93,6 +99,8 @@ fn notices(tab: BrowserTab) -> List<Text> { tab.texts(css(".toast")) }
 
 fn is_told(tab: BrowserTab, part: Str) -> Bool { notices(tab).any(it => it.contains(part)) }
 
+fn my_questions() -> Text { css("nav a", showing: "My questions") }
+
 const lost_leeds = "“Leeds” may not have been saved"
 const still_up = "may still be up"
 
@@ -104,7 +112,7 @@ fn come_back(tab: BrowserTab, gap: Duration) {
 }
 
 test "a word that's lost in an outage is named in a notice, wherever the asker goes" {
-  (link, gap) = (each("Conversation", "My questions"), each(20s, 35s))
+  (link, gap) = (each(Text("Conversation"), my_questions()), each(20s, 35s))
   play(() => {
     office = after_settling()
     tab = open_list(office)
@@ -117,10 +125,10 @@ test "a word that's lost in an outage is named in a notice, wherever the asker g
 
     wait(10m)
     expect is_told(tab, lost_leeds) == is_lost
-    tab.click("My questions")
+    tab.click(my_questions())
     expect tab.address() == "/questions" and is_told(tab, lost_leeds) == is_lost
     expect notices(tab).size == Int(is_lost) and not is_told(tab, still_up)
-    if not is_lost { expect not tab.screen().contains("saved") }
+    expect tab.count("Dismiss") == Int(is_lost) and tab.screen().contains("saved") == is_lost
   })
 }
 
@@ -148,6 +156,113 @@ test "a lost take-down says that the answer may still be up, until it's made aga
   })
 }
 
+fn lose(tab: BrowserTab, make_change: fn()) {
+  tab.set_network(:offline)
+  make_change()
+  come_back(tab, 35s)
+}
+
+fn stores(tab: BrowserTab, word: Str) -> Bool {
+  TabStorageArea.all.any(area => {
+    tab.stored_keys(area).any(key => (tab.stored(area, key) else "").contains(word))
+  })
+}
+
+test "a notice stays until each of its words is saved, on the list that it was meant for" {
+  play(() => {
+    office = after_settling()
+    _ = office.priya.send(Server.conversations.ask("Pay", "When?", none))
+    tab = open_list(office)
+    lose(tab, () => tab.paste(box, "Leeds, York"))
+    lose(tab, () => tab.click("Remove: Shah"))
+    enter(tab, "Hull")
+    expect notices(tab).size == 2 and is_told(tab, "“Leeds” and “York” may not have been saved")
+    expect is_told(tab, "“Shah” may not have been removed")
+
+    tab.click("Remove: Shah")
+    enter(tab, "YORK")
+    expect notices(tab).size == 1 and is_told(tab, lost_leeds)
+    lose(tab, () => enter(tab, "Leeds"))
+    expect notices(tab).size == 1
+
+    tab.click(my_questions())
+    tab.click("Pay")
+    tab.click("Public version")
+    enter(tab, "Leeds")
+    tab.click("See list")
+    expect tab.address() == "/conversations/{office.id}?part=sharing" and is_told(tab, lost_leeds)
+    enter(tab, "Leeds")
+    expect notices(tab).is_empty() and not stores(tab, "Leeds")
+  })
+}
+
+test "a refused word is named until that's dismissed, even after a reload" {
+  play(() => {
+    office = after_settling()
+    teams = List.filled_by(48, i => Word.of("Team {i}") else never)
+    office.priya.send(Server.drafts.change_words(office.id, teams, []))
+    tab = open_list(office)
+    tab.click("Keep out Leeds")
+    tab.reload()
+    expect is_told(tab, lost_leeds) and is_told(tab, "You can list up to 50 words.")
+    tab.click("Dismiss")
+    expect notices(tab).is_empty() and not stores(tab, "Leeds")
+    tab.reload()
+    expect notices(tab).is_empty()
+  })
+}
+
+test "a notice comes even if the browser can store nothing" {
+  play(() => {
+    tab = open_list(after_settling())
+    tab.set_storage_full(true)
+    lose(tab, () => {
+      tab.click("Keep out Leeds")
+      expect tab.count(css(".chip")) == 3
+    })
+
+    expect is_told(tab, lost_leeds) and tab.count(css(".chip")) == 2
+    tab.click("Keep out Leeds")
+    expect notices(tab).is_empty()
+  })
+}
+
+test "a notice is hidden while the session has ended, and a sign-out erases it" {
+  play(() => {
+    (tab, admin) = (open_list(after_settling()), signed_in("admin"))
+    lose(tab, () => tab.click("Keep out Leeds"))
+    for is_disabled in [true, false] {
+      admin.send(Server.people.set_disabled(id_of(admin, "priya"), is_disabled))
+      wait(5s)
+    }
+
+    expect tab.is_visible("Your session has ended.") and not tab.screen().contains("Leeds")
+    sign_in_by_form(tab, "priya", "a-password")
+    expect is_told(tab, lost_leeds)
+
+    tab.click("Account")
+    tab.click("Sign out")
+    expect not tab.screen().contains("Leeds")
+    sign_in_by_form(tab, "priya", "a-password")
+    expect notices(tab).is_empty() and not stores(tab, "Leeds")
+  })
+}
+
+test "a lost take-down of a retired answer says that it could still be put back" {
+  play(() => {
+    office = after_drafting(in_leeds)
+    office.approve()
+    office.helen.send(Server.answers.retire(office.public_id(), Seen.of(in_leeds), ""))
+    tab = open_list(office)
+    lose(tab, () => {
+      tab.click("Keep out Leeds")
+      tab.click("Save and take the answer down")
+    })
+
+    expect is_told(tab, lost_leeds) and is_told(tab, "could still be put back")
+  })
+}
+
 type Deed = pick | enter | remove | take_down | too_long
 type Trouble = offline | lost_request | lost_reply | late_request | server_down
 type Move = other_part | questions | answers | conversation | no_such_page | reload | linger
@@ -157,7 +272,7 @@ fn make(tab: BrowserTab, office: Office, moves: Moves) {
   for move in moves {
     match move {
       :other_part => if tab.is_visible("Conversation") { tab.click("Conversation") }
-      :questions => if tab.is_visible(css("nav")) { tab.click("My questions") }
+      :questions => if tab.is_visible(css("nav")) { tab.click(my_questions()) }
       :answers => if tab.is_visible(css("nav")) { tab.click("Answers") }
       :conversation => tab.visit("/conversations/{office.id}")
       :no_such_page => tab.visit("/nowhere")
@@ -168,12 +283,12 @@ fn make(tab: BrowserTab, office: Office, moves: Moves) {
 }
 
 test "whatever goes wrong and wherever she goes, a change is saved or a notice names it" (
+  deed: Deed,
   trouble: Trouble,
   during: Moves,
   later: Moves,
 ) {
   set_time_limit(5m)
-  deed = each(Deed.pick, :enter, :remove, :take_down, :too_long)
   play(() => {
     office = after_publishing()
     tab = open_list(office)

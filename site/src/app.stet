@@ -2,6 +2,7 @@
 // import that file here.
 import calls { CallError }
 import site
+import ../../src/drafts
 import ./layout { Brand, Layout }
 import ./account_screen
 import ./answer_screen
@@ -16,6 +17,10 @@ import ./reset_screens
 import ./retired_screen
 import ./take_down_link
 import ./welcome { Welcome }
+import ./word_changes
+
+// So no change to an asker's words can fail without a notice.
+claim never uses drafts.change_words except [word_changes.save]
 
 // The page's settings, which an ordinary app leaves as they are.
 const config = site.Config {}

@@ -2,7 +2,7 @@
 import icons { Icon }
 import tab
 import widgets/tabs
-import ../../share/forbidden { Word }
+import ../../share/forbidden
 import ../../src/advisers
 import ../../src/conversations { Thread }
 import ../../src/inbox
@@ -11,6 +11,7 @@ import ./sharing { Sharing }
 import ./shell { Shell }
 import ./stage_badge { StageBadge }
 import ./talk { Talk, posts_seen }
+import ./word_changes
 import ./word_list { WordList }
 
 table Part | label: Str       | icon: icons.Drawing {
@@ -29,10 +30,11 @@ view ConversationScreen(
   live seen = posts_seen(@thread)
 
   // A word is listed, and stops an approval, from the moment that it's typed.
-  var unsaved: List<Word> = []
   live as_typed = Thread {
     ..@thread,
-    forbidden_words: forbidden.without_repeats(@thread.forbidden_words + @unsaved),
+    forbidden_words: forbidden.without_repeats(
+      @thread.forbidden_words + word_changes.on_their_way(id)
+    ),
   }
 
   task mark_read {
@@ -83,7 +85,7 @@ view ConversationScreen(
     <aside>
       if @part is :talk { <Readers thread={@thread} team={@team}/> }
       <div hidden={@part is not :sharing}>
-        <WordList thread={@as_typed} unsaved={edit @unsaved}/>
+        <WordList thread={@as_typed}/>
       </div>
     </aside>
   </tabs.Panel>

@@ -1,6 +1,8 @@
 // What the screens share.
 import icons { Icon }
+import widgets/toasts
 import ./sign_in { SignInAgain }
+import ./word_changes { LostChanges }
 
 // Goes around every screen.
 pub view Layout(children: view()) {
@@ -8,7 +10,13 @@ pub view Layout(children: view()) {
   if Server.session_ended { <SignInAgain/> }
 
   // An invisible screen keeps its typing and its scroll position.
-  <div class.signed-out={Server.session_ended}>children()</div>
+  <div class.signed-out={Server.session_ended}>
+    children()
+    <toasts.ToastList/>
+  </div>
+
+  // These name private words, so they wait for the next sign-in.
+  if not Server.session_ended { <LostChanges/> }
 
   // The last title wins, and the screen's may be private.
   if Server.session_ended { <title>"Sign in again"</title> }

@@ -4,7 +4,6 @@ import icons { Icon }
 import router
 import widgets/dialog
 import widgets/menus
-import widgets/toasts
 import ../../src/account
 import ../../src/inbox
 import ./layout { Brand, Layout }
@@ -68,7 +67,6 @@ pub view Shell(children: view()) in Layout {
     <main class="flow">children()</main>
   </div>
   <dialog.ConfirmDialog/>
-  <toasts.ToastList/>
 }
 
 view NavLink(label: Str, icon: icons.Drawing, is_current: Bool, count: Int = 0, ...a) {

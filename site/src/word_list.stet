@@ -3,15 +3,15 @@ import widgets/combobox { MultiSelect }
 import widgets/dialog
 import ../../share/forbidden { Word }
 import ../../src/conversations { Thread }
-import ../../src/drafts
 import ./suggestions
+import ./word_changes { TakeDown }
 
-// `unsaved` has the words that are on their way to the server, and `thread` already lists them.
-pub view WordList(thread: Thread, edit unsaved: List<Word>) {
+// `thread` already lists the words that are on their way to the server.
+pub view WordList(thread: Thread) {
   <div class="card stack words" data-never-store="">
     <h2>"Words to keep out"</h2>
     if thread.side is :asker {
-      <WordEditor thread={thread} unsaved={edit @unsaved}/>
+      <WordEditor thread={thread}/>
     } else {
       <div class="row">
         for word in thread.forbidden_words { <span class="badge">{word}</span> }
@@ -24,68 +24,63 @@ pub view WordList(thread: Thread, edit unsaved: List<Word>) {
   </div>
 }
 
-view WordEditor(thread: Thread, edit unsaved: List<Word>) {
-  var problem = ""
+view WordEditor(thread: Thread) {
   live shown = thread.forbidden_words
 
   fn add(typed: List<Text>) {
     added = typed.filter_map(text => Word.of(Text(text.trim())))
-    @problem = if added.size < typed.size {
-      "A word needs a letter or a digit, and can have up to 60 characters."
-    } else {
-      ""
+    refused = typed.filter(text => Word.of(Text(text.trim())) is none)
+    if not refused.is_empty() {
+      problem = "A word needs a letter or a digit, and can have up to 60 characters."
+      word_changes.refuse(thread.id, refused, problem)
     }
 
     if not added.is_empty() { change(added, []) }
   }
 
-  fn remove(word: Word) {
-    @problem = ""
-    change([], [word])
-  }
-
   action change(added: List<Word>, removed: List<Word>) {
     overlap if running
 
-    if not await is_sure(forbidden.edited(@shown, added, removed)) { return }
-    @unsaved += added
-    await Server.drafts.change_words(thread.id, added, removed) catch error {
-      @problem = "Your list may not have changed. {error.message}"
-    }
-
-    @unsaved.retain(word => not added.has(word))
+    takes_down = await ask_first(forbidden.edited(@shown, added, removed)) else return
+    word_changes.save(thread.id, added, removed, takes_down)
   }
 
-  // The whole list counts, since an answer may have gone up under an older way of finding words.
-  fn is_sure(words: List<Word>) -> Bool {
+  // Gives what this list would take down, or none if the asker doesn't want that. The whole list
+  // counts, since an answer may have gone up under an older way of finding words.
+  fn ask_first(words: List<Word>) -> TakeDown? {
     found =
-      forbidden.found_in(thread.published?.wording else thread.retired else return true, words)
-    if found.is_empty() { return true }
+      forbidden.found_in(thread.published?.wording else thread.retired else return :nothing, words)
+    if found.is_empty() { return :nothing }
     (state, fate) = if thread.published is none {
-      ("retired", "be put back")
+      (TakeDown.retired, "be put back")
     } else {
-      ("published", "stay up")
+      (TakeDown.published, "stay up")
     }
 
     detail: Text = "It has {forbidden.quoted(found)} in it, so it can't {fate} after this change."
-    await dialog.confirm(
-      "Take the {state} answer down?",
+    is_sure = await dialog.confirm(
+      "Take the {state.name} answer down?",
       detail: detail,
       accept: "Save and take the answer down",
       is_destructive: true,
     )
+    if is_sure { state } else { none }
   }
 
   <p class="muted">"List anything that could point to you, such as a team or a town."</p>
+
   // This takes the focus when a word goes, so that the keyboard keeps its place.
   <ul class="chips" aria-label="Listed words" tabindex="-1">
     for word in @shown key word {
       <li class="chip">
         {word}
-        <button class="chip-remove" aria-label="Remove: {word}" on.click={remove(word)}>"×"</button>
+        <button class="chip-remove" aria-label="Remove: {word}" on.click={change([], [word])}>
+          "×"
+        </button>
       </li>
     }
   </ul>
+
   // The box is never given the list, since its keys would then edit that.
   <MultiSelect
     aria-label="Add a word"
@@ -95,7 +90,9 @@ view WordEditor(thread: Thread, edit unsaved: List<Word>) {
     chosen={[]}
     on.change={add(value.map(option => copy option.value))}
   />
-  if not @problem.is_empty() { <p class="danger" role="alert">{@problem}</p> }
+  if word_changes.last_problem(thread.id) is some(problem) {
+    <p class="danger">"Your list may not have changed. {problem}"</p>
+  }
   <Suggestions thread={thread} listed={@shown} on.pick={add([value])}/>
 }
 
