@@ -1,0 +1,75 @@
+#!/usr/bin/env python3
+"""Checks in Chromium that nothing an adviser sends freezes a conversation's page.
+
+This needs the built server, which draws a first screen that the script then takes over.
+"""
+import os, uuid
+import chromium
+from served import play
+
+LONGEST_PAUSE = 5  # in seconds
+
+
+def filled(unit):
+    return (unit * 5000)[:5000]
+
+
+def revised(asker, adviser, before, after):
+    """The asker has an answer up, and is sent two revisions. Returns the id and the subject."""
+    subject = uuid.uuid4().hex
+    id = asker.call("conversations/ask", subject=subject, message="m")
+    adviser.call("advisers/pick_up", id=id)
+    adviser.call("conversations/settle", id=id, posts_seen=2)
+    up, first, second = [{"topic": "pay", "question": "When?", "answer": it} for it in ["Soon.", before, after]]
+    adviser.call("drafts/propose", id=id, change={"now": up})
+    asker.call("drafts/approve", id=id, seen=asker.call("conversations/thread", id=id)["proposal"])
+    adviser.call("drafts/propose", id=id, change={"was": up, "now": first})
+    adviser.call("drafts/propose", id=id, change={"was": first, "now": second})
+    return id, subject
+
+
+def compare(tab, draft):
+    tab.click("Public version")
+    tab.click("What has changed")
+    tab.wait_until("document.querySelector('details[open] :is(ins, del)')")
+    assert tab.texts(".draft .written") == [draft]
+
+
+def take_down(tab, asker, id):
+    tab.click("Take it down")
+    tab.click("Take it down now")
+    tab.wait_until("!document.querySelector('.published')")
+    assert asker.call("conversations/thread", id=id).get("published") is None
+
+
+def check_pause(tab, name):
+    pause = tab.longest_pause()
+    print(f"{name}: {pause:.1f} s", flush=True)
+    assert pause < LONGEST_PAUSE
+
+
+def repetitive_drafts(asker, adviser):
+    with chromium.open_tab() as tab:
+        for units in [("!,", "?,"), ("a,", "b,"), ("一的", "二的")]:
+            before, after = map(filled, units)
+            for way in ["by address", "from the list"]:
+                id, subject = revised(asker, adviser, before, after)
+                if way == "by address":
+                    tab.load(asker, f"/conversations/{id}")
+                else:
+                    tab.load(asker, "/questions")
+                    tab.click(subject)
+                compare(tab, after)
+                take_down(tab, asker, id)
+                check_pause(tab, f"{units} {way}")
+
+            id, _ = revised(asker, adviser, before, after)
+            tab.load(adviser, f"/conversations/{id}")
+            compare(tab, after)
+            check_pause(tab, f"{units} for the adviser")
+
+
+if chromium.PATH is None:
+    open(os.environ["SKIP_FILE"], "w").write("Chromium isn't installed.")
+else:
+    play(repetitive_drafts)
