@@ -3,7 +3,7 @@
 
 This needs the built server, which draws a first screen that the script then takes over.
 """
-import os, uuid
+import os, random, uuid
 import chromium
 from served import play
 
@@ -69,7 +69,55 @@ def repetitive_drafts(asker, adviser):
             check_pause(tab, f"{units} for the adviser")
 
 
+# What's costly to compare, to search for words in, or to lay out. "ﷺ" is read as 18 characters.
+AWKWARD = ["!", "?", ",", " ", "\n", "a", "b ", "Li ", "的", "一", "א", "ﷺ", "\u0301", "\u0316", "\u200b", "👩\u200d"]
+LISTED = ["的", *("li" + "." * i for i in range(24)), *("ل" + "." * i for i in range(24))]
+
+
+def drawn_texts(seed):
+    """Gives a function that makes texts of the greatest length, all from the same few pieces."""
+    draw = random.Random(seed)
+    pieces = draw.sample(AWKWARD, draw.randint(2, 4))
+    return lambda: filled("x" + "".join(draw.choices(pieces, k=5000)))
+
+
+def worst_texts():
+    """The same for the slowest that have been found by hand."""
+    draw = random.Random(0)
+    return {
+        "marks": lambda: "".join(draw.choices("!?,.", k=5000)),
+        "lines": lambda: filled(draw.choice("abcdefgh") + "\n"),
+        "forbidden words": lambda: filled(f"的{chr(0x4E00 + draw.randrange(1000))}"),
+        "two directions": lambda: filled(draw.choice("abcdefgh") + "א"),
+        "accents": lambda: draw.choice("abcdefgh") + filled("\u0301\u0316")[1:],
+        "long readings": lambda: draw.choice("abcdefgh") + filled("ﷺ")[1:],
+        "one name in many spellings": lambda: "x " + " ".join(
+            "".join(draw.choices("AÁÀÂÄ", k=5)) + "ﷺ" * 55 for _ in range(81)
+        ),
+    }
+
+
+def any_texts(asker, adviser):
+    """Both drafts and a whole page of messages are awkward, and the list of words is full."""
+    with chromium.open_tab() as tab:
+        for name, text in (worst_texts() | {f"seed {i}": drawn_texts(i) for i in range(4)}).items():
+            before, after = text(), text()
+            while after == before:
+                after = text()
+            id, _ = revised(asker, adviser, before, after)
+            asker.call("drafts/change_words", id=id, added=LISTED, removed=[])
+            for _ in range(100):
+                adviser.call("conversations/reply", id=id, message=text())
+
+            tab.load(asker, f"/conversations/{id}")
+            compare(tab, after)
+            assert "".join(tab.texts(".draft mark")).count("的") == after.count("的")
+            take_down(tab, asker, id)
+            check_pause(tab, name)
+
+
 if chromium.PATH is None:
     open(os.environ["SKIP_FILE"], "w").write("Chromium isn't installed.")
 else:
     play(repetitive_drafts)
+    play(any_texts)
