@@ -16,7 +16,7 @@ pub data Form { text: Text = "", sources: List<Size> = [] }
 pub data Reading { parts: List<Part> = [], plain: Form = Form {}, letters: Form = Form {} }
 
 pub fn Reading.of(original: Str) -> Reading {
-  var found = Reading {}
+  var found = Reading {}, ends_in_space = false
   for (at, character) in unicode.char_indices(original) {
     is_in_word = unicode.is_word_char(character)  // ™ isn't, though its plain form is "tm".
     for part in plain_character(character).chars {
@@ -29,8 +29,12 @@ pub fn Reading.of(original: Str) -> Reading {
       }
 
       // The dot is left out since ŀ can be typed as "l·".
-      is_left_out = part == '·' or (part == ' ' and found.plain.text.ends_with(" "))
-      if not is_left_out { found.plain.add(part, found.parts.size) }
+      is_left_out = part == '·' or (part == ' ' and ends_in_space)
+      if not is_left_out {
+        found.plain.add(part, found.parts.size)
+        ends_in_space = part == ' '
+      }
+
       if kind is not :gap { found.letters.add(part, found.parts.size) }
       found.parts.push(Part { at, kind })
     }

@@ -130,6 +130,21 @@ test "a draft that changes while the asker is confirming isn't published" {
   })
 }
 
+test "drafts that arrive while the asker is confirming don't stop a take-down" {
+  play(() => {
+    office = after_publishing()
+    tab = office.open_sharing(office.priya)
+    tab.click("Take it down")
+    for wording in [revealing, general, revealing] {
+      office.propose(wording)
+      wait(2s)
+    }
+
+    tab.click("Take it down now")
+    expect office.thread().published is none
+  })
+}
+
 test "words that are typed quickly on a slow line are all kept, and a lost one is reported" {
   play(() => {
     office = after_settling()

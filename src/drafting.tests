@@ -1,6 +1,7 @@
 // What an adviser does with a draft, through the page.
 import test_tabs { css }
 import server/scenarios { becomes_true }
+import ../share/wording { PublicAnswer, Wording }
 import ./main { play }
 import ./office { after_asking, after_publishing, after_settling, general }
 
@@ -44,6 +45,22 @@ test "a revision starts from the last draft, and the asker sees what has changed
     priya.click("What has changed since draft 1")
     expect priya.has_text(css("del"), "five") and priya.has_text(css("ins"), "ten")
     expect not priya.is_visible("Write a new draft")
+  })
+}
+
+test "a repetitive draft is shown whole and marked, and compared as one change" {
+  play(() => {
+    office = after_publishing()
+    (before, after) = ("!,".repeat(2_490) + " Priya", "?,".repeat(2_490) + " Priya")
+    for answer in [before, after] {
+      office.propose(Wording { ..general, answer: PublicAnswer.of(answer) else never })
+    }
+
+    tab = office.open_sharing(office.priya)
+    expect tab.texts(css(".draft p")) == [after] and tab.texts(css("mark")) == ["Priya"]
+    tab.click("What has changed since draft 2")
+    expect tab.count(css("del")) == 1 and tab.has_text(css("del"), before.first_bytes(4_979))
+    expect tab.count(css("ins")) == 1 and tab.has_text(css("ins"), after.first_bytes(4_979))
   })
 }
 

@@ -86,6 +86,8 @@ def worst_texts():
     draw = random.Random(0)
     return {
         "marks": lambda: "".join(draw.choices("!?,.", k=5000)),
+        "marks among different words": lambda: "".join(chr(0x4E00 + i) + draw.choice("!?,.;") for i in range(2500)),
+        "many scripts": lambda: "".join(chr(draw.randrange(0x100, 0x2000)) for _ in range(5000)),
         "lines": lambda: filled(draw.choice("abcdefgh") + "\n"),
         "forbidden words": lambda: filled(f"的{chr(0x4E00 + draw.randrange(1000))}"),
         "two directions": lambda: filled(draw.choice("abcdefgh") + "א"),

@@ -102,10 +102,7 @@ view WaitingDraft(thread: Thread, proposal: Proposal, children: view()) {
       words={thread.forbidden_words}
     />
     if proposal.previous is some(previous) and previous != @wording {
-      <details>
-        <summary>"What has changed since draft {proposal.number - 1}"</summary>
-        <Changes before={previous} after={@wording}/>
-      </details>
+      <Changes number={proposal.number - 1} before={previous} after={@wording}/>
     }
     <Verdict wording={@wording} words={thread.forbidden_words}/>
     <div class="row">

@@ -4,9 +4,19 @@ import ../../share/forbidden { Word }
 
 const max_suggestions = 8
 
+// This leaves room for several spellings of each word of a full list. Reading every word of the
+// longest messages would take many seconds.
+const max_candidates = 200
+
 // Names, teams and towns tend to have a capital in the middle of a sentence.
 pub fn suggest(messages: [Text], listed: [Word]) -> List<Word> {
-  candidates = messages.flat_map(message => capitalized(message))
+  var candidates = List<Word>()
+  for message in messages {
+    for word in capitalized(message) {
+      if candidates.size < max_candidates and not candidates.has(word) { candidates.push(word) }
+    }
+  }
+
   fresh = forbidden.without_repeats(listed + candidates).filter(word => not listed.has(word))
   fresh[..min(fresh.size, max_suggestions)]
 }

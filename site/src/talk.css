@@ -7,6 +7,10 @@ strong { color: var(--foreground) }
 .message.mine { flex-direction: row-reverse; justify-self: end }
 .message.mine > div { border-color: transparent; border-radius: 16px 4px 16px 16px; background: var(--private-wash) }
 
+/* Some texts are so slow to lay out that a page of them would freeze it, so each waits until it's near the window.
+   Until then, its height is guessed from its length. */
+.long { content-visibility: auto; contain-intrinsic-block-size: auto calc(var(--bytes) * 1lh / 70) }
+
 .event { display: grid; gap: 0.25rem; text-align: center }
 .event q { font-style: italic }
 textarea { min-height: 5.5rem }

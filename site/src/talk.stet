@@ -51,7 +51,7 @@ view PostRow(post: Post) {
       <Avatar name={post.author}/>
       <div>
         <small><strong>{@who}</strong> " · " <RelativeTime at={post.at} is_past={true}/></small>
-        <p class="written">{message}</p>
+        <p class="written" class.long={is_long(message)} style.--bytes={message.size}>{message}</p>
       </div>
     </li>
   } else {
@@ -60,11 +60,13 @@ view PostRow(post: Post) {
         <span>"{@who} {deed(post.event)}"</span> " · " <RelativeTime at={post.at} is_past={true}/>
       </small>
       if post.event is :declined(_, reason) | :retired(reason) and not reason.is_blank() {
-        <q class="written">{reason}</q>
+        <q class="written" class.long={is_long(reason)} style.--bytes={reason.size}>{reason}</q>
       }
     </li>
   }
 }
+
+fn is_long(text: Str) -> Bool { text.size > 200 }
 
 fn deed(happened: Event) -> Text {
   match happened {

@@ -1,10 +1,11 @@
 // A draft or a published answer as its readers would see it, with any forbidden words pointed out.
+import browser
 import icons { Icon }
 import extra/diff_view
-import extra/prose_diff
 import ../../share/forbidden { Word }
 import ../../share/wording { Topic, Wording }
 import ./answer_parts { topic_icon }
+import ./comparing
 
 // This takes a wording's parts, so that it can also show one that's only half written.
 pub view WordingCard(topic: Topic, question: Str, answer: Str, words: List<Word>, ...article) {
@@ -44,10 +45,18 @@ pub view Verdict(wording: Wording, words: List<Word>) {
   </p>
 }
 
-pub view Changes(before: Wording, after: Wording) {
-  <diff_view.Prose before={paragraphs(before)} after={paragraphs(after)} whole_text={true}/>
-}
+// Comparing is slow, so it waits until it's asked for. That may be before the script has come.
+pub view Changes(number: Int, before: Wording, after: Wording) {
+  var is_open = false
+  live rows = if @is_open { comparing.compare(before, after) } else { [] }
 
-fn paragraphs(wording: Wording) -> List<prose_diff.Paragraph> {
-  prose_diff.from_text("{wording.topic.label}\n{wording.question}\n{wording.answer}")
+  fn follow(details: HTMLDetailsElement) {
+    @is_open = details.open
+    details.on_toggle(_ => @is_open = details.open)
+  }
+
+  <details on.mount={follow(element)}>
+    <summary>"What has changed since draft {number}"</summary>
+    if @is_open { <diff_view.ProseRows rows={@rows} whole_text={true}/> }
+  </details>
 }
