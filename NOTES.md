@@ -1,9 +1,9 @@
 # Notes
 
 ## Open questions
-- **Should an adviser be able to retire an answer for good?** A leaver who kept no link can only ask an
-  adviser to retire theirs. Any other adviser can then put it back for seven days, and the list doesn't
-  say why it was retired.
+- **May a word that wasn't saved be kept in the browser?** Its notice has to stay until it's dismissed,
+  so for now the word is in that tab's session storage, which outlasts a reload. Closing the tab or
+  signing out erases it, and the notice too. Nothing else that's private is stored on the device.
 
 ## Rules that always hold
 Who may see and do what:
@@ -46,6 +46,10 @@ Who may see and do what:
 17. An answer that's put back is just as it was when it was retired.
 18. Only advisers can see the recently retired answers or put one back, and neither tells them who
     asked or advised.
+19. A word that an asker has seen on their list stays there until they remove it, or else they're told
+    that it wasn't saved.
+20. Nothing that an adviser sends can keep an asker from taking their answer down.
+21. No message is accepted while its conversation's adviser is off the team.
 
 ## Other rules
 - "Everyone" is everyone who is signed in. Anyone who can reach the server can create an account, so
@@ -70,7 +74,13 @@ Who may see and do what:
 - A word is short if it has at most three letters and digits, all a to z or 0 to 9 once capitals and
   accents are ignored. It isn't found where another of those directly touches it. "ß" counts as "ss".
   A symbol such as ™ or ² is a mark, and an invisible character neither touches nor separates.
-- Correcting a word removes the old one only if all that replaces it is accepted.
+- Only a word's Remove button takes it off the list. No key in the box does, and a word can't be
+  corrected in place.
+- A change to the list that's refused, or may not have been saved, brings a notice that names its words
+  and any answer that it should have taken down. That follows the asker through the tab, until they
+  dismiss it or save each of those words on that list, in any spelling that counts as the same.
+- "What has changed" marks words. If two answers differ in over 1,500 words, spaces and marks, it marks
+  everything from their first difference to their last.
 - Forbidding a word that's in the published answer takes the answer down, after a warning. Each change
   to the list has the answer judged anew by all of its words.
 - A published answer stays up while a revision waits, or if that's declined. Taking the answer down
@@ -86,8 +96,11 @@ Who may see and do what:
   the month of its latest approval.
 - "This helped me" counts each reader once. A revision of an answer that's up keeps the count and the
   link, and an answer that's taken down loses both.
-- Someone who stops being an adviser can't read the conversations that they advised on. Each of
-  those then tells its asker to choose another adviser.
+- An adviser who is disabled or demoted can't read the conversations that they advised on. Until they
+  return or its asker chooses another, each of those refuses messages, and tells its asker to choose.
+  Everything else works, even declining a draft with a reason. Nobody else is told, and no mail is sent.
+- If such a conversation is unsettled and has no draft waiting, its stage is "Choose another adviser",
+  in its heading and in "My questions", where it counts as needing its asker.
 - A question, a message or a draft that's unread after ten minutes brings a mail with only a link
   to the app, unless its recipient can no longer open that conversation.
 - A private message or draft that's half typed isn't stored on the device, so a reload loses it.
@@ -96,6 +109,7 @@ Who may see and do what:
 - "Recently retired", which is linked from the desk, lists the answers that were retired less than 168
   hours ago, latest first. It doesn't say who retired one, or why. Each retirement starts a new 168
   hours, and those from before there was a list aren't on it.
+- No adviser can retire an answer so that the others can't put it back.
 - Any adviser can put a listed answer back, with its address, month, place by newest and "This helped
   me" marks. Its conversation records who did. That brings no mail, and a waiting revision stays waiting.
 - Until then it's in no search, suggestion or count, and its address doesn't open.
