@@ -3,7 +3,7 @@
 ## Open questions
 - **May a word that wasn't saved be kept in the browser?** Its notice has to stay until it's dismissed,
   so for now the word is in that tab's session storage, which outlasts a reload. Closing the tab or
-  signing out erases it, and the notice too. Nothing else that's private is stored on the device.
+  signing out erases it, and the notice too. Half-typed words, messages and drafts are never stored.
 
 ## Rules that always hold
 Who may see and do what:

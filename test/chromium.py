@@ -50,6 +50,9 @@ class Tab:
             time.sleep(0.05)
 
     def load(self, person, path):
+        # An open page would notice a change of account, and reload itself over the new one.
+        self.send("Page.navigate", url="about:blank")
+        self.wait_until("location.href == 'about:blank'")
         for cookie in person.cookies:
             self.send("Network.setCookie", name=cookie.name, value=cookie.value, url=os.environ["URL"], secure=cookie.secure)
         self.send("Page.navigate", url=os.environ["URL"] + path)
