@@ -1,10 +1,5 @@
 # Notes
 
-## Open questions
-- **May a word that wasn't saved be kept in the browser?** Its notice has to stay until it's dismissed,
-  so for now the word is in that tab's session storage, which outlasts a reload. Closing the tab or
-  signing out erases it, and the notice too. Half-typed words, messages and drafts are never stored.
-
 ## Rules that always hold
 Who may see and do what:
 
@@ -20,10 +15,10 @@ Who may see and do what:
    has happened to their account, and even while it's retired. It then takes a new approval to put
    it back.
 3. A draft can't be approved if it has one of the asker's forbidden words standing on its own, in any
-   mix of capitals, or has anywhere in it one that isn't short.
+   mix of capitals, or has anywhere in it one that isn't short, as README.md defines that.
 4. No published answer has a word that its asker forbids, even one that they list later, or while it's
-   retired. One that went up under an older way of finding words is judged anew when its list next
-   changes.
+   retired. Each change to the list has the answer judged anew by all of its words, even one that went
+   up under an older way of finding them.
 5. A published answer doesn't show who asked, who advised, or which conversation it came from.
 6. Only the asker and their adviser can read a conversation. One that was sent to any adviser can be
    read by all of them, until one picks it up or it's settled. Nobody but those two changes it or
@@ -43,7 +38,8 @@ Who may see and do what:
     and show only wording that's published now. So forbidden words play no part in searching.
 15. Adding a group never loses a result.
 16. Only advisers can see or change the groups.
-17. An answer that's put back is just as it was when it was retired.
+17. An answer that's put back is just as it was when it was retired, with its address, month, place by
+    newest and "This helped me" marks.
 18. Only advisers can see the recently retired answers or put one back, and neither tells them who
     asked or advised.
 19. A word that an asker has seen on their list stays there until they remove it, or else they're told
@@ -52,71 +48,57 @@ Who may see and do what:
 21. No message is accepted while its conversation's adviser is off the team.
 
 ## Other rules
-- "Everyone" is everyone who is signed in. Anyone who can reach the server can create an account, so
-  on the open internet, set `anyone_may_join` to false in share/joining.stet.
-- There's no quota. One account can bury the desk in questions, each of which mails every adviser, or
-  fill the store so that nobody can ask. An admin can disable it, but nothing removes what it wrote.
+### Conversations
 - Two accounts can have the same name, so an adviser who opens a conversation, even before picking it
   up, sees the asker's email address under its heading.
 - Either person can settle or reopen a conversation, but can't settle it over something that their
   screen hasn't shown yet. A settled one still takes messages, if it has an adviser.
 - A conversation shows its latest 100 messages and events, with buttons to page through the rest.
   Seeing a page counts as having read the earlier ones.
-- A draft can only be sent while the conversation is settled, and replaces any that's waiting.
-- A draft with a forbidden word can be sent, since the asker may choose to drop that word.
-- The adviser can read the forbidden words. The list starts with the parts of the asker's name that
-  have two letters or digits or more, or else the whole name, and holds up to 50 words or phrases.
-  It doesn't follow a later change of name, or of this rule.
-- A word also counts with other accents, as "Lodz" does for "Łódź", with hyphens or longer gaps for its
-  spaces, and in the name of the draft's topic.
-- It also counts if its letters and digits, taken alone, lie inside one word of the draft, or spell
-  several whole words in a row. A draft's words end at spaces and marks.
-- A word is short if it has at most three letters and digits, all a to z or 0 to 9 once capitals and
-  accents are ignored. It isn't found where another of those directly touches it. "ß" counts as "ss".
-  A symbol such as ™ or ² is a mark, and an invisible character neither touches nor separates.
-- Only a word's Remove button takes it off the list. No key in the box does, and a word can't be
-  corrected in place.
-- A change to the list that's refused, or may not have been saved, brings a notice that names its words
-  and any answer that it should have taken down. That follows the asker through the tab, until they
-  dismiss it or save each of those words on that list, in any spelling that counts as the same.
-- "What has changed" marks words. If two answers differ in over 1,500 words, spaces and marks, it marks
-  everything from their first difference to their last.
-- Forbidding a word that's in the published answer takes the answer down, after a warning. Each change
-  to the list has the answer judged anew by all of its words.
-- A published answer stays up while a revision waits, or if that's declined. Taking the answer down
-  declines a waiting revision too, even if an adviser had just retired the answer.
-- Disabling an account blocks its sign-in, and removes no answer.
-- A take-down link is shown once, since only its hash is saved. The asker can get more, and each works
-  for good, on whatever answer that conversation has up. None can be revoked.
-- A take-down works while the server is too full to save a message. A long batch of new words or a
-  sign-in may be refused then, and so may a take-down of an answer that's already down. Everything is
-  refused if the disk takes no write at all. The asker is told.
-- An adviser who retires an answer isn't told who asked. The asker sees who retired it, and why.
-- An answer appears when it's approved, so a reader who is watching learns that moment. It shows only
-  the month of its latest approval.
-- "This helped me" counts each reader once. A revision of an answer that's up keeps the count and the
-  link, and an answer that's taken down loses both.
-- An adviser who is disabled or demoted can't read the conversations that they advised on. Until they
-  return or its asker chooses another, each of those refuses messages, and tells its asker to choose.
-  Everything else works, even declining a draft with a reason. Nobody else is told, and no mail is sent.
-- If such a conversation is unsettled and has no draft waiting, its stage is "Choose another adviser",
-  in its heading and in "My questions", where it counts as needing its asker.
+- While its adviser is disabled or demoted, a conversation is closed to them, refuses only messages, and
+  tells its asker to choose another. If it's unsettled and has no draft waiting, its stage is "Choose
+  another adviser", in its heading and in "My questions", where it counts as needing its asker.
 - A question, a message or a draft that's unread after ten minutes brings a mail with only a link
   to the app, unless its recipient can no longer open that conversation.
-- A private message or draft that's half typed isn't stored on the device, so a reload loses it.
+- A half-typed message, draft or word isn't stored on the device, so a reload loses it.
 
-### Putting back a retired answer
-- "Recently retired", which is linked from the desk, lists the answers that were retired less than 168
-  hours ago, latest first. It doesn't say who retired one, or why. Each retirement starts a new 168
-  hours, and those from before there was a list aren't on it.
-- No adviser can retire an answer so that the others can't put it back.
-- Any adviser can put a listed answer back, with its address, month, place by newest and "This helped
-  me" marks. Its conversation records who did. That brings no mail, and a waiting revision stays waiting.
-- Until then it's in no search, suggestion or count, and its address doesn't open.
+### Forbidden words
+- The adviser can read the list. It starts with the parts of the asker's name that have two letters or
+  digits or more, or else the whole name, and holds up to 50 words or phrases.
+- A word is found in a draft's topic, question or answer if it's there with any accents, and with
+  hyphens or longer gaps for its spaces, or if its letters and digits alone lie inside one word or spell
+  several whole words in a row. Words end at spaces and marks, such as ™ and ². "Łódź" is read as "lodz"
+  and "ß" as "ss", even in telling what's short, and an invisible character neither touches nor separates.
+- Only a word's Remove button takes it off the list. No key in the box does, and a word can't be
+  corrected in place.
+- A change that's refused, or may not have been saved, brings a notice that names its words and any
+  answer that it should have taken down. That follows the asker through the tab, until they dismiss it
+  or save each of those words on that list, in any spelling that counts as the same. So that it outlasts
+  a reload, the words are kept in that tab's session storage.
+- The asker is warned before a change that would take down their answer, whether it's up or retired.
+
+### Drafts and answers
+- A draft can only be sent while the conversation is settled, and replaces any that's waiting. It may
+  have a forbidden word, since the asker may choose to drop that word.
+- "What has changed" marks words. If two answers differ in over 1,500 words, spaces and marks, it marks
+  everything from their first difference to their last.
+- A published answer stays up while a revision waits, or if that's declined. A take-down declines a
+  waiting revision too, unless it comes from forbidding a word that's in a retired answer.
+- An answer shows only the month of its latest approval.
+- "This helped me" counts each reader once. A revision of an answer that's up keeps the count and the
+  address, and an answer that's taken down loses both.
+- A take-down link is shown once, since only its hash is saved. The asker can get more, and each works
+  for good, on whatever answer that conversation has. None can be revoked.
+
+### Retired answers
+- An adviser who retires an answer isn't told who asked. Its conversation records who retired it and
+  why, and who put it back. Putting it back brings no mail.
+- "Recently retired" lists every answer that was last retired less than 168 hours ago, latest first,
+  apart from those retired before there was a list. It doesn't say who retired one, or why.
+- A listed answer is in no search, suggestion or count, and its address doesn't open. Its conversation
+  shows it, and its asker can take it down or get a link for that.
 - It leaves the list for good, and loses its address and marks, when its time is up, when a revision is
-  approved, when its asker takes it down (rule 2), or when their list of words changes and has one that's
-  in it (rule 4). They're warned before such a change, which leaves a waiting revision waiting.
-- While it's listed, its conversation shows it, and its asker can take it down or get a link for that.
+  approved, or when its asker takes it down (rules 2 and 4).
 - An adviser gets the same refusal for any answer that isn't listed, whatever the reason. Putting back
   is also refused if the wording isn't what their screen showed.
 
@@ -144,5 +126,4 @@ Who may see and do what:
 - The Ask screen suggests the best three by the same search, and none before a word is typed.
 - "Ask an adviser" follows every search's results. It fills in the subject with the search's first 120
   characters, and sends no question.
-- A search is kept in the page's memory, under a random number that's in the address. So going back
-  restores it, and a reload, a sign-out, a new tab or a link to all the answers has none.
+- Going back restores a search. A reload, a sign-out, a new tab or a link to all the answers has none.
