@@ -14,7 +14,7 @@ import ./main { play }
 import ./office {
   Office, after_asking, after_drafting, after_publishing, after_settling, general, revealing,
 }
-import ./people { invited }
+import ./people { demote, invited }
 
 // This fails if a user can see or change what's another's, or use what's only for staff. It finds
 // each export by itself, and the list says what the app is meant to share.
@@ -169,9 +169,7 @@ fn two_alike() -> (Office, Office) {
 
 fn publish_and_retire(office: Office) -> Reply {
   office.approve()
-  office.helen.post_call(
-    Server.answers.retire(office.public_id(), Seen.of(general), "Out of date.")
-  )
+  office.helen.post_call(office.retirement(reason: "Out of date."))
 }
 
 test "only the team can tell what the groups are, while no answer has their words" with scenarios {
@@ -204,7 +202,7 @@ test "an adviser learns nothing more once they've been demoted" with scenarios {
   two_worlds.run(play, worlds => {
     office = after_drafting(general)
     office.helen.send(Server.inbox.mark_read(office.id, 4))
-    signed_in("admin").send(Server.people.set_role(office.helen_id, :employee))
+    demote("helen")
     _ = worlds.secretly(owner: office.priya, outsiders: [copy office.helen], () => {
       office.priya.send(Server.drafts.decline(office.id, office.seen(), "Helen got it wrong."))
       office.priya.send(Server.conversations.reopen(office.id))
@@ -293,7 +291,7 @@ fn go_through_every_step(office: Office, name: Str) {
   office.propose(general)
   office.approve()
   public_id = office.public_id()
-  office.helen.send(Server.answers.retire(public_id, Seen.of(general), "Retired for {name}"))
+  office.retire(reason: "Retired for {name}")
   office.helen.send(Server.answers.put_back(public_id, Seen.of(general)))
   office.propose(Wording { ..general, answer: "Draft for {name}" })
 }

@@ -2,7 +2,9 @@ import server/scenarios { TestClient, anonymous, kill, start, wait }
 import ./account { joined }
 import ./groups { first_seen }
 import ./main { play }
-import ./office { Office, after_drafting, after_publishing, everyday, general, lettered, stocked }
+import ./office {
+  Office, after_drafting, after_publishing, everyday, general, lettered, retirement, stocked,
+}
 import ./people { invited }
 import ./inbox
 
@@ -53,10 +55,9 @@ test "each reader counts once, and a revision keeps the link and the count, but 
 test "any adviser can retire the answer that they saw, but no employee can" {
   play(() => {
     (office, (omar, _)) = (after_publishing(), invited("Omar", :adviser))
-    stale =
-      Server.answers.retire(office.public_id(), Seen.of(Wording { ..general, answer: "No." }), "")
+    stale = retirement(office.public_id(), Wording { ..general, answer: "No." })
     expect omar.send(stale) fails e and e.message.contains("has just been revised")
-    retiring = Server.answers.retire(office.public_id(), Seen.of(general), "The policy changed.")
+    retiring = office.retirement(reason: "The policy changed.")
     expect joined("Marek").send(retiring) fails e and e.kind is :forbidden
     omar.send(retiring)
     expect questions(omar).is_empty()
@@ -181,7 +182,7 @@ test "a search sees nothing of a conversation, not even its forbidden words" {
     }
 
     office.helen.send(Server.groups.add(["holiday", "annual leave", "vacation"]))
-    office.priya.send(Server.drafts.change_words(behind_a.id, ["vacation"], []))
+    behind_a.forbid(["vacation"])
     expect results(office.helen, "vacation") == "AD"
     reply = joined("Marek").post_call(Server.answers.browse("vacation", none, :best_match, 1))
     expect reply.contains("annual leave") and not reply.contains("vacation")

@@ -1,18 +1,14 @@
 // What an asker does with a draft, through the page.
 import test_tabs { BrowserTab, css }
 import server/scenarios { wait }
-import ../share/forbidden { Word }
 import ../share/wording { Wording }
 import ./drafts
 import ./main { play }
-import ./office { Office, after_drafting, after_publishing, after_settling, general, revealing }
+import ./office {
+  Office, after_drafting, after_publishing, after_settling, general, revealing, type_word, word_box,
+}
 
 with scenarios, test_tabs
-
-fn forbid(tab: BrowserTab, word: Str) {
-  tab.type("Add a word", word)
-  tab.press("enter")
-}
 
 test "an asker reviews a draft, approves it, and later takes it down" {
   play(() => {
@@ -37,12 +33,12 @@ test "forbidden words are pointed out and stop the approval, and the asker decli
     office = after_drafting(revealing)
     tab = office.open_sharing(office.priya)
     expect tab.is_visible("None of the words to keep out is in this draft.")
-    for word in ["leeds", "York", "Parent"] { forbid(tab, word) }
+    for word in ["leeds", "York", "Parent"] { type_word(tab, word) }
     expect tab.texts(css("mark")) == ["parent", "LEEDS"] and tab.is_disabled("Approve and publish")
     expect tab.is_visible("This draft can't be approved, since it has “leeds” and “Parent” in it.")
     tab.click(css(".chip:nth-child(4) .chip-remove"))
     expect tab.texts(css("mark")) == ["LEEDS"]
-    forbid(tab, "--")
+    type_word(tab, "--")
     expect tab.has_text(css(".words"), "A word needs a letter or a digit")
 
     tab.click("Decline")
@@ -57,7 +53,7 @@ test "forbidden words are pointed out and stop the approval, and the asker decli
 fn reviewing(word: Str, answer: Str) -> (Office, BrowserTab) {
   office = after_drafting(Wording { topic: :pay, question: "Who knows?", answer: "{answer}" })
   tab = office.open_sharing(office.priya)
-  forbid(tab, word)
+  type_word(tab, word)
   (office, tab)
 }
 
@@ -150,30 +146,25 @@ test "words that are typed quickly on a slow line are all kept, and a lost one i
     office = after_settling()
     tab = office.open_sharing(office.priya)
     tab.set_network(:late_request(2s))
-    for word in ["Leeds", "Payroll"] { forbid(tab, word) }
+    for word in ["Leeds", "Payroll"] { type_word(tab, word) }
     wait(20s)
     expect office.thread().forbidden_words.sorted() == ["Leeds", "Payroll", "Priya"]
 
     tab.set_network(:offline)
-    forbid(tab, "York")
+    type_word(tab, "York")
     wait(1m)
     expect tab.has_text(css(".words"), "Your list may not have changed.")
       and tab.count(css(".chip")) == 3
   })
 }
 
-fn fill_list(office: Office) {
-  teams = List.filled_by(49, i => Word.of("Team {i}") else never)
-  office.priya.send(Server.drafts.change_words(office.id, teams, []))
-}
-
 test "an approval can't follow a word that's on its way, and will be refused" {
   play(() => {
     office = after_drafting(revealing)
-    fill_list(office)
+    office.forbid_teams(49)
     tab = office.open_sharing(office.priya)
     tab.set_network(:late_request(5s))
-    forbid(tab, "Leeds")
+    type_word(tab, "Leeds")
     if tab.is_enabled("Approve and publish") {
       tab.click("Approve and publish")
       tab.click("Publish")
@@ -189,10 +180,10 @@ test "at every moment, a draft is judged by the list that the asker sees" {
   set_time_limit(2m)
   play(() => {
     office = after_drafting(revealing)
-    if each(false, true) { fill_list(office) }
+    if each(false, true) { office.forbid_teams(49) }
     tab = office.open_sharing(office.priya)
     tab.set_network(each(:ok, :late_request(5s), :lost_request(2), :lost_reply(2), :offline))
-    forbid(tab, "Leeds")
+    type_word(tab, "Leeds")
     for _ in 0..45 {
       is_listed = tab.texts(css(".chip")).any(chip => chip.contains("Leeds"))
       expect tab.is_disabled("Approve and publish") == is_listed
@@ -207,7 +198,7 @@ test "an asker is warned that forbidding a published word takes the answer down"
   play(() => {
     office = after_publishing()
     tab = office.open_sharing(office.priya)
-    forbid(tab, "parent")
+    type_word(tab, "parent")
     expect office.thread().published is not none
     tab.click("Save and take the answer down")
     expect tab.is_visible("Nothing is published")
@@ -219,7 +210,7 @@ test "listing Ana leaves an answer up, and listing St Albans takes it down after
     office = after_drafting(Wording { ..general, answer: "Ask your manager in St. Albans" })
     office.approve()
     tab = office.open_sharing(office.priya)
-    for word in ["Ana", "St Albans"] { forbid(tab, word) }
+    for word in ["Ana", "St Albans"] { type_word(tab, word) }
     expect office.thread().forbidden_words == ["Priya", "Ana"]
     expect office.thread().published is not none
     tab.click("Save and take the answer down")
@@ -243,8 +234,8 @@ test "a pasted list adds its good parts, and the asker is told of any others" {
   play(() => {
     office = after_settling()
     tab = office.open_sharing(office.priya)
-    tab.press_in("Add a word", "backspace")
-    tab.paste("Add a word", parts.join(", "))
+    tab.press_in(word_box, "backspace")
+    tab.paste(word_box, parts.join(", "))
     good = parts.filter(it => it is "Leeds" | "York")
     expect office.thread().forbidden_words.map(it => Text(it)) == [Text("Priya")] + good
     expect tab.has_text(css(".words"), "can have up to 60 characters") == (good.size < 2)

@@ -3,7 +3,7 @@ import server/scenarios { anonymous, kill, start }
 import ./account { join_by_form, joined, signed_in }
 import ./main { play }
 import ./office { Office, after_asking, first_message }
-import ./people { invited }
+import ./people { demote, invited }
 
 with scenarios
 
@@ -71,7 +71,7 @@ test "someone who leaves the team can't read their old conversations, or be aske
   play(() => {
     Office { priya, helen, helen_id, id } = after_asking()
     expect priya.send(Server.advisers.list()).map(it => it.name).sorted() == ["Admin", "Helen"]
-    signed_in("admin").send(Server.people.set_role(helen_id, :employee))
+    demote("helen")
     expect helen.send(Server.conversations.thread(id)) fails e and e.kind is :not_found
     expect priya.send(Server.advisers.list()).map(it => it.name) == ["Admin"]
     expect priya.send(Server.conversations.ask("Pay", "When?", helen_id)) fails e

@@ -2,7 +2,7 @@ import tasks
 import server/scenarios { kill, start }
 import ./account { joined, joined_as, signed_in }
 import ./answers
-import ./people
+import ./people { disable }
 import ./main { play }
 import ./office {
   Office, after_asking, after_drafting, after_publishing, general, revealing, stocked,
@@ -53,7 +53,7 @@ test "the asker's list starts with their name, has no repeats, and is theirs alo
   play(() => {
     office = after_asking()
     expect office.thread().forbidden_words == ["Priya"]
-    office.priya.send(Server.drafts.change_words(office.id, ["Leeds", "PRIYA", "Payroll"], []))
+    office.forbid(["Leeds", "PRIYA", "Payroll"])
     removing = Server.drafts.change_words(office.id, [], ["Leeds"])
     expect office.helen.send(removing) fails e and e.kind is :forbidden
     office.priya.send(removing)
@@ -80,10 +80,8 @@ test "a name of two short parts stops each of them, but not a word that they lie
 test "a list holds 50 words" {
   play(() => {
     office = after_asking()
-    teams = List.filled_by(49, i => Word.of("Team {i}") else never)
-    office.priya.send(Server.drafts.change_words(office.id, teams, []))
-    expect office.priya.send(Server.drafts.change_words(office.id, ["Leeds"], [])) fails e
-      and e.message == "You can list up to 50 words."
+    office.forbid_teams(49)
+    expect office.forbid(["Leeds"]) fails e and e.message == "You can list up to 50 words."
   })
 }
 
@@ -111,7 +109,7 @@ test "a draft can't be approved while it has a forbidden word, even one that was
   play(() => {
     office = after_drafting(revealing)
     approving = Server.drafts.approve(office.id, office.seen())
-    office.priya.send(Server.drafts.change_words(office.id, ["lEEds"], []))
+    office.forbid(["lEEds"])
     expect office.priya.send(approving) fails e
       and e.message == "This draft can't be approved, since it has “lEEds” in it."
     office.priya.send(Server.drafts.change_words(office.id, [], ["lEEds"]))
@@ -178,7 +176,7 @@ test "an answer that's taken down stays down, through a late approval and a rest
     office.propose(revealing)
     late = Server.drafts.approve(office.id, office.seen())
     office.helen.send(Server.conversations.reopen(office.id))
-    signed_in("admin").send(Server.people.set_disabled(office.helen_id, true))
+    disable("helen")
     office.priya.send(Server.drafts.take_down(office.id))
     kill()
     start([])
@@ -192,7 +190,7 @@ test "a take-down stops a late approval, even if an adviser had just retired the
     office = after_publishing()
     office.propose(revealing)
     late = Server.drafts.approve(office.id, office.seen())
-    office.helen.send(Server.answers.retire(office.public_id(), Seen.of(general), "Out of date."))
+    office.retire(reason: "Out of date.")
     office.priya.send(Server.drafts.take_down(office.id))
     expect office.priya.send(late) fails e and e.message.contains("already been declined")
     expect office.thread().published is none
@@ -215,9 +213,9 @@ test "a take-down leaves the asker's other answer up, with its thanks" {
 test "forbidding a word that's in the published answer takes it down" {
   play(() => {
     office = after_publishing()
-    office.priya.send(Server.drafts.change_words(office.id, ["Leeds"], []))
+    office.forbid(["Leeds"])
     expect office.thread().published is not none
-    office.priya.send(Server.drafts.change_words(office.id, ["PARENT"], []))
+    office.forbid(["PARENT"])
     expect office.thread().published is none
   })
 }
@@ -238,7 +236,7 @@ test "the last of 50 words is found at the very end of the longest draft" {
   play(() => {
     office = after_drafting(Wording { ..general, answer: "{"é".repeat(4_993)}TEAM 48" })
     teams = List.filled_by(49, i => Word.of("Team {i.zero_pad(2)}") else never)
-    office.priya.send(Server.drafts.change_words(office.id, teams, []))
+    office.forbid(teams)
     expect office.approve() fails e and e.message.contains("since it has “Team 48” in it")
   })
 }

@@ -1,5 +1,4 @@
 // The asker can take their answer down at any time, which includes when the server has no room.
-import calls { Seen }
 import runtime
 import server/scenarios { anonymous, kill, main_host, set_disk_fault, start, wait }
 import ../share/forbidden { Word }
@@ -67,7 +66,7 @@ test "an adviser can retire the longest answer while the store is too full to ta
   play(() => {
     office = with_largest_row()
     office.approve()
-    retiring = Server.answers.retire(office.public_id(), Seen.of(office.seen().value.wording), "")
+    retiring = office.retirement()
     run_out_of(each(Shortage.memory, :disk))
     office.helen.send(retiring)
     expect office.thread().published is none
@@ -79,7 +78,7 @@ test "a retired answer is kept down while the store is too full to take a messag
   play(() => {
     office = with_largest_row()
     secret = office.new_link()
-    office.helen.send(Server.answers.retire(office.public_id(), Seen.of(general), ""))
+    office.retire()
     run_out_of(shortage)
     way.take_down(office, secret)
     expect office.helen.send(Server.answers.recently_retired()).is_empty()
@@ -90,7 +89,7 @@ test "a retired answer is kept down while the store is too full to take a messag
 test "with the disk full, a take-down declines the revision of a retired answer" {
   play(() => {
     office = with_largest_row()
-    office.helen.send(Server.answers.retire(office.public_id(), Seen.of(general), "Out of date."))
+    office.retire(reason: "Out of date.")
     secret = office.new_link()
     wait(each(0h, 169h))  // After a week it has no row to remove.
     run_out_of(:disk)

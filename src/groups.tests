@@ -1,9 +1,9 @@
 import tasks
 import test_tabs { BrowserTab, css }
 import server/scenarios { TestClient, anonymous, becomes_true, kill, start, wait }
-import ./account { joined, signed_in }
+import ./account { joined }
 import ./main { play }
-import ./people { invited }
+import ./people { demote, invited }
 
 with scenarios, test_tabs
 
@@ -116,10 +116,10 @@ test "of two changes and a removal of one group at once, just one is saved" {
 
 test "a visitor, an employee and a former adviser can neither read nor change the groups" {
   play(() => {
-    ((helen, _), (omar, omar_id)) = (invited("Helen", :adviser), invited("Omar", :adviser))
+    ((helen, _), (omar, _)) = (invited("Helen", :adviser), invited("Omar", :adviser))
     omar.send(Server.groups.add(["holiday", "vacation"]))
     opened = first_seen(omar)
-    signed_in("admin").send(Server.people.set_role(omar_id, :employee))
+    demote("omar")
     changes = [
       Server.groups.add(["pay", "salary"]),
       Server.groups.change(opened, ["pay", "salary"]),
@@ -189,7 +189,7 @@ test "the page can't change or remove a group that was changed after it was open
 
 test "the screen is only for advisers, and closes on one who is demoted" {
   play(() => {
-    (helen, helen_id) = invited("Helen", :adviser)
+    (helen, _) = invited("Helen", :adviser)
     helen.send(Server.groups.add(["holiday", "vacation"]))
     for outsider in [anonymous(), joined("Marek")] {
       tab = outsider.open_tab("/groups")
@@ -199,7 +199,7 @@ test "the screen is only for advisers, and closes on one who is demoted" {
     expect not joined("Ines").open_tab("/").is_visible("Words")
     tab = helen.open_tab("/groups")
     expect tab.is_visible("vacation")
-    signed_in("admin").send(Server.people.set_role(helen_id, :employee))
+    demote("helen")
     expect becomes_true(5s, () => not tab.is_visible("vacation"))
   })
 }

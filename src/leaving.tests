@@ -1,7 +1,7 @@
 // A conversation whose adviser has left the team.
 import tasks
 import test_tabs { BrowserTab, css }
-import server/scenarios { TestClient, becomes_true, checkpoint, wait }
+import server/scenarios { becomes_true, checkpoint, wait }
 import ./account { signed_in }
 import ./advisers
 import ./conversations
@@ -9,16 +9,16 @@ import ./drafts
 import ./inbox
 import ./main { play }
 import ./office { Office, after_asking, after_publishing, general }
-import ./people { invited }
+import ./people { demote, disable, enable, invited, set_role_of }
 
 with scenarios, test_tabs
 
 type WayOut = disabled | demoted
 
-fn set_away(admin: TestClient, id: Text, way: WayOut, is_away: Bool) {
+fn set_away(name: Str, way: WayOut, is_away: Bool) {
   match way {
-    :disabled => admin.send(Server.people.set_disabled(id, is_away))
-    :demoted => admin.send(Server.people.set_role(id, if is_away { :employee } else { :adviser }))
+    :disabled => if is_away { disable(name) } else { enable(name) }
+    :demoted => if is_away { demote(name) } else { set_role_of(name, :adviser) }
   }
 }
 
@@ -35,11 +35,11 @@ fn expect_refusal(tab: BrowserTab) {
 test "an asker is told to choose another adviser, until she does or hers returns" {
   (way, does_return) = (each(WayOut.disabled, :demoted), each(false, true))
   play(() => {
-    (office, (omar, _), admin) = (after_asking(), invited("Omar", :adviser), signed_in("admin"))
+    (office, (omar, _)) = (after_asking(), invited("Omar", :adviser))
     list = office.priya.open_tab("/questions")
     expect listing(list) == ["With your adviser"]
     since = checkpoint()
-    set_away(admin, office.helen_id, way, true)
+    set_away("helen", way, true)
     expect becomes_true(5s, () => listing(list) == ["Choose another adviser", "1"])
 
     tab = office.open_as(office.priya)
@@ -51,7 +51,7 @@ test "an asker is told to choose another adviser, until she does or hers returns
     expect omar.send(Server.conversations.thread(office.id)) fails e and e.kind is :not_found
 
     if does_return {
-      set_away(admin, office.helen_id, way, false)
+      set_away("helen", way, false)
     } else {
       tab.click("Change adviser")
       tab.click("Omar")
@@ -68,7 +68,7 @@ test "a settled question needs no adviser, and its asker can do all but send a m
   play(() => {
     office = after_publishing()
     tab = office.open_as(office.priya)
-    set_away(signed_in("admin"), office.helen_id, :disabled, true)
+    disable("helen")
     list = office.priya.open_tab("/questions")
     expect listing(list) == ["Published"]
     expect_refusal(tab)
@@ -97,8 +97,8 @@ test "whatever has happened, a question that nobody can read says so, and takes 
   set_time_limit(2m)
   play(() => {
     (office, (_, omar_id)) = (after_asking(), invited("Omar", :adviser))
-    (priya, id, admin) = (office.priya, office.id, signed_in("admin"))
-    ids = [office.helen_id, omar_id]
+    (priya, id) = (office.priya, office.id)
+    (names, ids) = (["helen", "omar"], [office.helen_id, omar_id])
     var ways_out: List<List<WayOut>> = [[], []], hers = 0
     var is_settled = false, has_draft = false
     tab = priya.open_tab("/questions")
@@ -106,7 +106,7 @@ test "whatever has happened, a question that nobody can read says so, and takes 
       match step {
         :flip(way) => {
           is_away = not ways_out[hers].has(way)
-          set_away(admin, ids[hers], way, is_away)
+          set_away(names[hers], way, is_away)
           if is_away { ways_out[hers].push(way) } else { ways_out[hers].retain(it => it != way) }
         }
         :move => if ways_out[1 - hers].is_empty() {
@@ -122,7 +122,7 @@ test "whatever has happened, a question that nobody can read says so, and takes 
           }
         }
         :send_draft => if is_settled and ways_out[hers].is_empty() {
-          Office { ..office, helen: signed_in(["helen", "omar"][hers]) }.propose(general)
+          Office { ..office, helen: signed_in(names[hers]) }.propose(general)
           has_draft = true
         }
         :decline => if has_draft {

@@ -1,32 +1,21 @@
 // A word that an asker has seen on their list stays there, or else they're told.
-import calls { Seen }
 import test_tabs { BrowserTab, TabStorageArea, css }
 import server/scenarios { kill, start, wait }
-import ../share/forbidden { Word }
 import ../share/wording { Wording }
-import ./account { sign_in_by_form, signed_in }
-import ./answers
+import ./account { sign_in_by_form }
 import ./conversations
-import ./drafts
 import ./main { play }
-import ./office { Office, after_drafting, after_publishing, after_settling, general }
-import ./people { id_of }
+import ./office {
+  Office, after_drafting, after_publishing, after_settling, general, type_word, word_box,
+}
+import ./people { disable, enable }
 
 with scenarios, test_tabs
 
-const box = "Add a word"
-
 // Priya's list is "Priya" and "Shah".
 fn open_list(office: Office) -> BrowserTab {
-  office.priya.send(Server.drafts.change_words(office.id, ["Shah"], []))
+  office.forbid(["Shah"])
   office.open_sharing(office.priya)
-}
-
-fn Office.words(self) -> List<Text> { @thread().forbidden_words.map(it => Text(it)) }
-
-fn enter(tab: BrowserTab, word: Str) {
-  tab.type(box, word)
-  tab.press("enter")
 }
 
 // ## Keys
@@ -35,7 +24,7 @@ test "one Backspace too many leaves the list alone, and the keyboard reaches a R
   play(() => {
     office = after_drafting(Wording { ..general, answer: "Ms Shah asked this" })
     tab = open_list(office)
-    tab.type(box, "Yr")
+    tab.type(word_box, "Yr")
     for key in ["backspace", "backspace", "backspace", "Y", "o", "r", "k", "enter"] {
       tab.press(key)
     }
@@ -47,7 +36,7 @@ test "one Backspace too many leaves the list alone, and the keyboard reaches a R
       for _ in 0..20 { tab.press(key) }
     }
 
-    expect office.words() == ["Priya", "Shah", "York"] and tab.value(box) == ""
+    expect office.words() == ["Priya", "Shah", "York"] and tab.value(word_box) == ""
     tab.press("shift+tab")
     expect tab.is_focused("Remove: York")
     tab.press("enter")
@@ -80,11 +69,11 @@ test "no keys that are pressed in the box remove or change a listed word" (keys:
   play(() => {
     office = after_settling()
     tab = open_list(office)
-    tab.focus(box)
+    tab.focus(word_box)
     var listed = office.words()
     for key in keys + [Key.enter] {
       tab.press(key.pressed)
-      expect tab.is_focused(box)
+      expect tab.is_focused(word_box)
       now = office.words()
       expect now.size >= listed.size and now[..listed.size] == listed
       expect tab.count(css(".chip")) == now.size
@@ -173,25 +162,25 @@ test "a notice stays until each of its words is saved, on the list that it was m
     office = after_settling()
     _ = office.priya.send(Server.conversations.ask("Pay", "When?", none))
     tab = open_list(office)
-    lose(tab, () => tab.paste(box, "Leeds, York"))
+    lose(tab, () => tab.paste(word_box, "Leeds, York"))
     lose(tab, () => tab.click("Remove: Shah"))
-    enter(tab, "Hull")
+    type_word(tab, "Hull")
     expect notices(tab).size == 2 and is_told(tab, "“Leeds” and “York” may not have been saved")
     expect is_told(tab, "“Shah” may not have been removed")
 
     tab.click("Remove: Shah")
-    enter(tab, "YORK")
+    type_word(tab, "YORK")
     expect notices(tab).size == 1 and is_told(tab, lost_leeds)
-    lose(tab, () => enter(tab, "Leeds"))
+    lose(tab, () => type_word(tab, "Leeds"))
     expect notices(tab).size == 1
 
     tab.click(my_questions())
     tab.click("Pay")
     tab.click("Public version")
-    enter(tab, "Leeds")
+    type_word(tab, "Leeds")
     tab.click("See list")
     expect tab.address() == "/conversations/{office.id}?part=sharing" and is_told(tab, lost_leeds)
-    enter(tab, "Leeds")
+    type_word(tab, "Leeds")
     expect notices(tab).is_empty() and not stores(tab, "Leeds")
   })
 }
@@ -199,8 +188,7 @@ test "a notice stays until each of its words is saved, on the list that it was m
 test "a refused word is named until that's dismissed, even after a reload" {
   play(() => {
     office = after_settling()
-    teams = List.filled_by(48, i => Word.of("Team {i}") else never)
-    office.priya.send(Server.drafts.change_words(office.id, teams, []))
+    office.forbid_teams(48)
     tab = open_list(office)
     tab.click("Keep out Leeds")
     tab.reload()
@@ -229,13 +217,12 @@ test "a notice comes even if the browser can store nothing" {
 
 test "a notice is hidden while the session has ended, and a sign-out erases it" {
   play(() => {
-    (tab, admin) = (open_list(after_settling()), signed_in("admin"))
+    tab = open_list(after_settling())
     lose(tab, () => tab.click("Keep out Leeds"))
-    for is_disabled in [true, false] {
-      admin.send(Server.people.set_disabled(id_of(admin, "priya"), is_disabled))
-      wait(5s)
-    }
-
+    disable("priya")
+    wait(5s)
+    enable("priya")
+    wait(5s)
     expect tab.is_visible("Your session has ended.") and not tab.screen().contains("Leeds")
     sign_in_by_form(tab, "priya", "a-password")
     expect is_told(tab, lost_leeds)
@@ -252,7 +239,7 @@ test "a lost take-down of a retired answer says that it could still be put back"
   play(() => {
     office = after_drafting(in_leeds)
     office.approve()
-    office.helen.send(Server.answers.retire(office.public_id(), Seen.of(in_leeds), ""))
+    office.retire()
     tab = open_list(office)
     lose(tab, () => {
       tab.click("Keep out Leeds")
@@ -311,7 +298,7 @@ test "whatever goes wrong and wherever she goes, a change is saved or a notice n
     match deed {
       :pick => tab.click("Keep out Leeds")
       :remove => tab.click("Remove: Shah")
-      else => enter(tab, word)
+      else => type_word(tab, word)
     }
 
     if deed is :take_down { tab.click("Save and take the answer down") }

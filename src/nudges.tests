@@ -1,12 +1,12 @@
 import calls { Seen }
 import test_tabs
 import server/scenarios { Checkpoint, checkpoint, kill, last_as_reply, start, wait }
-import ./account { joined, signed_in }
+import ./account { joined }
 import ./answers
 import ./conversations
 import ./main { play }
 import ./office { after_asking, after_drafting, after_publishing, general }
-import ./people { invited }
+import ./people { demote, invited }
 
 with scenarios
 
@@ -60,7 +60,7 @@ test "putting an answer back brings no mail, even just after a message, and hold
   play(() => {
     (office, (omar, _)) = (after_publishing(), invited("Omar", :adviser))
     (id, since) = (office.public_id(), checkpoint())
-    omar.send(Server.answers.retire(id, Seen.of(general), ""))
+    omar.send(office.retirement())
     office.helen.send(Server.conversations.reply(office.id, "That was a slip."))
     office.priya.send(Server.conversations.reply(office.id, "Never mind."))
     for person in [copy office.priya, copy office.helen] {
@@ -82,7 +82,7 @@ test "mail doesn't tell an adviser who has been demoted that the asker has writt
     (office, since) = (after_asking(), checkpoint())
     office.helen.send(Server.inbox.mark_read(office.id, 1))
     office.priya.send(Server.conversations.reply(office.id, "Are you there?"))
-    signed_in("admin").send(Server.people.set_role(office.helen_id, :employee))
+    demote("helen")
     office.priya.send(Server.conversations.settle(office.id, 2))
     wait(20m)
     expect mail_count(since, "helen") == 0

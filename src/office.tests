@@ -1,11 +1,13 @@
-// The people and the situations that many scenes begin from.
-import calls { Edit, Seen }
+// The situations that many scenes begin from, and the steps that they share.
+import calls { Edit, ExportCall, Seen }
 import test_tabs { BrowserTab }
 import server/scenarios { TestClient }
+import ../share/forbidden { Word }
 import ../share/wording { Wording }
 import ./account { joined }
+import ./answers
 import ./conversations { Proposal, Thread }
-import ./drafts
+import ./drafts { Reason }
 import ./people { invited }
 
 // Priya has asked Helen, who is an adviser, the question whose id is `id`.
@@ -117,3 +119,36 @@ pub fn Office.open_as(self, person: TestClient) -> BrowserTab {
 pub fn Office.open_sharing(self, person: TestClient) -> BrowserTab {
   person.open_tab("/conversations/{@id}?part=sharing")
 }
+
+// ## Forbidden words
+
+pub fn Office.words(self) -> List<Text> { @thread().forbidden_words.map(it => Text(it)) }
+
+pub fn Office.forbid(self, words: List<Word>) {
+  @priya.send(Server.drafts.change_words(@id, words, []))
+}
+
+pub fn Office.forbid_teams(self, count: Size) {
+  @forbid(List.filled_by(count, i => Word.of("Team {i}") else never))
+}
+
+pub const word_box = "Add a word"
+
+pub fn type_word(tab: BrowserTab, word: Str) {
+  tab.type(word_box, word)
+  tab.press("enter")
+}
+
+// ## Retiring
+
+pub fn retirement(public_id: Text, seen: Wording, reason: Reason = "") -> ExportCall<()> {
+  Server.answers.retire(public_id, Seen.of(seen), reason)
+}
+
+// The call that retires the answer that's up now, for any adviser to send.
+pub fn Office.retirement(self, reason: Reason = "") -> ExportCall<()> {
+  up = @thread().published else panic("not published")
+  retirement(up.public_id, up.wording, reason: reason)
+}
+
+pub fn Office.retire(self, reason: Reason = "") { @helen.send(@retirement(reason: reason)) }

@@ -14,7 +14,7 @@ import ./answers
 import ./conversations
 import ./drafts
 import ./main { play }
-import ./office { first_message, general }
+import ./office { first_message, general, retirement }
 import ./state { Answer, Conversation, Entry, Proposal, UserName }
 
 with scenarios, test_tabs
@@ -121,7 +121,7 @@ test "an older answer can be retired and put back, until its list changes" {
     _ = after_upgrading()
     admin = signed_in("admin")
     answer = admin.send(Server.answers.one("public"))
-    retiring = Server.answers.retire("public", Seen.of(answer.wording), "")
+    retiring = retirement("public", answer.wording)
     admin.send(retiring)
     admin.send(Server.answers.put_back("public", Seen.of(answer.wording)))
     expect admin.send(Server.answers.one("public")) == answer

@@ -24,6 +24,26 @@ pub fn id_of(staff: TestClient, name: Str) -> Text {
     else panic("not listed")).id
 }
 
+// ## What the admin does to the person whose login is `name`
+
+pub fn set_role_of(name: Str, role: Role) {
+  admin = signed_in("admin")
+  admin.send(Server.people.set_role(id_of(admin, name), role))
+}
+
+pub fn demote(name: Str) { set_role_of(name, :employee) }
+
+pub fn disable(name: Str) { set_disabled_of(name, true) }
+
+pub fn enable(name: Str) { set_disabled_of(name, false) }
+
+fn set_disabled_of(name: Str, is_disabled: Bool) {
+  admin = signed_in("admin")
+  admin.send(Server.people.set_disabled(id_of(admin, name), is_disabled))
+}
+
+// ## Tests
+
 test "an admin invites someone as an adviser, demotes them, and disables them"
     with scenarios, test_tabs {
   play(() => {

@@ -10,8 +10,8 @@ import ./conversations
 import ./drafts
 import ./inbox
 import ./main { play }
-import ./office { Office, everyday, lettered, stocked }
-import ./people { id_of, invited }
+import ./office { Office, everyday, lettered, retirement, stocked, type_word }
+import ./people { demote, disable, invited }
 
 with scenarios, test_tabs
 
@@ -44,7 +44,7 @@ fn cast() -> Cast {
 }
 
 fn retire(adviser: TestClient, story: Story) {
-  adviser.send(Server.answers.retire(story.id, Seen.of(story.wording), "Out of date."))
+  adviser.send(retirement(story.id, story.wording, reason: "Out of date."))
 }
 
 fn put_back(adviser: TestClient, story: Story) {
@@ -143,8 +143,8 @@ test "a revision waits on, and then takes the place of the answer that was put b
 
 test "a leaver's answer can be put back" {
   play(() => {
-    (Cast { a, omar, marek, .. }, admin) = (cast(), signed_in("admin"))
-    admin.send(Server.people.set_disabled(id_of(admin, "priya"), true))
+    Cast { a, omar, marek, .. } = cast()
+    disable("priya")
     retire(omar, a)
     put_back(omar, a)
     expect marek.send(Server.answers.one(a.id)).wording == a.wording
@@ -155,7 +155,7 @@ test "a visitor, a colleague, the asker and a former adviser can't see the list 
   play(() => {
     Cast { a, priya, helen, omar, marek, .. } = cast()
     retire(omar, a)
-    signed_in("admin").send(Server.people.set_role(a.office.helen_id, :employee))
+    demote("helen")
     expect listed(anonymous()) fails e and e.kind is :signed_out
     expect put_back(anonymous(), a) fails e and e.kind is :signed_out
     for outsider in [marek, priya, helen] {
@@ -225,7 +225,7 @@ test "once an answer can't be put back, nothing is kept of who it helped, and th
       :time_is_up => wait(day * 7 + 1s)
       :revised => a.office.approve()
       :taken_down => priya.send(Server.drafts.take_down(a.office.id))
-      :forbidden => priya.send(Server.drafts.change_words(a.office.id, ["lapse"], []))
+      :forbidden => a.office.forbid(["lapse"])
     }
 
     expect stored_rows(table: "retired").size == 0 and stored_rows(table: "thanks").size == 1
@@ -254,12 +254,12 @@ test "an answer that its asker takes down while it's retired can't be put back" 
 
 test "nor can one with a word that they forbid meanwhile, though its revision can be approved" {
   play(() => {
-    Cast { a, priya, omar, .. } = cast()
+    Cast { a, omar, .. } = cast()
     a.office.propose(six_days)
     retire(omar, a)
-    priya.send(Server.drafts.change_words(a.office.id, ["Leeds"], []))
+    a.office.forbid(["Leeds"])
     expect listed(omar) == "A"
-    priya.send(Server.drafts.change_words(a.office.id, ["MARCH"], []))
+    a.office.forbid(["MARCH"])
     expect listed(omar) == ""
     expect_refusal(omar, a)
     a.office.approve()
@@ -403,8 +403,7 @@ test "the asker is warned before they forbid a word that's in the retired answer
     Cast { a, priya, omar, .. } = cast()
     retire(omar, a)
     tab = a.office.open_sharing(priya)
-    tab.type("Add a word", "lapse")
-    tab.press("enter")
+    type_word(tab, "lapse")
     expect tab.has_text(css("dialog"), "It has “lapse” in it, so it can't be put back")
     expect listed(omar) == "A"
     tab.click("Save and take the answer down")

@@ -7,7 +7,7 @@ import ../share/wording { Wording }
 import ./answers
 import ./drafts
 import ./main { play }
-import ./office { Office, after_publishing, general, revealing }
+import ./office { Office, after_publishing, general, retirement, revealing }
 import ./state { ProposalStatus }
 
 with scenarios
@@ -47,7 +47,7 @@ fn moves_in(office: Office, is_by_link: Bool = false) -> List<Call> {
     :take_down if is_by_link =>
       anonymous().new_call(Server.drafts.take_down_by_link(office.new_link()))
     :take_down => priya.new_call(Server.drafts.take_down(id))
-    :retire => helen.new_call(Server.answers.retire(public_id, Seen.of(general), ""))
+    :retire => helen.new_call(retirement(public_id, general))
     :put_back => helen.new_call(Server.answers.put_back(public_id, Seen.of(general)))
     :forbid_parent => priya.new_call(Server.drafts.change_words(id, ["parent"], []))
   })

@@ -7,7 +7,7 @@ import ./conversations
 import ./drafts
 import ./main { play }
 import ./office { Office, after_publishing, general, revealing, stocked }
-import ./people { id_of }
+import ./people { disable, set_role_of }
 import ./reset
 
 with scenarios, test_tabs
@@ -24,11 +24,6 @@ fn keep_link(office: Office) -> Text {
   "/take-down#{link.cut_text("/take-down#").1 else panic("not a take-down link")}"
 }
 
-fn disable_priya() {
-  admin = signed_in("admin")
-  admin.send(Server.people.set_disabled(id_of(admin, "priya"), true))
-}
-
 fn answers_up(office: Office) -> List<Text> {
   shelf = office.helen.send(Server.answers.browse("", none, :newest, 1))
   shelf.answers.map(it => Text(it.wording.answer))
@@ -39,7 +34,7 @@ test "a leaver's link takes down its own answer, once, and as theirs" {
     office = stocked([revealing, general])
     link = keep_link(office)
     office.propose(revealing)
-    disable_priya()
+    disable("priya")
     kill()
     start([])
 
@@ -72,11 +67,8 @@ fn Fate.befall(self, office: Office) {
       anonymous().send(Server.reset.send_link("priya@example.com"))
       anonymous().send(Server.reset.set_password(mailed_code("priya", since), "not-hers-any-more"))
     }
-    :promoted => {
-      admin = signed_in("admin")
-      admin.send(Server.people.set_role(id_of(admin, "priya"), :adviser))
-    }
-    :disabled => disable_priya()
+    :promoted => set_role_of("priya", :adviser)
+    :disabled => disable("priya")
   }
 }
 

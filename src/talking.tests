@@ -1,14 +1,14 @@
 // Asking and talking, through the page.
 import test_tabs { css }
 import server/scenarios { becomes_true, wait }
-import ./account { joined, joined_as, signed_in }
+import ./account { joined, joined_as }
 import ./advisers
 import ./conversations
 import ./drafts
 import ./inbox
 import ./main { play }
 import ./office { Office, after_asking, after_publishing, first_message, general }
-import ./people { id_of, invited }
+import ./people { disable, invited }
 
 with scenarios, test_tabs
 
@@ -116,7 +116,7 @@ test "an asker is told that their adviser has left, and chooses another" {
   play(() => {
     (office, _) = (after_asking(), invited("Omar", :adviser))
     expect not office.open_as(office.helen).is_visible("Change adviser")
-    signed_in("admin").send(Server.people.set_disabled(office.helen_id, true))
+    disable("helen")
     tab = office.open_as(office.priya)
     expect tab.has_text(css(".readers"), "Helen has left the team.")
     tab.click("Change adviser")
@@ -173,7 +173,7 @@ type WayIn = looking_on | picking_up | being_chosen
 test "whichever adviser opens a conversation, each part of it shows who really asked" {
   (way_in, has_left) = (each(WayIn.looking_on, :picking_up, :being_chosen), each(false, true))
   play(() => {
-    ((helen, helen_id), admin) = (invited("Helen", :adviser), signed_in("admin"))
+    (helen, helen_id) = invited("Helen", :adviser)
     marek = joined_as("marek", "Asked by priya@example.com")
     id = marek.send(Server.conversations.ask("Pay", "What do I earn?", none))
     match way_in {
@@ -182,10 +182,7 @@ test "whichever adviser opens a conversation, each part of it shows who really a
       :being_chosen => marek.send(Server.advisers.move_to(id, helen_id))
     }
 
-    if has_left {
-      admin.send(Server.people.set_disabled(id_of(admin, "marek"), true))
-    }
-
+    if has_left { disable("marek") }
     for part in ["talk", "sharing"] {
       tab = helen.open_tab("/conversations/{id}?part={part}")
       expect tab.texts(css(".asker-email")) == ["Asked by marek@example.com"]
