@@ -3,7 +3,7 @@ import server/scenarios { anonymous, kill, start }
 import ./account { join_by_form, joined, signed_in }
 import ./main { play }
 import ./office { Office, after_asking, first_message }
-import ./people { demote, invited }
+import ./people { invited }
 
 with scenarios
 
@@ -64,18 +64,6 @@ test "an outsider's open tab is sent nothing when someone writes in private" wit
     scenarios.wait(2s)
     expect insider.received_text().contains("One more thing.")
     expect outsider.received_text() == received
-  })
-}
-
-test "someone who leaves the team can't read their old conversations, or be asked" {
-  play(() => {
-    Office { priya, helen, helen_id, id } = after_asking()
-    expect priya.send(Server.advisers.list()).map(it => it.name).sorted() == ["Admin", "Helen"]
-    demote("helen")
-    expect helen.send(Server.conversations.thread(id)) fails e and e.kind is :not_found
-    expect priya.send(Server.advisers.list()).map(it => it.name) == ["Admin"]
-    expect priya.send(Server.conversations.ask("Pay", "When?", helen_id)) fails e
-      and e.message.contains("isn't on the personnel team now")
   })
 }
 

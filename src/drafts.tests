@@ -1,12 +1,10 @@
 import tasks
 import server/scenarios { kill, start }
-import ./account { joined, joined_as, signed_in }
+import ./account { joined, signed_in }
 import ./answers
 import ./people { disable }
 import ./main { play }
-import ./office {
-  Office, after_asking, after_drafting, after_publishing, general, revealing, stocked,
-}
+import ./office { after_asking, after_drafting, after_publishing, general, revealing, stocked }
 import ./conversations
 
 with scenarios
@@ -46,42 +44,6 @@ test "only the adviser withdraws a draft" {
     expect office.priya.send(withdrawing) fails e and e.kind is :forbidden
     office.helen.send(withdrawing)
     expect office.seen().value.status is :withdrawn
-  })
-}
-
-test "the asker's list starts with their name, has no repeats, and is theirs alone to change" {
-  play(() => {
-    office = after_asking()
-    expect office.thread().forbidden_words == ["Priya"]
-    office.forbid(["Leeds", "PRIYA", "Payroll"])
-    removing = Server.drafts.change_words(office.id, [], ["Leeds"])
-    expect office.helen.send(removing) fails e and e.kind is :forbidden
-    office.priya.send(removing)
-    expect office.thread().forbidden_words == ["Priya", "Payroll"]
-  })
-}
-
-test "a name of two short parts stops each of them, but not a word that they lie in" {
-  play(() => {
-    (li, (helen, helen_id)) = (joined_as("li", "Li Na"), people.invited("Helen", :adviser))
-    id = li.send(Server.conversations.ask("A warning", "What now?", helen_id))
-    li.send(Server.conversations.settle(id, 1))
-    office = Office { priya: li, helen, helen_id, id }
-    expect office.thread().forbidden_words == ["Li", "Na"]
-
-    office.propose(Wording { ..general, answer: "Li asked" })
-    expect office.approve() fails e and e.message.contains("since it has “Li” in it")
-    office.propose(Wording { ..general, answer: "disciplinary" })
-    office.approve()
-    expect office.thread().published?.wording.answer == "disciplinary"
-  })
-}
-
-test "a list holds 50 words" {
-  play(() => {
-    office = after_asking()
-    office.forbid_teams(49)
-    expect office.forbid(["Leeds"]) fails e and e.message == "You can list up to 50 words."
   })
 }
 
@@ -207,16 +169,6 @@ test "a take-down leaves the asker's other answer up, with its thanks" {
 
     office.priya.send(Server.drafts.take_down(office.id))
     expect marek.send(browsing).answers is [left] and left.wording == general and left.helped == 1
-  })
-}
-
-test "forbidding a word that's in the published answer takes it down" {
-  play(() => {
-    office = after_publishing()
-    office.forbid(["Leeds"])
-    expect office.thread().published is not none
-    office.forbid(["PARENT"])
-    expect office.thread().published is none
   })
 }
 

@@ -112,20 +112,6 @@ test "a question leaves one adviser's screen when another picks it up" {
   })
 }
 
-test "an asker is told that their adviser has left, and chooses another" {
-  play(() => {
-    (office, _) = (after_asking(), invited("Omar", :adviser))
-    expect not office.open_as(office.helen).is_visible("Change adviser")
-    disable("helen")
-    tab = office.open_as(office.priya)
-    expect tab.has_text(css(".readers"), "Helen has left the team.")
-    tab.click("Change adviser")
-    tab.click("Omar")
-    tab.click("Move it")
-    expect tab.texts(css(".readers strong")) == ["Priya", "Omar"]
-  })
-}
-
 test "a conversation keeps a record of each draft and each decision" {
   play(() => {
     office = after_publishing()

@@ -1,14 +1,17 @@
-// A word that an asker has seen on their list stays there, or else they're told.
+// An asker's list of forbidden words. Which texts have a word is tested in share/forbidden.tests,
+// and approving a draft that has one with the other tests of drafts.
 import test_tabs { BrowserTab, TabStorageArea, css }
 import server/scenarios { kill, start, wait }
 import ../share/wording { Wording }
-import ./account { sign_in_by_form }
+import ./account { joined_as, sign_in_by_form }
 import ./conversations
+import ./drafts
 import ./main { play }
 import ./office {
-  Office, after_drafting, after_publishing, after_settling, general, type_word, word_box,
+  Office, after_asking, after_drafting, after_publishing, after_settling, general, revealing,
+  type_word, word_box,
 }
-import ./people { disable, enable }
+import ./people { disable, enable, invited }
 
 with scenarios, test_tabs
 
@@ -16,6 +19,104 @@ with scenarios, test_tabs
 fn open_list(office: Office) -> BrowserTab {
   office.forbid(["Shah"])
   office.open_sharing(office.priya)
+}
+
+// ## Making the list
+
+test "the asker's list starts with their name, has no repeats, and is theirs alone to change" {
+  play(() => {
+    office = after_asking()
+    expect office.thread().forbidden_words == ["Priya"]
+    office.forbid(["Leeds", "PRIYA", "Payroll"])
+    removing = Server.drafts.change_words(office.id, [], ["Leeds"])
+    expect office.helen.send(removing) fails e and e.kind is :forbidden
+    office.priya.send(removing)
+    expect office.thread().forbidden_words == ["Priya", "Payroll"]
+  })
+}
+
+test "a name of two short parts stops each of them, but not a word that they lie in" {
+  play(() => {
+    (li, (helen, helen_id)) = (joined_as("li", "Li Na"), invited("Helen", :adviser))
+    id = li.send(Server.conversations.ask("A warning", "What now?", helen_id))
+    li.send(Server.conversations.settle(id, 1))
+    office = Office { priya: li, helen, helen_id, id }
+    expect office.thread().forbidden_words == ["Li", "Na"]
+
+    office.propose(Wording { ..general, answer: "Li asked" })
+    expect office.approve() fails e and e.message.contains("since it has “Li” in it")
+    office.propose(Wording { ..general, answer: "disciplinary" })
+    office.approve()
+    expect office.thread().published?.wording.answer == "disciplinary"
+  })
+}
+
+test "a list holds 50 words" {
+  play(() => {
+    office = after_asking()
+    office.forbid_teams(49)
+    expect office.forbid(["Leeds"]) fails e and e.message == "You can list up to 50 words."
+  })
+}
+
+test "the names in a conversation are offered as words to keep out" {
+  play(() => {
+    office = after_settling()
+    tab = office.open_sharing(office.priya)
+    expect tab.texts(css(".suggestions button")) == ["+ Leeds", "+ Payroll"]
+    tab.click("Keep out Leeds")
+    expect tab.texts(css(".suggestions button")) == ["+ Payroll"]
+    expect office.thread().forbidden_words == ["Priya", "Leeds"]
+  })
+}
+
+test "a pasted list adds its good parts, and the asker is told of any others" {
+  parts = [each("Leeds", "--", "x".repeat(61)), each("York", "?", "y".repeat(61))]
+  play(() => {
+    office = after_settling()
+    tab = office.open_sharing(office.priya)
+    tab.press_in(word_box, "backspace")
+    tab.paste(word_box, parts.join(", "))
+    good = parts.filter(it => it is "Leeds" | "York")
+    expect office.thread().forbidden_words.map(it => Text(it)) == [Text("Priya")] + good
+    expect tab.has_text(css(".words"), "can have up to 60 characters") == (good.size < 2)
+  })
+}
+
+// ## Changes that take an answer down
+
+test "forbidding a word that's in the published answer takes it down" {
+  play(() => {
+    office = after_publishing()
+    office.forbid(["Leeds"])
+    expect office.thread().published is not none
+    office.forbid(["PARENT"])
+    expect office.thread().published is none
+  })
+}
+
+test "an asker is warned that forbidding a published word takes the answer down" {
+  play(() => {
+    office = after_publishing()
+    tab = office.open_sharing(office.priya)
+    type_word(tab, "parent")
+    expect office.thread().published is not none
+    tab.click("Save and take the answer down")
+    expect tab.is_visible("Nothing is published")
+  })
+}
+
+test "listing Ana leaves an answer up, and listing St Albans takes it down after a warning" {
+  play(() => {
+    office = after_drafting(Wording { ..general, answer: "Ask your manager in St. Albans" })
+    office.approve()
+    tab = office.open_sharing(office.priya)
+    for word in ["Ana", "St Albans"] { type_word(tab, word) }
+    expect office.thread().forbidden_words == ["Priya", "Ana"]
+    expect office.thread().published is not none
+    tab.click("Save and take the answer down")
+    expect office.thread().published is none
+  })
 }
 
 // ## Keys
@@ -78,6 +179,61 @@ test "no keys that are pressed in the box remove or change a listed word" (keys:
       expect now.size >= listed.size and now[..listed.size] == listed
       expect tab.count(css(".chip")) == now.size
       listed = now
+    }
+  })
+}
+
+// ## Changes that are on their way
+
+test "words that are typed quickly on a slow line are all kept, and a lost one is reported" {
+  play(() => {
+    office = after_settling()
+    tab = office.open_sharing(office.priya)
+    tab.set_network(:late_request(2s))
+    for word in ["Leeds", "Payroll"] { type_word(tab, word) }
+    wait(20s)
+    expect office.thread().forbidden_words.sorted() == ["Leeds", "Payroll", "Priya"]
+
+    tab.set_network(:offline)
+    type_word(tab, "York")
+    wait(1m)
+    expect tab.has_text(css(".words"), "Your list may not have changed.")
+      and tab.count(css(".chip")) == 3
+  })
+}
+
+test "an approval can't follow a word that's on its way, and will be refused" {
+  play(() => {
+    office = after_drafting(revealing)
+    office.forbid_teams(49)
+    tab = office.open_sharing(office.priya)
+    tab.set_network(:late_request(5s))
+    type_word(tab, "Leeds")
+    if tab.is_enabled("Approve and publish") {
+      tab.click("Approve and publish")
+      tab.click("Publish")
+    }
+
+    wait(20s)
+    expect office.thread().published is none
+    expect tab.has_text(css(".words"), "You can list up to 50 words.")
+  })
+}
+
+test "at every moment, a draft is judged by the list that the asker sees" {
+  set_time_limit(2m)
+  play(() => {
+    office = after_drafting(revealing)
+    if each(false, true) { office.forbid_teams(49) }
+    tab = office.open_sharing(office.priya)
+    tab.set_network(each(:ok, :late_request(5s), :lost_request(2), :lost_reply(2), :offline))
+    type_word(tab, "Leeds")
+    for _ in 0..45 {
+      is_listed = tab.texts(css(".chip")).any(chip => chip.contains("Leeds"))
+      expect tab.is_disabled("Approve and publish") == is_listed
+      expect tab.is_visible(css("mark")) == is_listed
+      expect tab.is_visible("None of the words to keep out is in this draft.") != is_listed
+      wait(1s)
     }
   })
 }

@@ -32,6 +32,32 @@ fn expect_refusal(tab: BrowserTab) {
   expect tab.value("Your message") == "Any news?" and not tab.has_text(css(".posts"), "Any news?")
 }
 
+test "someone who leaves the team can't read their old conversations, or be asked" {
+  play(() => {
+    Office { priya, helen, helen_id, id } = after_asking()
+    expect priya.send(Server.advisers.list()).map(it => it.name).sorted() == ["Admin", "Helen"]
+    demote("helen")
+    expect helen.send(Server.conversations.thread(id)) fails e and e.kind is :not_found
+    expect priya.send(Server.advisers.list()).map(it => it.name) == ["Admin"]
+    expect priya.send(Server.conversations.ask("Pay", "When?", helen_id)) fails e
+      and e.message.contains("isn't on the personnel team now")
+  })
+}
+
+test "an asker is told that their adviser has left, and chooses another" {
+  play(() => {
+    (office, _) = (after_asking(), invited("Omar", :adviser))
+    expect not office.open_as(office.helen).is_visible("Change adviser")
+    disable("helen")
+    tab = office.open_as(office.priya)
+    expect tab.has_text(css(".readers"), "Helen has left the team.")
+    tab.click("Change adviser")
+    tab.click("Omar")
+    tab.click("Move it")
+    expect tab.texts(css(".readers strong")) == ["Priya", "Omar"]
+  })
+}
+
 test "an asker is told to choose another adviser, until she does or hers returns" {
   (way, does_return) = (each(WayOut.disabled, :demoted), each(false, true))
   play(() => {
