@@ -8,7 +8,7 @@ import ./conversations
 import ./drafts
 import ./inbox
 import ./main { play }
-import ./office { Office, after_asking, after_publishing, general }
+import ./office { Office, after_asking, after_drafting, after_publishing, general }
 import ./people { demote, disable, enable, invited, set_role_of }
 
 with scenarios, test_tabs
@@ -111,6 +111,44 @@ test "a settled question needs no adviser, and its asker can do all but send a m
     tab.click("Conversation")
     tab.click("Reopen")
     expect becomes_true(5s, () => listing(list) == ["Choose another adviser", "1"])
+  })
+}
+
+test "a published conversation warns that its adviser has left, and names her when she returns" {
+  play(() => {
+    office = after_publishing()
+    demote("helen")
+    tab = office.open_as(office.priya)
+    expect tab.texts(css(".stage")) == ["Published"]
+    expect tab.texts(css(".readers .warning"))
+      == ["Helen has left the team. Choose another adviser to carry on."]
+
+    set_role_of("helen", :adviser)
+    expect becomes_true(5s, () => tab.texts(css(".readers strong")) == ["Priya", "Helen"])
+    expect tab.texts(css(".readers .person small")) == ["Asked the question", "Adviser"]
+    expect tab.count(css(".readers .warning")) == 0
+  })
+}
+
+test "an adviser who returns sees why a draft was declined, and no stage that's only an asker's" {
+  play(() => {
+    office = after_drafting(general)
+    demote("helen")
+    tab = office.open_sharing(office.priya)
+    tab.click("Decline")
+    tab.type("Reason (optional)", "Leave out the days.")
+    tab.click("Decline it")
+
+    set_role_of("helen", :adviser)
+    desk = office.open_as(office.helen)
+    expect desk.is_visible("Leave out the days.")
+    desk.visit("/desk")
+    expect desk.texts(css(".stage")) == ["Draft declined"]
+    desk.click("Filter by Stage")
+    expect desk.texts(css("[popover] label span")) == [
+      "To pick up", "Your turn", "You replied", "Settled", "Awaiting approval", "Draft declined",
+      "Published",
+    ]
   })
 }
 

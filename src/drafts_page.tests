@@ -54,6 +54,21 @@ test "a revision starts from the last draft, and the asker sees what has changed
   })
 }
 
+test "a change of topic is marked, and a draft that's the same as the last has no changes" {
+  play(() => {
+    office = after_publishing()
+    office.propose(Wording { ..general, topic: :wellbeing })
+    tab = office.open_sharing(office.priya)
+    tab.click("What has changed since draft 1")
+    expect tab.texts(css("del")) == ["Leave", "absence"]
+    expect tab.texts(css("ins")) == ["Health", "wellbeing"]
+
+    office.propose(Wording { ..general, topic: :wellbeing })
+    expect becomes_true(3s, () => tab.screen().contains("This is draft 3."))
+    expect not tab.screen().contains("What has changed")
+  })
+}
+
 test "a repetitive draft is shown whole and marked, and compared as one change" {
   play(() => {
     office = after_publishing()

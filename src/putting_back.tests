@@ -384,6 +384,21 @@ test "the asker is shown that a retired answer could come back, and can take it 
   })
 }
 
+test "the asker is shown a retired answer for seven days, and then that it was taken down" {
+  play(() => {
+    Cast { a, priya, omar, .. } = cast()
+    retire(omar, a)
+    wait(167h)
+    expect a.office.open_sharing(priya).is_visible(could_return)
+
+    wait(2h)
+    tab = a.office.open_sharing(priya)
+    expect tab.is_visible("The answer was taken down. It would take a new approval to put it back.")
+    expect not tab.is_visible(could_return) and not tab.is_visible("Take it down")
+    expect not tab.is_visible(a.wording.question) and not tab.is_visible(a.wording.answer)
+  })
+}
+
 test "a take-down that's being confirmed as the answer is retired or put back still goes through" {
   was_retired = each(false, true)
   play(() => {

@@ -4,7 +4,7 @@ import test_tabs { BrowserTab, TabStorageArea, css }
 import server/scenarios { kill, start, wait }
 import ../share/wording { Wording }
 import ./account { joined_as, sign_in_by_form }
-import ./conversations
+import ./conversations { Message }
 import ./drafts
 import ./main { play }
 import ./office {
@@ -70,6 +70,20 @@ test "the names in a conversation are offered as words to keep out" {
   })
 }
 
+test "eight words are offered, in the order that they came, and one that's picked makes room" {
+  play(() => {
+    office = after_settling()
+    message: Message = "I asked Anna, Boris, Carla, Dev, Elif, Femi, Gita and Hugo."
+    office.priya.send(Server.conversations.reply(office.id, message))
+    tab = office.open_sharing(office.priya)
+    expect offers(tab) == "+ Leeds + Payroll + Anna + Boris + Carla + Dev + Elif + Femi"
+    tab.click("Keep out Leeds")
+    expect offers(tab) == "+ Payroll + Anna + Boris + Carla + Dev + Elif + Femi + Gita"
+  })
+}
+
+fn offers(tab: BrowserTab) -> Text { tab.texts(css(".suggestions button")).join(" ") }
+
 test "a pasted list adds its good parts, and the asker is told of any others" {
   parts = [each("Leeds", "--", "x".repeat(61)), each("York", "?", "y".repeat(61))]
   play(() => {
@@ -116,6 +130,27 @@ test "listing Ana leaves an answer up, and listing St Albans takes it down after
     expect office.thread().published is not none
     tab.click("Save and take the answer down")
     expect office.thread().published is none
+  })
+}
+
+test "Cancel leaves the answer and the list as they were, whether the answer is up or retired" {
+  (is_retired, question, fate) = each(
+    (false, "Take the published answer down?", "stay up"),
+    (true, "Take the retired answer down?", "be put back"),
+  )
+  play(() => {
+    office = after_drafting(revealing)
+    office.approve()
+    if is_retired { office.retire() }
+    tab = office.open_sharing(office.priya)
+    tab.click("Keep out Leeds")
+    expect tab.is_visible(question)
+    expect tab.is_visible("It has “Leeds” in it, so it can't {fate} after this change.")
+    tab.click("Cancel")
+    wait(1m)
+    expect office.words() == ["Priya"] and tab.count(css(".chip")) == 1 and notices(tab).is_empty()
+    expect (office.thread().published is none) == is_retired
+    expect office.helen.open_tab("/desk/retired").is_visible(revealing.answer) == is_retired
   })
 }
 
@@ -301,6 +336,39 @@ test "a lost take-down says that the answer may still be up, until it's made aga
   })
 }
 
+test "a notice of a lost word outlasts a take-down by the button" {
+  play(() => {
+    office = after_drafting(revealing)
+    office.approve()
+    tab = office.open_sharing(office.priya)
+    lose(tab, () => {
+      tab.click("Keep out Leeds")
+      tab.click("Save and take the answer down")
+    })
+
+    tab.click("Take it down")
+    tab.click("Take it down now")
+    expect office.thread().published is none and office.words() == ["Priya"]
+    expect notices(tab).size == 1 and is_told(tab, lost_leeds)
+  })
+}
+
+test "pasted text that isn't a word is named in one notice, which follows the asker" {
+  play(() => {
+    office = after_settling()
+    tab = office.open_sharing(office.priya)
+    for _ in 0..each(1, 2) { tab.paste(word_box, "York, --") }
+    expect office.words() == ["Priya", "York"]
+    expect notices(tab) is [notice]
+      and notice.contains("“--” may not have been saved")
+      and notice.contains("A word needs a letter or a digit")
+
+    shown = notices(tab)
+    tab.click(my_questions())
+    expect tab.address() == "/questions" and notices(tab) == shown
+  })
+}
+
 fn lose(tab: BrowserTab, make_change: fn()) {
   tab.set_network(:offline)
   make_change()
@@ -353,6 +421,28 @@ test "a refused word is named until that's dismissed, even after a reload" {
     expect notices(tab).is_empty() and not stores(tab, "Leeds")
     tab.reload()
     expect notices(tab).is_empty()
+  })
+}
+
+test "notices that were stored in the first format are still shown" {
+  play(() => {
+    office = after_settling()
+    tab = office.open_sharing(office.priya)
+    type_word(tab, "--")
+    key = tab.stored_keys(:session).first_where(it => it.contains("unsaved-words")) else never
+    stored = """
+      [\{"id":1,"conversation_id":"ID","added":["Leeds"],"takes_down":"published","problem":""},
+      \{"id":2,"conversation_id":"ID","added":["York"],"takes_down":"retired","problem":"Full."},
+      \{"id":3,"conversation_id":"ID","added":[],"removed":["Priya"],"takes_down":"nothing"}]
+      """
+    tab.store(:session, key, stored.replace("ID", office.id), is_heard: false)
+    tab.reload()
+    expect notices(tab).size == 3 and is_told(tab, "“Priya” may not have been removed")
+    expect notices(tab).count(it => it.contains("taken down")) == 2
+    expect notices(tab).any(it => it.contains(lost_leeds) and it.contains(still_up))
+    expect notices(tab).any(it => it.contains("“York”") and it.contains("be put back. Full."))
+    tab.click("Keep out Leeds")
+    expect notices(tab).size == 2 and not is_told(tab, lost_leeds)
   })
 }
 
