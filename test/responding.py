@@ -3,7 +3,7 @@
 
 This needs the built server, which draws a first screen that the script then takes over.
 """
-import os, random, uuid
+import os, random, statistics, uuid
 import chromium
 from served import play
 
@@ -42,8 +42,7 @@ def take_down(tab, asker, id):
     assert asker.call("conversations/thread", id=id).get("published") is None
 
 
-def check_pause(tab, name):
-    pause = tab.longest_pause()
+def check_pause(name, pause):
     print(f"{name}: {pause:.1f} s", flush=True)
     assert pause < LONGEST_PAUSE
 
@@ -61,12 +60,12 @@ def repetitive_drafts(asker, adviser):
                     tab.click(subject)
                 compare(tab, after)
                 take_down(tab, asker, id)
-                check_pause(tab, f"{units} {way}")
+                check_pause(f"{units} {way}", tab.longest_pause())
 
             id, _ = revised(asker, adviser, before, after)
             tab.load(adviser, f"/conversations/{id}")
             compare(tab, after)
-            check_pause(tab, f"{units} for the adviser")
+            check_pause(f"{units} for the adviser", tab.longest_pause())
 
 
 # What's costly to compare, to search for words in, or to lay out. "ﷺ" is read as 18 characters.
@@ -99,6 +98,32 @@ def worst_texts():
     }
 
 
+def pause_over(tab, asker, adviser, before, after, messages):
+    id, _ = revised(asker, adviser, before, after)
+    asker.call("drafts/change_words", id=id, added=LISTED, removed=[])
+    for message in messages:
+        adviser.call("conversations/reply", id=id, message=message)
+
+    tab.load(asker, f"/conversations/{id}")
+    compare(tab, after)
+    assert "".join(tab.texts(".draft mark")).count("的") == after.count("的")
+    take_down(tab, asker, id)
+    return tab.longest_pause()
+
+
+def middle_pause_over(*case):
+    """Chromium asks another process for a font for each new character, some 6,000 times for "many scripts".
+
+    Those waits vary with the machine, so this takes the middle of three tries. Each has a new
+    browser, since a used one would remember the fonts.
+    """
+    pauses = []
+    for _ in range(3):
+        with chromium.open_tab() as tab:
+            pauses.append(pause_over(tab, *case))
+    return statistics.median(pauses)
+
+
 def any_texts(asker, adviser):
     """Both drafts and a whole page of messages are awkward, and the list of words is full."""
     with chromium.open_tab() as tab:
@@ -106,16 +131,8 @@ def any_texts(asker, adviser):
             before, after = text(), text()
             while after == before:
                 after = text()
-            id, _ = revised(asker, adviser, before, after)
-            asker.call("drafts/change_words", id=id, added=LISTED, removed=[])
-            for _ in range(100):
-                adviser.call("conversations/reply", id=id, message=text())
-
-            tab.load(asker, f"/conversations/{id}")
-            compare(tab, after)
-            assert "".join(tab.texts(".draft mark")).count("的") == after.count("的")
-            take_down(tab, asker, id)
-            check_pause(tab, name)
+            case = asker, adviser, before, after, [text() for _ in range(100)]
+            check_pause(name, middle_pause_over(*case) if name == "many scripts" else pause_over(tab, *case))
 
 
 if chromium.PATH is None:

@@ -1,5 +1,5 @@
 """What the scripts share: the built server, which is given little memory, and people who call it."""
-import http.cookiejar, json, os, re, subprocess, tempfile, time, urllib.error, urllib.request, uuid
+import contextlib, fcntl, http.cookiejar, json, os, re, subprocess, tempfile, time, urllib.error, urllib.request, uuid
 
 PASSWORD = "a long test password"
 
@@ -39,8 +39,16 @@ def sign_in(log_path):
     return asker, adviser
 
 
+@contextlib.contextmanager
+def own_turn():
+    """The scripts run side by side, and responding.py would otherwise time the load that largest.py makes."""
+    with open(__file__) as shared:
+        fcntl.flock(shared, fcntl.LOCK_EX)
+        yield
+
+
 def play(scene):
-    with tempfile.TemporaryDirectory() as folder, open(f"{folder}/log", "w") as log:
+    with own_turn(), tempfile.TemporaryDirectory() as folder, open(f"{folder}/log", "w") as log:
         admin = {"ADMIN_EMAIL": "admin@example.com", "ADMIN_PASSWORD": PASSWORD}
         settings = admin | {"DATA": f"{folder}/data", "SMTP": "log", "STET_MEMORY": "256M"}
         server = subprocess.Popen([os.environ["PROGRAM"]], env=os.environ | settings, stdout=log, stderr=log)
