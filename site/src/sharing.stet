@@ -4,15 +4,16 @@ import calls
 import icons { Icon }
 import widgets/dialog
 import ../../share/forbidden
-import ../../share/wording { Wording }
 import ../../src/conversations { Proposal, Thread }
 import ../../src/drafts
+import ./approved { Approved, approved_in }
 import ./draft_editor { DraftEditor }
 import ./reason_dialog { ReasonDialog }
 import ./take_down_link { TakeDownLink }
 import ./wording_card { Changes, Verdict, WordingCard }
 
 pub view Sharing(thread: Thread) {
+  live answer = approved_in(thread)
   var is_editing = false
 
   <div class="stack sharing">
@@ -22,8 +23,8 @@ pub view Sharing(thread: Thread) {
       <WaitingDraft thread={thread} proposal={proposal}>
         <WriteButton thread={thread} on.click={@is_editing = true}/>
       </WaitingDraft>
-    } else if thread.published is none {
-      <NothingShared thread={thread}>
+    } else if @answer?.standing is not some(:published) {
+      <NothingShared thread={thread} is_retired={@answer?.standing is some(:retired)}>
         <WriteButton thread={thread} class="primary" on.click={@is_editing = true}/>
       </NothingShared>
     } else if thread.side is :adviser {
@@ -32,9 +33,7 @@ pub view Sharing(thread: Thread) {
         <WriteButton thread={thread} on.click={@is_editing = true}/>
       </div>
     }
-    if (thread.published?.wording else thread.retired) is some(approved) {
-      <ApprovedAnswer thread={thread} wording={approved}/>
-    }
+    if @answer is some(answer) { <ApprovedAnswer thread={thread} answer={answer}/> }
   </div>
 }
 
@@ -46,13 +45,13 @@ view WriteButton(thread: Thread, ...button) {
   }
 }
 
-view NothingShared(thread: Thread, children: view()) {
+view NothingShared(thread: Thread, is_retired: Bool, children: view()) {
   <div class="empty">
     <Icon name={icons.lock}/>
     <h2>"Nothing is published"</h2>
     <p>
       match thread.proposal {
-        _ if thread.retired is not none => "An adviser has retired the answer."
+        _ if is_retired => "An adviser has retired the answer."
         some(proposal)
           if proposal.status
             is :approved => "The answer was taken down. It would take a new approval to put it back."
@@ -136,7 +135,7 @@ view WaitingDraft(thread: Thread, proposal: Proposal, children: view()) {
 }
 
 // A retired answer could be put back, so its asker can take it down just as if it were up.
-view ApprovedAnswer(thread: Thread, wording: Wording) {
+view ApprovedAnswer(thread: Thread, answer: Approved) {
   fn take_down() {
     detail = "Nobody will be able to open it, unless you approve a new draft."
     if await dialog.confirm(
@@ -150,7 +149,7 @@ view ApprovedAnswer(thread: Thread, wording: Wording) {
   }
 
   <div class="stack">
-    if thread.published is none {
+    if answer.standing is :retired {
       <hgroup>
         <h2>"Retired, but it could be put back"</h2>
         <p>
@@ -162,15 +161,15 @@ view ApprovedAnswer(thread: Thread, wording: Wording) {
       <h2>"Published for everyone"</h2>
     }
     <WordingCard
-      class={if thread.published is none { "retired" } else { "published" }}
-      topic={wording.topic}
-      question={wording.question}
-      answer={wording.answer}
+      class={if answer.standing is :retired { "retired" } else { "published" }}
+      topic={answer.wording.topic}
+      question={answer.wording.question}
+      answer={answer.wording.answer}
       words={[]}
     />
     <div class="row">
-      if thread.published is some(published) {
-        <a class="button" href="/answers/{published.public_id}">"See it among the answers"</a>
+      if answer.public_id is some(public_id) {
+        <a class="button" href="/answers/{public_id}">"See it among the answers"</a>
       }
       if thread.side is :asker {
         <button class="danger end" on.click={await take_down()}>"Take it down"</button>

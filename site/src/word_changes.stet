@@ -6,9 +6,10 @@ import storage
 import widgets/toasts
 import ../../share/forbidden { Word }
 import ../../src/drafts
+import ./approved { Standing }
 
 // The answer that a change takes down, if any.
-pub type TakeDown = nothing | published | retired
+type TakeDown = nothing | published | retired
 
 data Change {
   key id: Int,
@@ -45,7 +46,7 @@ pub action save(
   conversation_id: Text,
   added: List<Word>,
   removed: List<Word>,
-  takes_down: TakeDown,
+  takes_down: Standing?,
 ) {
   overlap if running
 
@@ -54,7 +55,11 @@ pub action save(
     conversation_id,
     added: texts(added),
     removed: texts(removed),
-    takes_down,
+    takes_down: match takes_down {
+      none => :nothing
+      some(:published) => :published
+      some(:retired) => :retired
+    },
   }
 
   @waiting.add(change.id)

@@ -3,8 +3,9 @@ import widgets/combobox { MultiSelect }
 import widgets/dialog
 import ../../share/forbidden { Word }
 import ../../src/conversations { Thread }
+import ./approved { Standing, approved_in }
 import ./suggestions
-import ./word_changes { TakeDown }
+import ./word_changes
 
 // `thread` already lists the words that are on their way to the server.
 pub view WordList(thread: Thread) {
@@ -41,30 +42,12 @@ view WordEditor(thread: Thread) {
   action change(added: List<Word>, removed: List<Word>) {
     overlap if running
 
-    takes_down = await ask_first(forbidden.edited(@shown, added, removed)) else return
+    // The whole list counts, since an answer may have gone up under an older way of finding words.
+    (answer, words) = (approved_in(thread), forbidden.edited(@shown, added, removed))
+    found = answer.map(it => forbidden.found_in(it.wording, words)) else []
+    takes_down = if found.is_empty() { none } else { answer?.standing }
+    if takes_down is some(standing) and not await confirm_take_down(standing, found) { return }
     word_changes.save(thread.id, added, removed, takes_down)
-  }
-
-  // Gives what this list would take down, or none if the asker doesn't want that. The whole list
-  // counts, since an answer may have gone up under an older way of finding words.
-  fn ask_first(words: List<Word>) -> TakeDown? {
-    found =
-      forbidden.found_in(thread.published?.wording else thread.retired else return :nothing, words)
-    if found.is_empty() { return :nothing }
-    (state, fate) = if thread.published is none {
-      (TakeDown.retired, "be put back")
-    } else {
-      (TakeDown.published, "stay up")
-    }
-
-    detail: Text = "It has {forbidden.quoted(found)} in it, so it can't {fate} after this change."
-    is_sure = await dialog.confirm(
-      "Take the {state.name} answer down?",
-      detail: detail,
-      accept: "Save and take the answer down",
-      is_destructive: true,
-    )
-    if is_sure { state } else { none }
   }
 
   <p class="muted">"List anything that could point to you, such as a team or a town."</p>
@@ -94,6 +77,20 @@ view WordEditor(thread: Thread) {
     <p class="danger">"Your list may not have changed. {problem}"</p>
   }
   <Suggestions thread={thread} listed={@shown} on.pick={add([value])}/>
+}
+
+fn confirm_take_down(standing: Standing, found: List<Word>) -> Bool {
+  (question, fate) = match standing {
+    :published => ("Take the published answer down?", "stay up")
+    :retired => ("Take the retired answer down?", "be put back")
+  }
+
+  await dialog.confirm(
+    question,
+    detail: "It has {forbidden.quoted(found)} in it, so it can't {fate} after this change.",
+    accept: "Save and take the answer down",
+    is_destructive: true,
+  )
 }
 
 view Suggestions(thread: Thread, listed: List<Word>, on.pick: Text) {
