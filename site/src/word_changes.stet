@@ -8,23 +8,29 @@ import ../../share/forbidden { Word }
 import ../../src/drafts
 import ./approved { Standing }
 
-// The answer that a change takes down, if any.
-type TakeDown = nothing | published | retired
+// An attempt stays `sent` until the server answers, or for good if the page is reloaded first.
+// `not_words` is for typing that couldn't be sent at all.
+type Status = sent | failed(problem: Text) | not_words
 
-data Change {
+// Something that the asker tried to do to one conversation's list.
+data Attempt {
   key id: Int,
   conversation_id: Text,
+  status: Status,
   added: List<Text>,
   removed: List<Text> = [],
-  takes_down: TakeDown = :nothing,
-  problem: Text = "",
+  takes_down: Standing? = none,  // the answer that it would take down, if any
 }
 
-Change is Json
+Attempt is Json {
+  is_saved = true
+  version = 2
+  fn upgrade(take old: AttemptV1) -> Attempt { from_first_format(old) }
+}
 
-// Each change that isn't known to be saved, oldest first. It's stored before it's sent, so that a
+// Each attempt that isn't known to be saved, oldest first. It's stored before it's sent, so that a
 // reload can't hide it. This area is one tab's, and a sign-out erases it.
-live unsaved = storage.slot("unsaved-words", List<Change>(), area: :session, shows_notice: false)
+live unsaved = storage.slot("unsaved-words", List<Attempt>(), area: :session, shows_notice: false)
 
 // The ids of those that this page is still waiting to hear about.
 var waiting = Set<Int>()
@@ -37,10 +43,12 @@ pub fn on_their_way(conversation_id: Str) -> List<Word> {
   sent.flat_map(it => it.added.filter_map(text => Word.of(text)))
 }
 
-// What went wrong with the latest change to a conversation's list that still has a notice.
+// What went wrong with the latest attempt on a conversation's list that still has a notice.
 pub fn last_problem(conversation_id: Str) -> Text? {
-  copy @lost.last_where(it => it.conversation_id == conversation_id)?.problem
+  explained(try @lost.last_where(it => it.conversation_id == conversation_id)?.status)
 }
+
+// ## Making an attempt
 
 pub action save(
   conversation_id: Text,
@@ -50,33 +58,62 @@ pub action save(
 ) {
   overlap if running
 
-  change = Change {
+  attempt = Attempt {
     id: new_id(),
     conversation_id,
+    status: :sent,
     added: texts(added),
     removed: texts(removed),
-    takes_down: match takes_down {
-      none => :nothing
-      some(:published) => :published
-      some(:retired) => :retired
-    },
+    takes_down,
   }
 
-  @waiting.add(change.id)
-  @unsaved.change(all => all.push(change))
+  @waiting.add(attempt.id)
+  @unsaved.change(all => all.push(attempt))
   await Server.drafts.change_words(conversation_id, added, removed) catch error {
-    finish(change, error.message)
+    note_failure(attempt, error.message)
     return
   }
 
-  finish(change, none)
+  note_success(attempt)
 }
 
-// For what was typed and can't be sent, since it isn't a word.
-pub fn refuse(conversation_id: Text, typed: List<Text>, problem: Text) {
-  change = Change { id: new_id(), conversation_id, added: typed }
-  @unsaved.change(all => all.push(change))
-  finish(change, problem)
+pub fn note_not_words(conversation_id: Text, typed: List<Text>) {
+  attempt = Attempt { id: new_id(), conversation_id, status: :not_words, added: typed }
+  @unsaved.change(all => {
+    all.push(attempt)
+    drop_earlier_tries(edit all, attempt)
+  })
+}
+
+fn note_success(saved: Attempt) {
+  @unsaved.change(all => {
+    drop_earlier_tries(edit all, saved)
+    all.retain(it => it.id != saved.id)
+  })
+
+  @waiting.swap_remove(saved.id)
+}
+
+fn note_failure(failed: Attempt, problem: Text) {
+  @unsaved.change(all => {
+    drop_earlier_tries(edit all, failed)
+    if all.find_where(it => it.id == failed.id) is some(at) { all[at].status = :failed(problem) }
+  })
+
+  @waiting.swap_remove(failed.id)
+}
+
+// Only the latest try for a word counts, so an earlier attempt loses that word, and goes if it has
+// no other.
+fn drop_earlier_tries(edit all: List<Attempt>, latest: Attempt) {
+  at = all.find_where(it => it.id == latest.id) else return
+  for edit earlier in all[..at] {
+    if earlier.conversation_id != latest.conversation_id { continue }
+    earlier.added = forbidden.other_than(earlier.added, latest.added)
+    earlier.removed = forbidden.other_than(earlier.removed, latest.removed)
+  }
+
+  all.retain(it => not (it.added.is_empty() and it.removed.is_empty()))
 }
 
 // A counter would start again after a reload.
@@ -84,55 +121,79 @@ fn new_id() -> Int { Random.below(1_000_000_000) }
 
 fn texts(words: [Word]) -> List<Text> { words.map(it => Text(it)) }
 
-// A change takes the place of any earlier try for the same words, and goes itself if it was saved.
-fn finish(ended: Change, problem: Text?) {
-  @unsaved.change(all => {
-    at = all.find_where(it => it.id == ended.id) else return
-    for edit earlier in all[..at] {
-      if earlier.conversation_id != ended.conversation_id { continue }
-      earlier.added = forbidden.other_than(earlier.added, ended.added)
-      earlier.removed = forbidden.other_than(earlier.removed, ended.removed)
-    }
-
-    if problem is some(text) { all[at].problem = text } else { all.remove(at) }
-    all.retain(it => not (it.added.is_empty() and it.removed.is_empty()))
-  })
-
-  @waiting.swap_remove(ended.id)
-}
+// ## Notices
 
 pub view LostChanges() {
-  for change in @lost { <LostChange change={change}/> }
+  for attempt in @lost { <LostChange attempt={attempt}/> }
 }
 
-view LostChange(change: Change) {
-  live text = notice(change)
+view LostChange(attempt: Attempt) {
+  live text = notice(attempt)
 
   // The toast goes when this view does.
   task tell {
     restart on @text
 
     while await toasts.show_with_button(@text, "See list", kind: :error, duration: 0s) {
-      router.push("/conversations/{change.conversation_id}?part=sharing")
+      router.push("/conversations/{attempt.conversation_id}?part=sharing")
     }
 
-    id = change.id
+    id = attempt.id
     @unsaved.change(all => all.retain(it => it.id != id))
   }
 }
 
-fn notice(change: Change) -> Text {
-  words: Text = if change.removed.is_empty() {
-    "{forbidden.quoted(change.added)} may not have been saved to your words to keep out."
+fn notice(attempt: Attempt) -> Text {
+  words: Text = if attempt.removed.is_empty() {
+    "{forbidden.quoted(attempt.added)} may not have been saved to your words to keep out."
   } else {
-    "{forbidden.quoted(change.removed)} may not have been removed from your words to keep out."
+    "{forbidden.quoted(attempt.removed)} may not have been removed from your words to keep out."
   }
 
-  answer = match change.takes_down {
-    :nothing => ""
-    :published => " The answer may not have been taken down, and may still be up."
-    :retired => " The retired answer may not have been taken down, and could still be put back."
+  answer = match attempt.takes_down {
+    none => ""
+    some(:published) => " The answer may not have been taken down, and may still be up."
+    some(:retired) =>
+      " The retired answer may not have been taken down, and could still be put back."
   }
 
-  "{words}{answer} {change.problem}"
+  "{words}{answer} {explained(attempt.status)}"
+}
+
+fn explained(status: Status) -> Text {
+  match status {
+    :sent => ""
+    :failed(problem) => problem
+    :not_words => "A word needs a letter or a digit, and can have up to 60 characters."
+  }
+}
+
+// ## The first stored format, which a tab that has stayed open may still hold
+
+type TakeDownV1 = nothing | published | retired
+
+data AttemptV1 {
+  id: Int,
+  conversation_id: Text,
+  added: List<Text>,
+  removed: List<Text> = [],
+  takes_down: TakeDownV1 = :nothing,
+  problem: Text = "",
+}
+
+AttemptV1 is Json
+
+fn from_first_format(first: AttemptV1) -> Attempt {
+  Attempt {
+    id: first.id,
+    conversation_id: first.conversation_id,
+    status: if first.problem.is_empty() { :sent } else { :failed(first.problem) },
+    added: first.added,
+    removed: first.removed,
+    takes_down: match first.takes_down {
+      :nothing => none
+      :published => :published
+      :retired => :retired
+    },
+  }
 }

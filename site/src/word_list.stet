@@ -29,13 +29,12 @@ view WordEditor(thread: Thread) {
   live shown = thread.forbidden_words
 
   fn add(typed: List<Text>) {
-    added = typed.filter_map(text => Word.of(Text(text.trim())))
-    refused = typed.filter(text => Word.of(Text(text.trim())) is none)
-    if not refused.is_empty() {
-      problem = "A word needs a letter or a digit, and can have up to 60 characters."
-      word_changes.refuse(thread.id, refused, problem)
+    var added = List<Word>(), refused = List<Text>()
+    for text in typed {
+      if Word.of(Text(text.trim())) is some(word) { added.push(word) } else { refused.push(text) }
     }
 
+    if not refused.is_empty() { word_changes.note_not_words(thread.id, refused) }
     if not added.is_empty() { change(added, []) }
   }
 
