@@ -240,7 +240,7 @@ export mutation change_words(
   // Judging it now, and not when it's put back, keeps the words from the adviser who tries that.
   if db.retired.get(id) is some(retired)
       and not forbidden.is_clean(retired.answer.wording, forbidden_words) {
-    saving.forget_retired(edit db.retired, edit db.thanks, id)
+    saving.remove_answer(edit db, id)
   }
 
   // With these two steps, the first claim is just the one that `edited` makes.

@@ -25,15 +25,19 @@ pub fn record_as(edit db: State, tx: Tx, author_id: Str, id: Str, event: Event) 
   db.entries.insert((id, db.entries.count_under(id)), Private(id, entry))
 }
 
-// Removes a conversation's answer for good, whether it's up or retired.
+// Takes a conversation's answer down for good, with its thanks, whether it's up or retired.
 pub fn remove_answer(edit db: State, conversation_id: Str) {
-  answer = db.answers.get(conversation_id) else db.retired.get(conversation_id)?.answer else return
-  _ = db.thanks.remove_range(:under(answer.public_id))
+  if db.answers.get(conversation_id) is some(up) {
+    _ = db.thanks.remove_range(:under(up.public_id))
+  }
+
   db.answers.remove(conversation_id)
-  db.retired.remove(conversation_id)
+  forget_retired(edit db.retired, edit db.thanks, conversation_id)
 }
 
-// This is given just its two tables, so that a proof can see that it touches no conversation.
+// This never touches an answer that's up, so it's not for a take-down. It's for a retired one whose
+// time has run out, or that a revision replaces. It's given just its two tables, so that a proof
+// can see that it touches no conversation.
 pub fn forget_retired(edit retired: RetiredTable, edit thanks: ThanksTable, conversation_id: Str) {
   if retired.get(conversation_id) is some(kept) {
     _ = thanks.remove_range(:under(kept.answer.public_id))
