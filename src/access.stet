@@ -24,7 +24,12 @@ pub check Seat {
 
 pub fn is_adviser(user: User) -> Bool { user.role >= Role.adviser.rank() }
 
-fn side_of(user_id: Text, role: Int, conversation: Conversation) -> Side? {
+fn check_is_adviser(user: User, refusal: Str) {
+  if not is_adviser(user) { fail calls.forbidden(refusal) }
+}
+
+// This is none for anyone who may not read the conversation.
+pub fn side_of(user_id: Text, role: Int, conversation: Conversation) -> Side? {
   if conversation.asker_id == user_id { return :asker }
   if role < Role.adviser.rank() { return none }
   if conversation.adviser_id == some(user_id) { return :adviser }
@@ -181,10 +186,7 @@ pub fn asked_by<T: Owned>(db: State, user: User, sum_up: fn(Seat) -> T) -> List<
 
 // The conversations that the user advises on, or could pick up.
 pub fn desk_of<T: Owned>(db: State, user: User, sum_up: fn(Seat) -> T) -> List<T> {
-  if not is_adviser(user) {
-    fail calls.forbidden("The desk is only for the personnel team.")
-  }
-
+  check_is_adviser(user, "The desk is only for the personnel team.")
   own = db.conversations.all_with_key(it => it.adviser, user.id).keys()
   unclaimed = db.conversations.all_with_key(it => it.adviser, "").keys()
   (own + unclaimed).filter_map(id => {
@@ -215,10 +217,7 @@ pub fn linked(db: State, secret: Str) -> (Text, Conversation) {
 pub fn answer(db: State, public_id: Str) -> Answer { answer_and_key(db, public_id).1 }
 
 pub fn answer_to_retire(db: State, user: User, public_id: Str) -> (Text, Answer) {
-  if not is_adviser(user) {
-    fail calls.forbidden("Only an adviser can retire an answer.")
-  }
-
+  check_is_adviser(user, "Only an adviser can retire an answer.")
   answer_and_key(db, public_id)
 }
 
@@ -231,10 +230,7 @@ fn answer_and_key(db: State, public_id: Str) -> (Text, Answer) {
 
 // Those that can still be put back, without their keys.
 pub fn recently_retired(db: State, user: User, now: Moment) -> List<Retired> {
-  if not is_adviser(user) {
-    fail calls.forbidden("Only an adviser can see the retired answers.")
-  }
-
+  check_is_adviser(user, "Only an adviser can see the retired answers.")
   db.retired.all().values().filter(retired => now < retired.deadline())
 }
 
@@ -243,10 +239,7 @@ const not_retired =
   "That answer can't be put back. It may be up again already, or no longer be on the list."
 
 pub fn answer_to_put_back(db: State, user: User, public_id: Str, now: Moment) -> (Text, Answer) {
-  if not is_adviser(user) {
-    fail calls.forbidden("Only an adviser can put an answer back.")
-  }
-
+  check_is_adviser(user, "Only an adviser can put an answer back.")
   (key, retired) =
     db.retired.find(it => it.public_id, public_id) else fail calls.not_found(not_retired)
   if now >= retired.deadline() { fail calls.not_found(not_retired) }

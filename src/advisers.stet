@@ -16,10 +16,13 @@ pub fn is_on_duty(member: Member) -> Bool {
   member.role >= Role.adviser.rank() and not member.disabled and not member.invited
 }
 
+fn can_advise(accounts: Members, id: Str) -> Bool {
+  accounts.get(id) is some(member) and is_on_duty(member)
+}
+
 // Nobody but its asker can read such a conversation, until they move it or the adviser returns.
 pub fn has_lost_adviser(accounts: Members, conversation: Conversation) -> Bool {
-  adviser_id = conversation.adviser_id else return false
-  not (accounts.get(adviser_id) is some(member) and is_on_duty(member))
+  conversation.adviser_id is some(adviser_id) and not can_advise(accounts, adviser_id)
 }
 
 // Those whom the user can ask. An adviser can have a question too, but not for themselves.
@@ -30,7 +33,7 @@ export query list(user: User) -> List<Adviser> {
 
 pub fn check_can_advise(tx: Tx, adviser_id: Str, asker_id: Str) {
   if adviser_id == asker_id { fail calls.invalid("You can't advise on your own question.") }
-  if not (tx.members.get(adviser_id) is some(member) and is_on_duty(member)) {
+  if not can_advise(tx.members, adviser_id) {
     fail calls.invalid("That person isn't on the personnel team now. Choose another adviser.")
   }
 }

@@ -44,7 +44,9 @@ pub data Thread {
   later: Int,
 }
 
-// Page 1 has the latest posts. A query that takes `db` can't read the accounts, so this doesn't.
+// Stet lets a query take `db` or read the accounts, but not both, and this needs both. So it
+// fetches them itself. A claim can't name what's fetched, so the work and the claims are in
+// `thread_in`, which is given them as parameters. Page 1 has the latest posts.
 export query thread(user: User, id: Text, page: Int = 1) -> Thread {
   thread_in(user, database.state(), database.members(), id, page)
 }
@@ -86,7 +88,8 @@ pub fn thread_in(user: User, db: State, accounts: Members, id: Text, page: Int) 
   }
 }
 
-// Anyone can join under any name, but only with an address that's theirs.
+// Anyone can join under any name, but only with an address that's theirs. This hands over to its
+// `_in` function for the same reason as `thread`.
 export query asker_email(user: User, id: Text) -> Text {
   asker_email_in(user, database.state(), database.members(), id)
 }

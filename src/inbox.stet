@@ -34,6 +34,8 @@ pub Summary is fields.Fields
 // How many conversations need this person, as an asker and as an adviser.
 pub data Attention { asked: Int, desk: Int }
 
+// A stage depends on the accounts, which a query that takes `db` can't read. So this and `desk`
+// fetch both, and pass them to an `_in` function, whose claims can then name them.
 export query asked(user: User) -> List<Summary> {
   asked_in(user, database.state(), database.members())
 }

@@ -36,8 +36,7 @@ pub fn tell_other_side(edit tx: Tx, conversation_id: Str, conversation: Conversa
 fn other_side(tx: Tx, conversation: Conversation) -> List<Text> {
   if tx.user_id != conversation.asker_id { return [conversation.asker_id] }
   team = tx.members.list().items.filter(it => advisers.is_on_duty(it) and it.id != tx.user_id)
-  is_open_to_all = conversation.adviser_id is none and not conversation.is_settled
-  team.map(it => copy it.id).filter(id => is_open_to_all or conversation.adviser_id == id)
+  team.filter(it => access.side_of(it.id, it.role, conversation) is not none).map(it => copy it.id)
 }
 
 // Sends the mail until the server stops.

@@ -5,6 +5,13 @@ import widgets/menus
 import ../../src/advisers { Adviser }
 import ../../src/conversations { Thread }
 
+// The stage won't do, since it's only `adviser_left` while the question is unsettled and has no
+// draft waiting. `team` is those whom the server has on duty, apart from the user, so only an asker
+// can tell from it.
+fn has_lost_adviser(thread: Thread, team: [Adviser]) -> Bool {
+  thread.side is :asker and thread.adviser is some(adviser) and team.all(it => it.id != adviser.id)
+}
+
 pub view Readers(thread: Thread, team: List<Adviser>) {
   live others = team.filter(adviser => adviser.id != thread.adviser?.id)
 
@@ -19,7 +26,7 @@ pub view Readers(thread: Thread, team: List<Adviser>) {
     <h2>"Who can read this"</h2>
     <Reader name={thread.asker} part="Asked the question"/>
     if thread.adviser is some(adviser) {
-      if thread.side is :asker and not team.any(it => it.id == adviser.id) {
+      if has_lost_adviser(thread, team) {
         <p class="alert warning">
           "{adviser.name} has left the team. Choose another adviser to carry on."
         </p>
