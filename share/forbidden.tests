@@ -1,12 +1,8 @@
 import random
 import text_search
+import ./forbidden_marks { bracketed, segments }
 
-fn mentions(text: Str, word: Str) -> Bool { searchable(text).has(word) }
-
-// Puts brackets round what the page would mark.
-fn bracketed(text: Str, words: [Word]) -> Text {
-  pieces(text, words).map(it => if it.is_forbidden { "[{it.text}]" } else { copy it.text }).join("")
-}
+pub fn mentions(text: Str, word: Str) -> Bool { searchable(text).has(word) }
 
 test "a word is found in any mix of capitals, in any alphabet" {
   expect mentions("Our {each("Leeds", "LEEDS", "leeds", "lEeDs")} office", each("Leeds", "LEEDS"))
@@ -85,21 +81,6 @@ test "a word that would match everything can't be listed" {
   }
 }
 
-test "a list starts with each part of the asker's name that has two letters, or else all of it" {
-  expect words_in_name("Ana P. de Souza-Reis") == ["Ana", "de", "Souza", "Reis"]
-  expect words_in_name("Li Na") == ["Li", "Na"] and words_in_name("Ali ALI") == ["Ali"]
-  expect words_in_name("Jo Smith") == ["Jo", "Smith"] and words_in_name("李 娜") == ["李 娜"]
-  expect words_in_name("E\u{301}. Zola") == ["Zola"]
-}
-
-test "each match is marked, even inside a word or over another match" {
-  expect bracketed("LEEDS and Leedsbound", ["leeds"]) == "[LEEDS] and [Leeds]bound"
-  expect bracketed("a bananana", ["anan"]) == "a b[ananan]a"
-  expect bracketed("New  York City!", ["new york", "york city"]) == "[New  York City]!"
-  expect bracketed("İß Malmo\u{308}.", ["malmö"]) == "İß [Malmo\u{308}]."
-  expect bracketed("", ["leeds"]) == ""
-}
-
 const awkward: [Str] = [
   "a",
   "A",
@@ -119,7 +100,9 @@ const awkward: [Str] = [
   "東",
 ]
 
-fn spelled(choices: [u8]) -> Text { choices.map(it => awkward[Int(it) % awkward.size]).join("") }
+pub fn spelled(choices: [u8]) -> Text {
+  choices.map(it => awkward[Int(it) % awkward.size]).join("")
+}
 
 test "a word is found and marked whatever is round it, if it's long or stands on its own" (
   left: List<u8>,
@@ -130,31 +113,7 @@ test "a word is found and marked whatever is round it, if it's long or stands on
   gap = if plain_word(word).is_short() { " " } else { "" }
   for changed in [unicode.upper(word), unicode.lower(word)] {
     text: Text = "{spelled(left)}{gap}{changed}{gap}{spelled(right)}"
-    expect mentions(text, word) and pieces(text, [word]).any(piece => piece.is_forbidden)
-  }
-}
-
-test "the page shows the whole text, and marks it just if the server would refuse it" (
-  letters: List<u8>,
-  first: u8,
-  second: u8,
-) {
-  (text, word) = (spelled(letters), Word.of(spelled([first, second])) else return)
-  shown = pieces(text, [word])
-  expect shown.map(piece => piece.text).join("") == text
-  expect shown.any(piece => piece.is_forbidden) == mentions(text, word)
-}
-
-test "dropping a repeat never lets through a text that it would have stopped" (
-  left: List<u8>,
-  right: List<u8>,
-  pairs: List<(u8, u8)>,
-) {
-  words = pairs.filter_map(((first, second)) => Word.of(spelled([first, second])))
-  kept = without_repeats(words)
-  for word in words {
-    text: Text = "{spelled(left)}{unicode.upper(word)}{spelled(right)}"
-    expect kept.any(it => mentions(text, it)) == words.any(it => mentions(text, it))
+    expect mentions(text, word) and segments(text, [word]).any(it => it.is_forbidden)
   }
 }
 

@@ -4,6 +4,7 @@ import server/backend { Tx, User }
 import server/members { Members }
 import server/private_rows { Private }
 import ../share/forbidden { Word }
+import ../share/forbidden_list
 import ../share/wording { Wording }
 import ./access
 import ./account { name_of }
@@ -125,7 +126,7 @@ export mutation ask(
     asker_id: user.id,
     adviser_id,
     subject,
-    forbidden_words: forbidden.words_in_name(name_of(db, user.id)),
+    forbidden_words: forbidden_list.words_in_name(name_of(db, user.id)),
   }
 
   db.conversations.insert(id, Private(id, conversation))

@@ -4,6 +4,9 @@ import server/auth
 import server/backend { ShownOnce, Tx, User }
 import server/private_rows { Private }
 import ../share/forbidden { Word }
+import ../share/forbidden_list
+import ../share/forbidden_terms
+import ../share/quoting { quoted }
 import ../share/wording { Wording }
 import ./access { Seat }
 import ./ids { random_id }
@@ -84,7 +87,7 @@ export mutation approve(user: User, edit db: State, edit tx: Tx, id: Text, seen:
   }
 
   // It goes through just when the asker has seen the draft that's waiting, and that's clean.
-  spec is_clean = forbidden.has_none(seen.value.wording, terms.forbidden_words(old db, id))
+  spec is_clean = forbidden_terms.has_none(seen.value.wording, terms.forbidden_words(old db, id))
   claim succeeds == (terms.may_decide(old db, user, id, seen.value) and is_clean)
   claim if succeeds { db.retired.row(id) is none }
   claim db.answers.differs_only_at(old db.answers, id)
@@ -94,9 +97,7 @@ export mutation approve(user: User, edit db: State, edit tx: Tx, id: Text, seen:
   proposal = still_waiting(seat, seen)
   found = forbidden.found_in(proposal.wording, seat.conversation.forbidden_words)
   if not found.is_empty() {
-    fail calls.invalid(
-      "This draft can't be approved, since it has {forbidden.quoted(found)} in it."
-    )
+    fail calls.invalid("This draft can't be approved, since it has {quoted(found)} in it.")
   }
 
   close(edit db, seat, proposal, :approved)
@@ -209,7 +210,7 @@ export mutation change_words(
 
   // The list changes just as the asker said, and they aren't refused while there's room in it.
   claim if succeeds {
-    forbidden.is_edit(before, added, removed, terms.forbidden_words(db, id))
+    forbidden_terms.is_edit(before, added, removed, terms.forbidden_words(db, id))
   }
 
   claim db.conversations.differs_only_at(old db.conversations, id)
@@ -224,9 +225,9 @@ export mutation change_words(
   }
 
   conversation = access.askers_seat(db, user, id).conversation
-  forbidden_words = forbidden.edited(conversation.forbidden_words, added, removed)
-  if forbidden_words.size > forbidden.max_words {
-    fail calls.invalid("You can list up to {forbidden.max_words} words.")
+  forbidden_words = forbidden_list.edited(conversation.forbidden_words, added, removed)
+  if forbidden_words.size > forbidden_list.max_words {
+    fail calls.invalid("You can list up to {forbidden_list.max_words} words.")
   }
 
   // This is the one write that can't go through `save`, which keeps the words as they were.

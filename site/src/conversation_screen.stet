@@ -2,7 +2,7 @@
 import icons { Icon }
 import tab
 import widgets/tabs
-import ../../share/forbidden
+import ../../share/forbidden_list
 import ../../src/advisers
 import ../../src/conversations { Thread }
 import ../../src/inbox
@@ -32,7 +32,7 @@ view ConversationScreen(
   // A word is listed, and stops an approval, from the moment that it's typed.
   live as_typed = Thread {
     ..@thread,
-    forbidden_words: forbidden.without_repeats(
+    forbidden_words: forbidden_list.without_repeats(
       @thread.forbidden_words + word_changes.on_their_way(id)
     ),
   }

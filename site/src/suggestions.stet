@@ -1,6 +1,7 @@
 // Guesses at the words in a conversation that could point to its asker.
 import unicode
 import ../../share/forbidden { Word }
+import ../../share/forbidden_list
 
 const max_suggestions = 8
 
@@ -17,7 +18,7 @@ pub fn suggest(messages: [Text], listed: [Word]) -> List<Word> {
     }
   }
 
-  fresh = forbidden.without_repeats(listed + candidates).filter(word => not listed.has(word))
+  fresh = forbidden_list.without_repeats(listed + candidates).filter(word => not listed.has(word))
   fresh[..min(fresh.size, max_suggestions)]
 }
 

@@ -5,6 +5,8 @@ import router
 import storage
 import widgets/toasts
 import ../../share/forbidden { Word }
+import ../../share/forbidden_list
+import ../../share/quoting { quoted }
 import ../../src/drafts
 import ./approved { Standing }
 
@@ -109,8 +111,8 @@ fn drop_earlier_tries(edit all: List<Attempt>, latest: Attempt) {
   at = all.find_where(it => it.id == latest.id) else return
   for edit earlier in all[..at] {
     if earlier.conversation_id != latest.conversation_id { continue }
-    earlier.added = forbidden.other_than(earlier.added, latest.added)
-    earlier.removed = forbidden.other_than(earlier.removed, latest.removed)
+    earlier.added = forbidden_list.other_than(earlier.added, latest.added)
+    earlier.removed = forbidden_list.other_than(earlier.removed, latest.removed)
   }
 
   all.retain(it => not (it.added.is_empty() and it.removed.is_empty()))
@@ -145,9 +147,9 @@ view LostChange(attempt: Attempt) {
 
 fn notice(attempt: Attempt) -> Text {
   words: Text = if attempt.removed.is_empty() {
-    "{forbidden.quoted(attempt.added)} may not have been saved to your words to keep out."
+    "{quoted(attempt.added)} may not have been saved to your words to keep out."
   } else {
-    "{forbidden.quoted(attempt.removed)} may not have been removed from your words to keep out."
+    "{quoted(attempt.removed)} may not have been removed from your words to keep out."
   }
 
   answer = match attempt.takes_down {

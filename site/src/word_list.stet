@@ -2,6 +2,8 @@
 import widgets/combobox { MultiSelect }
 import widgets/dialog
 import ../../share/forbidden { Word }
+import ../../share/forbidden_list
+import ../../share/quoting { quoted }
 import ../../src/conversations { Thread }
 import ./approved { Standing, approved_in }
 import ./suggestions
@@ -42,7 +44,7 @@ view WordEditor(thread: Thread) {
     overlap if running
 
     // The whole list counts, since an answer may have gone up under an older way of finding words.
-    (answer, words) = (approved_in(thread), forbidden.edited(@shown, added, removed))
+    (answer, words) = (approved_in(thread), forbidden_list.edited(@shown, added, removed))
     found = answer.map(it => forbidden.found_in(it.wording, words)) else []
     takes_down = if found.is_empty() { none } else { answer?.standing }
     if takes_down is some(standing) and not await confirm_take_down(standing, found) { return }
@@ -86,7 +88,7 @@ fn confirm_take_down(standing: Standing, found: List<Word>) -> Bool {
 
   await dialog.confirm(
     question,
-    detail: "It has {forbidden.quoted(found)} in it, so it can't {fate} after this change.",
+    detail: "It has {quoted(found)} in it, so it can't {fate} after this change.",
     accept: "Save and take the answer down",
     is_destructive: true,
   )

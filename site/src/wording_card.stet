@@ -3,6 +3,8 @@ import browser
 import icons { Icon }
 import extra/diff_view
 import ../../share/forbidden { Word }
+import ../../share/forbidden_marks
+import ../../share/quoting { quoted }
 import ../../share/wording { Topic, Wording }
 import ./answer_parts { topic_icon }
 import ./comparing
@@ -19,10 +21,10 @@ pub view WordingCard(topic: Topic, question: Str, answer: Str, words: List<Word>
 }
 
 view Marked(text: Str, words: List<Word>) {
-  live pieces = forbidden.pieces(text, words)
+  live segments = forbidden_marks.segments(text, words)
 
-  for i, piece in @pieces key i {
-    if piece.is_forbidden { <mark>{piece.text}</mark> } else { {piece.text} }
+  for i, segment in @segments key i {
+    if segment.is_forbidden { <mark>{segment.text}</mark> } else { {segment.text} }
   }
 }
 
@@ -40,7 +42,7 @@ pub view Verdict(wording: Wording, words: List<Word>) {
       "None of the words to keep out is in this draft."
     } else {
       <Icon name={icons.shield_alert}/>
-      "This draft can't be approved, since it has {forbidden.quoted(@found)} in it."
+      "This draft can't be approved, since it has {quoted(@found)} in it."
     }
   </p>
 }
