@@ -71,28 +71,28 @@ fn Passage.of(text: Str) -> Passage {
 
 fn Passage.has_term(self, term: Forms) -> Bool { @positions.any((word, _) => matches(term, word)) }
 
-// An entry of a group, word by word.
-type Entry = List<Forms>
+// One of a group's entries, word by word.
+type Synonym = List<Forms>
 
-fn Passage.has_entry(self, entry: Entry) -> Bool { not @starts_of(entry).is_empty() }
+fn Passage.has_synonym(self, synonym: Synonym) -> Bool { not @starts_of(synonym).is_empty() }
 
-// Each position from which forms of the entry's words stand in a row. There can be 1,000 entries to
-// try, so this only looks round the word that the text has least often.
-fn Passage.starts_of(self, entry: Entry) -> List<Int> {
-  counts = entry.map(word => word.all.sum(form => @positions.get(form)?.size else 0))
+// Each position from which forms of the synonym's words stand in a row. There can be 1,000 of them
+// to try, so this only looks round the word that the text has least often.
+fn Passage.starts_of(self, synonym: Synonym) -> List<Int> {
+  counts = synonym.map(word => word.all.sum(form => @positions.get(form)?.size else 0))
   rarest = counts.find(counts.min() else return []) else never
   var starts = List<Int>()
-  for form in entry[rarest].all {
+  for form in synonym[rarest].all {
     for at in @positions.get(form) else continue {
-      if @has_at(entry, at - rarest) { starts.push(at - rarest) }
+      if @has_at(synonym, at - rarest) { starts.push(at - rarest) }
     }
   }
 
   starts
 }
 
-fn Passage.has_at(self, entry: Entry, start: Int) -> Bool {
-  for i, forms in entry {
+fn Passage.has_at(self, synonym: Synonym, start: Int) -> Bool {
+  for i, forms in synonym {
     if not forms.has((@words.get(start + i) else return false).letters) { return false }
   }
 
@@ -101,23 +101,25 @@ fn Passage.has_at(self, entry: Entry, start: Int) -> Bool {
 
 // ## Searches
 
-// A group that the search has an entry of. Where a text has any of its entries, `terms` all match.
-data Link { entries: List<Entry>, terms: Set<Text> }
+// A group that the search has a synonym from. Where a text has any of them, `terms` all match.
+data TypedGroup { synonyms: List<Synonym>, terms: Set<Text> }
 
-fn link_to(group: Synonyms, search: Passage, terms: [Text]) -> Link? {
-  entries = group.entries.map(entry => words_in(entry).map(word => Forms.of(word.letters)))
+fn typed_group(group: Synonyms, search: Passage, terms: [Text]) -> TypedGroup? {
+  synonyms = group.entries.map(phrase => words_in(phrase).map(word => Forms.of(word.letters)))
   var typed = Set<Text>()
-  for entry in entries {
-    for start in search.starts_of(entry) {
-      for word in search.words[start..start + entry.size] { typed.add(word.letters) }
+  for synonym in synonyms {
+    for start in search.starts_of(synonym) {
+      for word in search.words[start..start + synonym.size] { typed.add(word.letters) }
     }
   }
 
-  linked = terms.filter(term => typed.has(term))
-  if linked.is_empty() { none } else { Link { entries, terms: Set.of(linked) } }
+  carried = terms.filter(term => typed.has(term))
+  if carried.is_empty() { none } else { TypedGroup { synonyms, terms: Set.of(carried) } }
 }
 
-fn Link.is_in(self, text: Passage) -> Bool { @entries.any(entry => text.has_entry(entry)) }
+fn TypedGroup.is_in(self, text: Passage) -> Bool {
+  @synonyms.any(synonym => text.has_synonym(synonym))
+}
 
 fn terms_of(search: Passage) -> List<Text> {
   words = search.positions.keys()
@@ -126,15 +128,15 @@ fn terms_of(search: Passage) -> List<Text> {
 }
 
 // A search that's ready to be tried on many answers.
-pub type Sought { terms: List<Forms>, links: List<Link> }
+pub type Sought { terms: List<Forms>, groups: List<TypedGroup> }
 
 pub fn Sought.of(typed: Str, groups: [Synonyms]) -> Sought {
   search = Passage.of(typed)
   terms = terms_of(search)
-  if terms.is_empty() { return Sought { terms: [], links: [] } }
+  if terms.is_empty() { return Sought { terms: [], groups: [] } }
   Sought {
     terms: terms.map(term => Forms.of(term)),
-    links: groups.filter_map(group => link_to(group, search, terms)),
+    groups: groups.filter_map(group => typed_group(group, search, terms)),
   }
 }
 
@@ -158,9 +160,9 @@ pub fn Sought.score(self, wording: Wording) -> Score? {
 fn Sought.terms_in(self, text: Passage) -> List<Text> {
   claim result.is_empty() != @matches_in(text)
 
-  linked = @links.filter(link => link.is_in(text)).map(link => copy link.terms)
+  carried = @groups.filter(group => group.is_in(text)).map(group => copy group.terms)
   @terms
-    .filter(term => text.has_term(term) or linked.any(terms => terms.has(term.word)))
+    .filter(term => text.has_term(term) or carried.any(terms => terms.has(term.word)))
     .map(term => copy term.word)
 }
 
@@ -172,13 +174,13 @@ pub fn Sought.highlights(self, wording: Wording) -> Highlights {
   }
 }
 
-// An entry of several words has one span, and so do any that overlap.
+// A synonym of several words has one span, and so do any that overlap.
 fn Sought.spans_in(self, text: Passage) -> List<Span> {
   // How many words the longest match from each position has.
   var lengths = text.words.map(word => Int(@terms.any(term => matches(term, word.letters))))
-  for link in @links {
-    for entry in link.entries {
-      for start in text.starts_of(entry) { lengths[start] = max(lengths[start], entry.size) }
+  for group in @groups {
+    for synonym in group.synonyms {
+      for start in text.starts_of(synonym) { lengths[start] = max(lengths[start], synonym.size) }
     }
   }
 
@@ -200,13 +202,13 @@ fn Sought.spans_in(self, text: Passage) -> List<Span> {
 
 spec fn Sought.matches_in(self, text: Passage) -> Bool {
   any term in @terms {
-    text.has_term(term) or any link in @links { carries(link, term, text) }
+    text.has_term(term) or any group in @groups { carries(group, term, text) }
   }
 }
 
-spec fn carries(link: Link, term: Forms, text: Passage) -> Bool {
+spec fn carries(group: TypedGroup, term: Forms, text: Passage) -> Bool {
   opaque
-  link.is_in(text) and link.terms.has(term.word)
+  group.is_in(text) and group.terms.has(term.word)
 }
 
 pub spec fn Sought.finds(self, wording: Wording) -> Bool {
@@ -216,8 +218,8 @@ pub spec fn Sought.finds(self, wording: Wording) -> Bool {
 }
 
 spec fn Sought.covers(self, other: Sought) -> Bool {
-  identical(@terms, other.terms) and every link in other.links {
-    any kept in @links { identical(kept, link) }
+  identical(@terms, other.terms) and every group in other.groups {
+    any kept in @groups { identical(kept, group) }
   }
 }
 
