@@ -46,7 +46,9 @@ pub fn find_seat(db: State, user: User, id: Str) -> Seat? {
       and (found.side is :adviser) == terms.is_its_adviser(db, user, id)
   }
 
-  // Apart from its asker, only an adviser gets into a conversation, and never into another's.
+  // Apart from its asker, only an adviser gets into a conversation, and never into another's. This
+  // follows from the claims above only while terms.stet is right. It uses nothing from there, so it
+  // would still fail if `side_of` and `terms.may_read` were loosened together.
   claim if result is some(found) and found.conversation.asker_id != user.id {
     user.role >= Role.adviser.rank()
       and (found.conversation.adviser_id is none or found.conversation.adviser_id == some(user.id))

@@ -1,4 +1,5 @@
-// Answers that were already up before this release.
+// Data that the first release saved, when a word wasn't yet found through spaces and marks, and
+// there were no take-down links or retired answers to put back.
 import calls { Seen }
 import test_tabs { BrowserTab, css, open_tab }
 import server/members

@@ -199,8 +199,9 @@ pub fn a_take_down_is_never_undone(
   proof_only(db.answers.row(id) is none and db.retired.row(id) is none)
 }
 
-// The two worlds share only their answers, thanks and groups. So no reply depends on who asked or
-// advised, on anyone's name, or on anything in a conversation, such as its forbidden words.
+// The two worlds share their answers, thanks and groups, and for `recently_retired` and `put_back`
+// their retired answers too. They share nothing else, so no reply depends on who asked or advised,
+// on anyone's name, or on anything in a conversation, such as its forbidden words.
 pub fn answers_give_nobody_away(
   edit db: State,
   edit other: State,
@@ -213,8 +214,6 @@ pub fn answers_give_nobody_away(
   other.answers = copy db.answers
   other.thanks = copy db.thanks
   other.groups = copy db.groups
-
-  // Only the team's calls about the retired answers depend on those too.
   if call is :recently_retired(_) | :put_back(_, _) { other.retired = copy db.retired }
   first = outcome(() => call.make(user, edit db, edit tx))
   second = outcome(() => call.make(user, edit other, edit tx))

@@ -320,21 +320,21 @@ test "a link does nothing but take its own answer down" {
 test "only a conversation's adviser sends or withdraws a draft" {
   rule = "only a conversation's adviser sends or withdraws a draft"
   waiting = drafted(clean, :waiting)
-  (was, now) = each(
+  (was, updated) = each(
     (Conversation { ..waiting, proposal: none }, waiting),
     (waiting, drafted(revealing, :waiting)),
     (waiting, drafted(clean, :withdrawn)),
     (waiting, Conversation { ..waiting, proposal: none }),
     (drafted(clean, :declined), waiting),
   )
-  expect broken_rule("helen", state_with(was), db => save(edit db, now)) == ""
+  expect broken_rule("helen", state_with(was), db => save(edit db, updated)) == ""
   for other in ["priya", "omar", "marek"] {
-    expect broken_rule(other, state_with(was), db => save(edit db, now)) == rule
+    expect broken_rule(other, state_with(was), db => save(edit db, updated)) == rule
   }
 
   // Marek stands for an adviser who has been demoted, and whom the row still names.
   left = state_with(Conversation { ..was, adviser_id: "marek" })
-  changed = Conversation { ..now, adviser_id: "marek" }
+  changed = Conversation { ..updated, adviser_id: "marek" }
   expect broken_rule("marek", left, db => save(edit db, changed)) == rule
 }
 

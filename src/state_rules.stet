@@ -1,4 +1,5 @@
-// The tests behind `State.rules`. Each compares the rows before and after a change.
+// The tests behind `State.rules`. Each compares the rows before and after a change. `was` is a
+// conversation before it, `updated` is that conversation afterward, and `now` is the time.
 import server/members { Members }
 import server/private_rows { Private }
 import server/saved_state { Tx }
@@ -19,18 +20,18 @@ pub fn published_as_approved(
   before: State,
   after: State,
   user_id: Str,
-  time: Moment,
+  now: Moment,
   is_adviser: Bool,
 ) -> Bool {
   after.answers.all_changes(before.answers, (id, _, new_row) => {
     answer = new_row else return true
     is_put_back = before.retired.get(id) is some(retired)
       and retired.answer == answer
-      and not is_out_of_time(retired, time)
+      and not is_out_of_time(retired, now)
     if is_adviser and is_put_back { return true }
     was = unlock(before.conversations.get(id) else return false)
-    now = unlock(after.conversations.get(id) else return false)
-    (offered, decided) = (was.proposal else return false, now.proposal else return false)
+    updated = unlock(after.conversations.get(id) else return false)
+    (offered, decided) = (was.proposal else return false, updated.proposal else return false)
     was.asker_id == user_id
       and offered.status is :waiting
       and decided.status is :approved
@@ -41,11 +42,11 @@ pub fn published_as_approved(
 
 pub fn approvals_are_clean(before: State, after: State, user_id: Str) -> Bool {
   after.conversations.all_changes(before.conversations, (_, old_row, new_row) => {
-    now = unlock(new_row else return true)
-    proposal = now.proposal else return true
+    updated = unlock(new_row else return true)
+    proposal = updated.proposal else return true
     if proposal.status is not :approved { return true }
-    if old_row is some(stored) and unlock(stored).proposal == now.proposal { return true }
-    now.asker_id == user_id and forbidden.is_clean(proposal.wording, now.forbidden_words)
+    if old_row is some(stored) and unlock(stored).proposal == updated.proposal { return true }
+    updated.asker_id == user_id and forbidden.is_clean(proposal.wording, updated.forbidden_words)
   })
 }
 
@@ -53,14 +54,15 @@ pub fn approvals_are_clean(before: State, after: State, user_id: Str) -> Bool {
 // while it's retired.
 pub fn answers_stay_clean(before: State, after: State) -> Bool {
   after.conversations.all_changes(before.conversations, (id, old_row, new_row) => {
-    (was, now) = (unlock(old_row else return true), unlock(new_row else return true))
+    (was, updated) = (unlock(old_row else return true), unlock(new_row else return true))
     answer = after.answers.get(id) else after.retired.get(id)?.answer else return true
-    now.forbidden_words == was.forbidden_words
-      or forbidden.is_clean(answer.wording, now.forbidden_words)
+    updated.forbidden_words == was.forbidden_words
+      or forbidden.is_clean(answer.wording, updated.forbidden_words)
   })
 }
 
-// The server itself drops a retired answer whose time is up.
+// Every answer that changed, whether it's up or retired, is the user's own. The one exception is a
+// retired answer whose time is up, which the server itself drops.
 pub fn changed_by_asker(before: State, after: State, user_id: Str, now: Moment) -> Bool {
   after.answers.all_changes(before.answers, (id, _, _) => is_asker(before, id, user_id))
     and after.retired.all_changes(before.retired, (id, old_row, _) => {
@@ -87,7 +89,7 @@ pub fn retired_as_it_was(before: State, after: State, now: Moment, is_adviser: B
     })
 }
 
-fn is_out_of_time(retired: Retired, time: Moment) -> Bool { time >= retired.retired_at + 168h }
+fn is_out_of_time(retired: Retired, now: Moment) -> Bool { now >= retired.retired_at + 168h }
 
 // ## Take-down links
 
@@ -119,11 +121,11 @@ pub fn link_only_takes_down(before: State, after: State) -> Bool {
       key.0 == linked and new_row is some(added) and unlock(added).event is :took_down
     })
     and after.conversations.all_changes(before.conversations, (id, old_row, new_row) => {
-      (was, now) = (unlock(old_row else return false), unlock(new_row else return false))
+      (was, updated) = (unlock(old_row else return false), unlock(new_row else return false))
       is_declined = was.proposal is some(draft)
         and draft.status is :waiting
-        and now == Conversation { ..was, proposal: Proposal { ..draft, status: :declined } }
-      id == linked and (now == was or is_declined)
+        and updated == Conversation { ..was, proposal: Proposal { ..draft, status: :declined } }
+      id == linked and (updated == was or is_declined)
     })
 }
 
@@ -132,22 +134,22 @@ pub fn link_only_takes_down(before: State, after: State) -> Bool {
 // Any change to a draft is its adviser's to make, apart from a yes or a no to one that's waiting.
 pub fn drafted_by_adviser(before: State, after: State, user_id: Str, is_adviser: Bool) -> Bool {
   after.conversations.all_changes(before.conversations, (_, old_row, new_row) => {
-    now = unlock(new_row else return true)
-    was = unlock(old_row else return now.proposal is none)
+    updated = unlock(new_row else return true)
+    was = unlock(old_row else return updated.proposal is none)
     is_decision = was.proposal is some(offered)
       and offered.status is :waiting
-      and now.proposal is some(decided)
+      and updated.proposal is some(decided)
       and decided.status is :approved | :declined
       and decided == Proposal { ..offered, status: decided.status }
-    now.proposal == was.proposal or is_decision or (is_adviser and was.adviser_id == user_id)
+    updated.proposal == was.proposal or is_decision or (is_adviser and was.adviser_id == user_id)
   })
 }
 
 pub fn declined_by_asker(before: State, after: State, user_id: Str) -> Bool {
   after.conversations.all_changes(before.conversations, (_, old_row, new_row) => {
-    (was, now) = (unlock(old_row else return true), unlock(new_row else return true))
-    now.proposal == was.proposal
-      or now.proposal?.status is not some(:declined)
+    (was, updated) = (unlock(old_row else return true), unlock(new_row else return true))
+    updated.proposal == was.proposal
+      or updated.proposal?.status is not some(:declined)
       or was.asker_id == user_id
   })
 }
@@ -156,25 +158,25 @@ pub fn declined_by_asker(before: State, after: State, user_id: Str) -> Bool {
 
 pub fn asked_in_own_name(before: State, after: State, user_id: Str) -> Bool {
   after.conversations.all_changes(before.conversations, (_, old_row, new_row) => {
-    now = unlock(new_row else return false)
-    was = unlock(old_row else return now.asker_id == user_id)
-    now.asker_id == was.asker_id
+    updated = unlock(new_row else return false)
+    was = unlock(old_row else return updated.asker_id == user_id)
+    updated.asker_id == was.asker_id
   })
 }
 
 // An adviser may also pick up a question that has none.
 pub fn asker_chooses_adviser(before: State, after: State, user_id: Str, is_adviser: Bool) -> Bool {
   after.conversations.all_changes(before.conversations, (_, old_row, new_row) => {
-    (was, now) = (unlock(old_row else return true), unlock(new_row else return true))
-    is_picked_up = was.adviser_id is none and now.adviser_id == user_id and is_adviser
-    now.adviser_id == was.adviser_id or was.asker_id == user_id or is_picked_up
+    (was, updated) = (unlock(old_row else return true), unlock(new_row else return true))
+    is_picked_up = was.adviser_id is none and updated.adviser_id == user_id and is_adviser
+    updated.adviser_id == was.adviser_id or was.asker_id == user_id or is_picked_up
   })
 }
 
 pub fn asker_chooses_words(before: State, after: State, user_id: Str) -> Bool {
   after.conversations.all_changes(before.conversations, (_, old_row, new_row) => {
-    (was, now) = (unlock(old_row else return true), unlock(new_row else return true))
-    now.forbidden_words == was.forbidden_words or was.asker_id == user_id
+    (was, updated) = (unlock(old_row else return true), unlock(new_row else return true))
+    updated.forbidden_words == was.forbidden_words or was.asker_id == user_id
   })
 }
 
